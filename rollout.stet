@@ -5,9 +5,16 @@ pub module
 must only panic explicitly
 
 import ./src/line
+import ./src/pauses
+
+pub type Total = pauses.Total
 
 pub type BasisPoints = line.BasisPoints
 pub type Place = line.Place
+pub type Model = pauses.Model
+pub type Report = pauses.Report
+pub type FailureLimit = pauses.FailureLimit
+pub type Pause = pauses.Pause
 
 // A rollout with this seed includes the phone once its share is greater than the result.
 pub fn place_in_line(number: u64, seed: u32) -> Place { line.place_in_line(number, seed) }

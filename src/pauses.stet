@@ -1,0 +1,84 @@
+// Decides which models have failed too often to get any more updates.
+
+import ./line { BasisPoints }
+
+// The caller's own id for a model of phone.
+pub type Model = u16
+
+// How a model's installs of this update have ended.
+pub data Report { model: Model, successes: u32, failures: u32 }
+
+// A model is paused once it has at least `min_failures`, and they're more than `max_rate` of its
+// installs. The minimum keeps one unlucky phone from pausing a model that has hardly started.
+pub data FailureLimit { min_failures: u32, max_rate: BasisPoints }
+
+// A paused model, with the totals that paused it.
+pub data Pause { model: Model, successes: Total, failures: Total }
+
+// This is wide enough for the sum of any list of reports.
+pub type Total = i128 where 0 <= it <= 1 << 88
+
+type Totals { successes: Total = 0, failures: Total = 0 }
+
+pub spec fn successes_of(model: Model, reports: [Report]) -> Int {
+  reports.sum(report => if report.model == model { Int(report.successes) } else { 0 })
+}
+
+pub spec fn failures_of(model: Model, reports: [Report]) -> Int {
+  reports.sum(report => if report.model == model { Int(report.failures) } else { 0 })
+}
+
+pub spec fn fails_too_often(model: Model, reports: [Report], limit: FailureLimit) -> Bool {
+  failures = failures_of(model, reports)
+  installs = successes_of(model, reports) + failures
+  failures >= limit.min_failures and failures * 10_000 > installs * limit.max_rate
+}
+
+// Adds up each model's reports, and returns the pauses in order of model.
+pub fn find_pauses(reports: [Report], limit: FailureLimit) -> List<Pause> {
+  claim every model: Model {
+    result.any(pause => pause.model == model) == fails_too_often(model, reports, limit)
+  }
+
+  // Whatever the limit is, a model that has never failed isn't held up.
+  claim every pause in result { failures_of(pause.model, reports) > 0 }
+
+  by_model = add_up(reports)
+  models = by_model.keys().filter(model => limit.is_passed_by(by_model[model])).sorted()
+  models.map(model => Pause {
+    model,
+    successes: by_model[model].successes,
+    failures: by_model[model].failures,
+  })
+}
+
+fn FailureLimit.is_passed_by(self, totals: Totals) -> Bool {
+  installs = totals.successes + totals.failures
+  totals.failures >= @min_failures and totals.failures * 10_000 > installs * @max_rate
+}
+
+fn add_up(reports: [Report]) -> Map<Model, Totals> {
+  claim holds_totals(result, reports)
+
+  var by_model = Map<Model, Totals>()
+  for at, report in reports {
+    invariant holds_totals(by_model, reports[..at])
+    invariant every _, totals in by_model {
+      max(totals.successes, totals.failures) <= at * (1 << 32)
+    }
+
+    edit totals = by_model.get_or_insert(report.model, Totals {})
+    totals.successes += report.successes
+    totals.failures += report.failures
+  }
+
+  by_model
+}
+
+spec fn holds_totals(by_model: Map<Model, Totals>, reports: [Report]) -> Bool {
+  every model: Model {
+    totals = by_model.get(model) else Totals {}
+    totals.successes == successes_of(model, reports)
+      and totals.failures == failures_of(model, reports)
+  }
+}

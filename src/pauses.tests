@@ -1,0 +1,45 @@
+const five_percent = FailureLimit { min_failures: 3, max_rate: 500 }
+
+fn is_paused(successes: u32, failures: u32, limit: FailureLimit = five_percent) -> Bool {
+  not find_pauses([Report { model: 1, successes, failures }], limit).is_empty()
+}
+
+test "a rate that's exactly at the limit is allowed" {
+  expect not is_paused(95, 5)
+  expect is_paused(94, 5)
+}
+
+test "a few early failures don't pause a model" {
+  expect not is_paused(0, 2)
+  expect is_paused(0, 3)
+}
+
+test "the strictest limit pauses at the first failure, and not before" {
+  strictest = FailureLimit { min_failures: 0, max_rate: 0 }
+  expect find_pauses([], strictest).is_empty()
+  expect not is_paused(0, 0, strictest)
+  expect not is_paused(100, 0, strictest)
+  expect is_paused(u32.max_value(), 1, strictest)
+}
+
+test "a model's reports are added up before they're judged" {
+  reports = [
+    Report { model: 9, successes: 0, failures: 2 },
+    Report { model: 5, successes: 0, failures: 4 },
+    Report { model: 2, successes: 1, failures: 3 },
+    Report { model: 9, successes: 1, failures: 2 },
+    Report { model: 5, successes: 96, failures: 0 },
+  ]
+
+  expect find_pauses(reports, five_percent) == [
+    Pause { model: 2, successes: 1, failures: 3 },
+    Pause { model: 9, successes: 1, failures: 4 },
+  ]
+}
+
+test "totals whose products don't fit in 64 bits are still judged exactly" {
+  most = u32.max_value()
+  reports = List.filled(300_000, Report { model: 1, successes: most, failures: most })
+  expect find_pauses(reports, FailureLimit { min_failures: 1, max_rate: 5000 }).size == 0
+  expect find_pauses(reports, FailureLimit { min_failures: 1, max_rate: 4999 }).size == 1
+}
