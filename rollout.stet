@@ -4,6 +4,7 @@ pub module
 
 must only panic explicitly
 
+import ./src/fleet
 import ./src/line
 import ./src/pauses
 
@@ -11,6 +12,11 @@ pub type Total = pauses.Total
 
 pub type BasisPoints = line.BasisPoints
 pub type Place = line.Place
+pub type Percent = fleet.Percent
+pub type Hour = fleet.Hour
+pub type Phone = fleet.Phone
+pub type Fleet = fleet.Fleet
+pub type ConflictingEntries = fleet.ConflictingEntries
 pub type Model = pauses.Model
 pub type Report = pauses.Report
 pub type FailureLimit = pauses.FailureLimit

@@ -1,0 +1,99 @@
+// Holds the phones' readings in columns, which is the layout that vector code reads fastest.
+
+import ./pauses { Model }
+
+pub type Percent = u8 where it <= 100
+pub type Hour = u8 where it < 24
+
+pub data Phone {
+  number: u64,  // Any id that's unique and doesn't change, such as an IMEI.
+  model: Model,
+  version: u32,  // Later versions have greater numbers.
+  battery: Percent,
+  free_mb: u32,
+  local_hour: Hour,
+}
+
+// Two entries have this number, and they disagree.
+pub data ConflictingEntries { number: u64 }
+
+ConflictingEntries is Shown {
+  fn text(self) -> Text {
+    "phone {@number} is listed more than once, with different details"
+  }
+}
+
+// Each phone has one row. The rows are in order of number, whatever order they were listed in.
+pub type Fleet {
+  pub readonly numbers: List<u64>,
+  pub readonly models: List<Model>,
+  pub readonly versions: List<u32>,
+  pub readonly batteries: List<Percent>,
+  pub readonly free_mbs: List<u32>,
+  pub readonly local_hours: List<Hour>,
+}
+  where models.size == numbers.size
+    and versions.size == numbers.size
+    and batteries.size == numbers.size
+    and free_mbs.size == numbers.size
+    and local_hours.size == numbers.size
+
+// Identical entries count as one phone. If entries disagree, this fails with the lowest such
+// number, since keeping either one would make the outcome depend on the list's order. It's several
+// times faster if the list is already in order of number.
+pub fn Fleet.new(phones: [Phone]) -> Fleet fails ConflictingEntries {
+  if is_in_order(phones) { return to_columns(phones) }
+
+  var sorted = copy phones
+  sorted.sort_by_int(phone => Int(i128(phone.number) - (1 << 63)))
+  sorted.dedup()
+  for i in 1..sorted.size {
+    if sorted[i - 1].number == sorted[i].number {
+      fail ConflictingEntries { number: sorted[i].number }
+    }
+  }
+
+  to_columns(sorted)
+}
+
+pub fn Fleet.size(self) -> Size { @numbers.size }
+
+pub fn Fleet.phone(self, row: Size) -> Phone {
+  require row < @numbers.size
+
+  Phone {
+    number: @numbers[row],
+    model: @models[row],
+    version: @versions[row],
+    battery: @batteries[row],
+    free_mb: @free_mbs[row],
+    local_hour: @local_hours[row],
+  }
+}
+
+fn is_in_order(phones: [Phone]) -> Bool {
+  for i in 1..phones.size {
+    if phones[i - 1].number >= phones[i].number { return false }
+  }
+
+  true
+}
+
+fn to_columns(phones: [Phone]) -> Fleet {
+  size = phones.size
+  var numbers = List.filled(size, u64(0)), models = List.filled(size, u16(0))
+  var versions = List.filled(size, u32(0)), batteries = List<Percent>.filled(size, 0)
+  var free_mbs = List.filled(size, u32(0)), local_hours = List<Hour>.filled(size, 0)
+
+  // One pass reads the phones once, where a `map` for each column would read them six times.
+  for row, phone in phones {
+    numbers[row] = phone.number
+    models[row] = phone.model
+    versions[row] = phone.version
+    batteries[row] = phone.battery
+    free_mbs[row] = phone.free_mb
+    local_hours[row] = phone.local_hour
+  }
+
+  Fleet { numbers, models, versions, batteries, free_mbs, local_hours }
+}
