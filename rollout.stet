@@ -4,11 +4,25 @@ pub module
 
 must only panic explicitly
 
+import ./src/decision
 import ./src/fleet
 import ./src/line
 import ./src/pauses
+import ./src/plan
 
 pub type Total = pauses.Total
+pub type Plan = plan.Plan
+pub type Hours = plan.Hours
+pub type Outcome = plan.Outcome
+pub type Decision = decision.Decision
+
+// Gives each phone one outcome. `reports` are for this plan's version, and should cover the whole
+// rollout so far, since nothing is remembered between calls.
+pub fn decide(fleet: Fleet, plan: Plan, reports: [Report]) -> Decision {
+  from fleet
+
+  decision.decide(fleet, plan, reports)
+}
 
 pub type BasisPoints = line.BasisPoints
 pub type Place = line.Place

@@ -18,6 +18,9 @@ pub fn place_in_line(number: u64, seed: u32) -> Place {
   Int(ticket(number, seed)) * places / (1 << 31)
 }
 
+// Returns the lowest ticket that a share leaves out, so that vector code needn't work out places.
+pub fn cutoff(share: BasisPoints) -> u32 { u32((share * (1 << 31)).ceil_div(places)) }
+
 // This works on 32 bits at a time, because AVX2 and NEON can't multiply 64-bit lanes.
 pub inline fn ticket(number: u64, seed: u32) -> Ticket {
   key = mix(seed +% 0x9e37_79b9)

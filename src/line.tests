@@ -33,3 +33,11 @@ test "the next seed puts other phones first" {
   // A tenth of a tenth is 200, with a standard deviation of 14.
   expect 144 <= first_in_both <= 256
 }
+
+// Random phones almost never land on a cutoff, so a cutoff that was off by one wouldn't show there.
+test "each cutoff is the first ticket of the first place that's left out" {
+  for share in 0..=places {
+    first_out = Int(cutoff(share))
+    expect (first_out - 1) * places < share * (1 << 31) <= first_out * places
+  }
+}

@@ -1,0 +1,117 @@
+import random
+import ./test/plain
+import ./test/samples
+
+const night_plan = Plan {
+  version: 12,
+  seed: 2027,
+  share: 10_000,
+  min_battery: 40,
+  min_free_mb: 2000,
+  hours: Hours { first: 22, last: 4 },
+  failure_limit: FailureLimit { min_failures: 3, max_rate: 500 },
+}
+
+// It only just meets each of the plan's conditions. Its place in line is 8620.
+const ready = Phone {
+  number: 490_154_203_237_518,
+  model: 7,
+  version: 11,
+  battery: 40,
+  free_mb: 2000,
+  local_hour: 22,
+}
+
+const failing: List<Report> = [Report { model: 7, successes: 0, failures: 3 }]
+
+fn outcome(phone: Phone, plan: Plan = night_plan, reports: [Report] = []) -> Outcome {
+  fleet = Fleet([phone])
+  decide(fleet, plan, reports).outcomes[0]
+}
+
+test "each condition holds a phone back at its edge" {
+  expect outcome(ready) == :update
+  expect outcome(Phone { ..ready, version: 12 }) == :up_to_date
+  expect outcome(Phone { ..ready, version: 13 }) == :up_to_date
+  expect outcome(Phone { ..ready, battery: 39 }) == :low_battery
+  expect outcome(Phone { ..ready, free_mb: 1999 }) == :low_storage
+  expect outcome(Phone { ..ready, local_hour: 21 }) == :outside_hours
+  expect outcome(Phone { ..ready, local_hour: 4 }) == :update
+  expect outcome(Phone { ..ready, local_hour: 5 }) == :outside_hours
+  expect outcome(ready, Plan { ..night_plan, share: 8620 }) == :not_included
+  expect outcome(ready, Plan { ..night_plan, share: 8621 }) == :update
+}
+
+test "a pause stops its own model and no other" {
+  expect outcome(ready, night_plan, failing) == :model_paused
+  expect outcome(Phone { ..ready, model: each(u16(6), 8, 39) }, night_plan, failing) == :update
+}
+
+test "the first reason that applies is given" {
+  unfit = Phone { ..ready, battery: 0, free_mb: 0, local_hour: 12 }
+  nobody = Plan { ..night_plan, share: 0 }
+  expect outcome(Phone { ..unfit, version: 12 }, nobody, failing) == :up_to_date
+  expect outcome(unfit, nobody, failing) == :model_paused
+  expect outcome(unfit, nobody) == :not_included
+  expect outcome(unfit) == :low_battery
+  expect outcome(Phone { ..unfit, battery: 100 }) == :low_storage
+}
+
+test "every window of hours matches the plain version" {
+  phones = List.filled_by(24, hour => Phone { ..ready, number: u64(hour), local_hour: u8(hour) })
+  fleet = Fleet(phones)
+  for first in 0..24 {
+    for last in 0..24 {
+      plan = Plan { ..night_plan, hours: Hours { first: u8(first), last: u8(last) } }
+      expect decide(fleet, plan, []).outcomes == plain.outcomes(phones, plan, [])
+    }
+  }
+}
+
+test "random fleets match the plain version" (seed: u32, size: u8) {
+  var rng = random.new(seed)
+  phones = samples.phones(edit rng, size)
+  plan = samples.plan(edit rng)
+  reports = samples.reports(edit rng)
+
+  fleet = Fleet(phones)
+  decided = decide(fleet, plan, reports)
+  expect decided.numbers == phones.map(phone => phone.number)
+  expect decided.outcomes == plain.outcomes(phones, plan, reports)
+  expect decided.pauses.map(pause => pause.model)
+    == plain.paused_models(plan, reports).keys().sorted()
+}
+
+test "the order of the lists makes no difference" (seed: u32, size: u8) {
+  var rng = random.new(seed)
+  var phones = samples.phones(edit rng, size), reports = samples.reports(edit rng)
+  plan = samples.plan(edit rng)
+  fleet = Fleet(phones)
+  before = decide(fleet, plan, reports)
+
+  phones.append(rng.sample(phones, phones.size / 4))
+  rng.shuffle(edit phones)
+  rng.shuffle(edit reports)
+  shuffled = Fleet(phones)
+  after = decide(shuffled, plan, reports)
+  expect after.numbers == before.numbers
+  expect after.outcomes == before.outcomes
+  expect after.pauses == before.pauses
+}
+
+test "widening a rollout only changes phones that weren't included" (
+  seed: u32,
+  a: BasisPoints,
+  b: BasisPoints,
+) {
+  var rng = random.new(seed)
+  fleet = Fleet(samples.phones(edit rng, 100))
+  plan = samples.plan(edit rng)
+  reports = samples.reports(edit rng)
+
+  narrow = decide(fleet, Plan { ..plan, share: min(a, b) }, reports)
+  wide = decide(fleet, Plan { ..plan, share: max(a, b) }, reports)
+  for row, before in narrow.outcomes {
+    expect before == :not_included or wide.outcomes[row] == before
+  }
+}

@@ -1,0 +1,60 @@
+// The vector code, which decides many phones at a time.
+
+import cpu/simd
+import cpu/simd512
+import ./fleet { Fleet }
+import ./line
+import ./pauses { Model, Pause }
+import ./plan { Outcome, Plan }
+
+// A bit for each model. Its words are 32 bits because that's what a gather instruction reads.
+type ModelSet { words: [u32; 2048] = [0; 2048] }
+
+fn ModelSet.add(edit self, model: Model) { @words[model >> 5] |= u32(1) << (model & 31) }
+
+inline fn ModelSet.has(self, model: Model) -> Bool {
+  wide = u32(model)
+  (@words[wide >> 5] >> (wide & 31)) & 1 != 0
+}
+
+// Returns an outcome for each of the fleet's rows.
+pub simd fn outcomes(fleet: Fleet, plan: Plan, pauses: [Pause]) -> List<Outcome> {
+  simd.enable_gathers()
+  simd512.enable()
+
+  var paused = ModelSet {}
+  for pause in pauses { paused.add(pause.model) }
+  cutoff = line.cutoff(plan.share)
+
+  // Counting from the first hour, in bytes that wrap, leaves no special case for midnight.
+  hours_span = u8(plan.hours.last) -% plan.hours.first
+
+  var found = List.filled(fleet.numbers.size, Outcome.update)
+  for row in 0..fleet.numbers.size {
+    // Every test runs, and later ones override earlier ones. This is a byte because the compiler
+    // doesn't vectorize the same steps on an Outcome.
+    var code = u8(6)
+    code = if u8(fleet.local_hours[row]) -% plan.hours.first > hours_span { 5 } else { code }
+    code = if fleet.free_mbs[row] < plan.min_free_mb { 4 } else { code }
+    code = if fleet.batteries[row] < plan.min_battery { 3 } else { code }
+    code = if line.ticket(fleet.numbers[row], plan.seed) >= cutoff { 2 } else { code }
+    code = if paused.has(fleet.models[row]) { 1 } else { code }
+    code = if fleet.versions[row] >= plan.version { 0 } else { code }
+    found[row] = to_outcome(code)
+  }
+
+  found
+}
+
+// Indexing `Outcome.all` instead would keep the loop from being vectorized.
+inline fn to_outcome(code: u8) -> Outcome {
+  match code {
+    0 => :up_to_date
+    1 => :model_paused
+    2 => :not_included
+    3 => :low_battery
+    4 => :low_storage
+    5 => :outside_hours
+    else => :update
+  }
+}
