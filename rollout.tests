@@ -115,3 +115,27 @@ test "widening a rollout only changes phones that weren't included" (
     expect before == :not_included or wide.outcomes[row] == before
   }
 }
+
+test "each phone is in the list for its own outcome, and no other" (seed: u32, size: u8) {
+  var rng = random.new(seed)
+  fleet = Fleet(samples.phones(edit rng, size))
+  decided = decide(fleet, samples.plan(edit rng), samples.reports(edit rng))
+
+  expect Outcome.all.flat_map(each => decided.phones_with(each)).sorted() == fleet.numbers
+  for row, number in fleet.numbers {
+    expect decided.outcome_of(number) == decided.outcomes[row]
+    expect decided.phones_with(decided.outcomes[row]).has(number)
+  }
+}
+
+test "every ready phone is listed, at the edges of a block" {
+  size = each(0, 1, 63, 64, 65, 128, 129)
+  fleet = Fleet(List.filled_by(size, i => Phone { ..ready, number: u64(i) }))
+  expect decide(fleet, night_plan, []).to_update() == fleet.numbers
+  expect decide(fleet, night_plan, failing).to_update() == []
+}
+
+test "a phone that isn't in the fleet has no outcome" {
+  fleet = Fleet([Phone { ..ready, number: 10 }, Phone { ..ready, number: 20 }])
+  expect decide(fleet, night_plan, []).outcome_of(each(u64(0), 15, 21)) is none
+}

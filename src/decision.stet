@@ -18,3 +18,17 @@ pub fn decide(fleet: Fleet, plan: Plan, reports: [Report]) -> Decision {
   pauses = find_pauses(reports, plan.failure_limit)
   Decision { numbers: fleet.numbers, outcomes: vectors.outcomes(fleet, plan, pauses), pauses }
 }
+
+// Returns the numbers of the phones to update now, lowest first.
+pub fn Decision.to_update(self) -> List<u64> { @phones_with(:update) }
+
+// Returns the numbers of the phones that have this outcome, lowest first.
+pub fn Decision.phones_with(self, outcome: Outcome) -> List<u64> {
+  vectors.select(@numbers, @outcomes, outcome)
+}
+
+// Returns none if the phone isn't in the fleet.
+pub fn Decision.outcome_of(self, number: u64) -> Outcome? {
+  row = @numbers.partition_point(each => each < number)
+  if @numbers.get(row) == number { @outcomes[row] } else { none }
+}

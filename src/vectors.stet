@@ -1,5 +1,6 @@
 // The vector code, which decides many phones at a time.
 
+import masks
 import cpu/simd
 import cpu/simd512
 import ./fleet { Fleet }
@@ -57,4 +58,27 @@ inline fn to_outcome(code: u8) -> Outcome {
     5 => :outside_hours
     else => :update
   }
+}
+
+// Returns the numbers whose outcome is the wanted one. Visiting a mask's set bits avoids a branch
+// for each phone, which the scramble would make impossible to predict.
+pub simd fn select(numbers: [u64], found: [Outcome], wanted: Outcome) -> List<u64> {
+  require numbers.size == found.size
+
+  var selected = List<u64>(), start: Size = 0
+  while start + 64 <= found.size {
+    var matches = masks.bitmask_x64(lane => found[start + lane] == wanted)
+    while matches != 0 {
+      selected.push(numbers[start + masks.first_set_bit(matches)])
+      matches = masks.clear_first_set_bit(matches)
+    }
+
+    start += 64
+  }
+
+  for row in start..found.size {
+    if found[row] == wanted { selected.push(numbers[row]) }
+  }
+
+  selected
 }
