@@ -1,0 +1,40 @@
+// Times each stage on 200,000 phones, beside the plain version.
+
+import random
+import rollout { FailureLimit, Fleet, Hours, Plan, decide }
+import extra/timing
+import /test/plain
+import /test/samples
+
+fn main() {
+  var rng = random.new(1)
+  phones = samples.phones(edit rng, 200_000)
+  reports = samples.reports(edit rng)
+  fleet = Fleet(phones)
+  var shuffled = copy phones
+  rng.shuffle(edit shuffled)
+
+  plans = timing.inputs(List.filled_by(4, i => plan_with_seed(u32(i))))
+  timings = timing.run((edit bench) => {
+    bench.time("plain", plans, plan => plain.outcomes(phones, plan, reports))
+    bench.time("decide", plans, plan => decide(fleet, plan, reports).outcomes)
+    bench.time("decide, to_update", plans, plan => decide(fleet, plan, reports).to_update())
+    bench.time("Fleet, in order", plans, _ => Fleet(phones).size())
+    bench.time("Fleet, shuffled", plans, _ => Fleet(shuffled).size())
+  })
+
+  Console.print(timings.comparison_text("plain"))
+}
+
+// Every outcome is common among the sample phones under this plan.
+fn plan_with_seed(seed: u32) -> Plan {
+  Plan {
+    version: u32.max_value(),
+    seed,
+    share: 5000,
+    min_battery: 30,
+    min_free_mb: 2,
+    hours: Hours { first: 20, last: 7 },
+    failure_limit: FailureLimit { min_failures: 5, max_rate: 3000 },
+  }
+}
