@@ -1,8 +1,8 @@
 // Puts the pauses and the vector code together, and answers questions about the result.
 
 import ./fleet { Fleet }
-import ./pauses { Pause, Report, find_pauses }
-import ./plan { Outcome, Plan }
+import ./pauses { Model, Pause, Report, fails_too_often, find_pauses }
+import ./plan { Outcome, Plan, outcome_for }
 import ./vectors
 
 // The phone `numbers[i]` has the outcome `outcomes[i]`. The numbers are borrowed from the fleet.
@@ -14,6 +14,17 @@ pub type Decision {
 
 pub fn decide(fleet: Fleet, plan: Plan, reports: [Report]) -> Decision {
   from fleet
+
+  claim result.numbers == fleet.numbers
+  claim every row, outcome in result.outcomes {
+    is_paused = fails_too_often(fleet.models[row], reports, plan.failure_limit)
+    outcome == outcome_for(fleet.phone(row), plan, is_paused)
+  }
+
+  claim every model: Model {
+    result.pauses.any(pause => pause.model == model)
+      == fails_too_often(model, reports, plan.failure_limit)
+  }
 
   pauses = find_pauses(reports, plan.failure_limit)
   Decision { numbers: fleet.numbers, outcomes: vectors.outcomes(fleet, plan, pauses), pauses }

@@ -1,7 +1,7 @@
 // What an administrator asks for, and the answers that a phone can get.
 
-import ./fleet { Hour, Percent }
-import ./line { BasisPoints }
+import ./fleet { Hour, Percent, Phone }
+import ./line { BasisPoints, place_in_line }
 import ./pauses { FailureLimit }
 
 pub data Plan {
@@ -26,3 +26,22 @@ pub type Outcome =
   | low_storage
   | outside_hours
   | update
+
+// The rule for one phone, which the vector code has to follow.
+pub spec fn outcome_for(phone: Phone, plan: Plan, is_paused: Bool) -> Outcome {
+  if phone.version >= plan.version { return :up_to_date }
+  if is_paused { return :model_paused }
+  if place_in_line(phone.number, plan.seed) >= plan.share { return :not_included }
+  if phone.battery < plan.min_battery { return :low_battery }
+  if phone.free_mb < plan.min_free_mb { return :low_storage }
+  if not is_within(phone.local_hour, plan.hours) { return :outside_hours }
+  :update
+}
+
+pub spec fn is_within(hour: Hour, hours: Hours) -> Bool {
+  if hours.first <= hours.last {
+    hours.first <= hour <= hours.last
+  } else {
+    hour >= hours.first or hour <= hours.last
+  }
+}

@@ -6,12 +6,33 @@ import cpu/simd512
 import ./fleet { Fleet }
 import ./line
 import ./pauses { Model, Pause }
-import ./plan { Outcome, Plan }
+import ./plan { Outcome, Plan, outcome_for }
 
 // A bit for each model. Its words are 32 bits because that's what a gather instruction reads.
 type ModelSet { words: [u32; 2048] = [0; 2048] }
 
-fn ModelSet.add(edit self, model: Model) { @words[model >> 5] |= u32(1) << (model & 31) }
+fn ModelSet.of(pauses: [Pause]) -> ModelSet {
+  claim every model: Model {
+    result.has(model) == pauses.any(pause => pause.model == model)
+  }
+
+  var set = ModelSet {}
+  for at, pause in pauses {
+    invariant every model: Model {
+      set.has(model) == pauses[..at].any(each => each.model == model)
+    }
+
+    set.add(pause.model)
+  }
+
+  set
+}
+
+fn ModelSet.add(edit self, model: Model) {
+  claim every other: Model { @has(other) == (other == model or (old self).has(other)) }
+
+  @words[model >> 5] |= u32(1) << (model & 31)
+}
 
 inline fn ModelSet.has(self, model: Model) -> Bool {
   wide = u32(model)
@@ -20,11 +41,16 @@ inline fn ModelSet.has(self, model: Model) -> Bool {
 
 // Returns an outcome for each of the fleet's rows.
 pub simd fn outcomes(fleet: Fleet, plan: Plan, pauses: [Pause]) -> List<Outcome> {
+  claim result.size == fleet.size()
+  claim every row, outcome in result {
+    is_paused = pauses.any(pause => pause.model == fleet.models[row])
+    outcome == outcome_for(fleet.phone(row), plan, is_paused)
+  }
+
   simd.enable_gathers()
   simd512.enable()
 
-  var paused = ModelSet {}
-  for pause in pauses { paused.add(pause.model) }
+  paused = ModelSet.of(pauses)
   cutoff = line.cutoff(plan.share)
 
   // Counting from the first hour, in bytes that wrap, leaves no special case for midnight.
@@ -32,6 +58,10 @@ pub simd fn outcomes(fleet: Fleet, plan: Plan, pauses: [Pause]) -> List<Outcome>
 
   var found = List.filled(fleet.numbers.size, Outcome.update)
   for row in 0..fleet.numbers.size {
+    invariant every done in 0..row {
+      found[done] == outcome_for(fleet.phone(done), plan, paused.has(fleet.models[done]))
+    }
+
     // Every test runs, and later ones override earlier ones. This is a byte because the compiler
     // doesn't vectorize the same steps on an Outcome.
     var code = u8(6)
@@ -64,6 +94,9 @@ inline fn to_outcome(code: u8) -> Outcome {
 // for each phone, which the scramble would make impossible to predict.
 pub simd fn select(numbers: [u64], found: [Outcome], wanted: Outcome) -> List<u64> {
   require numbers.size == found.size
+
+  tested claim result
+    == range_list(0, found.size).filter(row => found[row] == wanted).map(row => numbers[row])
 
   var selected = List<u64>(), start: Size = 0
   while start + 64 <= found.size {

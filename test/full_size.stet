@@ -5,7 +5,7 @@ import rollout { Fleet, Outcome, decide }
 import ./plain
 import ./samples
 
-type Mismatch { size: Size }
+data Mismatch { size: Size }
 
 fn main() {
   var seen = Set<Outcome>()

@@ -1,0 +1,66 @@
+// The rules that users rely on, stated about the package's public calls. This file is only here for
+// its proofs, and can't be imported.
+
+import ./rollout { BasisPoints, Fleet, Plan, Report, decide }
+import ./src/plan { is_within }
+
+pub proof fn widening_drops_nobody(
+  fleet: Fleet,
+  plan: Plan,
+  wider: BasisPoints,
+  reports: [Report],
+  row: Size,
+) {
+  require wider >= plan.share, row < fleet.size()
+
+  spec before = decide(fleet, plan, reports).outcomes[row]
+  claim before == :not_included
+    or decide(fleet, Plan { ..plan, share: wider }, reports).outcomes[row] == before
+}
+
+// Between two stages, phones join and leave, readings change and reports come in.
+pub proof fn a_phone_stays_included(
+  fleet: Fleet,
+  plan: Plan,
+  reports: [Report],
+  row: Size,
+  later_fleet: Fleet,
+  later_plan: Plan,
+  later_reports: [Report],
+  later_row: Size,
+) {
+  require row < fleet.size(), later_row < later_fleet.size()
+  require later_fleet.numbers[later_row] == fleet.numbers[row]
+  require later_plan.seed == plan.seed, later_plan.share >= plan.share
+
+  claim if decide(fleet, plan, reports).outcomes[row] is :update | :low_battery | :low_storage
+      | :outside_hours {
+    decide(later_fleet, later_plan, later_reports).outcomes[later_row] != :not_included
+  }
+}
+
+pub proof fn no_unfit_phone_is_updated(fleet: Fleet, plan: Plan, reports: [Report], row: Size) {
+  require row < fleet.size()
+
+  spec phone = fleet.phone(row)
+  spec decision = decide(fleet, plan, reports)
+  claim if decision.outcomes[row] == :update {
+    decision.pauses.all(pause => pause.model != phone.model)
+      and phone.version < plan.version
+      and phone.battery >= plan.min_battery
+      and phone.free_mb >= plan.min_free_mb
+      and is_within(phone.local_hour, plan.hours)
+  }
+}
+
+pub proof fn shares_run_from_nobody_to_everybody(
+  fleet: Fleet,
+  plan: Plan,
+  reports: [Report],
+  row: Size,
+) {
+  require row < fleet.size()
+
+  claim if plan.share == 0 { decide(fleet, plan, reports).outcomes[row] != :update }
+  claim if plan.share == 10_000 { decide(fleet, plan, reports).outcomes[row] != :not_included }
+}
