@@ -11,6 +11,9 @@ pub type Decision {
   pub readonly outcomes: List<Outcome>,
   pub readonly pauses: List<Pause>,
 } where outcomes.size == numbers.size
+  claim every later in 0..@numbers.size {
+    every earlier in 0..later { @numbers[earlier] < @numbers[later] }
+  }
 
 pub fn decide(fleet: Fleet, plan: Plan, reports: [Report]) -> Decision {
   from fleet
@@ -40,6 +43,9 @@ pub fn Decision.phones_with(self, outcome: Outcome) -> List<u64> {
 
 // Returns none if the phone isn't in the fleet.
 pub fn Decision.outcome_of(self, number: u64) -> Outcome? {
+  claim (result is none) == not @numbers.has(number)
+  claim every row, each in @numbers { each != number or result == @outcomes[row] }
+
   row = @numbers.partition_point(each => each < number)
   if @numbers.get(row) == number { @outcomes[row] } else { none }
 }

@@ -37,11 +37,23 @@ pub type Fleet {
     and batteries.size == numbers.size
     and free_mbs.size == numbers.size
     and local_hours.size == numbers.size
+  claim every later in 0..@numbers.size {
+    every earlier in 0..later { @numbers[earlier] < @numbers[later] }
+  }
 
 // Identical entries count as one phone. If entries disagree, this fails with the lowest such
 // number, since keeping either one would make the outcome depend on the list's order. It's several
 // times faster if the list is already in order of number.
 pub fn Fleet.new(phones: [Phone]) -> Fleet fails ConflictingEntries {
+  claim fails == phones.any(a => phones.any(b => a.number == b.number and a != b))
+  claim if succeeds {
+    every phone in phones { result.rows().has(phone) }
+  }
+
+  claim if succeeds {
+    every phone in result.rows() { phones.has(phone) }
+  }
+
   if is_in_order(phones) { return to_columns(phones) }
 
   var sorted = copy phones
@@ -71,7 +83,17 @@ pub fn Fleet.phone(self, row: Size) -> Phone {
   }
 }
 
+pub spec fn Fleet.rows(self) -> [Phone] { range_list(0, @numbers.size).map(row => @phone(row)) }
+
+spec fn numbers_rise(phones: [Phone]) -> Bool {
+  every later in 0..phones.size {
+    every earlier in 0..later { phones[earlier].number < phones[later].number }
+  }
+}
+
 fn is_in_order(phones: [Phone]) -> Bool {
+  claim result == numbers_rise(phones)
+
   for i in 1..phones.size {
     if phones[i - 1].number >= phones[i].number { return false }
   }
@@ -80,6 +102,9 @@ fn is_in_order(phones: [Phone]) -> Bool {
 }
 
 fn to_columns(phones: [Phone]) -> Fleet {
+  proved require numbers_rise(phones)
+  claim result.rows() == phones
+
   size = phones.size
   var numbers = List.filled(size, u64(0)), models = List.filled(size, u16(0))
   var versions = List.filled(size, u32(0)), batteries = List<Percent>.filled(size, 0)
