@@ -64,3 +64,22 @@ pub proof fn shares_run_from_nobody_to_everybody(
   claim if plan.share == 0 { decide(fleet, plan, reports).outcomes[row] != :update }
   claim if plan.share == 10_000 { decide(fleet, plan, reports).outcomes[row] != :not_included }
 }
+
+// A phone's outcome doesn't depend on where it's listed, on the other phones, or on the order of
+// the reports.
+pub proof fn order_makes_no_difference(
+  fleet: Fleet,
+  other_fleet: Fleet,
+  plan: Plan,
+  reports: [Report],
+  reordered: [Report],
+  row: Size,
+  other_row: Size,
+) {
+  require row < fleet.size(), other_row < other_fleet.size()
+  require fleet.phone(row) == other_fleet.phone(other_row)
+  require is_permutation(reports, reordered)
+
+  claim decide(fleet, plan, reports).outcomes[row]
+    == decide(other_fleet, plan, reordered).outcomes[other_row]
+}
