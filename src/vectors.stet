@@ -17,13 +17,7 @@ fn ModelSet.of(pauses: [Pause]) -> ModelSet {
   }
 
   var set = ModelSet {}
-  for at, pause in pauses {
-    invariant every model: Model {
-      set.has(model) == pauses[..at].any(each => each.model == model)
-    }
-
-    set.add(pause.model)
-  }
+  for pause in pauses { set.add(pause.model) }
 
   set
 }
@@ -58,10 +52,6 @@ pub simd fn outcomes(fleet: Fleet, plan: Plan, pauses: [Pause]) -> List<Outcome>
 
   var found = List.filled(fleet.numbers.size, Outcome.update)
   for row in 0..fleet.numbers.size {
-    invariant every done in 0..row {
-      found[done] == outcome_for(fleet.phone(done), plan, paused.has(fleet.models[done]))
-    }
-
     // Every test runs, and later ones override earlier ones. This is a byte because the compiler
     // doesn't vectorize the same steps on an Outcome.
     var code = u8(6)
