@@ -13,3 +13,11 @@
 4. The SIMD decisions match the plain version's exactly.
 5. No phone is told to update when it's short of battery or space, outside the plan's hours, or already on that version or a later one.
 6. A phone's place in line depends only on its number and the plan's seed, and no release of this package changes it.
+
+## Other rules
+- A share is of the line and not of the fleet, so 1% includes about 1% of the phones, and maybe none of a small fleet.
+- A plan covers every model in the fleet. To update only some models, pass only those phones.
+- A model that has reports but no phones in the fleet can still be listed as paused.
+- A report that's passed twice counts twice.
+- A `max_rate` of 10,000 never pauses a model.
+- If the plan's first and last hours are equal, the window is that one hour. For the whole day, use 0 and 23.

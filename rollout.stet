@@ -10,11 +10,27 @@ import ./src/line
 import ./src/pauses
 import ./src/plan
 
-pub type Total = pauses.Total
+// The phones
+pub type Phone = fleet.Phone
+pub type Model = pauses.Model
+pub type Percent = fleet.Percent
+pub type Hour = fleet.Hour
+pub type Fleet = fleet.Fleet
+pub type ConflictingEntries = fleet.ConflictingEntries
+
+// The rollout
 pub type Plan = plan.Plan
+pub type BasisPoints = line.BasisPoints
 pub type Hours = plan.Hours
-pub type Outcome = plan.Outcome
+pub type FailureLimit = pauses.FailureLimit
+pub type Report = pauses.Report
+
+// The answer
 pub type Decision = decision.Decision
+pub type Outcome = plan.Outcome
+pub type Pause = pauses.Pause
+pub type Total = pauses.Total
+pub type Place = line.Place
 
 // Gives each phone one outcome. `reports` are for this plan's version, and should cover the whole
 // rollout so far, since nothing is remembered between calls.
@@ -23,18 +39,6 @@ pub fn decide(fleet: Fleet, plan: Plan, reports: [Report]) -> Decision {
 
   decision.decide(fleet, plan, reports)
 }
-
-pub type BasisPoints = line.BasisPoints
-pub type Place = line.Place
-pub type Percent = fleet.Percent
-pub type Hour = fleet.Hour
-pub type Phone = fleet.Phone
-pub type Fleet = fleet.Fleet
-pub type ConflictingEntries = fleet.ConflictingEntries
-pub type Model = pauses.Model
-pub type Report = pauses.Report
-pub type FailureLimit = pauses.FailureLimit
-pub type Pause = pauses.Pause
 
 // A rollout with this seed includes the phone once its share is greater than the result.
 pub fn place_in_line(number: u64, seed: u32) -> Place { line.place_in_line(number, seed) }
