@@ -16,6 +16,31 @@ pub fn phones(edit rng: Rng, count: Size) -> List<Phone> {
   })
 }
 
+// About `count` phones with IMEIs, which are all different and in order. There are 40 models, and
+// the commonest has 40 times as many phones as the rarest.
+pub fn company_phones(edit rng: Rng, count: Size) -> List<Phone> {
+  var made = List<Phone>()
+  weights = List.filled_by(40, rank => 1_000_000 / (rank + 1))
+  for rank, weight in weights {
+    prefix = [35, 35, 35, 86, 86, 99][rng.below(6)] * 1_000_000 + rng.below(25_000) * 40 + rank
+    wanted = count * weight / weights.sum()
+    var serials = Set<Int>()
+    while serials.size < wanted { serials.add(rng.below(1_000_000)) }
+    for serial in serials {
+      made.push(Phone {
+        number: u64((prefix * 1_000_000 + serial) * 10 + rng.below(10)),
+        model: u16(rank),
+        version: u32(39 + rng.below(3)),
+        battery: u8(rng.below(101)),
+        free_mb: u32(rng.below(32_000)),
+        local_hour: u8(rng.below(24)),
+      })
+    }
+  }
+
+  made.sorted_by(phone => phone.number)
+}
+
 pub fn plan(edit rng: Rng) -> Plan {
   Plan {
     version: edgy(edit rng),
