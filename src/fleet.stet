@@ -1,6 +1,11 @@
 // Holds the phones' readings in columns, which is the layout that vector code reads fastest.
 
+part gather
+
+import hint
+import sorted/numbers { sort_u64s }
 import ./pauses { Model }
+import ./sort_keys { KeyLayout }
 
 pub type Percent = u8 where it <= 100
 pub type Hour = u8 where it < 24
@@ -45,27 +50,16 @@ pub type Fleet {
 // number, since keeping either one would make the outcome depend on the list's order. It's several
 // times faster if the list is already in order of number.
 pub fn Fleet.new(phones: [Phone]) -> Fleet fails ConflictingEntries {
-  claim fails == phones.any(a => phones.any(b => a.number == b.number and a != b))
-  claim if succeeds {
+  tested claim fails == phones.any(a => phones.any(b => a.number == b.number and a != b))
+  tested claim if succeeds {
     every phone in phones { result.rows().has(phone) }
   }
 
-  claim if succeeds {
+  tested claim if succeeds {
     every phone in result.rows() { phones.has(phone) }
   }
 
-  if is_in_order(phones) { return to_columns(phones) }
-
-  var sorted = copy phones
-  sorted.sort_by_int(phone => Int(i128(phone.number) - (1 << 63)))
-  sorted.dedup()
-  for i in 1..sorted.size {
-    if sorted[i - 1].number == sorted[i].number {
-      fail ConflictingEntries { number: sorted[i].number }
-    }
-  }
-
-  to_columns(sorted)
+  if is_in_order(phones) { to_columns(phones) } else { sort_into_columns(phones) }
 }
 
 pub fn Fleet.size(self) -> Size { @numbers.size }

@@ -1,4 +1,6 @@
 import random
+import /test/plain
+import /test/samples { Numbering }
 
 fn phone(number: u64, battery: Percent = 80) -> Phone {
   Phone { number, model: 1, version: 2, battery, free_mb: 3, local_hour: 4 }
@@ -43,4 +45,19 @@ test "a fleet holds just the phones that were listed, or names a conflict" (phon
   kept = rows(Fleet(phones))
   expect kept.all(each => phones.has(each))
   expect phones.all(listed => kept.count(each => each == listed) == 1)
+}
+
+test "a fleet has the plain version's rows, however its phones are numbered" (
+  seed: u32,
+  numbering: Numbering,
+  size: u8,
+) {
+  var rng = random.new(seed)
+  listed = samples.listing(edit rng, numbering, size)
+  expected = plain.rows(listed)
+  if plain.lowest_conflict(expected) is some(lowest) {
+    expect Fleet(listed) fails ConflictingEntries { number } and number == lowest
+  } else {
+    expect rows(Fleet(listed)) == expected
+  }
 }

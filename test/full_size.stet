@@ -3,7 +3,7 @@
 import random
 import rollout { Fleet, Outcome, decide }
 import ./plain
-import ./samples
+import ./samples { Numbering }
 
 data Mismatch { size: Size }
 
@@ -14,6 +14,24 @@ fn main() {
   for size in 0..1000 { compare(size, edit seen) }
   for size in 200_000..200_020 { compare(size, edit seen) }
   if seen.size < Outcome.all.size { panic("the samples don't reach every outcome") }
+
+  for numbering in Numbering.all {
+    for size in 0..50_000 by 997 { compare_rows(numbering, size) }
+    for size in 200_000..200_010 { compare_rows(numbering, size) }
+  }
+}
+
+fn compare_rows(numbering: Numbering, size: Size) {
+  var rng = random.new(size)
+  listed = samples.listing(edit rng, numbering, size)
+  expected = plain.rows(listed)
+  fleet = Fleet(listed) catch conflict {
+    if plain.lowest_conflict(expected) != conflict.number { fail Mismatch { size } }
+    return
+  }
+
+  rows = List.filled_by(fleet.size(), row => fleet.phone(row))
+  if plain.lowest_conflict(expected) is not none or rows != expected { fail Mismatch { size } }
 }
 
 fn compare(size: Size, edit seen: Set<Outcome>) {

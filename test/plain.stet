@@ -3,6 +3,21 @@
 
 import rollout { Hours, Model, Outcome, Phone, Plan, Report }
 
+// The distinct entries, in order of number.
+pub fn rows(phones: [Phone]) -> List<Phone> {
+  var sorted = phones.sorted_by(phone => phone.number)
+  sorted.dedup()
+  sorted
+}
+
+pub fn lowest_conflict(sorted: [Phone]) -> u64? {
+  for i in 1..sorted.size {
+    if sorted[i - 1].number == sorted[i].number { return sorted[i].number }
+  }
+
+  none
+}
+
 pub fn outcomes(phones: [Phone], plan: Plan, reports: [Report]) -> List<Outcome> {
   paused = paused_models(plan, reports)
   phones.map(phone => outcome(phone, plan, paused))

@@ -41,6 +41,50 @@ pub fn company_phones(edit rng: Rng, count: Size) -> List<Phone> {
   made.sorted_by(phone => phone.number)
 }
 
+// Ways to number phones, which put the bits that tell them apart in different places.
+pub type Numbering = anywhere | dense | two_runs | around_top_bit | one_outlier | imei | few
+
+// A list as a caller might give it: in any order, with repeats, and sometimes with conflicts.
+pub fn listing(edit rng: Rng, numbering: Numbering, count: Size) -> List<Phone> {
+  var listed = List.filled_by(count, i => phone_numbered(match numbering {
+    :anywhere => rng.next()
+    :dense => u64(rng.below(2 * count))
+    :two_runs => if i % 2 == 0 { u64(i) } else { u64.max_value() - u64(i / 2) }
+    :around_top_bit => (1 << 63) - u64(count / 2) + u64(i)
+    :one_outlier => if i == 1 { u64(1) << (20 + rng.below(44)) } else { u64(i) }
+    :imei => u64([35_000_001, 35_000_002, 86_123_456][i % 3] * 10_000_000 + rng.below(10_000_000))
+    :few => u64(rng.below(3))
+  }))
+
+  listed.append(rng.sample(listed, min(count, rng.below(5))))
+  if rng.chance(0.3) {
+    for phone in rng.sample(listed, min(count, 3)) { listed.push(altered(edit rng, phone)) }
+  }
+
+  match rng.below(5) {
+    0 => listed.sort_by(phone => phone.number)
+    1 => listed.sort_by(phone => ~phone.number)
+    else => rng.shuffle(edit listed)
+  }
+
+  listed
+}
+
+fn phone_numbered(number: u64) -> Phone {
+  var rng = random.new(u32.wrap(number ^ (number >> 32)))
+  Phone { ..phones(edit rng, 1)[0], number }
+}
+
+fn altered(edit rng: Rng, phone: Phone) -> Phone {
+  match rng.below(5) {
+    0 => Phone { ..phone, model: phone.model ^ 1 }
+    1 => Phone { ..phone, version: phone.version ^ 1 }
+    2 => Phone { ..phone, battery: (phone.battery + 1) % 101 }
+    3 => Phone { ..phone, free_mb: phone.free_mb ^ 1 }
+    else => Phone { ..phone, local_hour: (phone.local_hour + 1) % 24 }
+  }
+}
+
 pub fn plan(edit rng: Rng) -> Plan {
   Plan {
     version: edgy(edit rng),
