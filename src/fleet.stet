@@ -3,9 +3,10 @@
 part gather
 
 import hint
-import sorted/numbers { sort_u64s }
+import parallel
+import ./listing { Listing, Run }
 import ./pauses { Model }
-import ./sort_keys { KeyLayout }
+import ./sort_keys
 
 pub type Percent = u8 where it <= 100
 pub type Hour = u8 where it < 24
@@ -59,7 +60,8 @@ pub fn Fleet.new(phones: [Phone]) -> Fleet fails ConflictingEntries {
     every phone in result.rows() { phones.has(phone) }
   }
 
-  if is_in_order(phones) { to_columns(phones) } else { sort_into_columns(phones) }
+  if is_in_order(phones) { return to_columns(phones) }
+  sort_into_columns(phones, splits_for(phones.size))
 }
 
 pub fn Fleet.size(self) -> Size { @numbers.size }

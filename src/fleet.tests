@@ -47,17 +47,23 @@ test "a fleet holds just the phones that were listed, or names a conflict" (phon
   expect phones.all(listed => kept.count(each => each == listed) == 1)
 }
 
-test "a fleet has the plain version's rows, however its phones are numbered" (
+type Splits = Int where 0 <= it <= 4
+
+test "a fleet has the plain version's rows, however it's numbered and split" (
   seed: u32,
   numbering: Numbering,
   size: u8,
+  splits: Splits,
 ) {
   var rng = random.new(seed)
   listed = samples.listing(edit rng, numbering, size)
   expected = plain.rows(listed)
   if plain.lowest_conflict(expected) is some(lowest) {
     expect Fleet(listed) fails ConflictingEntries { number } and number == lowest
+    expect sort_into_columns(listed, splits) fails ConflictingEntries { number }
+      and number == lowest
   } else {
     expect rows(Fleet(listed)) == expected
+    expect rows(sort_into_columns(listed, splits)) == expected
   }
 }

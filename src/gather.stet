@@ -2,14 +2,18 @@
 
 part of fleet
 
-// The list is read at random, so each phone is fetched this many rows before it's needed.
-const prefetch_rows = 48
+// Keys are split in two until about this many are left, at most, for one core to sort.
+const run_size = 32_768
 
-// A fleet's first `size` rows. There's no column for their numbers, which overwrite the keys that
-// have been used.
+// The list is read at random, so each phone is fetched this many rows before it's needed.
+const phones_ahead = 64
+
+// The keys are read in order, but from the cache of whichever core sorted them.
+const keys_ahead = 512
+
+// The rows that have been gathered so far. There's no column for their numbers, which overwrite the
+// keys that have been used.
 type Rows {
-  layout: KeyLayout,
-  size: Size = 0,
   models: List<Model>,
   versions: List<u32>,
   batteries: List<Percent>,
@@ -17,105 +21,107 @@ type Rows {
   local_hours: List<Hour>,
 }
 
-fn sort_into_columns(phones: [Phone]) -> Fleet {
-  require phones.size > 0
+fn splits_for(count: Size) -> Size { u64(count / run_size).bit_width() }
 
+// The number of splits only affects the speed.
+fn sort_into_columns(phones: [Phone], splits: Size) -> Fleet {
   var keys = phones.map(phone => phone.number)
-  var rows = Rows(phones.size, sort_keys.make_keys(edit keys))
-  sort_u64s(edit keys)
-  rows.gather(phones, edit keys, 0)
-  rows.into_fleet(keys)
-}
-
-fn Rows.new(capacity: Size, layout: KeyLayout) -> Rows {
-  Rows {
-    layout,
-    models: List.filled(capacity, 0),
-    versions: List.filled(capacity, 0),
-    batteries: List.filled(capacity, 0),
-    free_mbs: List.filled(capacity, 0),
-    local_hours: List.filled(capacity, 0),
-  }
-}
-
-// Adds the phones of `keys[start..]`, which have been sorted.
-fn Rows.gather(edit self, phones: [Phone], edit keys: [u64], start: Size) {
-  var next = start
-  while next < keys.size {
-    next = @gather_until_tie(phones, edit keys, next)
-    next = @gather_tied(phones, edit keys, next)
-  }
-}
-
-// This is the hot loop. It returns the first key that it left, which ties or is near the end.
-fn Rows.gather_until_tie(edit self, phones: [Phone], edit keys: [u64], start: Size) -> Size {
-  hint.no_inline()
-
-  var next = start
-  while next + prefetch_rows < keys.size and not @layout.is_tie(keys[next], keys[next + 1]) {
-    phones.prefetch(@layout.position(keys[next + prefetch_rows]))
-    @add(phone_of(keys[next], @layout, phones), edit keys)
-    next += 1
+  listing = Listing { phones, layout: sort_keys.make_keys(edit keys) }
+  var rows = Rows {
+    models: with_room(phones.size),
+    versions: with_room(phones.size),
+    batteries: with_room(phones.size),
+    free_mbs: with_room(phones.size),
+    local_hours: with_room(phones.size),
   }
 
-  next
+  rows.sort_and_gather(listing, edit keys, splits)
+  Rows { models, versions, batteries, free_mbs, local_hours } = take rows
+  keys.truncate(models.size)
+  fleet = Fleet { numbers: keys, models, versions, batteries, free_mbs, local_hours }
+
+  // If most entries were repeats, a copy gives back the room that they would have taken.
+  if fleet.size() < phones.size / 2 { copy fleet } else { fleet }
 }
 
-// Adds the phones of the key at `start` and any that tie with it, and returns where they end. All
-// the entries for one number tie, so this is where repeats are found.
-fn Rows.gather_tied(edit self, phones: [Phone], edit keys: [u64], start: Size) -> Size {
-  layout = @layout
-  var end = start + 1
-  while end < keys.size and layout.is_tie(keys[start], keys[end]) { end += 1 }
-
-  keys[start..end].sort_by_int(key => Int(i128(phone_of(key, layout, phones).number) - (1 << 63)))
-
-  var last = phone_of(keys[start], layout, phones)
-  @add(last, edit keys)
-  for next in start + 1..end {
-    phone = phone_of(keys[next], layout, phones)
-    if phone.number != last.number {
-      @add(phone, edit keys)
-    } else if phone != last {
-      fail ConflictingEntries { number: phone.number }
-    }
-
-    last = phone
-  }
-
-  end
-}
-
-inline fn phone_of(key: u64, layout: KeyLayout, phones: [Phone]) -> Phone {
-  phones.get(layout.position(key)) else panic("a key holds a position in the list")
-}
-
-inline fn Rows.add(edit self, phone: Phone, edit numbers: [u64]) {
-  row = @size
-  numbers[row] = phone.number
-  @models[row] = phone.model
-  @versions[row] = phone.version
-  @batteries[row] = phone.battery
-  @free_mbs[row] = phone.free_mb
-  @local_hours[row] = phone.local_hour
-  @size = row + 1
-}
-
-fn Rows.into_fleet(take self, take numbers: List<u64>) -> Fleet {
-  Rows { size, models, versions, batteries, free_mbs, local_hours, .. } = take self
-  Fleet {
-    numbers: cut_to(size, numbers),
-    models: cut_to(size, models),
-    versions: cut_to(size, versions),
-    batteries: cut_to(size, batteries),
-    free_mbs: cut_to(size, free_mbs),
-    local_hours: cut_to(size, local_hours),
-  }
-}
-
-fn cut_to<T: Plain>(size: Size, take column: List<T>) -> List<T> {
-  is_mostly_unused = size < column.size / 2
-  column.truncate(size)
-  if is_mostly_unused { column.shrink_to_fit() }
+fn with_room<T>(count: Size) -> List<T> {
+  var column = List<T>()
+  column.reserve_exact(count)
   column
+}
+
+// Other cores sort the higher keys while this one gathers the lower ones. They don't help to
+// gather, because moving the phones to their caches and the columns back costs more than it saves.
+fn Rows.sort_and_gather(edit self, listing: Listing, edit keys: [u64], splits: Size)
+    fails ConflictingEntries {
+  if splits == 0 {
+    size = listing.sort(edit keys)
+    @add_run(listing, edit keys, Run { start: 0, size })
+    return
+  }
+
+  middle = sort_keys.split(edit keys, listing.layout)
+  (_, runs) = keys.edit_split(
+    middle,
+    (edit lower, edit higher) => parallel.both_complete(
+      () => @sort_and_gather(listing, edit lower, splits - 1),
+      () => listing.sort_in_runs(edit higher, middle, splits - 1),
+    ),
+  )
+
+  for run in runs { @add_run(listing, edit keys, run) }
+}
+
+fn Rows.add_run(edit self, listing: Listing, edit keys: [u64], run: Run) {
+  start = @models.size
+  end = start + run.size
+  if run.start < start or run.start + run.size > keys.size {
+    panic("a run is among the keys that haven't been used")
+  }
+
+  // Growing a run at a time leaves the new rows in the cache, ready to be written.
+  @models.grow_to(end, 0)
+  @versions.grow_to(end, 0)
+  @batteries.grow_to(end, 0)
+  @free_mbs.grow_to(end, 0)
+  @local_hours.grow_to(end, 0)
+  gather(
+    listing,
+    edit keys[start..run.start + run.size],
+    edit @models[start..end],
+    edit @versions[start..end],
+    edit @batteries[start..end],
+    edit @free_mbs[start..end],
+    edit @local_hours[start..end],
+  )
+}
+
+// The keys to read are at the end of `keys`, and their phones' numbers are written from its start.
+fn gather(
+  listing: Listing,
+  edit keys: [u64],
+  edit models: [Model],
+  edit versions: [u32],
+  edit batteries: [Percent],
+  edit free_mbs: [u32],
+  edit local_hours: [Hour],
+) {
+  require keys.size >= models.size, versions.size == models.size, batteries.size == models.size
+  require free_mbs.size == models.size, local_hours.size == models.size
+
+  hint.no_inline()  // The loop needs every register.
+
+  gap = keys.size - models.size
+  for row in 0..models.size {
+    keys.prefetch(gap + row + keys_ahead)
+    if keys.get(gap + row + phones_ahead) is some(later) { listing.prefetch(later) }
+
+    phone = listing.phone(keys[gap + row])
+    keys[row] = phone.number
+    models[row] = phone.model
+    versions[row] = phone.version
+    batteries[row] = phone.battery
+    free_mbs[row] = phone.free_mb
+    local_hours[row] = phone.local_hour
+  }
 }

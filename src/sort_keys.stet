@@ -1,7 +1,11 @@
 // Puts a list of phones in order by sorting a key of 8 bytes for each, which vector code does
 // several times faster than it could move the phones.
 
+import masks
 import cpu/simd512
+import sorted/numbers as vector_sort { sort_u64s }
+
+const sample_size = 256
 
 // A key has a phone's position in the list in its low bits. Above that is as much of its number as
 // fits, starting after the leading bits that all the numbers share.
@@ -26,15 +30,61 @@ pub inline fn KeyLayout.is_tie(self, a: u64, b: u64) -> Bool { a ^ b <= @positio
 
 // Replaces each number with its key.
 pub simd fn make_keys(edit numbers: [u64]) -> KeyLayout {
-  require numbers.size > 0
-
   simd512.enable()
 
-  var varying: u64 = 0
-  for number in numbers { varying |= number ^ numbers[0] }
+  var in_any: u64 = 0, in_all = u64.max_value()
+  for number in numbers {
+    in_any |= number
+    in_all &= number
+  }
 
-  layout = KeyLayout(numbers.size, varying)
+  layout = KeyLayout(numbers.size, in_any ^ in_all)
   for position in 0..numbers.size { numbers[position] = layout.key(numbers[position], position) }
 
   layout
+}
+
+// Moves about half of the keys to the front, and returns how many. They're lower than the rest, and
+// none ties with one of the rest.
+pub fn split(edit keys: [u64], layout: KeyLayout) -> Size {
+  claim result <= keys.size
+
+  count = min(keys.size, sample_size)
+  var sample = List.filled_by(count, i => keys[i * max(keys.size / sample_size, 1)])
+  sort_u64s(edit sample)
+  median = sample.get(count / 2) else return 0
+  pivot = median & ~layout.position_mask
+
+  // Every key is swapped, since a branch here couldn't be predicted.
+  var middle: Size = 0
+  for i in 0..keys.size {
+    key = keys[i]
+    keys[i] = keys[middle]
+    keys[middle] = key
+    middle += Int(key < pivot)
+  }
+
+  middle
+}
+
+// Returns the index of each key that ties with the one before it.
+pub simd fn find_ties(keys: [u64], layout: KeyLayout) -> List<Size> {
+  simd512.enable()
+
+  var ties = List<Size>(), start: Size = 1
+  while start + 64 <= keys.size {
+    var tied = masks.bitmask_x64(lane => layout.is_tie(keys[start + lane - 1], keys[start + lane]))
+    while tied != 0 {
+      ties.push(start + masks.first_set_bit(tied))
+      tied = masks.clear_first_set_bit(tied)
+    }
+
+    start += 64
+  }
+
+  for i in start..keys.size {
+    if layout.is_tie(keys[i - 1], keys[i]) { ties.push(i) }
+  }
+
+  ties
 }

@@ -1,0 +1,80 @@
+// Sorts the keys of a caller's list, looking at the phones only where keys tie.
+
+import parallel
+import sorted/numbers { sort_u64s }
+import ./fleet { ConflictingEntries, Phone }
+import ./sort_keys { KeyLayout }
+
+// The phones as the caller listed them, and how to find one from its key.
+pub data Listing { phones: [Phone], layout: KeyLayout }
+
+// A range of keys that are in order of number, with one for each number.
+pub data Run { start: Size, size: Size }
+
+pub inline fn Listing.phone(self, key: u64) -> Phone {
+  @phones.get(@layout.position(key)) else panic("a key holds a position in the list")
+}
+
+pub inline fn Listing.prefetch(self, key: u64) { @phones.prefetch(@layout.position(key)) }
+
+// Sorts on several cores, and returns the runs in order, counting from `start`. There's a gap after
+// each run that had repeats.
+pub fn Listing.sort_in_runs(self, edit keys: [u64], start: Size, splits: Size) -> List<Run>
+    fails ConflictingEntries {
+  if splits == 0 { return [Run { start, size: @sort(edit keys) }] }
+
+  // If both halves have conflicts, the call fails with the first's, which is the lower.
+  middle = sort_keys.split(edit keys, @layout)
+  (first, second) = keys.edit_split(
+    middle,
+    (edit lower, edit higher) => parallel.both_complete(
+      () => @sort_in_runs(edit lower, start, splits - 1),
+      () => @sort_in_runs(edit higher, start + middle, splits - 1),
+    ),
+  )
+
+  first + second
+}
+
+// Leaves one key for each number at the front, in order of number, and returns how many there are.
+// Any key that ties with one of `keys` has to be among them.
+pub fn Listing.sort(self, edit keys: [u64]) -> Size fails ConflictingEntries {
+  sort_u64s(edit keys)
+  ties = sort_keys.find_ties(keys, @layout)
+  for i in ties {
+    @prefetch(keys[i - 1])
+    @prefetch(keys[i])
+  }
+
+  @break_ties(edit keys, ties)
+  remove_at(edit keys, @find_repeats(keys, ties))
+}
+
+fn Listing.break_ties(self, edit keys: [u64], ties: [Size]) {
+  var first = 0
+  for last, i in ties {
+    if ties.get(last + 1) == i + 1 { continue }
+    keys[ties[first] - 1..i + 1].sort_by_int(key => Int(i128(@phone(key).number) - (1 << 63)))
+    first = last + 1
+  }
+}
+
+// Returns the index of each key whose entry is the same as the one before it.
+fn Listing.find_repeats(self, keys: [u64], ties: [Size]) -> List<Size> fails ConflictingEntries {
+  ties.filter(i => {
+    (earlier, later) = (@phone(keys[i - 1]), @phone(keys[i]))
+    if earlier.number != later.number { return false }
+    if earlier != later { fail ConflictingEntries { number: later.number } }
+    true
+  })
+}
+
+// Closes up the keys that aren't at these rising indexes, and returns how many there are.
+fn remove_at(edit keys: [u64], indexes: [Size]) -> Size {
+  for removed, i in indexes {
+    end = indexes.get(removed + 1) else keys.size
+    keys.copy_items(i + 1, i - removed, end - i - 1)
+  }
+
+  keys.size - indexes.size
+}
