@@ -19,6 +19,7 @@ pub data Pause { model: Model, successes: Total, failures: Total }
 pub type Total = i128 where 0 <= it <= 1 << 88
 
 type Totals { successes: Total = 0, failures: Total = 0 }
+type Tally { successes: u64 = 0, failures: u64 = 0 }
 
 pub spec fn successes_of(model: Model, reports: [Report]) -> Int {
   reports.sum(report => if report.model == model { Int(report.successes) } else { 0 })
@@ -58,6 +59,38 @@ fn FailureLimit.is_passed_by(self, totals: Totals) -> Bool {
 }
 
 fn add_up(reports: [Report]) -> Map<Model, Totals> {
+  claim holds_totals(result, reports)
+
+  if suits_table(reports.size) { add_up_in_table(reports) } else { add_up_in_map(reports) }
+}
+
+// Fewer reports might not repay clearing the table, and more could overflow it.
+fn suits_table(count: Size) -> Bool { 4096 <= count < 1 << 30 }
+
+// A table with a row for each model id needs no hashing, which is most of what a Map costs.
+fn add_up_in_table(reports: [Report]) -> Map<Model, Totals> {
+  require reports.size < 1 << 30
+  tested claim holds_totals(result, reports)
+
+  var tallies = List<Tally>()
+  for at, report in reports {
+    if report.model >= tallies.size { tallies.grow_to(Int(report.model) + 1, Tally {}) }
+    edit tally = tallies[report.model]
+    tally.successes += report.successes
+    tally.failures += report.failures
+  }
+
+  var by_model = Map<Model, Totals>()
+  for model, tally in tallies {
+    if tally != Tally {} {
+      by_model[u16(model)] = Totals { successes: tally.successes, failures: tally.failures }
+    }
+  }
+
+  by_model
+}
+
+fn add_up_in_map(reports: [Report]) -> Map<Model, Totals> {
   claim holds_totals(result, reports)
 
   var by_model = Map<Model, Totals>()

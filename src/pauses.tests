@@ -43,3 +43,10 @@ test "totals whose products don't fit in 64 bits are still judged exactly" {
   expect find_pauses(reports, FailureLimit { min_failures: 1, max_rate: 5000 }).size == 0
   expect find_pauses(reports, FailureLimit { min_failures: 1, max_rate: 4999 }).size == 1
 }
+
+test "the table adds up to the same totals as the Map" (reports: List<Report>) {
+  twice = reports + reports
+  var expected = add_up_in_map(twice)
+  expected.retain((_, totals) => totals != Totals {})
+  expect add_up_in_table(twice) == expected
+}

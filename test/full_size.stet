@@ -38,7 +38,8 @@ fn compare(size: Size, edit seen: Set<Outcome>) {
   var rng = random.new(size)
   phones = samples.phones(edit rng, size)
   plan = samples.plan(edit rng)
-  reports = samples.reports(edit rng)
+  var reports = samples.reports(edit rng)
+  if size % 2 == 1 { reports = reports.repeat(1 + size % 1000) }  // Enough to need the table.
   expected = plain.outcomes(phones, plan, reports)
   seen.extend(expected)
 
