@@ -129,7 +129,7 @@ test "each phone is in the list for its own outcome, and no other" (seed: u32, s
 }
 
 test "every ready phone is listed, at the edges of a block" {
-  size = each(0, 1, 63, 64, 65, 128, 129)
+  size = each(0, 1, 63, 64, 65, 128, 129, 255, 256, 257)
   fleet = Fleet(List.filled_by(size, i => Phone { ..ready, number: u64(i) }))
   expect decide(fleet, night_plan, []).to_update() == fleet.numbers
   expect decide(fleet, night_plan, failing).to_update() == []

@@ -3,6 +3,7 @@
 import ./fleet { Fleet }
 import ./pauses { Model, Pause, Report, fails_too_often, find_pauses }
 import ./plan { Outcome, Plan, outcome_for }
+import ./selection
 import ./vectors
 
 // The phone `numbers[i]` has the outcome `outcomes[i]`. The numbers are borrowed from the fleet.
@@ -47,7 +48,7 @@ pub fn Decision.phones_with(self, outcome: Outcome) -> List<u64> {
   claim every number in result { @numbers.has(number) }
   claim result.size == @outcomes.count(each => each == outcome)
 
-  vectors.select(@numbers, @outcomes, outcome)
+  selection.select(@numbers, @outcomes, outcome)
 }
 
 // Returns none if the phone isn't in the fleet.

@@ -1,6 +1,5 @@
 // The vector code, which decides many phones at a time.
 
-import masks
 import cpu/simd
 import cpu/simd512
 import ./fleet { Fleet }
@@ -78,63 +77,4 @@ inline fn to_outcome(code: u8) -> Outcome {
     5 => :outside_hours
     else => :update
   }
-}
-
-// Returns the numbers whose outcome is the wanted one. Visiting a mask's set bits avoids a branch
-// for each phone, which the scramble would make impossible to predict.
-pub simd fn select(numbers: [u64], found: [Outcome], wanted: Outcome) -> List<u64> {
-  require numbers.size == found.size
-
-  claim result == selected_before(found.size, numbers, found, wanted)
-
-  var selected = List<u64>(), start: Size = 0
-  while start + 64 <= found.size {
-    invariant selected == selected_before(start, numbers, found, wanted)
-
-    spec var done = 0
-    var matches = masks.bitmask_x64(lane => found[start + lane] == wanted)
-    while matches != 0 {
-      invariant 0 <= done <= 64
-        and selected == selected_before(start + done, numbers, found, wanted)
-      invariant every lane in 0..64 {
-        has_bit(matches, lane) == (lane >= done and found[start + lane] == wanted)
-      }
-
-      first = masks.first_set_bit(matches)
-      proof skip_unwanted(start + done, start + first, numbers, found, wanted)
-      spec done = first + 1
-      selected.push(numbers[start + first])
-      matches = masks.clear_first_set_bit(matches)
-    }
-
-    proof skip_unwanted(start + done, start + 64, numbers, found, wanted)
-    start += 64
-  }
-
-  for row in start..found.size {
-    invariant selected == selected_before(row, numbers, found, wanted)
-
-    if found[row] == wanted { selected.push(numbers[row]) }
-  }
-
-  selected
-}
-
-// What a plain loop would have selected from the rows before `end`.
-pub spec fn selected_before(end: Int, numbers: [u64], found: [Outcome], wanted: Outcome) -> [u64] {
-  claim if 0 <= end <= found.size and numbers.size == found.size {
-    result.size == found[..end].count(each => each == wanted)
-  }
-
-  if end <= 0 or end > numbers.size or end > found.size { return [] }
-  earlier = selected_before(end - 1, numbers, found, wanted)
-  if found[end - 1] == wanted { earlier + [numbers[end - 1]] } else { earlier }
-}
-
-proof fn skip_unwanted(from: Int, to: Int, numbers: [u64], found: [Outcome], wanted: Outcome) {
-  require 0 <= from <= to <= found.size, numbers.size == found.size
-  require every row in from..to { found[row] != wanted }
-  claim selected_before(to, numbers, found, wanted) == selected_before(from, numbers, found, wanted)
-
-  if from < to { skip_unwanted(from, to - 1, numbers, found, wanted) }
 }
