@@ -47,6 +47,14 @@ test "a pause stops its own model and no other" {
   expect outcome(Phone { ..ready, model: each(u16(6), 8, 39) }, night_plan, failing) == :update
 }
 
+test "any number of models can be paused" {
+  phones = List.filled_by(8, i => Phone { ..ready, number: u64(i), model: u16(i) })
+  reports = List.filled_by(each(0..=8), i => Report { ..failing[0], model: u16(7 - i) })
+  fleet = Fleet(phones)
+  expect decide(fleet, night_plan, reports).phones_with(:model_paused)
+    == fleet.numbers.last_items(reports.size)
+}
+
 test "the first reason that applies is given" {
   unfit = Phone { ..ready, battery: 0, free_mb: 0, local_hour: 12 }
   nobody = Plan { ..night_plan, share: 0 }

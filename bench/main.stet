@@ -1,10 +1,10 @@
-// Times each stage on 200,000 phones, beside the plain version.
+// Times each stage on 200,000 phones, beside the plain version, and then some unusual lists.
 
 import random
-import rollout { FailureLimit, Fleet, Hours, Plan, decide }
+import rollout { FailureLimit, Fleet, Hours, Outcome, Phone, Plan, Report, decide }
 import extra/timing
 import /test/plain
-import /test/samples
+import /test/samples { Numbering }
 
 fn main() {
   var rng = random.new(1)
@@ -24,6 +24,31 @@ fn main() {
   })
 
   Console.print(timings.comparison_text("plain"))
+
+  lists = Numbering.all.map(numbering => without_conflicts(edit rng, numbering))
+  unusual = timing.run((edit bench) => {
+    for size in [5, 100, 5000] {
+      bench.time("a round of {size}", plans, plan => round(shuffled[..size], plan, reports))
+    }
+
+    for i, numbering in Numbering.all {
+      bench.time("Fleet, {numbering.name}", plans, _ => Fleet(lists[i]).size())
+    }
+  })
+
+  Console.print(unusual.text())
+}
+
+fn without_conflicts(edit rng: random.Rng, numbering: Numbering) -> List<Phone> {
+  var listed = samples.listing(edit rng, numbering, 200_000)
+  rng.shuffle(edit listed)
+  listed.map(phone => Phone { ..listed[0], number: phone.number })
+}
+
+fn round(phones: [Phone], plan: Plan, reports: [Report]) -> List<List<u64>> {
+  fleet = Fleet(phones)
+  decision = decide(fleet, plan, reports)
+  Outcome.all.map(outcome => decision.phones_with(outcome))
 }
 
 // Every outcome is common among the sample phones under this plan.

@@ -43,7 +43,25 @@ pub simd fn outcomes(fleet: Fleet, plan: Plan, pauses: [Pause]) -> List<Outcome>
   simd.enable_gathers()
   simd512.enable()
 
+  if pauses.is_empty() { return outcomes_by(fleet, plan, _ => false) }
+
+  // A few comparisons cost less than looking each model up. Spare ones repeat the last pause.
+  if pauses.size <= 4 {
+    last = pauses.size - 1
+    (a, b) = (pauses[0].model, pauses[min(1, last)].model)
+    (c, d) = (pauses[min(2, last)].model, pauses[last].model)
+    return outcomes_by(fleet, plan, id => (id == a) | (id == b) | (id == c) | (id == d))
+  }
+
   paused = ModelSet.of(pauses)
+  outcomes_by(fleet, plan, model => paused.has(model))
+}
+
+inline fn outcomes_by(
+  fleet: Fleet,
+  plan: Plan,
+  is_paused: pure fn(Model) -> Bool,
+) -> List<Outcome> {
   cutoff = line.cutoff(plan.share)
 
   // Counting from the first hour, in bytes that wrap, leaves no special case for midnight.
@@ -58,7 +76,7 @@ pub simd fn outcomes(fleet: Fleet, plan: Plan, pauses: [Pause]) -> List<Outcome>
     code = if fleet.free_mbs[row] < plan.min_free_mb { 4 } else { code }
     code = if fleet.batteries[row] < plan.min_battery { 3 } else { code }
     code = if line.ticket(fleet.numbers[row], plan.seed) >= cutoff { 2 } else { code }
-    code = if paused.has(fleet.models[row]) { 1 } else { code }
+    code = if is_paused(fleet.models[row]) { 1 } else { code }
     code = if fleet.versions[row] >= plan.version { 0 } else { code }
     found[row] = to_outcome(code)
   }
