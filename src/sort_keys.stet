@@ -7,20 +7,28 @@ import sorted/numbers as vector_sort { sort_u64s }
 
 const sample_size = 256
 
-// A key has a phone's position in the list in its low bits. Above that is as much of its number as
-// fits, starting after the leading bits that all the numbers share.
-pub type KeyLayout { shared_bits: Int where 0 <= it < 64, position_mask: u64 where it < 1 << 62 }
+// A key has a phone's position in the list in its low bits. Above that is how far its number is
+// from the lowest, shifted up as far as the highest allows, and cut short if it doesn't fit.
+pub type KeyLayout {
+  lowest: u64,
+  shift: Int where 0 <= it < 64,
+  position_mask: u64 where it < 1 << 62,
+}
 
-// `varying` has each bit set in which any two of the numbers differ.
-pub fn KeyLayout.new(count: Size, varying: u64) -> KeyLayout {
+fn KeyLayout.new(count: Size, lowest: u64, highest: u64) -> KeyLayout {
+  require lowest <= highest
+
   KeyLayout {
-    shared_bits: (varying | 1).leading_zeros(),
+    lowest,
+    shift: max(highest - lowest, 1).leading_zeros(),
     position_mask: (u64(1) << u64(count).bit_width()) - 1,
   }
 }
 
-pub inline fn KeyLayout.key(self, number: u64, position: Size) -> u64 {
-  ((number <<% @shared_bits) & ~@position_mask) | u64(position)
+inline fn KeyLayout.key(self, number: u64, position: Size) -> u64 {
+  proved require number >= @lowest
+
+  (((number - @lowest) <<% @shift) & ~@position_mask) | u64(position)
 }
 
 pub inline fn KeyLayout.position(self, key: u64) -> Int { Int(key & @position_mask) }
@@ -32,13 +40,14 @@ pub inline fn KeyLayout.is_tie(self, a: u64, b: u64) -> Bool { a ^ b <= @positio
 pub simd fn make_keys(edit numbers: [u64]) -> KeyLayout {
   simd512.enable()
 
-  var in_any: u64 = 0, in_all = u64.max_value()
+  var lowest = numbers.first() else 0
+  var highest = lowest
   for number in numbers {
-    in_any |= number
-    in_all &= number
+    lowest = min(lowest, number)
+    highest = max(highest, number)
   }
 
-  layout = KeyLayout(numbers.size, in_any ^ in_all)
+  layout = KeyLayout(numbers.size, lowest, highest)
   for position in 0..numbers.size { numbers[position] = layout.key(numbers[position], position) }
 
   layout
