@@ -4,6 +4,7 @@ part gather
 
 import hint
 import parallel
+import cpu/simd512
 import ./listing { Listing, Run }
 import ./pauses { Model }
 import ./sort_keys
@@ -48,8 +49,8 @@ pub type Fleet {
   }
 
 // Identical entries count as one phone. If entries disagree, this fails with the lowest such
-// number, since keeping either one would make the outcome depend on the list's order. It's several
-// times faster if the list is already in order of number.
+// number, since keeping either one would make the outcome depend on the list's order. It's about
+// twice as fast if the list is already in order of number.
 pub fn Fleet.new(phones: [Phone]) -> Fleet fails ConflictingEntries {
   tested claim fails == phones.any(a => phones.any(b => a.number == b.number and a != b))
   tested claim if succeeds {

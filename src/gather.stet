@@ -20,6 +20,10 @@ type Rows {
   free_mbs: List<u32>,
   local_hours: List<Hour>,
 }
+  claim @versions.size == @models.size
+    and @batteries.size == @models.size
+    and @free_mbs.size == @models.size
+    and @local_hours.size == @models.size
 
 fn splits_for(count: Size) -> Size { u64(count / run_size).bit_width() }
 
@@ -45,6 +49,8 @@ fn sort_into_columns(phones: [Phone], splits: Size) -> Fleet {
 }
 
 fn with_room<T>(count: Size) -> List<T> {
+  claim result.is_empty()
+
   var column = List<T>()
   column.reserve_exact(count)
   column
@@ -52,8 +58,13 @@ fn with_room<T>(count: Size) -> List<T> {
 
 // Other cores sort the higher keys while this one gathers the lower ones. They don't help to
 // gather, because moving the phones to their caches and the columns back costs more than it saves.
+// allow(deep-input): There are fewer splits than a list's size has bits.
 fn Rows.sort_and_gather(edit self, listing: Listing, edit keys: [u64], splits: Size)
     fails ConflictingEntries {
+  require @models.is_empty()
+  claim if succeeds { rise_up_to(@models.size, keys) }
+  decreases splits
+
   if splits == 0 {
     size = listing.sort(edit keys)
     @add_run(listing, edit keys, Run { start: 0, size })
@@ -65,14 +76,17 @@ fn Rows.sort_and_gather(edit self, listing: Listing, edit keys: [u64], splits: S
     middle,
     (edit lower, edit higher) => parallel.both_complete(
       () => @sort_and_gather(listing, edit lower, splits - 1),
-      () => listing.sort_in_runs(edit higher, middle, splits - 1),
+      () => listing.sort_in_runs(edit higher, splits - 1),
     ),
   )
 
-  for run in runs { @add_run(listing, edit keys, run) }
+  for run in runs { @add_run(listing, edit keys, run.after(middle)) }
 }
 
 fn Rows.add_run(edit self, listing: Listing, edit keys: [u64], run: Run) {
+  proved require rise_up_to(@models.size, keys)
+  claim rise_up_to(@models.size, keys)
+
   start = @models.size
   end = start + run.size
   if run.start < start or run.start + run.size > keys.size {
@@ -94,6 +108,30 @@ fn Rows.add_run(edit self, listing: Listing, edit keys: [u64], run: Run) {
     edit @free_mbs[start..end],
     edit @local_hours[start..end],
   )
+
+  // The sort isn't proved, and every law about a Fleet relies on its order.
+  if not rise_from(max(start, 1), keys[..end]) { panic("the sort leaves the numbers rising") }
+}
+
+spec fn rise_up_to(end: Int, numbers: [u64]) -> Bool {
+  end <= numbers.size and every later in 0..end {
+    every earlier in 0..later { numbers[earlier] < numbers[later] }
+  }
+}
+
+simd fn rise_from(start: Size, numbers: [u64]) -> Bool {
+  require start > 0
+  claim if result and rise_up_to(min(start, numbers.size), numbers) {
+    rise_up_to(numbers.size, numbers)
+  }
+
+  simd512.enable()
+
+  for i in start..numbers.size {
+    if numbers[i - 1] >= numbers[i] { return false }
+  }
+
+  true
 }
 
 // The keys to read are at the end of `keys`, and their phones' numbers are written from its start.

@@ -3,7 +3,7 @@
 import parallel
 import sorted/numbers { sort_u64s }
 import ./fleet { ConflictingEntries, Phone }
-import ./sort_keys { KeyLayout }
+import ./sort_keys { KeyLayout, are_rising_indexes }
 
 // The phones as the caller listed them, and how to find one from its key.
 pub data Listing { phones: [Phone], layout: KeyLayout }
@@ -11,29 +11,36 @@ pub data Listing { phones: [Phone], layout: KeyLayout }
 // A range of keys that are in order of number, with one for each number.
 pub data Run { start: Size, size: Size }
 
+// The same run, in a list that has `count` more keys before it.
+pub fn Run.after(self, count: Size) -> Run {
+  Run { ..self, start: Size.of(@start + count) else panic("a run is inside its list") }
+}
+
 pub inline fn Listing.phone(self, key: u64) -> Phone {
   @phones.get(@layout.position(key)) else panic("a key holds a position in the list")
 }
 
 pub inline fn Listing.prefetch(self, key: u64) { @phones.prefetch(@layout.position(key)) }
 
-// Sorts on several cores, and returns the runs in order, counting from `start`. There's a gap after
-// each run that had repeats.
-pub fn Listing.sort_in_runs(self, edit keys: [u64], start: Size, splits: Size) -> List<Run>
+// Sorts on several cores, and returns the runs in order. There's a gap after each that had repeats.
+// allow(deep-input): There are fewer splits than a list's size has bits.
+pub fn Listing.sort_in_runs(self, edit keys: [u64], splits: Size) -> List<Run>
     fails ConflictingEntries {
-  if splits == 0 { return [Run { start, size: @sort(edit keys) }] }
+  decreases splits
+
+  if splits == 0 { return [Run { start: 0, size: @sort(edit keys) }] }
 
   // If both halves have conflicts, the call fails with the first's, which is the lower.
   middle = sort_keys.split(edit keys, @layout)
   (first, second) = keys.edit_split(
     middle,
     (edit lower, edit higher) => parallel.both_complete(
-      () => @sort_in_runs(edit lower, start, splits - 1),
-      () => @sort_in_runs(edit higher, start + middle, splits - 1),
+      () => @sort_in_runs(edit lower, splits - 1),
+      () => @sort_in_runs(edit higher, splits - 1),
     ),
   )
 
-  first + second
+  first + second.map(run => run.after(middle))
 }
 
 // Leaves one key for each number at the front, in order of number, and returns how many there are.
@@ -51,6 +58,8 @@ pub fn Listing.sort(self, edit keys: [u64]) -> Size fails ConflictingEntries {
 }
 
 fn Listing.break_ties(self, edit keys: [u64], ties: [Size]) {
+  proved require are_rising_indexes(ties, keys.size)
+
   var first = 0
   for last, i in ties {
     if ties.get(last + 1) == i + 1 { continue }
@@ -61,17 +70,27 @@ fn Listing.break_ties(self, edit keys: [u64], ties: [Size]) {
 
 // Returns the index of each key whose entry is the same as the one before it.
 fn Listing.find_repeats(self, keys: [u64], ties: [Size]) -> List<Size> fails ConflictingEntries {
-  ties.filter(i => {
+  proved require are_rising_indexes(ties, keys.size)
+  claim if succeeds { are_rising_indexes(result, keys.size) }
+
+  var repeats = List<Size>()
+  for i in ties {
     (earlier, later) = (@phone(keys[i - 1]), @phone(keys[i]))
-    if earlier.number != later.number { return false }
+    if earlier.number != later.number { continue }
     if earlier != later { fail ConflictingEntries { number: later.number } }
-    true
-  })
+    repeats.push(i)
+  }
+
+  repeats
 }
 
 // Closes up the keys that aren't at these rising indexes, and returns how many there are.
 fn remove_at(edit keys: [u64], indexes: [Size]) -> Size {
+  proved require are_rising_indexes(indexes, keys.size)
+
   for removed, i in indexes {
+    invariant removed == 0 or removed <= indexes[removed - 1]
+
     end = indexes.get(removed + 1) else keys.size
     keys.copy_items(i + 1, i - removed, end - i - 1)
   }

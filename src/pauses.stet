@@ -70,10 +70,13 @@ fn suits_table(count: Size) -> Bool { 4096 <= count < 1 << 30 }
 // A table with a row for each model id needs no hashing, which is most of what a Map costs.
 fn add_up_in_table(reports: [Report]) -> Map<Model, Totals> {
   require reports.size < 1 << 30
-  tested claim holds_totals(result, reports)
+  claim holds_totals(result, reports)
 
   var tallies = List<Tally>()
   for at, report in reports {
+    invariant holds_tallies(tallies, reports[..at])
+    invariant every tally in tallies { max(tally.successes, tally.failures) <= at * (1 << 32) }
+
     if report.model >= tallies.size { tallies.grow_to(Int(report.model) + 1, Tally {}) }
     edit tally = tallies[report.model]
     tally.successes += report.successes
@@ -82,6 +85,12 @@ fn add_up_in_table(reports: [Report]) -> Map<Model, Totals> {
 
   var by_model = Map<Model, Totals>()
   for model, tally in tallies {
+    invariant every each: Model {
+      totals = by_model.get(each) else Totals {}
+      copied = if each < model { tallies[each] } else { Tally {} }
+      totals.successes == copied.successes and totals.failures == copied.failures
+    }
+
     if tally != Tally {} {
       by_model[u16(model)] = Totals { successes: tally.successes, failures: tally.failures }
     }
@@ -113,5 +122,13 @@ spec fn holds_totals(by_model: Map<Model, Totals>, reports: [Report]) -> Bool {
     totals = by_model.get(model) else Totals {}
     totals.successes == successes_of(model, reports)
       and totals.failures == failures_of(model, reports)
+  }
+}
+
+spec fn holds_tallies(tallies: [Tally], reports: [Report]) -> Bool {
+  every model: Model {
+    tally = tallies.get(model) else Tally {}
+    tally.successes == successes_of(model, reports)
+      and tally.failures == failures_of(model, reports)
   }
 }

@@ -78,12 +78,21 @@ pub fn split(edit keys: [u64], layout: KeyLayout) -> Size {
 
 // Returns the index of each key that ties with the one before it.
 pub simd fn find_ties(keys: [u64], layout: KeyLayout) -> List<Size> {
+  claim are_rising_indexes(result, keys.size)
+
   simd512.enable()
 
   var ties = List<Size>(), start: Size = 1
   while start + 64 <= keys.size {
+    invariant are_rising_indexes(ties, start)
+
+    spec var done = 0
     var tied = masks.bitmask_x64(lane => layout.is_tie(keys[start + lane - 1], keys[start + lane]))
     while tied != 0 {
+      invariant 0 <= done <= 64 and are_rising_indexes(ties, start + done)
+      invariant every lane in 0..done { not has_bit(tied, lane) }
+
+      spec done = masks.first_set_bit(tied) + 1
       ties.push(start + masks.first_set_bit(tied))
       tied = masks.clear_first_set_bit(tied)
     }
@@ -96,4 +105,11 @@ pub simd fn find_ties(keys: [u64], layout: KeyLayout) -> List<Size> {
   }
 
   ties
+}
+
+// None of them is 0, so each has a key before it.
+pub spec fn are_rising_indexes(indexes: [Size], end: Int) -> Bool {
+  every later, index in indexes {
+    0 < index < end and every earlier in 0..later { indexes[earlier] < index }
+  }
 }
