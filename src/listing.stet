@@ -89,8 +89,6 @@ fn remove_at(edit keys: [u64], indexes: [Size]) -> Size {
   proved require are_rising_indexes(indexes, keys.size)
 
   for removed, i in indexes {
-    invariant removed == 0 or removed <= indexes[removed - 1]
-
     end = indexes.get(removed + 1) else keys.size
     keys.copy_items(i + 1, i - removed, end - i - 1)
   }

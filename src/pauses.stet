@@ -75,6 +75,8 @@ fn add_up_in_table(reports: [Report]) -> Map<Model, Totals> {
   var tallies = List<Tally>()
   for at, report in reports {
     invariant holds_tallies(tallies, reports[..at])
+
+    // This is why no tally can overflow.
     invariant every tally in tallies { max(tally.successes, tally.failures) <= at * (1 << 32) }
 
     if report.model >= tallies.size { tallies.grow_to(Int(report.model) + 1, Tally {}) }
