@@ -5,7 +5,7 @@ part gather
 import hint
 import parallel
 import cpu/simd512
-import ./listing { Listing, Run }
+import ./listing { BadKeys, Listing, Run }
 import ./pauses { Model }
 import ./sort_keys
 
@@ -62,7 +62,25 @@ pub fn Fleet.new(phones: [Phone]) -> Fleet fails ConflictingEntries {
   }
 
   if is_in_order(phones) { return to_columns(phones) }
-  sort_into_columns(phones, splits_for(phones.size))
+
+  // The plain sort is only needed if the fast one fails a check on itself.
+  sort_into_columns(phones) catch e {
+    if e is ConflictingEntries(conflict) { fail conflict }
+    sort_plainly(phones)
+  }
+}
+
+fn sort_plainly(phones: [Phone]) -> Fleet {
+  var sorted = copy phones
+  sorted.sort_by_int(phone => Int(i128(phone.number) - (1 << 63)))
+  sorted.dedup()
+  for i in 1..sorted.size {
+    if sorted[i - 1].number == sorted[i].number {
+      fail ConflictingEntries { number: sorted[i].number }
+    }
+  }
+
+  to_columns(sorted)
 }
 
 pub fn Fleet.size(self) -> Size { @numbers.size }

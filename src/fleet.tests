@@ -47,23 +47,34 @@ test "a fleet holds just the phones that were listed, or names a conflict" (phon
   expect phones.all(listed => kept.count(each => each == listed) == 1)
 }
 
-type Splits = Int where 0 <= it <= 4
-
 test "a fleet has the plain version's rows, however it's numbered and split" (
   seed: u32,
   numbering: Numbering,
   size: u8,
-  splits: Splits,
+  min_split_size: u8,
 ) {
   var rng = random.new(seed)
   listed = samples.listing(edit rng, numbering, size)
   expected = plain.rows(listed)
   if plain.lowest_conflict(expected) is some(lowest) {
     expect Fleet(listed) fails ConflictingEntries { number } and number == lowest
-    expect sort_into_columns(listed, splits) fails ConflictingEntries { number }
+    expect sort_into_columns(listed, min_split_size / 4) fails ConflictingEntries { number }
       and number == lowest
+    expect sort_plainly(listed) fails ConflictingEntries { number } and number == lowest
   } else {
     expect rows(Fleet(listed)) == expected
-    expect rows(sort_into_columns(listed, splits)) == expected
+    expect rows(sort_into_columns(listed, min_split_size / 4)) == expected
+    expect rows(sort_plainly(listed)) == expected
   }
+}
+
+// Through Fleet.new, giving up would only show as a slow answer.
+test "the fast sort answers a long list by itself" {
+  set_time_limit(120s)
+  var rng = random.new(1)
+  var listed = samples.company_phones(edit rng, 140_000)
+  expected = listed.map(each => each.number)
+  listed.append(rng.sample(listed, 20))
+  rng.shuffle(edit listed)
+  expect sort_into_columns(listed).numbers == expected
 }

@@ -2,9 +2,6 @@
 
 part of fleet
 
-// Keys are split in two until about this many are left, at most, for one core to sort.
-const run_size = 32_768
-
 // The list is read at random, so each phone is fetched this many rows before it's needed.
 const phones_ahead = 64
 
@@ -25,12 +22,9 @@ type Rows {
     and @free_mbs.size == @models.size
     and @local_hours.size == @models.size
 
-fn splits_for(count: Size) -> Size { u64(count / run_size).bit_width() }
-
-// The number of splits only affects the speed.
-fn sort_into_columns(phones: [Phone], splits: Size) -> Fleet {
+fn sort_into_columns(phones: [Phone], min_split_size: Size = 32_768) -> Fleet {
   var keys = phones.map(phone => phone.number)
-  listing = Listing { phones, layout: sort_keys.make_keys(edit keys) }
+  listing = Listing { phones, layout: sort_keys.make_keys(edit keys), min_split_size }
   var rows = Rows {
     models: with_room(phones.size),
     versions: with_room(phones.size),
@@ -39,7 +33,7 @@ fn sort_into_columns(phones: [Phone], splits: Size) -> Fleet {
     local_hours: with_room(phones.size),
   }
 
-  rows.sort_and_gather(listing, edit keys, splits)
+  rows.sort_and_gather(listing, edit keys)
   Rows { models, versions, batteries, free_mbs, local_hours } = take rows
   keys.truncate(models.size)
   fleet = Fleet { numbers: keys, models, versions, batteries, free_mbs, local_hours }
@@ -56,18 +50,49 @@ fn with_room<T>(count: Size) -> List<T> {
   column
 }
 
-// Other cores sort the higher keys while this one gathers the lower ones. They don't help to
-// gather, because moving the phones to their caches and the columns back costs more than it saves.
-// allow(deep-input): There are fewer splits than a list's size has bits.
-fn Rows.sort_and_gather(edit self, listing: Listing, edit keys: [u64], splits: Size)
-    fails ConflictingEntries {
+// This core gathers the lowest eighth of the keys while others sort the next eighth, quarter and
+// half. They don't help to gather, because moving the phones to their caches and the columns back
+// costs more than it saves.
+fn Rows.sort_and_gather(edit self, listing: Listing, edit keys: [u64]) {
   require @models.is_empty()
   claim if succeeds { rise_up_to(@models.size, keys) }
-  decreases splits
 
-  if splits == 0 {
-    size = listing.sort(edit keys)
-    @add_run(listing, edit keys, Run { start: 0, size })
+  @add_halves(
+    listing,
+    edit keys,
+    (edit half_rows, edit half) => half_rows.add_halves(
+      listing,
+      edit half,
+      (edit quarter_rows, edit quarter) => quarter_rows.add_halves(
+        listing,
+        edit quarter,
+        (edit rows, edit eighth) => rows.add_alone(listing, edit eighth),
+        (edit higher) => listing.sort_on_one(edit higher),
+      ),
+      (edit higher) => listing.sort_on_two(edit higher),
+    ),
+    (edit higher) => listing.sort_on_four(edit higher),
+  )
+}
+
+fn Rows.add_alone(edit self, listing: Listing, edit keys: [u64]) {
+  require @models.is_empty()
+  claim if succeeds { rise_up_to(@models.size, keys) }
+
+  for run in listing.sort_on_one(edit keys) { @add_run(listing, edit keys, run) }
+}
+
+inline fn Rows.add_halves(
+  edit self,
+  listing: Listing,
+  edit keys: [u64],
+  add_lower: pure fn(edit Rows, edit [u64]) fails ConflictingEntries | BadKeys,
+  sort_higher: pure fn(edit [u64]) -> List<Run> fails ConflictingEntries | BadKeys,
+) {
+  require @models.is_empty()
+
+  if keys.size < listing.min_split_size {
+    @add_alone(listing, edit keys)
     return
   }
 
@@ -75,8 +100,8 @@ fn Rows.sort_and_gather(edit self, listing: Listing, edit keys: [u64], splits: S
   (_, runs) = keys.edit_split(
     middle,
     (edit lower, edit higher) => parallel.both_complete(
-      () => @sort_and_gather(listing, edit lower, splits - 1),
-      () => listing.sort_in_runs(edit higher, splits - 1),
+      () => add_lower(edit self, edit lower),
+      () => sort_higher(edit higher),
     ),
   )
 
@@ -85,13 +110,11 @@ fn Rows.sort_and_gather(edit self, listing: Listing, edit keys: [u64], splits: S
 
 fn Rows.add_run(edit self, listing: Listing, edit keys: [u64], run: Run) {
   proved require rise_up_to(@models.size, keys)
-  claim rise_up_to(@models.size, keys)
+  claim if succeeds { rise_up_to(@models.size, keys) }
 
   start = @models.size
   end = start + run.size
-  if run.start < start or run.start + run.size > keys.size {
-    panic("a run is among the keys that haven't been used")
-  }
+  if run.start < start or run.start + run.size > keys.size { fail BadKeys {} }
 
   // Growing a run at a time leaves the new rows in the cache, ready to be written.
   @models.grow_to(end, 0)
@@ -110,7 +133,7 @@ fn Rows.add_run(edit self, listing: Listing, edit keys: [u64], run: Run) {
   )
 
   // The sort isn't proved, and every law about a Fleet relies on its order.
-  if not rise_from(max(start, 1), keys[..end]) { panic("the sort leaves the numbers rising") }
+  if not rise_from(max(start, 1), keys[..end]) { fail BadKeys {} }
 }
 
 spec fn rise_up_to(end: Int, numbers: [u64]) -> Bool {

@@ -6,37 +6,58 @@ import ./fleet { ConflictingEntries, Phone }
 import ./sort_keys { KeyLayout, are_rising_indexes }
 
 // The phones as the caller listed them, and how to find one from its key.
-pub data Listing { phones: [Phone], layout: KeyLayout }
+pub data Listing {
+  phones: [Phone],
+  layout: KeyLayout,
+  min_split_size: Size,  // Fewer keys than this are sorted on one core.
+}
+
+// Only a bug could cause this. It isn't a panic, because callers may be under `must not panic`.
+pub data BadKeys {}
 
 // A range of keys that are in order of number, with one for each number.
 pub data Run { start: Size, size: Size }
 
 // The same run, in a list that has `count` more keys before it.
 pub fn Run.after(self, count: Size) -> Run {
-  Run { ..self, start: Size.of(@start + count) else panic("a run is inside its list") }
+  Run { ..self, start: Size.of(@start + count) else fail BadKeys {} }
 }
 
 pub inline fn Listing.phone(self, key: u64) -> Phone {
-  @phones.get(@layout.position(key)) else panic("a key holds a position in the list")
+  @phones.get(@layout.position(key)) else fail BadKeys {}
 }
 
 pub inline fn Listing.prefetch(self, key: u64) { @phones.prefetch(@layout.position(key)) }
 
-// Sorts on several cores, and returns the runs in order. There's a gap after each that had repeats.
-// allow(deep-input): There are fewer splits than a list's size has bits.
-pub fn Listing.sort_in_runs(self, edit keys: [u64], splits: Size) -> List<Run>
-    fails ConflictingEntries {
-  decreases splits
+// These sort on up to four cores, two or one, and return the runs in order. There's a gap after
+// each run that had repeats. They aren't one recursive function, because a caller under
+// `must not panic` can't be released with a recursion that goes through a parallel call.
+pub fn Listing.sort_on_four(self, edit keys: [u64]) -> List<Run> {
+  @sort_halves(edit keys, (edit half) => @sort_on_two(edit half))
+}
 
-  if splits == 0 { return [Run { start: 0, size: @sort(edit keys) }] }
+pub fn Listing.sort_on_two(self, edit keys: [u64]) -> List<Run> {
+  @sort_halves(edit keys, (edit half) => @sort_on_one(edit half))
+}
+
+pub fn Listing.sort_on_one(self, edit keys: [u64]) -> List<Run> {
+  [Run { start: 0, size: @sort(edit keys) }]
+}
+
+fn Listing.sort_halves(
+  self,
+  edit keys: [u64],
+  sort_half: pure fn(edit [u64]) -> List<Run> fails ConflictingEntries | BadKeys,
+) -> List<Run> {
+  if keys.size < @min_split_size { return @sort_on_one(edit keys) }
 
   // If both halves have conflicts, the call fails with the first's, which is the lower.
   middle = sort_keys.split(edit keys, @layout)
   (first, second) = keys.edit_split(
     middle,
     (edit lower, edit higher) => parallel.both_complete(
-      () => @sort_in_runs(edit lower, splits - 1),
-      () => @sort_in_runs(edit higher, splits - 1),
+      () => sort_half(edit lower),
+      () => sort_half(edit higher),
     ),
   )
 
@@ -45,7 +66,7 @@ pub fn Listing.sort_in_runs(self, edit keys: [u64], splits: Size) -> List<Run>
 
 // Leaves one key for each number at the front, in order of number, and returns how many there are.
 // Any key that ties with one of `keys` has to be among them.
-pub fn Listing.sort(self, edit keys: [u64]) -> Size fails ConflictingEntries {
+fn Listing.sort(self, edit keys: [u64]) -> Size {
   sort_u64s(edit keys)
   ties = sort_keys.find_ties(keys, @layout)
   for i in ties {
@@ -69,7 +90,7 @@ fn Listing.break_ties(self, edit keys: [u64], ties: [Size]) {
 }
 
 // Returns the index of each key whose entry is the same as the one before it.
-fn Listing.find_repeats(self, keys: [u64], ties: [Size]) -> List<Size> fails ConflictingEntries {
+fn Listing.find_repeats(self, keys: [u64], ties: [Size]) -> List<Size> {
   proved require are_rising_indexes(ties, keys.size)
   claim if succeeds { are_rising_indexes(result, keys.size) }
 
