@@ -62,8 +62,9 @@ pub fn Fleet.new(phones: [Phone]) -> Fleet fails ConflictingEntries {
   }
 
   if is_in_order(phones) { return to_columns(phones) }
+  if phones.size > sort_keys.max_keys { return sort_plainly(phones) }
 
-  // The plain sort is only needed if the fast one fails a check on itself.
+  // The plain sort takes over if the fast one fails a check on itself.
   sort_into_columns(phones) catch e {
     if e is ConflictingEntries(conflict) { fail conflict }
     sort_plainly(phones)

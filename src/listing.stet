@@ -84,7 +84,9 @@ fn Listing.break_ties(self, edit keys: [u64], ties: [Size]) {
   var first = 0
   for last, i in ties {
     if ties.get(last + 1) == i + 1 { continue }
-    keys[ties[first] - 1..i + 1].sort_by_int(key => Int(i128(@phone(key).number) - (1 << 63)))
+    edit tied = keys[ties[first] - 1..i + 1]
+    for edit key in tied { key = @layout.tie_breaker(key, @phone(key).number) }
+    sort_u64s(edit tied)
     first = last + 1
   }
 }

@@ -5,6 +5,9 @@ import masks
 import cpu/simd512
 import sorted/numbers as vector_sort { sort_u64s }
 
+// Ties can only be broken if a position fits in 32 bits.
+pub const max_keys = (1 << 32) - 1
+
 const sample_size = 256
 
 // A key has a phone's position in the list in its low bits. Above that is how far its number is
@@ -35,6 +38,12 @@ pub inline fn KeyLayout.position(self, key: u64) -> Int { Int(key & @position_ma
 
 // Keys that tie don't say which number is the lower. Any others are in the order of their numbers.
 pub inline fn KeyLayout.is_tie(self, a: u64, b: u64) -> Bool { a ^ b <= @position_mask }
+
+// Returns a key for the same phone that orders it among those that it ties with. A key loses no
+// more bits of a number than its position takes, so those phones can only differ in the low 32.
+pub inline fn KeyLayout.tie_breaker(self, key: u64, number: u64) -> u64 {
+  ((number -% @lowest) <<% 32) | (key & @position_mask)
+}
 
 // Replaces each number with its key.
 pub simd fn make_keys(edit numbers: [u64]) -> KeyLayout {
