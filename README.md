@@ -58,28 +58,32 @@ A phone gets the first of these outcomes that applies.
 demo/main.stet widens a rollout to 200,000 phones in five stages. Build it with `stet build demo/main.stet -o tmp/demo`, and run `tmp/demo`.
 
 ## Speed
-These are bench/main.stet's times for 200,000 phones, on one core of a Xeon.
+bench/hourly.stet decides a rollout afresh every hour, from a new unsorted list of 200,000 IMEIs and up to 167,000 reports. These are its times for one round, on an EPYC with AVX-512.
 
-| Step | Time |
-|-|-|
-| `decide` | 0.18 ms with AVX-512, or 0.26 ms with AVX2 |
-| The same decisions by the plain version | 3.9 ms |
-| `to_update` | 0.07 ms |
-| `Fleet(phones)`, if they're in order of number | 1.1 ms |
-| `Fleet(phones)`, if it has to sort them | 7 ms |
+| Step | Four cores | One core |
+|-|-|-|
+| `Fleet(phones)` | 1.1 ms | 1.8 ms |
+| `decide` | 0.2 ms | 0.2 ms |
+| `phones_with`, for all seven outcomes | 0.3 ms | 0.3 ms |
 
-Building the fleet costs more than deciding, so list the phones in order if you can, and reuse the fleet when only the plan or the reports have changed.
+With only AVX2, a round takes about 2.4 ms on four cores, or 4.3 ms on one. bench/main.stet times the plain version, which takes about 4 ms just to decide, and some tiny and unusual lists.
+
+Building the fleet costs more than deciding, so reuse it when only the plan or the reports have changed. It takes 0.4 ms if the phones are already in order of number. An unsorted list of 32,768 or more is sorted on up to eight cores, which `STET_CORES` can limit. A fleet takes 20 bytes a phone, and is sorted in that same memory. A decision takes one more byte a phone.
 
 ## What's proved
 - The vector code gives every phone the outcome in the table above.
 - Widening a rollout changes nothing for a phone that was already included. With the same seed and no smaller a share, it never goes back to `not_included`, even if its readings, the other phones or the reports change.
 - A model is paused exactly when its reports add up to too many failures, and never if it has none. A paused model gets no updates.
 - No phone is told to update when it's short of battery or space, outside the hours, or already up to date. A share of 0 updates nobody, and one of 10,000 leaves nobody out.
-- Each listed phone has exactly one outcome, which doesn't depend on the order of the phones or the reports. `to_update`, `phones_with` and `outcome_of` agree with it. A list is refused only if two entries conflict.
+- Each phone in a `Fleet` has exactly one outcome, which doesn't depend on the other phones or the order of the reports, and `outcome_of` returns it. That the fleet holds the phones you listed is only tested.
+- No number is in a `Fleet` twice, and they're in order. The fast sort's result is checked for that on every call, and a plain sort takes over if it's wrong.
+- No call panics, unless memory runs out.
 
 The laws are in proved.stet, and the rest are beside the code.
 
 ## What's only tested
+- That `Fleet(phones)` holds every listed phone and no other, whatever their order, and refuses a list exactly when two entries conflict.
+- That `to_update` and `phones_with` list just the phones with that outcome, once each.
 - The scramble itself: that places never change between releases, that numbers in a run are spread evenly, and that another seed puts other phones first.
 - That the compiled AVX2 and AVX-512 code matches a separately written plain version (test/plain.stet), on fleets of up to 200,019 phones. It hasn't been run on ARM.
 - The totals in a `Pause`, the order of the lists of pauses and of phones with an outcome, and which number a conflict names.
