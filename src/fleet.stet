@@ -2,7 +2,6 @@
 
 part gather
 
-import hint
 import parallel
 import cpu/simd512
 import ./listing { BadKeys, Listing, Run }

@@ -170,8 +170,6 @@ fn gather(
   require keys.size >= models.size, versions.size == models.size, batteries.size == models.size
   require free_mbs.size == models.size, local_hours.size == models.size
 
-  hint.no_inline()  // The loop needs every register.
-
   gap = keys.size - models.size
   for row in 0..models.size {
     keys.prefetch(gap + row + keys_ahead)
