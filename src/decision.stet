@@ -36,17 +36,17 @@ pub fn decide(fleet: Fleet, plan: Plan, reports: [Report]) -> Decision {
 
 // Returns the numbers of the phones to update now, lowest first.
 pub fn Decision.to_update(self) -> List<u64> {
-  tested claim every row, number in @numbers { result.has(number) == (@outcomes[row] == :update) }
-  tested claim result.size == @outcomes.count(each => each == :update)
+  claim every row, number in @numbers { result.has(number) == (@outcomes[row] == :update) }
+  claim result.size == @outcomes.count(each => each == :update)
 
   @phones_with(:update)
 }
 
 // Returns the numbers of the phones that have this outcome, lowest first.
 pub fn Decision.phones_with(self, outcome: Outcome) -> List<u64> {
-  tested claim every row, number in @numbers { result.has(number) == (@outcomes[row] == outcome) }
+  claim every row, number in @numbers { result.has(number) == (@outcomes[row] == outcome) }
   claim every number in result { @numbers.has(number) }
-  tested claim result.size == @outcomes.count(each => each == outcome)
+  claim result.size == @outcomes.count(each => each == outcome)
 
   selection.select(@numbers, @outcomes, outcome)
 }

@@ -1,6 +1,8 @@
 // Lists the phones that have one outcome. The scramble would make a branch for each phone
 // impossible to predict, so this works on blocks of phones, with masks.
 
+part proofs/selection
+
 import masks
 import cpu/simd512
 import ./plan { Outcome }
@@ -24,21 +26,31 @@ fn pack_set_bits(mask: Int) -> u64 {
 pub simd fn select(numbers: [u64], found: [Outcome], wanted: Outcome) -> List<u64> {
   require numbers.size == found.size
 
-  tested claim result == selected_before(found.size, numbers, found, wanted)
+  claim result == selected_before(found.size, numbers, found, wanted)
 
   simd512.enable()
 
   var selected = List<u64>(), offsets = [u8(0); block_size], start: Size = 0
   selected.reserve_exact(found.count(each => each == wanted))
   while start + block_size <= found.size {
+    invariant selected == selected_before(start, numbers, found, wanted)
+
     block = numbers[start..start + block_size]
     count = find_offsets(found[start..start + block_size], wanted, edit offsets)
-    for offset in offsets[..count] { selected.push(block[offset]) }
+    proof offsets_select_block(block_size, start, offsets, numbers, found, wanted)
+    spec earlier = selected
+    for at, offset in offsets[..count] {
+      invariant selected == earlier + numbers_at(offsets[..at], start, numbers)
+
+      selected.push(block[offset])
+    }
 
     start += block_size
   }
 
   for row in start..found.size {
+    invariant selected == selected_before(row, numbers, found, wanted)
+
     if found[row] == wanted { selected.push(numbers[row]) }
   }
 
@@ -49,22 +61,68 @@ pub simd fn select(numbers: [u64], found: [Outcome], wanted: Outcome) -> List<u6
 // are.
 inline fn find_offsets(found: [Outcome], wanted: Outcome, edit offsets: [u8; block_size]) -> Size {
   require found.size == block_size
+  claim result == rank(block_size, found, wanted)
+  claim has_offsets_before(block_size, offsets, found, wanted)
 
   var count: Size = 0
   for quarter in 0..4 {
+    invariant count == rank(64 * quarter, found, wanted)
+    invariant has_offsets_before(64 * quarter, offsets, found, wanted)
+
     // The compiler would widen each Outcome to 64 bits to compare it.
     matches = masks.bitmask_x64(lane => u8(Int(found[64 * quarter + lane])) == u8(Int(wanted)))
-    if matches == 0 { continue }
+    prove every lane in 0..64 {
+      has_bit(matches, lane) == (found[64 * quarter + lane] == wanted)
+    }
+
+    if matches == 0 {
+      prove every row in 64 * quarter..64 * quarter + 64 {
+        not has_bit(matches, row - 64 * quarter) and found[row] != wanted
+      }
+
+      prove every row in 64 * quarter..64 * quarter + 65 { rank(row, found, wanted) == count }
+      continue
+    }
 
     for eighth in 0..8 {
+      invariant count == rank(64 * quarter + 8 * eighth, found, wanted)
+      invariant has_offsets_before(64 * quarter + 8 * eighth, offsets, found, wanted)
+
+      start = 64 * quarter + 8 * eighth
       mask = u8.wrap(matches >> (8 * eighth))
-      in_each_byte = u64(64 * quarter + 8 * eighth) * 0x0101_0101_0101_0101
-      offsets.store_le64(count, set_bits[mask] | in_each_byte)
+      prove every bit in 0..8 { has_bit(mask, bit) == has_bit(matches, 8 * eighth + bit) } by bits
+      spec before = offsets
+      store_offsets(mask, start, edit offsets, count)
+      proof eight_more_rows(mask, start, before, offsets, found, wanted)
       count += mask.count_ones()
     }
   }
 
   count
+}
+
+// Writes `start` plus the position of each set bit, from `at` on. The rest of 8 bytes are scratch.
+inline fn store_offsets(mask: u8, start: Int, edit offsets: [u8; block_size], at: Size) {
+  require at <= start <= block_size - 8
+  proved require start % 8 == 0
+  claim offsets[..at] == (old offsets)[..at]
+  claim every bit in 0..8 {
+    if has_bit(mask, bit) { offsets.get(at + ones_below(mask, bit)) == start + bit }
+  }
+
+  in_each_byte = u64(start) * 0x0101_0101_0101_0101
+  offsets.store_le64(at, set_bits[mask] | in_each_byte)
+
+  proof table_lists_set_bits(mask)
+  spec packed = set_bits[mask]
+  prove every i in 0..8 { offsets[at + i] == byte_at(packed | in_each_byte, i) }
+  prove every i in 0..8 {
+    if byte_at(packed, i) < 8 {
+      byte_at(packed | in_each_byte, i) == start + byte_at(packed, i)
+    }
+  } by bits
+
+  prove every bit in 0..8 { ones_below(mask, bit) < 8 } by bits
 }
 
 // What a plain loop would have selected from the rows before `end`.
