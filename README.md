@@ -76,7 +76,8 @@ Building the fleet costs more than deciding, so reuse it when only the plan or t
 - A model is paused exactly when its reports add up to too many failures, and never if it has none. A paused model gets no updates.
 - No phone is told to update when it's short of battery or space, outside the hours, or already up to date. A share of 0 updates nobody, and one of 10,000 leaves nobody out.
 - Each phone in a `Fleet` has exactly one outcome, which doesn't depend on the other phones or the order of the reports, and `outcome_of` returns it. That the fleet holds the phones you listed is only tested.
-- `to_update` and `phones_with` list just the phones with that outcome, once each.
+- `to_update` and `phones_with` list just the phones with that outcome, once each, lowest number first.
+- The pauses are in order of model, with no repeats, and each has its model's total successes and failures.
 - No number is in a `Fleet` twice, and they're in order. The fast sort's result is checked for that on every call, and a plain sort takes over if it's wrong.
 - No call panics, unless memory runs out.
 
@@ -86,4 +87,4 @@ The laws are in proved.stet, and the rest are beside the code.
 - That `Fleet(phones)` holds every listed phone and no other, whatever their order, and refuses a list exactly when two entries conflict.
 - The scramble itself: that places never change between releases, that numbers in a run are spread evenly, and that another seed puts other phones first.
 - That the compiled AVX2 and AVX-512 code matches a separately written plain version (test/plain.stet), on fleets of up to 200,019 phones. It hasn't been run on ARM.
-- The totals in a `Pause`, the order of the lists of pauses and of phones with an outcome, and which number a conflict names.
+- Which number a conflict names.

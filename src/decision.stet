@@ -30,6 +30,9 @@ pub fn decide(fleet: Fleet, plan: Plan, reports: [Report]) -> Decision {
       == fails_too_often(model, reports, plan.failure_limit)
   }
 
+  claim every pause in result.pauses { pause.has_totals_of(reports) }
+  claim result.pauses.strictly_sorted((a, b) => a.model < b.model)
+
   pauses = find_pauses(reports, plan.failure_limit)
   Decision { numbers: fleet.numbers, outcomes: vectors.outcomes(fleet, plan, pauses), pauses }
 }
@@ -37,7 +40,9 @@ pub fn decide(fleet: Fleet, plan: Plan, reports: [Report]) -> Decision {
 // Returns the numbers of the phones to update now, lowest first.
 pub fn Decision.to_update(self) -> List<u64> {
   claim every row, number in @numbers { result.has(number) == (@outcomes[row] == :update) }
+  claim every number in result { @numbers.has(number) }
   claim result.size == @outcomes.count(each => each == :update)
+  claim result.strictly_sorted((a, b) => a < b)
 
   @phones_with(:update)
 }
@@ -47,7 +52,9 @@ pub fn Decision.phones_with(self, outcome: Outcome) -> List<u64> {
   claim every row, number in @numbers { result.has(number) == (@outcomes[row] == outcome) }
   claim every number in result { @numbers.has(number) }
   claim result.size == @outcomes.count(each => each == outcome)
+  claim result.strictly_sorted((a, b) => a < b)
 
+  proof selection.selecting_keeps_order(@numbers.size, @numbers, @outcomes, outcome)
   selection.select(@numbers, @outcomes, outcome)
 }
 

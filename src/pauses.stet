@@ -29,6 +29,10 @@ pub spec fn failures_of(model: Model, reports: [Report]) -> Int {
   reports.sum(report => if report.model == model { Int(report.failures) } else { 0 })
 }
 
+pub spec fn Pause.has_totals_of(self, reports: [Report]) -> Bool {
+  @successes == successes_of(@model, reports) and @failures == failures_of(@model, reports)
+}
+
 pub spec fn fails_too_often(model: Model, reports: [Report], limit: FailureLimit) -> Bool {
   failures = failures_of(model, reports)
   installs = successes_of(model, reports) + failures
@@ -40,6 +44,9 @@ pub fn find_pauses(reports: [Report], limit: FailureLimit) -> List<Pause> {
   claim every model: Model {
     result.any(pause => pause.model == model) == fails_too_often(model, reports, limit)
   }
+
+  claim every pause in result { pause.has_totals_of(reports) }
+  claim result.strictly_sorted((a, b) => a.model < b.model)
 
   // Whatever the limit is, a model that has never failed isn't held up.
   claim every pause in result { failures_of(pause.model, reports) > 0 }

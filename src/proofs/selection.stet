@@ -118,3 +118,18 @@ proof fn offsets_select_block(
     offsets_select_block(end - 1, start, offsets, numbers, found, wanted)
   }
 }
+
+pub proof fn selecting_keeps_order(end: Int, numbers: [u64], found: [Outcome], wanted: Outcome) {
+  spec selected = selected_before(end, numbers, found, wanted)
+
+  require 0 <= end <= found.size, numbers.size == found.size
+  require numbers.strictly_sorted((a, b) => a < b)
+  decreases end
+
+  claim selected.strictly_sorted((a, b) => a < b)
+  claim every number in selected {
+    every later in end..numbers.size { number < numbers[later] }
+  }
+
+  if end > 0 { selecting_keeps_order(end - 1, numbers, found, wanted) }
+}
