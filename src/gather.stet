@@ -23,6 +23,8 @@ type Rows {
     and @local_hours.size == @models.size
 
 fn sort_into_columns(phones: [Phone], min_split_size: Size = 32_768) -> Fleet {
+  require phones.size <= sort_keys.max_keys
+
   var keys = phones.map(phone => phone.number)
   listing = Listing { phones, layout: sort_keys.make_keys(edit keys), min_split_size }
   var rows = Rows {
