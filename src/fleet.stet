@@ -1,6 +1,6 @@
 // Holds the phones' readings in columns, which is the layout that vector code reads fastest.
 
-part gather
+part gather, proofs/fleet
 
 import parallel
 import cpu/simd512
@@ -65,17 +65,23 @@ pub fn Fleet.new(phones: [Phone]) -> Fleet fails ConflictingEntries {
 
   // The plain sort takes over if the fast one fails a check on itself.
   sort_into_columns(phones) catch e {
-    if e is ConflictingEntries(conflict) { fail conflict }
+    if e is ConflictingEntries(entries) { fail entries }
     sort_plainly(phones)
   }
 }
 
 fn sort_plainly(phones: [Phone]) -> Fleet {
+  claim if succeeds { are_rows_for(result.rows(), phones) }
+  claim if fails ConflictingEntries { number } { is_lowest_conflict(number, phones) }
+
   var sorted = copy phones
   sorted.sort_by_int(phone => Int(i128(phone.number) - (1 << 63)))
   sorted.dedup()
+  prove have_same_phones(sorted, phones) and numbers_never_fall(sorted)
   for i in 1..sorted.size {
     if sorted[i - 1].number == sorted[i].number {
+      proof first_conflict_is_lowest(sorted, i)
+      proof same_phones_conflict_alike(sorted[i].number, sorted, phones)
       fail ConflictingEntries { number: sorted[i].number }
     }
   }
@@ -100,10 +106,31 @@ pub fn Fleet.phone(self, row: Size) -> Phone {
 
 pub spec fn Fleet.rows(self) -> [Phone] { range_list(0, @numbers.size).map(row => @phone(row)) }
 
-spec fn numbers_rise(phones: [Phone]) -> Bool {
+pub spec fn numbers_rise(phones: [Phone]) -> Bool {
   every later in 0..phones.size {
     every earlier in 0..later { phones[earlier].number < phones[later].number }
   }
+}
+
+pub spec fn have_same_phones(some_phones: [Phone], others: [Phone]) -> Bool {
+  (every phone in some_phones { others.has(phone) })
+    and every phone in others { some_phones.has(phone) }
+}
+
+// `rows` has each listed phone once, in order of number, and no other.
+pub spec fn are_rows_for(rows: [Phone], listed: [Phone]) -> Bool {
+  numbers_rise(rows) and have_same_phones(rows, listed)
+}
+
+pub spec fn conflict(a: Phone, b: Phone) -> Bool { a.number == b.number and a != b }
+
+pub spec fn is_lowest_conflict(number: u64, phones: [Phone]) -> Bool {
+  (any a in phones {
+    any b in phones { conflict(a, b) and a.number == number }
+  })
+    and every a in phones {
+      every b in phones { not conflict(a, b) or a.number >= number }
+    }
 }
 
 fn is_in_order(phones: [Phone]) -> Bool {
