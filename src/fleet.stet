@@ -119,10 +119,18 @@ pub spec fn have_same_phones(some_phones: [Phone], others: [Phone]) -> Bool {
 
 // `rows` has each listed phone once, in order of number, and no other.
 pub spec fn are_rows_for(rows: [Phone], listed: [Phone]) -> Bool {
+  claim if result { has_no_conflict(listed) }
+
   numbers_rise(rows) and have_same_phones(rows, listed)
 }
 
 pub spec fn conflict(a: Phone, b: Phone) -> Bool { a.number == b.number and a != b }
+
+pub spec fn has_no_conflict(phones: [Phone]) -> Bool {
+  every a in phones {
+    every b in phones { not conflict(a, b) }
+  }
+}
 
 pub spec fn is_lowest_conflict(number: u64, phones: [Phone]) -> Bool {
   (any a in phones {

@@ -1,9 +1,15 @@
 // Sorts the keys of a caller's list, looking at the phones only where keys tie.
 
+part proofs/listing
+
 import parallel
 import sorted/numbers { sort_u64s }
-import ./fleet { ConflictingEntries, Phone }
-import ./sort_keys { KeyLayout, are_rising_indexes }
+import ./fleet {
+  ConflictingEntries, Phone, are_halves, are_rows_for, conflict, first_conflict_is_lowest,
+  halves_give_conflict, halves_give_rows, have_same_phones, is_lowest_conflict,
+  neighbors_give_order, numbers_never_fall,
+}
+import ./sort_keys { KeyLayout, are_rising_indexes, is_tie_at, lists_ties }
 
 // The phones as the caller listed them, and how to find one from its key.
 pub data Listing {
@@ -18,12 +24,57 @@ pub data BadKeys {}
 // A range of keys that are in order of number, with one for each number.
 pub data Run { start: Size, size: Size }
 
+pub spec fn Run.keys(self, keys: [u64]) -> [u64] {
+  if @start + @size <= keys.size { keys[@start..@start + @size] } else { [] }
+}
+
+pub spec fn keys_in(runs: [Run], keys: [u64]) -> [u64] { runs.flat_map(run => run.keys(keys)) }
+
+// Each run is after the ones before it, and before `end`.
+pub spec fn are_runs_before(end: Int, runs: [Run]) -> Bool {
+  every later, run in runs {
+    run.start + run.size <= end
+      and every earlier in 0..later { runs[earlier].start + runs[earlier].size <= run.start }
+  }
+}
+
 // The same run, in a list that has `count` more keys before it.
 pub fn Run.after(self, count: Size) -> Run {
   Run { ..self, start: Size.of(@start + count) else fail BadKeys {} }
 }
 
+// The entry that a key or a tie breaker stands for.
+pub spec fn Listing.entry(self, key: u64) -> Phone {
+  opaque
+
+  @phones.get(@layout.position(key))
+    else Phone { number: 0, model: 0, version: 0, battery: 0, free_mb: 0, local_hour: 0 }
+}
+
+pub spec fn Listing.entries(self, keys: [u64]) -> [Phone] { keys.map(key => @entry(key)) }
+
+pub spec fn Listing.have_entries(self, keys: [u64]) -> Bool {
+  every key in keys { @layout.position(key) < @phones.size }
+}
+
+// They're still as `make_keys` made them, and none has become a tie breaker.
+pub spec fn Listing.are_keys(self, keys: [u64]) -> Bool {
+  @have_entries(keys) and every key in keys { @layout.is_key_for(key, @entry(key).number) }
+}
+
+// `kept` leads to each entry of `keys` once, in order of number.
+pub spec fn Listing.are_sorted_from(self, kept: [u64], keys: [u64]) -> Bool {
+  @have_entries(kept) and are_rows_for(@entries(kept), @entries(keys))
+}
+
+// The same is true of what these runs hold, when they're read one after another.
+pub spec fn Listing.are_sorted_runs(self, runs: [Run], keys: [u64], before: [u64]) -> Bool {
+  are_runs_before(keys.size, runs) and @are_sorted_from(keys_in(runs, keys), before)
+}
+
 pub inline fn Listing.phone(self, key: u64) -> Phone {
+  claim if succeeds { result == @entry(key) }
+
   @phones.get(@layout.position(key)) else fail BadKeys {}
 }
 
@@ -33,41 +84,91 @@ pub inline fn Listing.prefetch(self, key: u64) { @phones.prefetch(@layout.positi
 // each run that had repeats. They aren't one recursive function, because a caller under
 // `must not panic` can't be released with a recursion that goes through a parallel call.
 pub fn Listing.sort_on_four(self, edit keys: [u64]) -> List<Run> {
-  @sort_halves(edit keys, (edit half) => @sort_on_two(edit half))
+  proved require @are_keys(keys)
+  claim if succeeds { @are_sorted_runs(result, keys, old keys) }
+  claim if fails ConflictingEntries { number } { is_lowest_conflict(number, @entries(old keys)) }
+
+  @sort_halves(edit keys, (listing, edit half) => listing.sort_on_two(edit half))
 }
 
 pub fn Listing.sort_on_two(self, edit keys: [u64]) -> List<Run> {
-  @sort_halves(edit keys, (edit half) => @sort_on_one(edit half))
+  proved require @are_keys(keys)
+  claim if succeeds { @are_sorted_runs(result, keys, old keys) }
+  claim if fails ConflictingEntries { number } { is_lowest_conflict(number, @entries(old keys)) }
+
+  @sort_halves(edit keys, (listing, edit half) => listing.sort_on_one(edit half))
 }
 
 pub fn Listing.sort_on_one(self, edit keys: [u64]) -> List<Run> {
+  proved require @are_keys(keys)
+  claim if succeeds { @are_sorted_runs(result, keys, old keys) }
+  claim if fails ConflictingEntries { number } { is_lowest_conflict(number, @entries(old keys)) }
+
   [Run { start: 0, size: @sort(edit keys) }]
 }
 
 fn Listing.sort_halves(
   self,
   edit keys: [u64],
-  sort_half: pure fn(edit [u64]) -> List<Run> fails ConflictingEntries | BadKeys,
+  sort_half: pure fn(Listing, edit [u64]) -> List<Run> fails ConflictingEntries | BadKeys,
 ) -> List<Run> {
+  proved require @are_keys(keys)
+  claim if succeeds { @are_sorted_runs(result, keys, old keys) }
+  claim if fails ConflictingEntries { number } { is_lowest_conflict(number, @entries(old keys)) }
+
   if keys.size < @min_split_size { return @sort_on_one(edit keys) }
 
   // If both halves have conflicts, the call fails with the first's, which is the lower.
-  middle = sort_keys.split(edit keys, @layout)
+  middle = @split(edit keys)
+  spec lower_entries = @entries(keys[..middle])
+  spec higher_entries = @entries(keys[middle..])
+  proof halves_give_conflict(lower_entries, higher_entries, @entries(old keys))
   (first, second) = keys.edit_split(
     middle,
     (edit lower, edit higher) => parallel.both_complete(
-      () => sort_half(edit lower),
-      () => sort_half(edit higher),
+      () => sort_half(self, edit lower),
+      () => sort_half(self, edit higher),
     ),
   )
 
-  first + second.map(run => run.after(middle))
+  moved = second.map(run => run.after(middle))
+  proof runs_join(first, second, moved, keys, middle)
+  proof halves_give_rows(
+    lower_entries,
+    higher_entries,
+    @entries(old keys),
+    @entries(keys_in(first, keys[..middle])),
+    @entries(keys_in(second, keys[middle..])),
+  )
+  first + moved
+}
+
+// Moves the keys of the lower numbers to the front, and returns how many there are.
+pub inline fn Listing.split(self, edit keys: [u64]) -> Size {
+  proved require @are_keys(keys)
+  claim result <= keys.size and @are_keys(keys[..result]) and @are_keys(keys[result..])
+  claim are_halves(@entries(keys[..result]), @entries(keys[result..]), @entries(old keys))
+
+  middle = sort_keys.split(edit keys, @layout)
+  proof reordering_keeps_entries(self, keys, old keys)
+  proof prefixes_give_halves(self, keys[..middle], keys[middle..])
+  prove keys[..middle] + keys[middle..] == keys
+  middle
 }
 
 // Leaves one key for each number at the front, in order of number, and returns how many there are.
 // Any key that ties with one of `keys` has to be among them.
 fn Listing.sort(self, edit keys: [u64]) -> Size {
+  proved require @are_keys(keys)
+  claim if succeeds {
+    result <= keys.size and @are_sorted_from(keys[..result], old keys)
+  }
+
+  claim if fails ConflictingEntries { number } { is_lowest_conflict(number, @entries(old keys)) }
+
   sort_u64s(edit keys)
+  proof reordering_keeps_entries(self, keys, old keys)
+  proof sorting_orders_prefixes(self, keys)
   ties = sort_keys.find_ties(keys, @layout)
   for i in ties {
     @prefetch(keys[i - 1])
@@ -75,32 +176,81 @@ fn Listing.sort(self, edit keys: [u64]) -> Size {
   }
 
   @break_ties(edit keys, ties)
-  remove_at(edit keys, @find_repeats(keys, ties))
+  prove have_same_phones(@entries(keys), @entries(old keys))
+  repeats = @find_repeats(keys, ties)
+  proof dropping_repeats_leaves_rows(self, keys.size, keys, repeats)
+  remove_at(edit keys, repeats)
 }
 
 fn Listing.break_ties(self, edit keys: [u64], ties: [Size]) {
-  proved require are_rising_indexes(ties, keys.size)
+  proved require @are_keys(keys), @prefixes_never_fall(keys)
+  proved require lists_ties(ties, keys.size, keys, @layout)
+  claim if succeeds {
+    @are_in_order(keys, ties) and is_permutation(@entries(keys), @entries(old keys))
+  }
 
   var first = 0
+  spec var done = 0
   for last, i in ties {
+    invariant 0 <= first <= last and 0 <= done <= keys.size and (last < ties.size or first == last)
+    invariant if last < ties.size {
+      done < ties[first]
+        and @layout.prefix((old keys)[ties[first] - 1]) == @layout.prefix((old keys)[ties[last]])
+    }
+
+    invariant every j in done..keys.size { keys[j] == (old keys)[j] }
+    invariant every k in 0..first {
+      ties[k] < done and @entry(keys[ties[k] - 1]).number <= @entry(keys[ties[k]]).number
+    }
+
+    invariant @stay_among_ties(keys, old keys)
+    invariant is_permutation(@entries(keys), @entries(old keys))
+
     if ties.get(last + 1) == i + 1 { continue }
-    edit tied = keys[ties[first] - 1..i + 1]
-    for edit key in tied { key = @layout.tie_breaker(key, @phone(key).number) }
-    sort_u64s(edit tied)
+    @sort_tied(edit keys[ties[first] - 1..i + 1])
     first = last + 1
+    spec done = i + 1
   }
+
+  proof broken_ties_give_order(self, keys, old keys, ties)
+}
+
+inline fn Listing.sort_tied(self, edit tied: [u64]) {
+  proved require @are_keys(tied),
+    every key in tied { @layout.prefix(key) == @layout.prefix(tied[0]) }
+  claim if succeeds {
+    @stay_among_ties(tied, old tied)
+      and numbers_never_fall(@entries(tied))
+      and is_permutation(@entries(tied), @entries(old tied))
+  }
+
+  for edit key in tied { key = @layout.tie_breaker(key, @phone(key).number) }
+  prove tied == (old tied).map(key => @tie_breaker(key))
+  sort_u64s(edit tied)
+  proof tie_breakers_sort_entries(self, tied, old tied)
 }
 
 // Returns the index of each key whose entry is the same as the one before it.
 fn Listing.find_repeats(self, keys: [u64], ties: [Size]) -> List<Size> {
-  proved require are_rising_indexes(ties, keys.size)
-  claim if succeeds { are_rising_indexes(result, keys.size) }
+  proved require are_rising_indexes(ties, keys.size), @are_in_order(keys, ties)
+  claim if succeeds { @lists_repeats(result, keys) }
+  claim if fails ConflictingEntries { number } { is_lowest_conflict(number, @entries(keys)) }
 
   var repeats = List<Size>()
-  for i in ties {
+  for at, i in ties {
+    invariant are_rising_indexes(repeats, ties.get(at) else keys.size)
+    invariant every j in repeats { @entry(keys[j - 1]) == @entry(keys[j]) }
+    invariant every j in 1..(ties.get(at) else keys.size) {
+      @entry(keys[j - 1]).number < @entry(keys[j]).number or is_among(j, repeats)
+    }
+
     (earlier, later) = (@phone(keys[i - 1]), @phone(keys[i]))
     if earlier.number != later.number { continue }
-    if earlier != later { fail ConflictingEntries { number: later.number } }
+    if earlier != later {
+      proof first_conflict_is_lowest(@entries(keys), i)
+      fail ConflictingEntries { number: later.number }
+    }
+
     repeats.push(i)
   }
 
@@ -110,9 +260,17 @@ fn Listing.find_repeats(self, keys: [u64], ties: [Size]) -> List<Size> {
 // Closes up the keys that aren't at these rising indexes, and returns how many there are.
 fn remove_at(edit keys: [u64], indexes: [Size]) -> Size {
   proved require are_rising_indexes(indexes, keys.size)
+  claim result <= keys.size and keys[..result] == kept_before(keys.size, old keys, indexes)
 
+  proof stretch_is_kept(0, indexes.first() else keys.size, keys, indexes)
   for removed, i in indexes {
+    spec next = indexes.get(removed) else keys.size
+
+    invariant removed <= next and keys[..next - removed] == kept_before(next, old keys, indexes)
+    invariant every j in next..keys.size { keys[j] == (old keys)[j] }
+
     end = indexes.get(removed + 1) else keys.size
+    proof stretch_is_kept(i + 1, end, old keys, indexes)
     keys.copy_items(i + 1, i - removed, end - i - 1)
   }
 

@@ -8,6 +8,11 @@ pub spec fn numbers_never_fall(phones: [Phone]) -> Bool {
   }
 }
 
+pub proof fn neighbors_give_order(phones: [Phone]) {
+  require every i in 1..phones.size { phones[i - 1].number <= phones[i].number }
+  claim numbers_never_fall(phones)
+}
+
 pub proof fn same_phones_conflict_alike(number: u64, some_phones: [Phone], others: [Phone]) {
   require have_same_phones(some_phones, others)
   claim is_lowest_conflict(number, some_phones) == is_lowest_conflict(number, others)
@@ -22,4 +27,41 @@ pub proof fn first_conflict_is_lowest(sorted: [Phone], at: Int) {
   prove every later in 0..at {
     every earlier in 0..later { not conflict(sorted[earlier], sorted[later]) }
   }
+}
+
+// Together they have the phones of `whole`, and each number in `lower` is below all of `higher`.
+pub spec fn are_halves(lower: [Phone], higher: [Phone], whole: [Phone]) -> Bool {
+  have_same_phones(lower + higher, whole) and every low in lower {
+    every high in higher { low.number < high.number }
+  }
+}
+
+// The higher half's conflict is only the lowest if the lower half has none.
+pub proof fn halves_give_conflict(lower: [Phone], higher: [Phone], whole: [Phone]) {
+  require are_halves(lower, higher, whole)
+  claim every number: u64 {
+    if is_lowest_conflict(number, lower) { is_lowest_conflict(number, whole) }
+  }
+
+  claim every number: u64 {
+    if has_no_conflict(lower) and is_lowest_conflict(number, higher) {
+      is_lowest_conflict(number, whole)
+    }
+  }
+
+  prove every phone in whole { lower.has(phone) or higher.has(phone) }
+  prove every phone in lower { whole.has(phone) }
+  prove every phone in higher { whole.has(phone) }
+}
+
+pub proof fn halves_give_rows(
+  lower: [Phone],
+  higher: [Phone],
+  whole: [Phone],
+  lower_rows: [Phone],
+  higher_rows: [Phone],
+) {
+  require are_halves(lower, higher, whole)
+  require are_rows_for(lower_rows, lower), are_rows_for(higher_rows, higher)
+  claim are_rows_for(lower_rows + higher_rows, whole)
 }
