@@ -75,16 +75,14 @@ Building the fleet costs more than deciding, so reuse it when only the plan or t
 - Widening a rollout changes nothing for a phone that was already included. With the same seed and no smaller a share, it never goes back to `not_included`, even if its readings, the other phones or the reports change.
 - A model is paused exactly when its reports add up to too many failures, and never if it has none. A paused model gets no updates.
 - No phone is told to update when it's short of battery or space, outside the hours, or already up to date. A share of 0 updates nobody, and one of 10,000 leaves nobody out.
-- Each phone in a `Fleet` has exactly one outcome, which doesn't depend on the other phones or the order of the reports, and `outcome_of` returns it. That the fleet holds the phones you listed is only tested.
+- Each phone in a `Fleet` has exactly one outcome, which doesn't depend on the other phones or the order of the reports, and `outcome_of` returns it.
 - `to_update` and `phones_with` list just the phones with that outcome, once each, lowest number first.
 - The pauses are in order of model, with no repeats, and each has its model's total successes and failures.
-- No number is in a `Fleet` twice, and they're in order. The fast sort's result is checked for that on every call, and a plain sort takes over if it's wrong.
+- `Fleet(phones)` holds every listed phone once, in order of number, and no other. It fails exactly when two entries conflict, and names the lowest such number.
 - No call panics, unless memory runs out.
 
 The laws are in proved.stet, and the rest are beside the code.
 
 ## What's only tested
-- That `Fleet(phones)` holds every listed phone and no other, whatever their order, and refuses a list exactly when two entries conflict.
 - The scramble itself: that places never change between releases, that numbers in a run are spread evenly, and that another seed puts other phones first.
 - That the compiled AVX2 and AVX-512 code matches a separately written plain version (test/plain.stet), on fleets of up to 200,019 phones. It hasn't been run on ARM.
-- Which number a conflict names.

@@ -3,8 +3,7 @@
 part gather, proofs/fleet
 
 import parallel
-import cpu/simd512
-import ./listing { BadKeys, Listing, Run }
+import ./listing { BadKeys, Listing, Run, are_runs_before, keys_in }
 import ./pauses { Model }
 import ./sort_keys
 
@@ -51,12 +50,13 @@ pub type Fleet {
 // number, since keeping either one would make the outcome depend on the list's order. It's about
 // twice as fast if the list is already in order of number.
 pub fn Fleet.new(phones: [Phone]) -> Fleet fails ConflictingEntries {
-  tested claim fails == phones.any(a => phones.any(b => a.number == b.number and a != b))
-  tested claim if succeeds {
+  claim fails == phones.any(a => phones.any(b => a.number == b.number and a != b))
+  claim if fails ConflictingEntries { number } { is_lowest_conflict(number, phones) }
+  claim if succeeds {
     every phone in phones { result.rows().has(phone) }
   }
 
-  tested claim if succeeds {
+  claim if succeeds {
     every phone in result.rows() { phones.has(phone) }
   }
 

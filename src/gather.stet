@@ -22,8 +22,21 @@ type Rows {
     and @free_mbs.size == @models.size
     and @local_hours.size == @models.size
 
+spec fn Rows.phones(self, numbers: [u64]) -> [Phone] {
+  range_list(0, @models.size).map(row => Phone {
+    number: numbers.get(row) else 0,
+    model: @models[row],
+    version: @versions[row],
+    battery: @batteries[row],
+    free_mb: @free_mbs[row],
+    local_hour: @local_hours[row],
+  })
+}
+
 fn sort_into_columns(phones: [Phone], min_split_size: Size = 32_768) -> Fleet {
   require phones.size <= sort_keys.max_keys
+  claim if succeeds { are_rows_for(result.rows(), phones) }
+  claim if fails ConflictingEntries { number } { is_lowest_conflict(number, phones) }
 
   var keys = phones.map(phone => phone.number)
   listing = Listing { phones, layout: sort_keys.make_keys(edit keys), min_split_size }
@@ -35,10 +48,14 @@ fn sort_into_columns(phones: [Phone], min_split_size: Size = 32_768) -> Fleet {
     local_hours: with_room(phones.size),
   }
 
+  prove listing.entries(keys) == phones
   rows.sort_and_gather(listing, edit keys)
+  spec gathered = rows.phones(keys)
   Rows { models, versions, batteries, free_mbs, local_hours } = take rows
   keys.truncate(models.size)
+  prove every row, number in keys { number == gathered[row].number }
   fleet = Fleet { numbers: keys, models, versions, batteries, free_mbs, local_hours }
+  prove fleet.rows() == gathered
 
   // If most entries were repeats, a copy gives back the room that they would have taken.
   if fleet.size() < phones.size / 2 { copy fleet } else { fleet }
@@ -56,67 +73,140 @@ fn with_room<T>(count: Size) -> List<T> {
 // half. They don't help to gather, because moving the phones to their caches and the columns back
 // costs more than it saves.
 fn Rows.sort_and_gather(edit self, listing: Listing, edit keys: [u64]) {
-  require @models.is_empty()
-  claim if succeeds { rise_up_to(@models.size, keys) }
+  proved require @models.is_empty(), listing.are_keys(keys)
+  claim if succeeds {
+    @models.size <= keys.size and are_rows_for(@phones(keys), listing.entries(old keys))
+  }
 
-  @add_halves(
-    listing,
-    edit keys,
-    (edit half_rows, edit half) => half_rows.add_halves(
-      listing,
-      edit half,
-      (edit quarter_rows, edit quarter) => quarter_rows.add_halves(
-        listing,
-        edit quarter,
-        (edit rows, edit eighth) => rows.add_alone(listing, edit eighth),
-        (edit higher) => listing.sort_on_one(edit higher),
-      ),
-      (edit higher) => listing.sort_on_two(edit higher),
-    ),
-    (edit higher) => listing.sort_on_four(edit higher),
-  )
+  claim if fails ConflictingEntries { number } {
+    is_lowest_conflict(number, listing.entries(old keys))
+  }
+
+  @add_halves(listing, edit keys, Rows.add_on_four, Listing.sort_on_four)
+}
+
+fn Rows.add_on_four(edit self, listing: Listing, edit keys: [u64]) {
+  proved require @models.is_empty(), listing.are_keys(keys)
+  claim if succeeds {
+    @models.size <= keys.size and are_rows_for(@phones(keys), listing.entries(old keys))
+  }
+
+  claim if fails ConflictingEntries { number } {
+    is_lowest_conflict(number, listing.entries(old keys))
+  }
+
+  @add_halves(listing, edit keys, Rows.add_on_two, Listing.sort_on_two)
+}
+
+fn Rows.add_on_two(edit self, listing: Listing, edit keys: [u64]) {
+  proved require @models.is_empty(), listing.are_keys(keys)
+  claim if succeeds {
+    @models.size <= keys.size and are_rows_for(@phones(keys), listing.entries(old keys))
+  }
+
+  claim if fails ConflictingEntries { number } {
+    is_lowest_conflict(number, listing.entries(old keys))
+  }
+
+  @add_halves(listing, edit keys, Rows.add_alone, Listing.sort_on_one)
 }
 
 fn Rows.add_alone(edit self, listing: Listing, edit keys: [u64]) {
-  require @models.is_empty()
-  claim if succeeds { rise_up_to(@models.size, keys) }
+  proved require @models.is_empty(), listing.are_keys(keys)
+  claim if succeeds {
+    @models.size <= keys.size and are_rows_for(@phones(keys), listing.entries(old keys))
+  }
 
-  for run in listing.sort_on_one(edit keys) { @add_run(listing, edit keys, run) }
+  claim if fails ConflictingEntries { number } {
+    is_lowest_conflict(number, listing.entries(old keys))
+  }
+
+  runs = listing.sort_on_one(edit keys)
+  @add_runs(listing, edit keys, 0, runs)
 }
 
 inline fn Rows.add_halves(
   edit self,
   listing: Listing,
   edit keys: [u64],
-  add_lower: pure fn(edit Rows, edit [u64]) fails ConflictingEntries | BadKeys,
-  sort_higher: pure fn(edit [u64]) -> List<Run> fails ConflictingEntries | BadKeys,
+  add_lower: pure fn(edit Rows, Listing, edit [u64]) fails ConflictingEntries | BadKeys,
+  sort_higher: pure fn(Listing, edit [u64]) -> List<Run> fails ConflictingEntries | BadKeys,
 ) {
-  require @models.is_empty()
+  proved require @models.is_empty(), listing.are_keys(keys)
+  claim if succeeds {
+    @models.size <= keys.size and are_rows_for(@phones(keys), listing.entries(old keys))
+  }
+
+  claim if fails ConflictingEntries { number } {
+    is_lowest_conflict(number, listing.entries(old keys))
+  }
 
   if keys.size < listing.min_split_size {
     @add_alone(listing, edit keys)
     return
   }
 
-  middle = sort_keys.split(edit keys, listing.layout)
+  middle = listing.split(edit keys)
+  spec lower_entries = listing.entries(keys[..middle])
+  spec higher_entries = listing.entries(keys[middle..])
+  proof halves_give_conflict(lower_entries, higher_entries, listing.entries(old keys))
   (_, runs) = keys.edit_split(
     middle,
     (edit lower, edit higher) => parallel.both_complete(
-      () => add_lower(edit self, edit lower),
-      () => sort_higher(edit higher),
+      () => add_lower(edit self, listing, edit lower),
+      () => sort_higher(listing, edit higher),
     ),
   )
 
-  for run in runs { @add_run(listing, edit keys, run.after(middle)) }
+  spec higher_rows = listing.entries(keys_in(runs, keys[middle..]))
+  prove @phones(keys) == @phones(keys[..middle])
+  proof halves_give_rows(
+    lower_entries,
+    higher_entries,
+    listing.entries(old keys),
+    @phones(keys),
+    higher_rows,
+  )
+  @add_runs(listing, edit keys, middle, runs)
+}
+
+// The runs are those of `keys[start..]`.
+fn Rows.add_runs(edit self, listing: Listing, edit keys: [u64], start: Size, runs: [Run]) {
+  proved require @models.size <= start <= keys.size, are_runs_before(keys.size - start, runs)
+  proved require listing.have_entries(keys_in(runs, keys[start..]))
+  claim if succeeds { @models.size <= keys.size }
+  claim if succeeds {
+    @phones(keys)
+      == (old self).phones(old keys) + listing.entries(keys_in(runs, (old keys)[start..]))
+  }
+
+  spec sorted = keys[start..]
+  for at, run in runs {
+    spec unread = if at < runs.size { start + runs[at].start } else { keys.size }
+
+    invariant @models.size <= unread and keys[unread..] == (old keys)[unread..]
+    invariant @phones(keys)
+      == (old self).phones(old keys) + listing.entries(keys_in(runs[..at], sorted))
+
+    moved = run.after(start)
+    prove moved.keys(keys) == run.keys(sorted)
+    prove keys_in(runs[..at + 1], sorted) == keys_in(runs[..at], sorted) + run.keys(sorted)
+    @add_run(listing, edit keys, moved)
+  }
 }
 
 fn Rows.add_run(edit self, listing: Listing, edit keys: [u64], run: Run) {
-  proved require rise_up_to(@models.size, keys)
-  claim if succeeds { rise_up_to(@models.size, keys) }
+  proved require @models.size <= run.start, run.start + run.size <= keys.size
+  proved require listing.have_entries(run.keys(keys))
+  claim if succeeds { @models.size == old @models.size + run.size }
+  claim if succeeds {
+    @phones(keys) == (old self).phones(old keys) + listing.entries(run.keys(old keys))
+  }
+
+  claim keys[run.start + run.size..] == (old keys)[run.start + run.size..]
 
   start = @models.size
   end = start + run.size
-  if run.start < start or run.start + run.size > keys.size { fail BadKeys {} }
 
   // Growing a run at a time leaves the new rows in the cache, ready to be written.
   @models.grow_to(end, 0)
@@ -133,30 +223,6 @@ fn Rows.add_run(edit self, listing: Listing, edit keys: [u64], run: Run) {
     edit @free_mbs[start..end],
     edit @local_hours[start..end],
   )
-
-  // The sort isn't proved, and every law about a Fleet relies on its order.
-  if not rise_from(max(start, 1), keys[..end]) { fail BadKeys {} }
-}
-
-spec fn rise_up_to(end: Int, numbers: [u64]) -> Bool {
-  end <= numbers.size and every later in 0..end {
-    every earlier in 0..later { numbers[earlier] < numbers[later] }
-  }
-}
-
-simd fn rise_from(start: Size, numbers: [u64]) -> Bool {
-  require start > 0
-  claim if result and rise_up_to(min(start, numbers.size), numbers) {
-    rise_up_to(numbers.size, numbers)
-  }
-
-  simd512.enable()
-
-  for i in start..numbers.size {
-    if numbers[i - 1] >= numbers[i] { return false }
-  }
-
-  true
 }
 
 // The keys to read are at the end of `keys`, and their phones' numbers are written from its start.
@@ -171,9 +237,33 @@ fn gather(
 ) {
   require keys.size >= models.size, versions.size == models.size, batteries.size == models.size
   require free_mbs.size == models.size, local_hours.size == models.size
+  claim if succeeds {
+    every row in 0..models.size {
+      listing.entry((old keys)[keys.size - models.size + row]) == Phone {
+        number: keys[row],
+        model: models[row],
+        version: versions[row],
+        battery: batteries[row],
+        free_mb: free_mbs[row],
+        local_hour: local_hours[row],
+      }
+    }
+  }
 
   gap = keys.size - models.size
   for row in 0..models.size {
+    invariant every later in row..keys.size { keys[later] == (old keys)[later] }
+    invariant every done in 0..row {
+      listing.entry((old keys)[gap + done]) == Phone {
+        number: keys[done],
+        model: models[done],
+        version: versions[done],
+        battery: batteries[done],
+        free_mb: free_mbs[done],
+        local_hour: local_hours[done],
+      }
+    }
+
     keys.prefetch(gap + row + keys_ahead)
     if keys.get(gap + row + phones_ahead) is some(later) { listing.prefetch(later) }
 
