@@ -3,7 +3,7 @@
 part gather, proofs/fleet
 
 import parallel
-import ./listing { BadKeys, Listing, Run, are_runs_before, keys_in }
+import ./listing { Listing, Run, are_runs_before, keys_in }
 import ./pauses { Model }
 import ./sort_keys
 
@@ -62,12 +62,7 @@ pub fn Fleet.new(phones: [Phone]) -> Fleet fails ConflictingEntries {
 
   if is_in_order(phones) { return to_columns(phones) }
   if phones.size > sort_keys.max_keys { return sort_plainly(phones) }
-
-  // The plain sort takes over if the fast one fails a check on itself.
-  sort_into_columns(phones) catch e {
-    if e is ConflictingEntries(entries) { fail entries }
-    sort_plainly(phones)
-  }
+  sort_into_columns(phones)
 }
 
 fn sort_plainly(phones: [Phone]) -> Fleet {

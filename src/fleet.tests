@@ -68,8 +68,7 @@ test "a fleet has the plain version's rows, however it's numbered and split" (
   }
 }
 
-// Through Fleet.new, giving up would only show as a slow answer.
-test "the fast sort answers a long list by itself" {
+test "a list that's long enough to be split three times comes out in order" {
   set_time_limit(120s)
   var rng = random.new(1)
   var listed = samples.company_phones(edit rng, 140_000)

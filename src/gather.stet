@@ -129,8 +129,8 @@ inline fn Rows.add_halves(
   edit self,
   listing: Listing,
   edit keys: [u64],
-  add_lower: pure fn(edit Rows, Listing, edit [u64]) fails ConflictingEntries | BadKeys,
-  sort_higher: pure fn(Listing, edit [u64]) -> List<Run> fails ConflictingEntries | BadKeys,
+  add_lower: pure fn(edit Rows, Listing, edit [u64]) fails ConflictingEntries,
+  sort_higher: pure fn(Listing, edit [u64]) -> List<Run> fails ConflictingEntries,
 ) {
   proved require @models.is_empty(), listing.are_keys(keys)
   claim if succeeds {
@@ -174,11 +174,9 @@ inline fn Rows.add_halves(
 fn Rows.add_runs(edit self, listing: Listing, edit keys: [u64], start: Size, runs: [Run]) {
   proved require @models.size <= start <= keys.size, are_runs_before(keys.size - start, runs)
   proved require listing.have_entries(keys_in(runs, keys[start..]))
-  claim if succeeds { @models.size <= keys.size }
-  claim if succeeds {
-    @phones(keys)
-      == (old self).phones(old keys) + listing.entries(keys_in(runs, (old keys)[start..]))
-  }
+  claim @models.size <= keys.size
+  claim @phones(keys)
+    == (old self).phones(old keys) + listing.entries(keys_in(runs, (old keys)[start..]))
 
   spec sorted = keys[start..]
   for at, run in runs {
@@ -198,11 +196,8 @@ fn Rows.add_runs(edit self, listing: Listing, edit keys: [u64], start: Size, run
 fn Rows.add_run(edit self, listing: Listing, edit keys: [u64], run: Run) {
   proved require @models.size <= run.start, run.start + run.size <= keys.size
   proved require listing.have_entries(run.keys(keys))
-  claim if succeeds { @models.size == old @models.size + run.size }
-  claim if succeeds {
-    @phones(keys) == (old self).phones(old keys) + listing.entries(run.keys(old keys))
-  }
-
+  claim @models.size == old @models.size + run.size
+  claim @phones(keys) == (old self).phones(old keys) + listing.entries(run.keys(old keys))
   claim keys[run.start + run.size..] == (old keys)[run.start + run.size..]
 
   start = @models.size
@@ -237,16 +232,15 @@ fn gather(
 ) {
   require keys.size >= models.size, versions.size == models.size, batteries.size == models.size
   require free_mbs.size == models.size, local_hours.size == models.size
-  claim if succeeds {
-    every row in 0..models.size {
-      listing.entry((old keys)[keys.size - models.size + row]) == Phone {
-        number: keys[row],
-        model: models[row],
-        version: versions[row],
-        battery: batteries[row],
-        free_mb: free_mbs[row],
-        local_hour: local_hours[row],
-      }
+  proved require listing.have_entries(keys[keys.size - models.size..])
+  claim every row in 0..models.size {
+    listing.entry((old keys)[keys.size - models.size + row]) == Phone {
+      number: keys[row],
+      model: models[row],
+      version: versions[row],
+      battery: batteries[row],
+      free_mb: free_mbs[row],
+      local_hour: local_hours[row],
     }
   }
 

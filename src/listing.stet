@@ -18,9 +18,6 @@ pub data Listing {
   min_split_size: Size,  // Fewer keys than this are sorted on one core.
 }
 
-// Only a bug could cause this. It isn't a panic, because callers may be under `must not panic`.
-pub data BadKeys {}
-
 // A range of keys that are in order of number, with one for each number.
 pub data Run { start: Size, size: Size }
 
@@ -40,21 +37,23 @@ pub spec fn are_runs_before(end: Int, runs: [Run]) -> Bool {
 
 // The same run, in a list that has `count` more keys before it.
 pub fn Run.after(self, count: Size) -> Run {
-  Run { ..self, start: Size.of(@start + count) else fail BadKeys {} }
+  proved require Size.of(@start + count) is not none
+
+  Run { ..self, start: @start + count }
 }
 
 // The entry that a key or a tie breaker stands for.
 pub spec fn Listing.entry(self, key: u64) -> Phone {
   opaque
 
-  @phones.get(@layout.position(key))
+  @phones.get(@layout.position_in(key))
     else Phone { number: 0, model: 0, version: 0, battery: 0, free_mb: 0, local_hour: 0 }
 }
 
 pub spec fn Listing.entries(self, keys: [u64]) -> [Phone] { keys.map(key => @entry(key)) }
 
 pub spec fn Listing.have_entries(self, keys: [u64]) -> Bool {
-  every key in keys { @layout.position(key) < @phones.size }
+  every key in keys { @layout.position_in(key) < @phones.size }
 }
 
 // They're still as `make_keys` made them, and none has become a tie breaker.
@@ -73,9 +72,10 @@ pub spec fn Listing.are_sorted_runs(self, runs: [Run], keys: [u64], before: [u64
 }
 
 pub inline fn Listing.phone(self, key: u64) -> Phone {
-  claim if succeeds { result == @entry(key) }
+  proved require @layout.position_in(key) < @phones.size
+  claim result == @entry(key)
 
-  @phones.get(@layout.position(key)) else fail BadKeys {}
+  @phones[@layout.position(key)]
 }
 
 pub inline fn Listing.prefetch(self, key: u64) { @phones.prefetch(@layout.position(key)) }
@@ -88,7 +88,7 @@ pub fn Listing.sort_on_four(self, edit keys: [u64]) -> List<Run> {
   claim if succeeds { @are_sorted_runs(result, keys, old keys) }
   claim if fails ConflictingEntries { number } { is_lowest_conflict(number, @entries(old keys)) }
 
-  @sort_halves(edit keys, (listing, edit half) => listing.sort_on_two(edit half))
+  @sort_halves(edit keys, Listing.sort_on_two)
 }
 
 pub fn Listing.sort_on_two(self, edit keys: [u64]) -> List<Run> {
@@ -96,7 +96,7 @@ pub fn Listing.sort_on_two(self, edit keys: [u64]) -> List<Run> {
   claim if succeeds { @are_sorted_runs(result, keys, old keys) }
   claim if fails ConflictingEntries { number } { is_lowest_conflict(number, @entries(old keys)) }
 
-  @sort_halves(edit keys, (listing, edit half) => listing.sort_on_one(edit half))
+  @sort_halves(edit keys, Listing.sort_on_one)
 }
 
 pub fn Listing.sort_on_one(self, edit keys: [u64]) -> List<Run> {
@@ -110,7 +110,7 @@ pub fn Listing.sort_on_one(self, edit keys: [u64]) -> List<Run> {
 fn Listing.sort_halves(
   self,
   edit keys: [u64],
-  sort_half: pure fn(Listing, edit [u64]) -> List<Run> fails ConflictingEntries | BadKeys,
+  sort_half: pure fn(Listing, edit [u64]) -> List<Run> fails ConflictingEntries,
 ) -> List<Run> {
   proved require @are_keys(keys)
   claim if succeeds { @are_sorted_runs(result, keys, old keys) }
@@ -185,9 +185,7 @@ fn Listing.sort(self, edit keys: [u64]) -> Size {
 fn Listing.break_ties(self, edit keys: [u64], ties: [Size]) {
   proved require @are_keys(keys), @prefixes_never_fall(keys)
   proved require lists_ties(ties, keys.size, keys, @layout)
-  claim if succeeds {
-    @are_in_order(keys, ties) and is_permutation(@entries(keys), @entries(old keys))
-  }
+  claim @are_in_order(keys, ties), is_permutation(@entries(keys), @entries(old keys))
 
   var first = 0
   spec var done = 0
@@ -216,13 +214,10 @@ fn Listing.break_ties(self, edit keys: [u64], ties: [Size]) {
 }
 
 inline fn Listing.sort_tied(self, edit tied: [u64]) {
-  proved require @are_keys(tied),
-    every key in tied { @layout.prefix(key) == @layout.prefix(tied[0]) }
-  claim if succeeds {
-    @stay_among_ties(tied, old tied)
-      and numbers_never_fall(@entries(tied))
-      and is_permutation(@entries(tied), @entries(old tied))
-  }
+  proved require @are_keys(tied)
+  proved require every key in tied { @layout.prefix(key) == @layout.prefix(tied[0]) }
+  claim @stay_among_ties(tied, old tied), numbers_never_fall(@entries(tied))
+  claim is_permutation(@entries(tied), @entries(old tied))
 
   for edit key in tied { key = @layout.tie_breaker(key, @phone(key).number) }
   prove tied == (old tied).map(key => @tie_breaker(key))

@@ -1,5 +1,8 @@
 // Puts a list of phones in order by sorting a key of 8 bytes for each, which vector code does
 // several times faster than it could move the phones.
+//
+// A caller under `must not panic` relies on the sort's claims, and may not be released if they call
+// ordinary code. So they use only spec functions and constants, and test/caller.sh tries a caller.
 
 part proofs/sort_keys
 
@@ -11,6 +14,7 @@ import sorted/numbers as vector_sort { sort_u64s }
 pub const max_keys = (1 << 32) - 1
 
 const sample_size = 256
+const max_number = u64.max_value()
 
 // A key has a phone's position in the list in its low bits. Above that is how far its number is
 // from the lowest, shifted up as far as the highest allows, and cut short if it doesn't fit.
@@ -20,6 +24,8 @@ pub type KeyLayout {
   position_mask: u64 where it <= max_keys,
 }
   claim @position_mask & (@position_mask +% 1) == 0
+
+pub spec fn KeyLayout.position_in(self, key: u64) -> Int { Int(key & @position_mask) }
 
 // All of a key but its position.
 pub spec fn KeyLayout.prefix(self, key: u64) -> u64 {
@@ -34,9 +40,13 @@ pub spec fn KeyLayout.is_key_for(self, key: u64, number: u64) -> Bool {
   @fits(number) and @prefix(key) == @prefix(@spread(number))
 }
 
-spec fn KeyLayout.fits(self, number: u64) -> Bool {
-  0 <= number - @lowest <= u64.max_value() >> @shift
+pub spec fn KeyLayout.tie_breaker_for(self, key: u64, number: u64) -> u64 {
+  claim @position_in(result) == @position_in(key)
+
+  ((number -% @lowest) <<% 32) | (key & @position_mask)
 }
+
+spec fn KeyLayout.fits(self, number: u64) -> Bool { 0 <= number - @lowest <= max_number >> @shift }
 
 spec fn KeyLayout.spread(self, number: u64) -> u64 { (number -% @lowest) <<% @shift }
 
@@ -53,12 +63,16 @@ fn KeyLayout.new(count: Size, lowest: u64, highest: u64) -> KeyLayout {
 
 inline fn KeyLayout.key(self, number: u64, position: Size) -> u64 {
   proved require @fits(number), position <= @position_mask
-  claim @is_key_for(result, number) and @position(result) == position
+  claim @is_key_for(result, number) and @position_in(result) == position
 
   (((number - @lowest) <<% @shift) & ~@position_mask) | u64(position)
 }
 
-pub inline fn KeyLayout.position(self, key: u64) -> Int { Int(key & @position_mask) }
+pub inline fn KeyLayout.position(self, key: u64) -> Int {
+  claim result == @position_in(key)
+
+  Int(key & @position_mask)
+}
 
 // Keys that tie don't say which number is the lower. Any others are in the order of their numbers.
 pub inline fn KeyLayout.is_tie(self, a: u64, b: u64) -> Bool {
@@ -70,7 +84,7 @@ pub inline fn KeyLayout.is_tie(self, a: u64, b: u64) -> Bool {
 // Returns a key for the same phone that orders it among those that it ties with. A key loses no
 // more bits of a number than its position takes, so those phones can only differ in the low 32.
 pub inline fn KeyLayout.tie_breaker(self, key: u64, number: u64) -> u64 {
-  claim @position(result) == @position(key)
+  claim result == @tie_breaker_for(key, number)
 
   ((number -% @lowest) <<% 32) | (key & @position_mask)
 }
@@ -79,7 +93,7 @@ pub inline fn KeyLayout.tie_breaker(self, key: u64, number: u64) -> u64 {
 pub simd fn make_keys(edit numbers: [u64]) -> KeyLayout {
   require numbers.size <= max_keys
   claim every position, key in numbers {
-    result.position(key) == position and result.is_key_for(key, (old numbers)[position])
+    result.position_in(key) == position and result.is_key_for(key, (old numbers)[position])
   }
 
   simd512.enable()
@@ -98,7 +112,7 @@ pub simd fn make_keys(edit numbers: [u64]) -> KeyLayout {
   for position in 0..numbers.size {
     invariant every i in position..numbers.size { numbers[i] == (old numbers)[i] }
     invariant every i in 0..position {
-      layout.position(numbers[i]) == i and layout.is_key_for(numbers[i], (old numbers)[i])
+      layout.position_in(numbers[i]) == i and layout.is_key_for(numbers[i], (old numbers)[i])
     }
 
     numbers[position] = layout.key(numbers[position], position)

@@ -12,5 +12,5 @@ stet build test/full_size.stet -o "$built/widest"
 stet build test/full_size.stet --no-avx512 -o "$built/avx2"
 "$built/avx2"
 
-# Those would pass even if the fast sort always gave up, but these tests call it directly.
+# These also split short lists among the cores, which Fleet.new never does.
 stet test src/fleet.stet --optimized

@@ -36,9 +36,9 @@ spec fn Listing.stay_among_ties(self, keys: [u64], sorted: [u64]) -> Bool {
 spec fn Listing.tie_breaker(self, key: u64) -> u64 {
   opaque
 
-  claim @layout.position(result) == @layout.position(key) and @entry(result) == @entry(key)
+  claim @layout.position_in(result) == @layout.position_in(key) and @entry(result) == @entry(key)
 
-  @layout.tie_breaker(key, @entry(key).number)
+  @layout.tie_breaker_for(key, @entry(key).number)
 }
 
 proof fn tie_breakers_sort_entries(listing: Listing, sorted: [u64], tied: [u64]) {

@@ -29,7 +29,7 @@ pub proof fn prefixes_order_numbers(
 }
 
 proof fn shifting_keeps_order(a: u64, b: u64, shift: Int) {
-  require 0 <= shift < 64, a <= b <= u64.max_value() >> shift
+  require 0 <= shift < 64, a <= b <= max_number >> shift
   claim (a <<% shift) <= (b <<% shift) by { cases shift }
 }
 
@@ -42,7 +42,7 @@ pub proof fn tie_breakers_order_numbers(
 ) {
   require layout.is_key_for(a, a_number), layout.is_key_for(b, b_number)
   require layout.prefix(a) == layout.prefix(b)
-  claim if layout.tie_breaker(a, a_number) <= layout.tie_breaker(b, b_number) {
+  claim if layout.tie_breaker_for(a, a_number) <= layout.tie_breaker_for(b, b_number) {
     a_number <= b_number
   }
 
@@ -61,7 +61,7 @@ pub proof fn tie_breakers_order_numbers(
 }
 
 proof fn prefixes_keep_high_half(a: u64, b: u64, shift: Int, mask: u64) {
-  require 0 <= shift < 64, max(a, b) <= u64.max_value() >> shift, mask < 1 << 32
+  require 0 <= shift < 64, max(a, b) <= max_number >> shift, mask < 1 << 32
   require (a <<% shift) & ~mask == (b <<% shift) & ~mask
   claim a >> 32 == b >> 32 by bits
 }
