@@ -1,8 +1,9 @@
 // The rules that users rely on, stated about the package's public calls. This file is only here for
 // its proofs, and can't be imported.
 
-import ./rollout { BasisPoints, Fleet, Plan, Report, decide }
-import ./src/plan { is_within }
+import ./rollout { BasisPoints, Fleet, Outcome, Phone, Plan, Report, decide }
+import ./src/pauses { fails_too_often }
+import ./src/plan { is_within, outcome_for }
 
 pub proof fn widening_drops_nobody(
   fleet: Fleet,
@@ -82,4 +83,70 @@ pub proof fn order_makes_no_difference(
 
   claim decide(fleet, plan, reports).outcomes[row]
     == decide(other_fleet, plan, reordered).outcomes[other_row]
+}
+
+// The rest start from the caller's list of phones, and end at the lists that the caller acts on.
+
+pub proof fn each_listed_phone_has_one_outcome(
+  phones: [Phone],
+  plan: Plan,
+  reports: [Report],
+  phone: Phone,
+  outcome: Outcome,
+) {
+  require phones.has(phone), Fleet(phones) succeeds
+
+  spec fleet = Fleet(phones)
+  spec decision = decide(fleet, plan, reports)
+  spec own = outcome_for(phone, plan, fails_too_often(phone.model, reports, plan.failure_limit))
+  claim decision.outcome_of(phone.number) == own
+  claim decision.phones_with(outcome).has(phone.number) == (outcome == own)
+  claim decision.to_update().has(phone.number) == (own == :update)
+}
+
+pub proof fn no_other_phone_has_an_outcome(
+  phones: [Phone],
+  plan: Plan,
+  reports: [Report],
+  number: u64,
+  outcome: Outcome,
+) {
+  require phones.all(phone => phone.number != number), Fleet(phones) succeeds
+
+  spec decision = decide(Fleet(phones), plan, reports)
+  claim decision.outcome_of(number) is none
+  claim not decision.phones_with(outcome).has(number)
+  claim not decision.to_update().has(number)
+}
+
+// This covers each entry, so listing a phone again with better readings can't get it updated.
+pub proof fn no_unfit_or_paused_entry_is_updated(
+  phones: [Phone],
+  plan: Plan,
+  reports: [Report],
+  phone: Phone,
+) {
+  require phones.has(phone), Fleet(phones) succeeds
+
+  spec decision = decide(Fleet(phones), plan, reports)
+  claim if decision.to_update().has(phone.number) {
+    decision.pauses.all(pause => pause.model != phone.model)
+      and phone.version < plan.version
+      and phone.battery >= plan.min_battery
+      and phone.free_mb >= plan.min_free_mb
+      and is_within(phone.local_hour, plan.hours)
+  }
+}
+
+pub proof fn widening_keeps_every_update(
+  phones: [Phone],
+  plan: Plan,
+  wider: BasisPoints,
+  reports: [Report],
+) {
+  require wider >= plan.share, Fleet(phones) succeeds
+
+  spec fleet = Fleet(phones)
+  spec after = decide(fleet, Plan { ..plan, share: wider }, reports).to_update()
+  claim every number in decide(fleet, plan, reports).to_update() { after.has(number) }
 }
