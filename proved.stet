@@ -1,8 +1,11 @@
 // The rules that users rely on, stated about the package's public calls. This file is only here for
 // its proofs, and can't be imported.
 
-import ./rollout { BasisPoints, Fleet, Outcome, Phone, Plan, Report, decide }
-import ./src/pauses { fails_too_often }
+import ./rollout {
+  BasisPoints, ConflictingEntries, Fleet, Model, Outcome, Phone, Plan, Report, decide,
+}
+import ./src/fleet { have_same_phones, same_phones_give_same_fleet }
+import ./src/pauses { fails_too_often, failures_of, successes_of }
 import ./src/plan { is_within, outcome_for }
 
 pub proof fn widening_drops_nobody(
@@ -149,4 +152,49 @@ pub proof fn widening_keeps_every_update(
   spec fleet = Fleet(phones)
   spec after = decide(fleet, Plan { ..plan, share: wider }, reports).to_update()
   claim every number in decide(fleet, plan, reports).to_update() { after.has(number) }
+}
+
+// `relisted` has the same entries in any order, and may repeat any of them.
+pub proof fn any_order_is_refused_alike(phones: [Phone], relisted: [Phone]) {
+  require is_permutation(phones, relisted) or have_same_phones(phones, relisted)
+
+  claim (Fleet(phones) succeeds) == (Fleet(relisted) succeeds)
+  claim if Fleet(phones) fails ConflictingEntries { number: named } {
+    Fleet(relisted) fails ConflictingEntries { number } and number == named
+  }
+
+  prove have_same_phones(phones, relisted)
+}
+
+pub proof fn any_order_is_decided_alike(
+  phones: [Phone],
+  relisted: [Phone],
+  plan: Plan,
+  reports: [Report],
+  reordered: [Report],
+  outcome: Outcome,
+) {
+  require is_permutation(phones, relisted) or have_same_phones(phones, relisted)
+  require is_permutation(reports, reordered)
+  require Fleet(phones) succeeds, Fleet(relisted) succeeds
+
+  spec decision = decide(Fleet(phones), plan, reports)
+  spec other = decide(Fleet(relisted), plan, reordered)
+  claim other.numbers == decision.numbers, other.outcomes == decision.outcomes
+  claim other.pauses == decision.pauses
+  claim other.phones_with(outcome) == decision.phones_with(outcome)
+  claim other.to_update() == decision.to_update()
+
+  prove have_same_phones(phones, relisted)
+  same_phones_give_same_fleet(Fleet(phones), Fleet(relisted))
+  prove every model: Model {
+    successes_of(model, reports) == successes_of(model, reordered)
+      and failures_of(model, reports) == failures_of(model, reordered)
+  }
+
+  prove other.numbers == decision.numbers and other.outcomes == decision.outcomes
+  prove every pause in decision.pauses { other.pauses.has(pause) }
+  prove every pause in other.pauses { decision.pauses.has(pause) }
+  same_members_sorted(decision.pauses, other.pauses, (a, b) => a.model < b.model)
+  prove identical(decision, other)
 }

@@ -65,3 +65,13 @@ pub proof fn halves_give_rows(
   require are_rows_for(lower_rows, lower), are_rows_for(higher_rows, higher)
   claim are_rows_for(lower_rows + higher_rows, whole)
 }
+
+pub proof fn same_phones_give_same_fleet(one: Fleet, other: Fleet) {
+  require have_same_phones(one.rows(), other.rows())
+  claim identical(one, other)
+
+  same_members_sorted(one.rows(), other.rows(), (a, b) => a.number < b.number)
+  prove every row in 0..one.size() {
+    one.phone(row) == one.rows()[row] and other.phone(row) == other.rows()[row]
+  }
+}
