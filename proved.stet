@@ -3,6 +3,7 @@
 
 import ./rollout {
   BasisPoints, ConflictingEntries, Fleet, Model, Outcome, Phone, Plan, Report, decide,
+  place_in_line,
 }
 import ./src/fleet { have_same_phones, same_phones_give_same_fleet }
 import ./src/pauses { fails_too_often, failures_of, successes_of }
@@ -197,4 +198,18 @@ pub proof fn any_order_is_decided_alike(
   prove every pause in other.pauses { decision.pauses.has(pause) }
   same_members_sorted(decision.pauses, other.pauses, (a, b) => a.model < b.model)
   prove identical(decision, other)
+}
+
+// The scramble as it was first released. Don't edit this to match src/line.stet: if they differ,
+// every rollout that's under way would be reshuffled.
+pub proof fn places_never_change(number: u64, seed: u32) {
+  spec key = murmur(seed +% 0x9e37_79b9)
+  spec scrambled = murmur(murmur(u32.wrap(number) ^ key) ^ u32.wrap(number >> 32))
+  claim place_in_line(number, seed) == Int(scrambled >> 1) * 10_000 / (1 << 31)
+}
+
+spec fn murmur(word: u32) -> u32 {
+  first = (word ^ (word >> 16)) *% 0x85eb_ca6b
+  second = (first ^ (first >> 13)) *% 0xc2b2_ae35
+  second ^ (second >> 16)
 }
