@@ -1,7 +1,7 @@
 // Compares the package with the plain version, on small fleets and on fleets of the real size.
 
 import random
-import rollout { Fleet, Outcome, decide }
+import rollout { Fleet, Outcome, Phone, decide }
 import ./plain
 import ./samples { Numbering }
 
@@ -19,6 +19,32 @@ fn main() {
     for size in 0..50_000 by 997 { compare_rows(numbering, size) }
     for size in 200_000..200_010 { compare_rows(numbering, size) }
   }
+
+  race_conflicts()
+}
+
+// The proofs assume that parallel work ends as it would in order. Here real threads find two
+// conflicts at once, in every pair of the parts that they sort, and the lower has to be named.
+fn race_conflicts() {
+  var rng = random.new(1)
+  phones = samples.company_phones(edit rng, 200_000)
+  conflicting = List.filled_by(8, eighth => {
+    phone = phones[phones.size * (2 * eighth + 1) / 16]
+    Phone { ..phone, version: phone.version + 1 }
+  })
+
+  for i, lower in conflicting {
+    for higher in conflicting[i..] {
+      var listed = phones + [lower, higher]
+      rng.shuffle(edit listed)
+      if named_conflict(listed) != lower.number { fail Mismatch { size: listed.size } }
+    }
+  }
+}
+
+fn named_conflict(listed: [Phone]) -> u64? {
+  _ = Fleet(listed) catch conflict { return conflict.number }
+  none
 }
 
 fn compare_rows(numbering: Numbering, size: Size) {
