@@ -163,8 +163,6 @@ pub proof fn any_order_is_refused_alike(phones: [Phone], relisted: [Phone]) {
   claim if Fleet(phones) fails ConflictingEntries { number: named } {
     Fleet(relisted) fails ConflictingEntries { number } and number == named
   }
-
-  prove have_same_phones(phones, relisted)
 }
 
 pub proof fn any_order_is_decided_alike(

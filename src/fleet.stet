@@ -75,7 +75,6 @@ fn sort_plainly(phones: [Phone]) -> Fleet {
   prove have_same_phones(sorted, phones) and numbers_never_fall(sorted)
   for i in 1..sorted.size {
     if sorted[i - 1].number == sorted[i].number {
-      proof first_conflict_is_lowest(sorted, i)
       proof same_phones_conflict_alike(sorted[i].number, sorted, phones)
       fail ConflictingEntries { number: sorted[i].number }
     }

@@ -55,7 +55,6 @@ fn sort_into_columns(phones: [Phone], min_split_size: Size = 32_768) -> Fleet {
   keys.truncate(models.size)
   prove every row, number in keys { number == gathered[row].number }
   fleet = Fleet { numbers: keys, models, versions, batteries, free_mbs, local_hours }
-  prove fleet.rows() == gathered
 
   // If most entries were repeats, a copy gives back the room that they would have taken.
   if fleet.size() < phones.size / 2 { copy fleet } else { fleet }
@@ -183,12 +182,13 @@ fn Rows.add_runs(edit self, listing: Listing, edit keys: [u64], start: Size, run
     spec unread = if at < runs.size { start + runs[at].start } else { keys.size }
 
     invariant @models.size <= unread and keys[unread..] == (old keys)[unread..]
+
+    // The rows so far are the entries of the runs that are done.
     invariant @phones(keys)
       == (old self).phones(old keys) + listing.entries(keys_in(runs[..at], sorted))
 
     moved = run.after(start)
     prove moved.keys(keys) == run.keys(sorted)
-    prove keys_in(runs[..at + 1], sorted) == keys_in(runs[..at], sorted) + run.keys(sorted)
     @add_run(listing, edit keys, moved)
   }
 }
@@ -246,18 +246,6 @@ fn gather(
 
   gap = keys.size - models.size
   for row in 0..models.size {
-    invariant every later in row..keys.size { keys[later] == (old keys)[later] }
-    invariant every done in 0..row {
-      listing.entry((old keys)[gap + done]) == Phone {
-        number: keys[done],
-        model: models[done],
-        version: versions[done],
-        battery: batteries[done],
-        free_mb: free_mbs[done],
-        local_hour: local_hours[done],
-      }
-    }
-
     keys.prefetch(gap + row + keys_ahead)
     if keys.get(gap + row + phones_ahead) is some(later) { listing.prefetch(later) }
 

@@ -188,7 +188,7 @@ fn Listing.break_ties(self, edit keys: [u64], ties: [Size]) {
   claim @are_in_order(keys, ties), is_permutation(@entries(keys), @entries(old keys))
 
   var first = 0
-  spec var done = 0
+  spec var done = 0  // Ties before this index are broken, and the keys from it on are untouched.
   for last, i in ties {
     invariant 0 <= first <= last and 0 <= done <= keys.size and (last < ties.size or first == last)
     invariant if last < ties.size {
@@ -205,7 +205,10 @@ fn Listing.break_ties(self, edit keys: [u64], ties: [Size]) {
     invariant is_permutation(@entries(keys), @entries(old keys))
 
     if ties.get(last + 1) == i + 1 { continue }
+    spec before = keys
     @sort_tied(edit keys[ties[first] - 1..i + 1])
+    proof reordering_part_reorders_all(self, keys, before, ties[first] - 1, i + 1)
+    proof permutation_transitive(@entries(keys), @entries(before), @entries(old keys))
     first = last + 1
     spec done = i + 1
   }
@@ -257,7 +260,6 @@ fn remove_at(edit keys: [u64], indexes: [Size]) -> Size {
   proved require are_rising_indexes(indexes, keys.size)
   claim result <= keys.size and keys[..result] == kept_before(keys.size, old keys, indexes)
 
-  proof stretch_is_kept(0, indexes.first() else keys.size, keys, indexes)
   for removed, i in indexes {
     spec next = indexes.get(removed) else keys.size
 

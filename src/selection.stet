@@ -66,31 +66,22 @@ inline fn find_offsets(found: [Outcome], wanted: Outcome, edit offsets: [u8; blo
 
   var count: Size = 0
   for quarter in 0..4 {
-    invariant count == rank(64 * quarter, found, wanted)
+    // Each store spills scratch bytes past `count`, and never over the offsets found so far.
     invariant has_offsets_before(64 * quarter, offsets, found, wanted)
+    invariant count == rank(64 * quarter, found, wanted)
 
     // The compiler would widen each Outcome to 64 bits to compare it.
     matches = masks.bitmask_x64(lane => u8(Int(found[64 * quarter + lane])) == u8(Int(wanted)))
-    prove every lane in 0..64 {
-      has_bit(matches, lane) == (found[64 * quarter + lane] == wanted)
-    }
-
     if matches == 0 {
-      prove every row in 64 * quarter..64 * quarter + 64 {
-        not has_bit(matches, row - 64 * quarter) and found[row] != wanted
-      }
-
       prove every row in 64 * quarter..64 * quarter + 65 { rank(row, found, wanted) == count }
       continue
     }
 
     for eighth in 0..8 {
       invariant count == rank(64 * quarter + 8 * eighth, found, wanted)
-      invariant has_offsets_before(64 * quarter + 8 * eighth, offsets, found, wanted)
 
       start = 64 * quarter + 8 * eighth
       mask = u8.wrap(matches >> (8 * eighth))
-      prove every bit in 0..8 { has_bit(mask, bit) == has_bit(matches, 8 * eighth + bit) } by bits
       spec before = offsets
       store_offsets(mask, start, edit offsets, count)
       proof eight_more_rows(mask, start, before, offsets, found, wanted)
@@ -121,8 +112,6 @@ inline fn store_offsets(mask: u8, start: Int, edit offsets: [u8; block_size], at
       byte_at(packed | in_each_byte, i) == start + byte_at(packed, i)
     }
   } by bits
-
-  prove every bit in 0..8 { ones_below(mask, bit) < 8 } by bits
 }
 
 // What a plain loop would have selected from the rows before `end`.

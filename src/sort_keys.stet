@@ -108,15 +108,7 @@ pub simd fn make_keys(edit numbers: [u64]) -> KeyLayout {
   }
 
   layout = KeyLayout(numbers.size, lowest, highest)
-  prove every number in numbers { layout.fits(number) }
-  for position in 0..numbers.size {
-    invariant every i in position..numbers.size { numbers[i] == (old numbers)[i] }
-    invariant every i in 0..position {
-      layout.position_in(numbers[i]) == i and layout.is_key_for(numbers[i], (old numbers)[i])
-    }
-
-    numbers[position] = layout.key(numbers[position], position)
-  }
+  for position in 0..numbers.size { numbers[position] = layout.key(numbers[position], position) }
 
   layout
 }
@@ -147,9 +139,7 @@ pub fn split(edit keys: [u64], layout: KeyLayout) -> Size {
     middle += Int(key < pivot)
   }
 
-  prove every key in keys { (key < pivot) == (layout.prefix(key) < pivot) } by {
-    pivots_compare_prefixes(layout, key, median)
-  }
+  prove every key in keys { (key < pivot) == (layout.prefix(key) < pivot) }
 
   middle
 }
@@ -172,17 +162,9 @@ pub simd fn find_ties(keys: [u64], layout: KeyLayout) -> List<Size> {
         has_bit(tied, lane) == (lane >= done and is_tie_at(start + lane, keys, layout))
       }
 
-      prove every i in start + done..start + masks.first_set_bit(tied) {
-        not has_bit(tied, i - start) and not is_tie_at(i, keys, layout)
-      }
-
       spec done = masks.first_set_bit(tied) + 1
       ties.push(start + masks.first_set_bit(tied))
       tied = masks.clear_first_set_bit(tied)
-    }
-
-    prove every i in start + done..start + 64 {
-      not has_bit(tied, i - start) and not is_tie_at(i, keys, layout)
     }
 
     start += 64

@@ -23,10 +23,6 @@ pub proof fn first_conflict_is_lowest(sorted: [Phone], at: Int) {
   require numbers_never_fall(sorted), 0 < at < sorted.size, conflict(sorted[at - 1], sorted[at])
   require every i in 1..at { not conflict(sorted[i - 1], sorted[i]) }
   claim is_lowest_conflict(sorted[at].number, sorted)
-
-  prove every later in 0..at {
-    every earlier in 0..later { not conflict(sorted[earlier], sorted[later]) }
-  }
 }
 
 // Together they have the phones of `whole`, and each number in `lower` is below all of `higher`.
@@ -48,10 +44,6 @@ pub proof fn halves_give_conflict(lower: [Phone], higher: [Phone], whole: [Phone
       is_lowest_conflict(number, whole)
     }
   }
-
-  prove every phone in whole { lower.has(phone) or higher.has(phone) }
-  prove every phone in lower { whole.has(phone) }
-  prove every phone in higher { whole.has(phone) }
 }
 
 pub proof fn halves_give_rows(
@@ -71,7 +63,4 @@ pub proof fn same_phones_give_same_fleet(one: Fleet, other: Fleet) {
   claim identical(one, other)
 
   same_members_sorted(one.rows(), other.rows(), (a, b) => a.number < b.number)
-  prove every row in 0..one.size() {
-    one.phone(row) == one.rows()[row] and other.phone(row) == other.rows()[row]
-  }
 }

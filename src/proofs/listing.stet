@@ -21,8 +21,6 @@ proof fn sorting_orders_prefixes(listing: Listing, keys: [u64]) {
 
   prove every i in 1..keys.size {
     listing.layout.prefix(keys[i - 1]) <= listing.layout.prefix(keys[i])
-  } by {
-    sort_keys.keys_order_prefixes(listing.layout, keys[i - 1], keys[i])
   }
 }
 
@@ -52,7 +50,6 @@ proof fn tie_breakers_sort_entries(listing: Listing, sorted: [u64], tied: [u64])
   claim is_permutation(listing.entries(sorted), listing.entries(tied))
 
   permutation_map(sorted, breakers, key => listing.entry(key))
-  prove listing.entries(breakers) == listing.entries(tied)
   prove every breaker in sorted {
     any key in tied { breaker == listing.tie_breaker(key) }
   }
@@ -76,6 +73,24 @@ proof fn tie_breakers_sort_entries(listing: Listing, sorted: [u64], tied: [u64])
   neighbors_give_order(listing.entries(sorted))
 }
 
+proof fn reordering_part_reorders_all(
+  listing: Listing,
+  keys: [u64],
+  before: [u64],
+  start: Int,
+  end: Int,
+) {
+  require 0 <= start <= end <= keys.size, before.size == keys.size
+  require keys[..start] == before[..start], keys[end..] == before[end..]
+  require is_permutation(listing.entries(keys[start..end]), listing.entries(before[start..end]))
+  claim is_permutation(listing.entries(keys), listing.entries(before))
+
+  spec front = listing.entries(keys[..start])
+  spec back = listing.entries(keys[end..])
+  prove listing.entries(keys) == front + listing.entries(keys[start..end]) + back
+  prove listing.entries(before) == front + listing.entries(before[start..end]) + back
+}
+
 // The entries are in order, and only share a number where `ties` says that they may.
 spec fn Listing.are_in_order(self, keys: [u64], ties: [Size]) -> Bool {
   @have_entries(keys) and numbers_never_fall(@entries(keys)) and every i in 1..keys.size {
@@ -92,7 +107,6 @@ proof fn broken_ties_give_order(listing: Listing, keys: [u64], sorted: [u64], ti
 
   claim listing.are_in_order(keys, ties)
 
-  spec entries = listing.entries(keys)
   prove every i in 1..keys.size {
     listing.entry(keys[i - 1]).number < listing.entry(keys[i]).number or is_among(i, ties)
   } by {
@@ -103,10 +117,7 @@ proof fn broken_ties_give_order(listing: Listing, keys: [u64], sorted: [u64], ti
       listing.entry(keys[i - 1]).number,
       listing.entry(keys[i]).number,
     )
-    cases is_tie_at(i, sorted, listing.layout)
   }
-
-  neighbors_give_order(entries)
 }
 
 spec fn is_among(i: Int, indexes: [Size]) -> Bool {

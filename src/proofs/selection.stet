@@ -59,11 +59,6 @@ proof fn mask_gives_ranks(mask: u8, start: Int, found: [Outcome], wanted: Outcom
   claim every bit in 0..9 {
     rank(start + bit, found, wanted) == rank(start, found, wanted) + ones_below(mask, bit)
   }
-
-  prove ones_below(mask, 0) == 0
-  prove every bit in 0..8 {
-    ones_below(mask, bit + 1) == ones_below(mask, bit) + if has_bit(mask, bit) { 1 } else { 0 }
-  } by bits
 }
 
 proof fn eight_more_rows(
@@ -87,15 +82,6 @@ proof fn eight_more_rows(
   claim has_offsets_before(start + 8, after, found, wanted)
 
   mask_gives_ranks(mask, start, found, wanted)
-  prove ones_below(mask, 8) == mask.count_ones()
-  prove every bit in 0..8 {
-    if has_bit(mask, bit) { ones_below(mask, bit) < mask.count_ones() }
-  } by bits
-
-  prove every row in start..start + 8 {
-    has_bit(mask, row - start) == (found[row] == wanted)
-      and rank(row, found, wanted) == count + ones_below(mask, row - start)
-  }
 }
 
 proof fn offsets_select_block(
