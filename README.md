@@ -71,18 +71,28 @@ With only AVX2, a round takes about 2.4 ms on four cores, or 4.3 ms on one. benc
 Building the fleet costs more than deciding, so reuse it when only the plan or the reports have changed. It takes 0.4 ms if the phones are already in order of number. An unsorted list of 32,768 or more is sorted on up to eight cores, which `STET_CORES` can limit. A fleet takes 20 bytes a phone, and is sorted in that same memory. A decision takes one more byte a phone.
 
 ## What's proved
-- The vector code gives every phone the outcome in the table above.
-- Widening a rollout changes nothing for a phone that was already included. With the same seed and no smaller a share, it never goes back to `not_included`, even if its readings, the other phones or the reports change.
-- A model is paused exactly when its reports add up to too many failures, and never if it has none. A paused model gets no updates.
-- No phone is told to update when it's short of battery or space, outside the hours, or already up to date. A share of 0 updates nobody, and one of 10,000 leaves nobody out.
-- Each phone in a `Fleet` has exactly one outcome, which doesn't depend on the other phones or the order of the reports, and `outcome_of` returns it.
-- `to_update` and `phones_with` list just the phones with that outcome, once each, lowest number first.
-- The pauses are in order of model, with no repeats, and each has its model's total successes and failures.
+These hold from the list of phones that you pass in to the lists that you get back, through the fast sort and the vector code.
+
 - `Fleet(phones)` holds every listed phone once, in order of number, and no other. It fails exactly when two entries conflict, and names the lowest such number.
+- Each listed phone has exactly one outcome, the one in the table above. `outcome_of` returns it, and the phone is in that outcome's list and no other. A number that wasn't listed has no outcome, and is in no list.
+- `to_update` never lists a phone that's short of battery or space, outside the hours, already up to date, or of a paused model. A share of 0 updates nobody, and one of 10,000 leaves nobody out.
+- The same phones and reports, in any order, get the same outcomes, lists and pauses, or are refused with the same number. Repeating a phone's entry changes nothing either, and a phone's outcome doesn't depend on the other phones.
+- Widening a rollout changes nothing for a phone that was already included, and takes none off `to_update`. With the same seed and no smaller a share, it never goes back to `not_included`, even if its readings, the other phones or the reports change.
+- A model is paused exactly when its reports add up to too many failures, and never if it has none. Its `Pause` has its total successes and failures.
+- `to_update` and `phones_with` are in order of number, and the pauses are in order of model. None has a repeat.
+- `place_in_line` equals a fixed copy of the scramble, for every number and seed, so an edit to the code alone can't move a phone's place.
 - No call panics, unless memory runs out.
 
-The laws are in proved.stet, and the rest are beside the code.
+The laws are in proved.stet. The other claims are beside the code, with their lemmas in src/proofs/. None relies on a check of the answer at run time.
+
+### Where the proofs stop
+- They cover calls that return, and say nothing about time or memory.
+- They're about the source, and not the machine code that it's compiled to.
+- They assume the claims of Stet's own libraries, including that its vector sort sorts, and that parallel work gives the result that it would on one core.
+- They believe the readings and reports that you pass in.
 
 ## What's only tested
-- The scramble itself: that places never change between releases, that numbers in a run are spread evenly, and that another seed puts other phones first.
+- That the scramble is a good one: numbers in a run are spread evenly, and another seed puts other phones first. Six places are also compared with a separate program's.
 - That the compiled AVX2 and AVX-512 code matches a separately written plain version (test/plain.stet), on fleets of up to 200,019 phones. It hasn't been run on ARM.
+- That real threads name the lower conflict when two of them each find one.
+- That the example above prints what's shown, and can be released from another project under `must not panic`. That project proves the sort again, which takes about 20 seconds the first time.
