@@ -81,12 +81,13 @@ These hold from the list of phones that you pass in to the lists that you get ba
 - A model is paused exactly when its reports add up to too many failures, and never if it has none. Its `Pause` has its total successes and failures.
 - `to_update` and `phones_with` are in order of number, and the pauses are in order of model. None has a repeat.
 - `place_in_line` equals a fixed copy of the scramble, for every number and seed, so an edit to the code alone can't move a phone's place.
+- Building a fleet, deciding, and listing or looking up the outcomes always come to an end.
 - No call panics, unless memory runs out.
 
 The laws are in proved.stet. The other claims are beside the code, with their lemmas in src/proofs/. None relies on a check of the answer at run time.
 
 ### Where the proofs stop
-- They cover calls that return, and say nothing about time or memory.
+- They say nothing about how much time or memory a call takes.
 - They're about the source, and not the machine code that it's compiled to.
 - They assume the claims of Stet's own libraries, including that its vector sort sorts, and that parallel work gives the result that it would on one core.
 - They believe the readings and reports that you pass in.

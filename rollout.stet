@@ -37,8 +37,14 @@ pub type Place = line.Place
 pub fn decide(fleet: Fleet, plan: Plan, reports: [Report]) -> Decision {
   from fleet
 
+  claim terminates
+
   decision.decide(fleet, plan, reports)
 }
 
 // A rollout with this seed includes the phone once its share is greater than the result.
-pub fn place_in_line(number: u64, seed: u32) -> Place { line.place_in_line(number, seed) }
+pub fn place_in_line(number: u64, seed: u32) -> Place {
+  claim terminates
+
+  line.place_in_line(number, seed)
+}

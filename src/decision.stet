@@ -39,6 +39,7 @@ pub fn decide(fleet: Fleet, plan: Plan, reports: [Report]) -> Decision {
 
 // Returns the numbers of the phones to update now, lowest first.
 pub fn Decision.to_update(self) -> List<u64> {
+  claim terminates
   claim every row, number in @numbers { result.has(number) == (@outcomes[row] == :update) }
   claim every number in result { @numbers.has(number) }
   claim result.size == @outcomes.count(each => each == :update)
@@ -49,6 +50,7 @@ pub fn Decision.to_update(self) -> List<u64> {
 
 // Returns the numbers of the phones that have this outcome, lowest first.
 pub fn Decision.phones_with(self, outcome: Outcome) -> List<u64> {
+  claim terminates
   claim every row, number in @numbers { result.has(number) == (@outcomes[row] == outcome) }
   claim every number in result { @numbers.has(number) }
   claim result.size == @outcomes.count(each => each == outcome)
@@ -60,6 +62,7 @@ pub fn Decision.phones_with(self, outcome: Outcome) -> List<u64> {
 
 // Returns none if the phone isn't in the fleet.
 pub fn Decision.outcome_of(self, number: u64) -> Outcome? {
+  claim terminates
   claim (result is none) == not @numbers.has(number)
   claim every row, each in @numbers { each != number or result == @outcomes[row] }
 

@@ -50,6 +50,7 @@ pub type Fleet {
 // number, since keeping either one would make the outcome depend on the list's order. It's about
 // twice as fast if the list is already in order of number.
 pub fn Fleet.new(phones: [Phone]) -> Fleet fails ConflictingEntries {
+  claim terminates
   claim fails == phones.any(a => phones.any(b => a.number == b.number and a != b))
   claim if fails ConflictingEntries { number } { is_lowest_conflict(number, phones) }
   claim if succeeds {
