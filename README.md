@@ -78,7 +78,7 @@ These hold from the list of phones that you pass in to the lists that you get ba
 - `to_update` never lists a phone that's short of battery or space, outside the hours, already up to date, or of a paused model. A share of 0 updates nobody, and one of 10,000 leaves nobody out.
 - The same phones and reports, in any order, get the same outcomes, lists and pauses, or are refused with the same number. Repeating a phone's entry changes nothing either, and a phone's outcome doesn't depend on the other phones.
 - Widening a rollout changes nothing for a phone that was already included, and takes none off `to_update`. With the same seed and no smaller a share, it never goes back to `not_included`, even if its readings, the other phones or the reports change.
-- A model is paused exactly when its reports add up to too many failures, and never if it has none. Its `Pause` has its total successes and failures.
+- A model is paused exactly when its reports add up to too many failures, and never if it has none. Its `Pause` has its total successes and failures. While the failure limit stays the same, adding reports can't lift a pause unless they have successes for that model.
 - `to_update` and `phones_with` are in order of number, and the pauses are in order of model. None has a repeat.
 - `place_in_line` equals a fixed copy of the scramble, for every number and seed, so an edit to the code alone can't move a phone's place.
 - Building a fleet, deciding, and listing or looking up the outcomes always come to an end.

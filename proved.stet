@@ -89,6 +89,34 @@ pub proof fn order_makes_no_difference(
     == decide(other_fleet, plan, reordered).outcomes[other_row]
 }
 
+// This holds for a model that has no phones in the fleet, too.
+pub proof fn pauses_follow_the_reports(fleet: Fleet, plan: Plan, reports: [Report], model: Model) {
+  spec pauses = decide(fleet, plan, reports).pauses
+  claim pauses.any(pause => pause.model == model)
+    == fails_too_often(model, reports, plan.failure_limit)
+  claim every pause in pauses { pause.has_totals_of(reports) and pause.failures > 0 }
+  claim pauses.strictly_sorted((a, b) => a.model < b.model)
+}
+
+// More failures, another model's successes or a wider share can't restart a model's updates.
+pub proof fn only_its_own_successes_lift_a_pause(
+  fleet: Fleet,
+  plan: Plan,
+  reports: [Report],
+  model: Model,
+  later_fleet: Fleet,
+  later_plan: Plan,
+  later_reports: [Report],
+) {
+  require later_plan.failure_limit == plan.failure_limit
+  require successes_of(model, later_reports) <= successes_of(model, reports)
+  require failures_of(model, later_reports) >= failures_of(model, reports)
+
+  claim if decide(fleet, plan, reports).pauses.any(pause => pause.model == model) {
+    decide(later_fleet, later_plan, later_reports).pauses.any(pause => pause.model == model)
+  }
+}
+
 // The rest start from the caller's list of phones, and end at the lists that the caller acts on.
 
 pub proof fn each_listed_phone_has_one_outcome(
