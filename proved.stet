@@ -44,6 +44,24 @@ pub proof fn a_phone_stays_included(
   }
 }
 
+// A phone that's paused or up to date is included too, if its place is below the share. Its outcome
+// doesn't show that, so the law above leaves it out.
+pub proof fn place_in_line_says_who_is_included(
+  fleet: Fleet,
+  plan: Plan,
+  reports: [Report],
+  row: Size,
+) {
+  require row < fleet.size()
+
+  spec outcome = decide(fleet, plan, reports).outcomes[row]
+  claim if place_in_line(fleet.numbers[row], plan.seed) < plan.share {
+    outcome != :not_included
+  } else {
+    outcome is :not_included | :up_to_date | :model_paused
+  }
+}
+
 pub proof fn no_unfit_phone_is_updated(fleet: Fleet, plan: Plan, reports: [Report], row: Size) {
   require row < fleet.size()
 
