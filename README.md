@@ -96,4 +96,5 @@ The laws are in proved.stet. The other claims are beside the code, with their le
 - That the scramble is a good one: numbers in a run are spread evenly, and another seed puts other phones first. Six places are also compared with a separate program's.
 - That the compiled AVX2 and AVX-512 code matches a separately written plain version (test/plain.stet), on fleets of up to 200,019 phones. It hasn't been run on ARM.
 - That real threads name the lower conflict when two of them each find one, and that the sort splits its work about evenly.
+- That `Percent.of`, `Hour.of` and `BasisPoints.of` accept just their ranges, and that a conflict's message names the phone.
 - That the example above prints what's shown, and can be released from another project under `must not panic`. That project proves the sort again, which takes about 20 seconds the first time.

@@ -147,3 +147,16 @@ test "a phone that isn't in the fleet has no outcome" {
   fleet = Fleet([Phone { ..ready, number: 10 }, Phone { ..ready, number: 20 }])
   expect decide(fleet, night_plan, []).outcome_of(each(u64(0), 15, 21)) is none
 }
+
+// The claims take these ranges as given, and would still hold if a range grew.
+test "a number from outside is accepted only if it's in range" {
+  n = each(Int.min_value(), -1, 0, 23, 24, 100, 101, 255, 256, 10_000, 10_001, Int.max_value())
+  expect (Hour.of(n) is not none) == (0 <= n <= 23)
+  expect (Percent.of(n) is not none) == (0 <= n <= 100)
+  expect (BasisPoints.of(n) is not none) == (0 <= n <= 10_000)
+}
+
+test "a conflict's message names the phone" {
+  expect ConflictingEntries { number: ready.number }.text()
+    == "phone 490154203237518 is listed more than once, with different details"
+}
