@@ -53,7 +53,9 @@ A phone gets the first of these outcomes that applies.
 | `outside_hours` | Its local hour is outside `hours`. |
 | `update` | Nothing holds it back. |
 
-`decision.phones_with(outcome)` lists the phones with one outcome, and `decision.outcome_of(number)` looks up one phone. Phones always come back in order of number. `Fleet(phones)` counts identical entries once, and fails with `ConflictingEntries` if two have the same number and disagree. Check readings from outside with `Percent.of(n)` and `Hour.of(n)`, which return none if they're out of range.
+`decision.phones_with(outcome)` lists the phones with one outcome, and `decision.outcome_of(number)` looks up one phone. Phones always come back in order of number. `Fleet(phones)` counts identical entries once, and fails with `ConflictingEntries` if two have the same number and disagree. Check numbers from outside with `Percent.of(n)`, `Hour.of(n)` and, for a share or a rate, `BasisPoints.of(n)`. These return none for a number that's out of range, whereas putting it straight into a `Phone` or a `Plan` panics.
+
+A model's reports are added up, so count each install in just one of them. If you keep running totals, pass only the latest for each model.
 
 demo/main.stet widens a rollout to 200,000 phones in five stages. Build it with `stet build demo/main.stet -o tmp/demo`, and run `tmp/demo`.
 
@@ -68,7 +70,7 @@ bench/hourly.stet decides a rollout afresh every hour, from a new unsorted list 
 
 With only AVX2, a round takes about 2.4 ms on four cores, or 4.3 ms on one. bench/main.stet times the plain version, which takes about 4 ms just to decide, and some tiny and unusual lists.
 
-Building the fleet costs more than deciding, so reuse it when only the plan or the reports have changed. It takes 0.4 ms if the phones are already in order of number. An unsorted list of 32,768 or more is sorted on up to eight cores, which `STET_CORES` can limit. A fleet takes 20 bytes a phone, and is sorted in that same memory. A decision takes one more byte a phone.
+Building the fleet costs more than deciding, so reuse it when only the plan or the reports have changed. It takes 0.4 ms if the phones are already in order of number. An unsorted list of 32,768 or more is sorted on up to eight cores, which `STET_CORES` can limit. A fleet takes 20 bytes a phone, or up to 40 if the list had repeats. It's sorted in that same memory, apart from lists of the entries whose numbers are equal or very close. A decision takes one more byte a phone.
 
 ## What's proved
 These hold from the list of phones that you pass in to the lists that you get back, through the fast sort and the vector code.
@@ -82,14 +84,14 @@ These hold from the list of phones that you pass in to the lists that you get ba
 - `to_update` and `phones_with` are in order of number, and the pauses are in order of model. None has a repeat.
 - `place_in_line` equals a fixed copy of the scramble, for every number and seed, so an edit to the code alone can't move a phone's place.
 - Building a fleet, deciding, and listing or looking up the outcomes always come to an end.
-- No call panics, unless memory runs out.
+- No call panics, unless memory runs out, or you ask `fleet.phone(row)` for a row that the fleet doesn't have.
 
-The laws are in proved.stet. The other claims are beside the code, with their lemmas in src/proofs/. None relies on a check of the answer at run time.
+The laws are in proved.stet. The other claims are beside the code, with their lemmas in src/proofs/. None of this package's code checks its answer at run time.
 
 ### Where the proofs stop
 - They say nothing about how much time or memory a call takes.
 - They're about the source, and not the machine code that it's compiled to.
-- They assume the claims of Stet's own libraries, including that its vector sort sorts, and that parallel work gives the result that it would on one core.
+- They assume the claims of Stet's own libraries, including that its vector sort sorts, and that parallel work gives the result that it would on one core. That sort checks its order as it runs, and can fall back on a plain one.
 - They believe the readings and reports that you pass in.
 
 ## What's only tested

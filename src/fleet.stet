@@ -86,6 +86,7 @@ fn sort_plainly(phones: [Phone]) -> Fleet {
 
 pub fn Fleet.size(self) -> Size { @numbers.size }
 
+// `row` is a position in `numbers`, and not a phone's number.
 pub fn Fleet.phone(self, row: Size) -> Phone {
   require row < @numbers.size
 

@@ -5,11 +5,12 @@ import ./line { BasisPoints }
 // The caller's own id for a model of phone.
 pub type Model = u16
 
-// How a model's installs of this update have ended.
+// How some of a model's installs of this update have ended. Reports are added up, so count each
+// install in just one of them.
 pub data Report { model: Model, successes: u32, failures: u32 }
 
 // A model is paused once it has at least `min_failures`, and they're more than `max_rate` of its
-// installs. The minimum keeps one unlucky phone from pausing a model that has hardly started.
+// installs. The minimum keeps one unlucky install from pausing a model that has hardly started.
 pub data FailureLimit { min_failures: u32, max_rate: BasisPoints }
 
 // A paused model, with the totals that paused it.
