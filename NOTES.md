@@ -2,9 +2,10 @@
 
 ## Open questions about the spec
 - **Where do failures come from?** The spec's inputs don't include them. For now the caller passes counts of finished and failed installs for each model, beside the plan.
-- **How many failures are too many?** For now the plan says: at least some number of them, and more than some share of the model's installs.
-- **Should a pause last until someone lifts it?** For now the package remembers nothing, so a pause lasts as long as the reports that are passed in call for it. Late successes can end one.
-- **What if a phone is listed twice?** For now identical entries count once. Entries that disagree refuse the whole list, since picking one would depend on their order.
+- **How many failures are too many?** For now the plan says: at least some number of them, and more than some share of all the model's installs so far. So a fault that starts late is slow to show: at 5%, a model with 100,000 successes is still updated after 5,263 failures in a row. The alternative is to judge only recent installs, or to add a number of failures that always pauses.
+- **Should a pause last until someone lifts it?** For now the package remembers nothing, so a pause lasts as long as the reports that are passed in call for it. At 5%, a model that's paused for 20 failures in 100 is updated again if 300 late successes come in, and nobody is asked. The alternative is for the caller to pass in the models that stay paused.
+- **Should a phone that failed be tried again?** For now it's told to update in every round, since reports don't name phones. So one phone that keeps failing can pause its whole model. The alternative is a report for each phone, with a limit on its tries.
+- **What if a phone is listed twice?** For now identical entries count once. Entries that disagree refuse the whole list, since picking one would depend on their order. So one phone that's listed with a battery of both 80 and 79 leaves the other 200,000 with no outcome, and each call names only one such phone. The alternative is an eighth outcome that holds back just those phones.
 
 ## Rules that must always hold
 1. Widening a rollout never drops a phone that was already included.
