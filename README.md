@@ -46,7 +46,7 @@ A phone gets the first of these outcomes that applies.
 | Outcome | When |
 |-|-|
 | `up_to_date` | It has the plan's version or a later one. |
-| `model_paused` | Its model has at least `min_failures` failures, and they're more than `max_rate` of the model's installs. |
+| `model_paused` | Its model has at least `min_failures` failures, and they're more than `max_rate` of the model's installs. Or its failures have reached the plan's `ceiling`. |
 | `not_included` | `place_in_line(number, seed)`, from 0 to 9,999, isn't below the plan's `share`. |
 | `low_battery` | Its battery is below `min_battery`. |
 | `low_storage` | Its free space is below `min_free_mb`. |
@@ -56,6 +56,8 @@ A phone gets the first of these outcomes that applies.
 `decision.phones_with(outcome)` lists the phones with one outcome, and `decision.outcome_of(number)` looks up one phone. Phones always come back in order of number. `Fleet(phones)` counts identical entries once, and fails with `ConflictingEntries` if two have the same number and disagree. Check numbers from outside with `Percent.of(n)`, `Hour.of(n)` and, for a share or a rate, `BasisPoints.of(n)`. These return none for a number that's out of range, whereas putting it straight into a `Phone` or a `Plan` panics.
 
 A model's reports are added up, so count each install in just one of them. If you keep running totals, pass only the latest for each model.
+
+A rate is slow to show a fault that starts late: at 5%, a model with 100,000 successes is still updated after 5,263 failures in a row. To stop sooner, give a ceiling, as in `FailureLimit { min_failures: 10, max_rate: 500, ceiling: 200 }`. A model with that many failures or more is paused, whatever its successes, `min_failures` and `max_rate`. A ceiling of 0 acts as 1.
 
 demo/main.stet widens a rollout to 200,000 phones in five stages. Build it with `stet build demo/main.stet -o tmp/demo`, and run `tmp/demo`.
 

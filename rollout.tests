@@ -29,6 +29,31 @@ fn outcome(phone: Phone, plan: Plan = night_plan, reports: [Report] = []) -> Out
   decide(fleet, plan, reports).outcomes[0]
 }
 
+// The plan in README.md's example. It includes phones 1001 to 1004, and not 1005.
+const example_plan = Plan {
+  version: 42,
+  seed: 2027,
+  share: 7500,
+  min_battery: 30,
+  min_free_mb: 2000,
+  hours: Hours { first: 22, last: 4 },
+  failure_limit: FailureLimit { min_failures: 10, max_rate: 500 },
+}
+
+fn with_ceiling(ceiling: u32, max_rate: BasisPoints = 500) -> Plan {
+  failure_limit = FailureLimit { ..example_plan.failure_limit, max_rate, ceiling }
+  Plan { ..example_plan, failure_limit }
+}
+
+// It meets all of the example plan's conditions.
+fn entry(number: u64, model: Model = 1) -> Phone {
+  Phone { number, model, version: 41, battery: 90, free_mb: 8000, local_hour: 23 }
+}
+
+fn report(model: Model, successes: u32, failures: u32) -> Report {
+  Report { model, successes, failures }
+}
+
 test "each condition holds a phone back at its edge" {
   expect outcome(ready) == :update
   expect outcome(Phone { ..ready, version: 12 }) == :up_to_date
@@ -53,6 +78,40 @@ test "any number of models can be paused" {
   fleet = Fleet(phones)
   expect decide(fleet, night_plan, reports).phones_with(:model_paused)
     == fleet.numbers.last_items(reports.size)
+}
+
+test "failures that add up to the ceiling pause a model, whatever its successes" {
+  fleet = Fleet([entry(1001)])
+  below = report(1, 100_000, 199)
+  expect decide(fleet, with_ceiling(200), [below]).outcomes == [:update]
+
+  reached = decide(fleet, with_ceiling(200), [below, report(1, 0, 1)])
+  expect reached.outcomes == [:model_paused]
+  expect reached.pauses == [Pause { model: 1, successes: 100_000, failures: 200 }]
+}
+
+test "below the ceiling, or with none, the rate decides" {
+  expect outcome(entry(1001), with_ceiling(200), [report(1, 80, 20)]) == :model_paused
+  expect outcome(entry(1001), example_plan, [report(1, 100_000, 5263)]) == :update
+  expect outcome(entry(1001), example_plan, [report(1, 100_000, 5264)]) == :model_paused
+}
+
+test "the ceiling is for each model, and overrides the minimum and the rate" {
+  fleet = Fleet([entry(1001)])
+  plan = with_ceiling(3, max_rate: 10_000)
+  expect decide(fleet, plan, [report(1, 50, 3)]).outcomes == [:model_paused]
+
+  spread = decide(fleet, plan, [report(1, 50, 2), report(2, 50, 2)])
+  expect spread.outcomes == [:update]
+  expect spread.pauses == []
+}
+
+test "a ceiling of 0 acts as 1" {
+  fleet = Fleet([entry(1001)])
+  unfailing = decide(fleet, with_ceiling(0), List.filled(each(0, 1), report(1, 50, 0)))
+  expect unfailing.outcomes == [:update]
+  expect unfailing.pauses == []
+  expect decide(fleet, with_ceiling(0), [report(1, 50, 1)]).outcomes == [:model_paused]
 }
 
 test "the first reason that applies is given" {

@@ -11,7 +11,11 @@ pub data Report { model: Model, successes: u32, failures: u32 }
 
 // A model is paused once it has at least `min_failures`, and they're more than `max_rate` of its
 // installs. The minimum keeps one unlucky install from pausing a model that has hardly started.
-pub data FailureLimit { min_failures: u32, max_rate: BasisPoints }
+pub data FailureLimit {
+  min_failures: u32,
+  max_rate: BasisPoints,
+  ceiling: u32? = none,  // This many failures pause a model, whatever else is true. 0 acts as 1.
+}
 
 // A paused model, with the totals that paused it.
 pub data Pause { model: Model, successes: Total, failures: Total }
@@ -37,6 +41,7 @@ pub spec fn Pause.has_totals_of(self, reports: [Report]) -> Bool {
 pub spec fn fails_too_often(model: Model, reports: [Report], limit: FailureLimit) -> Bool {
   failures = failures_of(model, reports)
   installs = successes_of(model, reports) + failures
+  if limit.ceiling is some(ceiling) and failures >= ceiling and failures > 0 { return true }
   failures >= limit.min_failures and failures * 10_000 > installs * limit.max_rate
 }
 
@@ -62,6 +67,8 @@ pub fn find_pauses(reports: [Report], limit: FailureLimit) -> List<Pause> {
 }
 
 fn FailureLimit.is_passed_by(self, totals: Totals) -> Bool {
+  if @ceiling is some(ceiling) and totals.failures >= max(ceiling, 1) { return true }
+
   installs = totals.successes + totals.failures
   totals.failures >= @min_failures and totals.failures * 10_000 > installs * @max_rate
 }

@@ -44,6 +44,14 @@ test "totals whose products don't fit in 64 bits are still judged exactly" {
   expect find_pauses(reports, FailureLimit { min_failures: 1, max_rate: 4999 }).size == 1
 }
 
+test "failures that add up past 32 bits reach the highest ceiling" {
+  most = u32.max_value()
+  limit = FailureLimit { min_failures: most, max_rate: 10_000, ceiling: most }
+  report = Report { model: 1, successes: 0, failures: most - 1 }
+  expect find_pauses([report], limit).size == 0
+  expect find_pauses([report, report], limit).size == 1
+}
+
 test "the table adds up to the same totals as the Map" (reports: List<Report>) {
   twice = reports + reports
   var expected = add_up_in_map(twice)

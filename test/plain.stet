@@ -32,6 +32,10 @@ pub fn paused_models(plan: Plan, reports: [Report]) -> Set<Model> {
     if failures >= limit.min_failures and failures * 10_000 > installs * limit.max_rate {
       paused.add(model)
     }
+
+    if limit.ceiling is some(ceiling) and failures >= ceiling and failures != 0 {
+      paused.add(model)
+    }
   }
 
   paused

@@ -93,7 +93,11 @@ pub fn plan(edit rng: Rng) -> Plan {
     min_battery: u8(rng.below(101)),
     min_free_mb: edgy(edit rng),
     hours: Hours { first: u8(rng.below(24)), last: u8(rng.below(24)) },
-    failure_limit: FailureLimit { min_failures: u32(rng.below(5)), max_rate: 500 * rng.below(11) },
+    failure_limit: FailureLimit {
+      min_failures: u32(rng.below(5)),
+      max_rate: 500 * rng.below(11),
+      ceiling: if rng.chance(0.5) { u32(rng.below(12)) } else { none },
+    },
   }
 }
 
