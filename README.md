@@ -25,11 +25,20 @@ fn main() {
   }
 
   // Pass every report for this version so far, since nothing is remembered between calls.
-  decision = decide(fleet, plan, [Report { model: 2, successes: 80, failures: 20 }])
+  var reports: List<Report> = [Report { model: 2, successes: 80, failures: 20 }]
+  decision = decide(fleet, plan, reports)
 
   Console.print("update {decision.to_update()}")
   for row, number in decision.numbers { Console.print("{number}: {decision.outcomes[row].name}") }
   for pause in decision.pauses { Console.print("model {pause.model} is paused") }
+
+  // Carry each round's pauses into the next, or late successes could lift them.
+  held = decision.pauses.map(pause => pause.model)
+  reports.push(Report { model: 2, successes: 300, failures: 0 })
+  for pause in decide(fleet, plan, reports, held).pauses {
+    why = if pause.is_called_for { "its reports call for it" } else { "it's held" }
+    Console.print("model {pause.model} is still paused, since {why}")
+  }
 }
 ```
 ```text
@@ -39,6 +48,7 @@ update [1001, 1004]
 1003: model_paused
 1004: update
 model 2 is paused
+model 2 is still paused, since it's held
 ```
 
 A phone gets the first of these outcomes that applies.
@@ -46,7 +56,7 @@ A phone gets the first of these outcomes that applies.
 | Outcome | When |
 |-|-|
 | `up_to_date` | It has the plan's version or a later one. |
-| `model_paused` | Its model has at least `min_failures` failures, and they're more than `max_rate` of the model's installs. Or its failures have reached the plan's `ceiling`. |
+| `model_paused` | Its model is held, or the model's reports call for a pause. |
 | `not_included` | `place_in_line(number, seed)`, from 0 to 9,999, isn't below the plan's `share`. |
 | `low_battery` | Its battery is below `min_battery`. |
 | `low_storage` | Its free space is below `min_free_mb`. |
@@ -55,11 +65,18 @@ A phone gets the first of these outcomes that applies.
 
 `decision.phones_with(outcome)` lists the phones with one outcome, and `decision.outcome_of(number)` looks up one phone. Phones always come back in order of number. `Fleet(phones)` counts identical entries once, and fails with `ConflictingEntries` if two have the same number and disagree. Check numbers from outside with `Percent.of(n)`, `Hour.of(n)` and, for a share or a rate, `BasisPoints.of(n)`. These return none for a number that's out of range, whereas putting it straight into a `Phone` or a `Plan` panics.
 
-A model's reports are added up, so count each install in just one of them. If you keep running totals, pass only the latest for each model.
-
-A rate is slow to show a fault that starts late: at 5%, a model with 100,000 successes is still updated after 5,263 failures in a row. To stop sooner, give a ceiling, as in `FailureLimit { min_failures: 10, max_rate: 500, ceiling: 200 }`. A model with that many failures or more is paused, whatever its successes, `min_failures` and `max_rate`. A ceiling of 0 acts as 1.
-
 demo/main.stet widens a rollout to 200,000 phones in five stages. Build it with `stet build demo/main.stet -o tmp/demo`, and run `tmp/demo`.
+
+## Pauses
+A model's reports call for a pause when it has at least `min_failures` failures, and they're more than `max_rate` of its installs.
+
+A rate is slow to show a fault that starts late: at 5%, a model with 100,000 successes is still updated after 5,263 failures in a row. To stop sooner, give a ceiling, as in `FailureLimit { min_failures: 10, max_rate: 500, ceiling: 200 }`. That many failures or more also call for a pause, whatever the model's successes, `min_failures` and `max_rate`. A ceiling of 0 acts as 1.
+
+A model's reports are added up, so count each install in just one of them. If you keep running totals, pass only the latest for each model. Reports name no phone, so a phone that failed is told to update again, and each of its failures counts. One phone that keeps failing can pause its whole model.
+
+**To make a pause last,** pass the models of one round's pauses as the next round's `held`, as the example does, and save that list between runs. Otherwise late successes can lift a pause, and nobody is asked. To stop a model by hand, add it to the list, whose order and repeats don't matter. A held model is always among the pauses, even if it has no reports or no phones. Each pause has the model's total `successes` and `failures`, and `is_called_for` says whether its reports call for it now. If they don't, the model would restart if it were released.
+
+**To resume a model after a fix,** release it by taking it off `held`, and leave out its reports from before the fix. Releasing it doesn't lift a pause that its reports still call for.
 
 ## Speed
 bench/hourly.stet decides a rollout afresh every hour, from a new unsorted list of 200,000 IMEIs and up to 167,000 reports. These are its times for one round, on an EPYC with AVX-512.

@@ -6,7 +6,7 @@ import ./rollout {
   place_in_line,
 }
 import ./src/fleet { have_same_phones, same_phones_give_same_fleet }
-import ./src/pauses { fails_too_often, failures_of, successes_of }
+import ./src/pauses { fails_too_often, failures_of, should_pause, successes_of }
 import ./src/plan { is_within, outcome_for }
 
 pub proof fn widening_drops_nobody(
@@ -14,13 +14,14 @@ pub proof fn widening_drops_nobody(
   plan: Plan,
   wider: BasisPoints,
   reports: [Report],
+  held: [Model],
   row: Size,
 ) {
   require wider >= plan.share, row < fleet.size()
 
-  spec before = decide(fleet, plan, reports).outcomes[row]
+  spec before = decide(fleet, plan, reports, held).outcomes[row]
   claim before == :not_included
-    or decide(fleet, Plan { ..plan, share: wider }, reports).outcomes[row] == before
+    or decide(fleet, Plan { ..plan, share: wider }, reports, held).outcomes[row] == before
 }
 
 // Between two stages, phones join and leave, readings change and reports come in.
@@ -28,19 +29,21 @@ pub proof fn a_phone_stays_included(
   fleet: Fleet,
   plan: Plan,
   reports: [Report],
+  held: [Model],
   row: Size,
   later_fleet: Fleet,
   later_plan: Plan,
   later_reports: [Report],
+  later_held: [Model],
   later_row: Size,
 ) {
   require row < fleet.size(), later_row < later_fleet.size()
   require later_fleet.numbers[later_row] == fleet.numbers[row]
   require later_plan.seed == plan.seed, later_plan.share >= plan.share
 
-  claim if decide(fleet, plan, reports).outcomes[row] is :update | :low_battery | :low_storage
+  claim if decide(fleet, plan, reports, held).outcomes[row] is :update | :low_battery | :low_storage
       | :outside_hours {
-    decide(later_fleet, later_plan, later_reports).outcomes[later_row] != :not_included
+    decide(later_fleet, later_plan, later_reports, later_held).outcomes[later_row] != :not_included
   }
 }
 
@@ -50,11 +53,12 @@ pub proof fn place_in_line_says_who_is_included(
   fleet: Fleet,
   plan: Plan,
   reports: [Report],
+  held: [Model],
   row: Size,
 ) {
   require row < fleet.size()
 
-  spec outcome = decide(fleet, plan, reports).outcomes[row]
+  spec outcome = decide(fleet, plan, reports, held).outcomes[row]
   claim if place_in_line(fleet.numbers[row], plan.seed) < plan.share {
     outcome != :not_included
   } else {
@@ -62,11 +66,17 @@ pub proof fn place_in_line_says_who_is_included(
   }
 }
 
-pub proof fn no_unfit_phone_is_updated(fleet: Fleet, plan: Plan, reports: [Report], row: Size) {
+pub proof fn no_unfit_phone_is_updated(
+  fleet: Fleet,
+  plan: Plan,
+  reports: [Report],
+  held: [Model],
+  row: Size,
+) {
   require row < fleet.size()
 
   spec phone = fleet.phone(row)
-  spec decision = decide(fleet, plan, reports)
+  spec decision = decide(fleet, plan, reports, held)
   claim if decision.outcomes[row] == :update {
     decision.pauses.all(pause => pause.model != phone.model)
       and phone.version < plan.version
@@ -80,39 +90,58 @@ pub proof fn shares_run_from_nobody_to_everybody(
   fleet: Fleet,
   plan: Plan,
   reports: [Report],
+  held: [Model],
   row: Size,
 ) {
   require row < fleet.size()
 
-  claim if plan.share == 0 { decide(fleet, plan, reports).outcomes[row] != :update }
-  claim if plan.share == 10_000 { decide(fleet, plan, reports).outcomes[row] != :not_included }
+  claim if plan.share == 0 { decide(fleet, plan, reports, held).outcomes[row] != :update }
+  claim if plan.share == 10_000 {
+    decide(fleet, plan, reports, held).outcomes[row] != :not_included
+  }
 }
 
 // A phone's outcome doesn't depend on where it's listed, on the other phones, or on the order of
-// the reports.
+// the reports or the held models.
 pub proof fn order_makes_no_difference(
   fleet: Fleet,
   other_fleet: Fleet,
   plan: Plan,
   reports: [Report],
+  held: [Model],
   reordered: [Report],
+  held_again: [Model],
   row: Size,
   other_row: Size,
 ) {
   require row < fleet.size(), other_row < other_fleet.size()
   require fleet.phone(row) == other_fleet.phone(other_row)
-  require is_permutation(reports, reordered)
+  require is_permutation(reports, reordered), have_same_models(held, held_again)
 
-  claim decide(fleet, plan, reports).outcomes[row]
-    == decide(other_fleet, plan, reordered).outcomes[other_row]
+  claim decide(fleet, plan, reports, held).outcomes[row]
+    == decide(other_fleet, plan, reordered, held_again).outcomes[other_row]
 }
 
 // This holds for a model that has no phones in the fleet, too.
-pub proof fn pauses_follow_the_reports(fleet: Fleet, plan: Plan, reports: [Report], model: Model) {
-  spec pauses = decide(fleet, plan, reports).pauses
+pub proof fn pauses_follow_the_reports_and_holds(
+  fleet: Fleet,
+  plan: Plan,
+  reports: [Report],
+  held: [Model],
+  model: Model,
+) {
+  spec pauses = decide(fleet, plan, reports, held).pauses
   claim pauses.any(pause => pause.model == model)
-    == fails_too_often(model, reports, plan.failure_limit)
-  claim every pause in pauses { pause.has_totals_of(reports) and pause.failures > 0 }
+    == (held.has(model) or fails_too_often(model, reports, plan.failure_limit))
+  claim every pause in pauses {
+    pause.has_totals_of(reports)
+      and pause.is_called_for == fails_too_often(pause.model, reports, plan.failure_limit)
+  }
+
+  claim every pause in pauses {
+    if pause.is_called_for { pause.failures > 0 } else { held.has(pause.model) }
+  }
+
   claim pauses.strictly_sorted((a, b) => a.model < b.model)
 }
 
@@ -121,18 +150,61 @@ pub proof fn only_its_own_successes_lift_a_pause(
   fleet: Fleet,
   plan: Plan,
   reports: [Report],
+  held: [Model],
+  model: Model,
+  later_fleet: Fleet,
+  later_plan: Plan,
+  later_reports: [Report],
+  later_held: [Model],
+) {
+  require later_plan.failure_limit == plan.failure_limit
+  require later_held.has(model) or not held.has(model)
+  require successes_of(model, later_reports) <= successes_of(model, reports)
+  require failures_of(model, later_reports) >= failures_of(model, reports)
+
+  claim if decide(fleet, plan, reports, held).pauses.any(pause => pause.model == model) {
+    decide(later_fleet, later_plan, later_reports, later_held).pauses
+      .any(pause => pause.model == model)
+  }
+}
+
+// Neither later reports nor a looser plan can restart a model whose pause is carried over, as
+// README.md shows.
+pub proof fn a_carried_pause_lasts(
+  fleet: Fleet,
+  plan: Plan,
+  reports: [Report],
+  held: [Model],
   model: Model,
   later_fleet: Fleet,
   later_plan: Plan,
   later_reports: [Report],
 ) {
-  require later_plan.failure_limit == plan.failure_limit
-  require successes_of(model, later_reports) <= successes_of(model, reports)
-  require failures_of(model, later_reports) >= failures_of(model, reports)
-
-  claim if decide(fleet, plan, reports).pauses.any(pause => pause.model == model) {
-    decide(later_fleet, later_plan, later_reports).pauses.any(pause => pause.model == model)
+  spec pauses = decide(fleet, plan, reports, held).pauses
+  spec later = decide(later_fleet, later_plan, later_reports, pauses.map(pause => pause.model))
+  claim if pauses.any(pause => pause.model == model) {
+    later.pauses.any(pause => pause.model == model)
   }
+}
+
+// `later_reports` has all of `reports`, and any others, in any order.
+pub proof fn adding_reports_lifts_no_hold_or_ceiling(
+  fleet: Fleet,
+  plan: Plan,
+  reports: [Report],
+  held: [Model],
+  model: Model,
+  added: [Report],
+  later_reports: [Report],
+) {
+  require is_permutation(later_reports, reports + added)
+  require held.has(model)
+    or (plan.failure_limit.ceiling is some(ceiling)
+      and failures_of(model, reports) >= max(ceiling, 1))
+
+  spec later = decide(fleet, plan, later_reports, held)
+  claim later.pauses.any(pause => pause.model == model)
+  claim every row, outcome in later.outcomes { outcome != :update or fleet.models[row] != model }
 }
 
 // The rest start from the caller's list of phones, and end at the lists that the caller acts on.
@@ -141,14 +213,15 @@ pub proof fn each_listed_phone_has_one_outcome(
   phones: [Phone],
   plan: Plan,
   reports: [Report],
+  held: [Model],
   phone: Phone,
   outcome: Outcome,
 ) {
   require phones.has(phone), Fleet(phones) succeeds
 
   spec fleet = Fleet(phones)
-  spec decision = decide(fleet, plan, reports)
-  spec own = outcome_for(phone, plan, fails_too_often(phone.model, reports, plan.failure_limit))
+  spec decision = decide(fleet, plan, reports, held)
+  spec own = outcome_for(phone, plan, should_pause(phone.model, reports, plan.failure_limit, held))
   claim decision.outcome_of(phone.number) == own
   claim decision.phones_with(outcome).has(phone.number) == (outcome == own)
   claim decision.to_update().has(phone.number) == (own == :update)
@@ -158,12 +231,13 @@ pub proof fn no_other_phone_has_an_outcome(
   phones: [Phone],
   plan: Plan,
   reports: [Report],
+  held: [Model],
   number: u64,
   outcome: Outcome,
 ) {
   require phones.all(phone => phone.number != number), Fleet(phones) succeeds
 
-  spec decision = decide(Fleet(phones), plan, reports)
+  spec decision = decide(Fleet(phones), plan, reports, held)
   claim decision.outcome_of(number) is none
   claim not decision.phones_with(outcome).has(number)
   claim not decision.to_update().has(number)
@@ -174,11 +248,12 @@ pub proof fn no_unfit_or_paused_entry_is_updated(
   phones: [Phone],
   plan: Plan,
   reports: [Report],
+  held: [Model],
   phone: Phone,
 ) {
   require phones.has(phone), Fleet(phones) succeeds
 
-  spec decision = decide(Fleet(phones), plan, reports)
+  spec decision = decide(Fleet(phones), plan, reports, held)
   claim if decision.to_update().has(phone.number) {
     decision.pauses.all(pause => pause.model != phone.model)
       and phone.version < plan.version
@@ -193,12 +268,13 @@ pub proof fn widening_keeps_every_update(
   plan: Plan,
   wider: BasisPoints,
   reports: [Report],
+  held: [Model],
 ) {
   require wider >= plan.share, Fleet(phones) succeeds
 
   spec fleet = Fleet(phones)
-  spec after = decide(fleet, Plan { ..plan, share: wider }, reports).to_update()
-  claim every number in decide(fleet, plan, reports).to_update() { after.has(number) }
+  spec after = decide(fleet, Plan { ..plan, share: wider }, reports, held).to_update()
+  claim every number in decide(fleet, plan, reports, held).to_update() { after.has(number) }
 }
 
 // `relisted` has the same entries in any order, and may repeat any of them.
@@ -216,15 +292,17 @@ pub proof fn any_order_is_decided_alike(
   relisted: [Phone],
   plan: Plan,
   reports: [Report],
+  held: [Model],
   reordered: [Report],
+  held_again: [Model],
   outcome: Outcome,
 ) {
   require is_permutation(phones, relisted) or have_same_phones(phones, relisted)
-  require is_permutation(reports, reordered)
+  require is_permutation(reports, reordered), have_same_models(held, held_again)
   require Fleet(phones) succeeds, Fleet(relisted) succeeds
 
-  spec decision = decide(Fleet(phones), plan, reports)
-  spec other = decide(Fleet(relisted), plan, reordered)
+  spec decision = decide(Fleet(phones), plan, reports, held)
+  spec other = decide(Fleet(relisted), plan, reordered, held_again)
   claim other.numbers == decision.numbers, other.outcomes == decision.outcomes
   claim other.pauses == decision.pauses
   claim other.phones_with(outcome) == decision.phones_with(outcome)
@@ -242,6 +320,10 @@ pub proof fn any_order_is_decided_alike(
   prove every pause in other.pauses { decision.pauses.has(pause) }
   same_members_sorted(decision.pauses, other.pauses, (a, b) => a.model < b.model)
   prove identical(decision, other)
+}
+
+spec fn have_same_models(some_models: [Model], others: [Model]) -> Bool {
+  every model: Model { some_models.has(model) == others.has(model) }
 }
 
 // The scramble as it was first released. Don't edit this to match src/line.stet: if they differ,

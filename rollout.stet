@@ -33,13 +33,14 @@ pub type Total = pauses.Total
 pub type Place = line.Place
 
 // Gives each phone one outcome. `reports` are for this plan's version, and should cover the whole
-// rollout so far, since nothing is remembered between calls.
-pub fn decide(fleet: Fleet, plan: Plan, reports: [Report]) -> Decision {
+// rollout so far, since nothing is remembered between calls. For the same reason, a pause only
+// outlasts the reports that call for it if its model is passed in `held`, which pauses any model.
+pub fn decide(fleet: Fleet, plan: Plan, reports: [Report], held: [Model] = []) -> Decision {
   from fleet
 
   claim terminates
 
-  decision.decide(fleet, plan, reports)
+  decision.decide(fleet, plan, reports, held)
 }
 
 // A rollout with this seed includes the phone once its share is greater than the result.

@@ -87,7 +87,8 @@ test "failures that add up to the ceiling pause a model, whatever its successes"
 
   reached = decide(fleet, with_ceiling(200), [below, report(1, 0, 1)])
   expect reached.outcomes == [:model_paused]
-  expect reached.pauses == [Pause { model: 1, successes: 100_000, failures: 200 }]
+  expect reached.pauses
+    == [Pause { model: 1, successes: 100_000, failures: 200, is_called_for: true }]
 }
 
 test "below the ceiling, or with none, the rate decides" {
@@ -112,6 +113,44 @@ test "a ceiling of 0 acts as 1" {
   expect unfailing.outcomes == [:update]
   expect unfailing.pauses == []
   expect decide(fleet, with_ceiling(0), [report(1, 50, 1)]).outcomes == [:model_paused]
+}
+
+test "a pause that's carried over lasts until the model is released" {
+  fleet = Fleet([entry(1003, model: 2)])
+  first = decide(fleet, example_plan, [report(2, 80, 20)])
+  expect first.pauses == [Pause { model: 2, successes: 80, failures: 20, is_called_for: true }]
+
+  reports = [report(2, 80, 20), report(2, 300, 0)]
+  second = decide(fleet, example_plan, reports, held: first.pauses.map(pause => pause.model))
+  expect second.outcomes == [:model_paused]
+  expect second.pauses == [Pause { model: 2, successes: 380, failures: 20, is_called_for: false }]
+
+  third = decide(fleet, example_plan, reports)
+  expect third.outcomes == [:update]
+  expect third.pauses == []
+}
+
+test "each held model is paused once, even with no reports or no phones" {
+  fleet = Fleet([
+    entry(1001),
+    entry(1002, model: 3),
+    entry(1003, model: 2),
+    Phone { ..entry(1004, model: 3), version: 42 },
+  ])
+  reports = [report(2, 80, 20)]
+  called_for = Pause { model: 2, successes: 80, failures: 20, is_called_for: true }
+
+  holding = decide(fleet, example_plan, reports, held: [65_535, 3, 2, 3])
+  expect holding.outcomes == [:update, :model_paused, :model_paused, :up_to_date]
+  expect holding.pauses == [
+    called_for,
+    Pause { model: 3, successes: 0, failures: 0, is_called_for: false },
+    Pause { model: 65_535, successes: 0, failures: 0, is_called_for: false },
+  ]
+
+  released = decide(fleet, example_plan, reports)
+  expect released.outcomes == [:update, :update, :model_paused, :up_to_date]
+  expect released.pauses == [called_for]
 }
 
 test "the first reason that applies is given" {
@@ -140,12 +179,15 @@ test "random fleets match the plain version" (seed: u32, size: u8) {
   phones = samples.phones(edit rng, size)
   plan = samples.plan(edit rng)
   reports = samples.reports(edit rng)
+  held = samples.held(edit rng)
 
   fleet = Fleet(phones)
-  decided = decide(fleet, plan, reports)
+  decided = decide(fleet, plan, reports, held)
   expect decided.numbers == phones.map(phone => phone.number)
-  expect decided.outcomes == plain.outcomes(phones, plan, reports)
+  expect decided.outcomes == plain.outcomes(phones, plan, reports, held)
   expect decided.pauses.map(pause => pause.model)
+    == plain.paused_models(plan, reports, held).keys().sorted()
+  expect decided.pauses.filter(pause => pause.is_called_for).map(pause => pause.model)
     == plain.paused_models(plan, reports).keys().sorted()
 }
 
@@ -153,14 +195,15 @@ test "the order of the lists makes no difference" (seed: u32, size: u8) {
   var rng = random.new(seed)
   var phones = samples.phones(edit rng, size), reports = samples.reports(edit rng)
   plan = samples.plan(edit rng)
+  held = samples.held(edit rng)
   fleet = Fleet(phones)
-  before = decide(fleet, plan, reports)
+  before = decide(fleet, plan, reports, held)
 
   phones.append(rng.sample(phones, phones.size / 4))
   rng.shuffle(edit phones)
   rng.shuffle(edit reports)
   shuffled = Fleet(phones)
-  after = decide(shuffled, plan, reports)
+  after = decide(shuffled, plan, reports, held.reversed() + held)
   expect after.numbers == before.numbers
   expect after.outcomes == before.outcomes
   expect after.pauses == before.pauses
@@ -175,9 +218,10 @@ test "widening a rollout only changes phones that weren't included" (
   fleet = Fleet(samples.phones(edit rng, 100))
   plan = samples.plan(edit rng)
   reports = samples.reports(edit rng)
+  held = samples.held(edit rng)
 
-  narrow = decide(fleet, Plan { ..plan, share: min(a, b) }, reports)
-  wide = decide(fleet, Plan { ..plan, share: max(a, b) }, reports)
+  narrow = decide(fleet, Plan { ..plan, share: min(a, b) }, reports, held)
+  wide = decide(fleet, Plan { ..plan, share: max(a, b) }, reports, held)
   for row, before in narrow.outcomes {
     expect before == :not_included or wide.outcomes[row] == before
   }

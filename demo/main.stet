@@ -1,5 +1,5 @@
 // Rolls an update out to 200,000 made-up phones in five stages. One model fails too often, and is
-// paused after the first stage.
+// paused after the first stage and held from then on.
 
 import random { Rng }
 import rollout { Decision, FailureLimit, Fleet, Hours, Model, Outcome, Phone, Plan, Report, decide }
@@ -9,7 +9,7 @@ const faulty_model: Model = 3
 fn main() {
   var rng = random.new(1)
   var phones = List.filled_by(200_000, i => made_up_phone(u64(i), edit rng))
-  var reports = List<Report>()
+  var reports = List<Report>(), held = List<Model>()
   var plan = Plan {
     version: 42,
     seed: 2027,
@@ -24,7 +24,8 @@ fn main() {
   for percent in [1, 5, 25, 50, 100] {
     plan.share = percent * 100
     fleet = Fleet(phones)
-    decision = decide(fleet, plan, reports)
+    decision = decide(fleet, plan, reports, held)
+    held = decision.pauses.map(pause => pause.model)
     print_stage(percent, decision)
 
     // A made-up phone's number is its position in the list.
@@ -36,7 +37,7 @@ fn main() {
   }
 
   fleet = Fleet(phones)
-  for pause in decide(fleet, plan, reports).pauses {
+  for pause in decide(fleet, plan, reports, held).pauses {
     installs = pause.successes + pause.failures
     Console.print("Model {pause.model} is paused: {pause.failures} of {installs} installs failed.")
   }

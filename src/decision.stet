@@ -1,7 +1,7 @@
 // Puts the pauses and the vector code together, and answers questions about the result.
 
 import ./fleet { Fleet }
-import ./pauses { Model, Pause, Report, fails_too_often, find_pauses }
+import ./pauses { Model, Pause, Report, fails_too_often, find_pauses, should_pause }
 import ./plan { Outcome, Plan, outcome_for }
 import ./selection
 import ./vectors
@@ -16,24 +16,28 @@ pub type Decision {
     every earlier in 0..later { @numbers[earlier] < @numbers[later] }
   }
 
-pub fn decide(fleet: Fleet, plan: Plan, reports: [Report]) -> Decision {
+pub fn decide(fleet: Fleet, plan: Plan, reports: [Report], held: [Model]) -> Decision {
   from fleet
 
   claim result.numbers == fleet.numbers
   claim every row, outcome in result.outcomes {
-    is_paused = fails_too_often(fleet.models[row], reports, plan.failure_limit)
+    is_paused = should_pause(fleet.models[row], reports, plan.failure_limit, held)
     outcome == outcome_for(fleet.phone(row), plan, is_paused)
   }
 
   claim every model: Model {
     result.pauses.any(pause => pause.model == model)
-      == fails_too_often(model, reports, plan.failure_limit)
+      == should_pause(model, reports, plan.failure_limit, held)
   }
 
-  claim every pause in result.pauses { pause.has_totals_of(reports) }
+  claim every pause in result.pauses {
+    pause.has_totals_of(reports)
+      and pause.is_called_for == fails_too_often(pause.model, reports, plan.failure_limit)
+  }
+
   claim result.pauses.strictly_sorted((a, b) => a.model < b.model)
 
-  pauses = find_pauses(reports, plan.failure_limit)
+  pauses = find_pauses(reports, plan.failure_limit, held)
   Decision { numbers: fleet.numbers, outcomes: vectors.outcomes(fleet, plan, pauses), pauses }
 }
 

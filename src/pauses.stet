@@ -1,4 +1,4 @@
-// Decides which models have failed too often to get any more updates.
+// Decides which models get no more updates: those that fail too often, and those that are held.
 
 import ./line { BasisPoints }
 
@@ -17,8 +17,13 @@ pub data FailureLimit {
   ceiling: u32? = none,  // This many failures pause a model, whatever else is true. 0 acts as 1.
 }
 
-// A paused model, with the totals that paused it.
-pub data Pause { model: Model, successes: Total, failures: Total }
+// A paused model, with the totals of its reports.
+pub data Pause {
+  model: Model,
+  successes: Total,
+  failures: Total,
+  is_called_for: Bool,  // By its reports. If not, the model would restart if it were released.
+}
 
 // This is wide enough for the sum of any list of reports.
 pub type Total = i128 where 0 <= it <= 1 << 88
@@ -45,24 +50,46 @@ pub spec fn fails_too_often(model: Model, reports: [Report], limit: FailureLimit
   failures >= limit.min_failures and failures * 10_000 > installs * limit.max_rate
 }
 
+pub spec fn should_pause(
+  model: Model,
+  reports: [Report],
+  limit: FailureLimit,
+  held: [Model],
+) -> Bool {
+  held.has(model) or fails_too_often(model, reports, limit)
+}
+
 // Adds up each model's reports, and returns the pauses in order of model.
-pub fn find_pauses(reports: [Report], limit: FailureLimit) -> List<Pause> {
+pub fn find_pauses(reports: [Report], limit: FailureLimit, held: [Model] = []) -> List<Pause> {
   claim every model: Model {
-    result.any(pause => pause.model == model) == fails_too_often(model, reports, limit)
+    result.any(pause => pause.model == model) == should_pause(model, reports, limit, held)
   }
 
-  claim every pause in result { pause.has_totals_of(reports) }
+  claim every pause in result {
+    pause.has_totals_of(reports)
+      and pause.is_called_for == fails_too_often(pause.model, reports, limit)
+  }
+
   claim result.strictly_sorted((a, b) => a.model < b.model)
 
-  // Whatever the limit is, a model that has never failed isn't held up.
-  claim every pause in result { failures_of(pause.model, reports) > 0 }
+  // Whatever the limit is, only a hold can pause a model that has never failed.
+  claim every pause in result {
+    held.has(pause.model) or failures_of(pause.model, reports) > 0
+  }
 
   by_model = add_up(reports)
-  models = by_model.keys().filter(model => limit.is_passed_by(by_model[model])).sorted()
-  models.map(model => Pause {
-    model,
-    successes: by_model[model].successes,
-    failures: by_model[model].failures,
+  var models = by_model.keys().filter(model => limit.is_passed_by(by_model[model]))
+  models.extend(held)
+  models.sort()
+  models.dedup()
+  models.map(model => {
+    totals = by_model.get(model) else Totals {}
+    Pause {
+      model,
+      successes: totals.successes,
+      failures: totals.failures,
+      is_called_for: limit.is_passed_by(totals),
+    }
   })
 }
 

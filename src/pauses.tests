@@ -32,8 +32,8 @@ test "a model's reports are added up before they're judged" {
   ]
 
   expect find_pauses(reports, five_percent) == [
-    Pause { model: 2, successes: 1, failures: 3 },
-    Pause { model: 9, successes: 1, failures: 4 },
+    Pause { model: 2, successes: 1, failures: 3, is_called_for: true },
+    Pause { model: 9, successes: 1, failures: 4, is_called_for: true },
   ]
 }
 

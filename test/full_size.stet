@@ -66,13 +66,14 @@ fn compare(size: Size, edit seen: Set<Outcome>) {
   plan = samples.plan(edit rng)
   var reports = samples.reports(edit rng)
   if size % 2 == 1 { reports = reports.repeat(1 + size % 1000) }  // Enough to need the table.
-  expected = plain.outcomes(phones, plan, reports)
+  held = samples.held(edit rng)
+  expected = plain.outcomes(phones, plan, reports, held)
   seen.extend(expected)
 
   var shuffled = copy phones
   rng.shuffle(edit shuffled)
   fleet = Fleet(shuffled)
-  decided = decide(fleet, plan, reports)
+  decided = decide(fleet, plan, reports, held)
   if decided.outcomes != expected { fail Mismatch { size } }
 
   for outcome in Outcome.all {

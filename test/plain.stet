@@ -18,13 +18,18 @@ pub fn lowest_conflict(sorted: [Phone]) -> u64? {
   none
 }
 
-pub fn outcomes(phones: [Phone], plan: Plan, reports: [Report]) -> List<Outcome> {
-  paused = paused_models(plan, reports)
+pub fn outcomes(
+  phones: [Phone],
+  plan: Plan,
+  reports: [Report],
+  held: [Model] = [],
+) -> List<Outcome> {
+  paused = paused_models(plan, reports, held)
   phones.map(phone => outcome(phone, plan, paused))
 }
 
-pub fn paused_models(plan: Plan, reports: [Report]) -> Set<Model> {
-  var paused = Set<Model>()
+pub fn paused_models(plan: Plan, reports: [Report], held: [Model] = []) -> Set<Model> {
+  var paused = Set.of(held)
   for model, own in reports.group_by(report => report.model) {
     failures = own.sum(report => Int(report.failures))
     installs = failures + own.sum(report => Int(report.successes))

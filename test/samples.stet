@@ -109,6 +109,11 @@ pub fn reports(edit rng: Rng) -> List<Report> {
   })
 }
 
+// Half of these lists are empty. The others are in no order, and may have repeats.
+pub fn held(edit rng: Rng) -> List<Model> {
+  List.filled_by(if rng.chance(0.5) { 1 + rng.below(6) } else { 0 }, _ => model(edit rng))
+}
+
 fn model(edit rng: Rng) -> Model {
   [u16(0), 30, 32_766, 65_532][rng.below(4)] + u16(rng.below(4))
 }
