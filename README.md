@@ -55,6 +55,7 @@ A phone gets the first of these outcomes that applies.
 
 | Outcome | When |
 |-|-|
+| `conflicting_entries` | Its number is listed more than once, and the entries differ in any detail. |
 | `up_to_date` | It has the plan's version or a later one. |
 | `model_paused` | Its model is held, or the model's reports call for a pause. |
 | `not_included` | `place_in_line(number, seed)`, from 0 to 9,999, isn't below the plan's `share`. |
@@ -63,7 +64,9 @@ A phone gets the first of these outcomes that applies.
 | `outside_hours` | Its local hour is outside `hours`. |
 | `update` | Nothing holds it back. |
 
-`decision.phones_with(outcome)` lists the phones with one outcome, and `decision.outcome_of(number)` looks up one phone. Phones always come back in order of number. `Fleet(phones)` counts identical entries once, and fails with `ConflictingEntries` if two have the same number and disagree. Check numbers from outside with `Percent.of(n)`, `Hour.of(n)` and, for a share or a rate, `BasisPoints.of(n)`. These return none for a number that's out of range, whereas putting it straight into a `Phone` or a `Plan` panics.
+`decision.phones_with(outcome)` lists the phones with one outcome, and `decision.outcome_of(number)` looks up one phone. Phones always come back in order of number. `Fleet(phones)` counts identical entries once, and never refuses a list. A number whose entries disagree is also there once, and holds back no other phone, so `decision.phones_with(:conflicting_entries)` names every conflict. If you read the fleet itself, such a number's row is in `fleet.conflicting_rows`, and its readings are all 0.
+
+Check numbers from outside with `Percent.of(n)`, `Hour.of(n)` and, for a share or a rate, `BasisPoints.of(n)`. These return none for a number that's out of range, whereas putting it straight into a `Phone` or a `Plan` panics.
 
 demo/main.stet widens a rollout to 200,000 phones in five stages. Build it with `stet build demo/main.stet -o tmp/demo`, and run `tmp/demo`.
 

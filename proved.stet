@@ -1,11 +1,8 @@
 // The rules that users rely on, stated about the package's public calls. This file is only here for
 // its proofs, and can't be imported.
 
-import ./rollout {
-  BasisPoints, ConflictingEntries, Fleet, Model, Outcome, Phone, Plan, Report, decide,
-  place_in_line,
-}
-import ./src/fleet { have_same_phones, same_phones_give_same_fleet }
+import ./rollout { BasisPoints, Fleet, Model, Outcome, Phone, Plan, Report, decide, place_in_line }
+import ./src/fleet { entries_disagree, have_same_phones, same_phones_give_same_fleet }
 import ./src/pauses { fails_too_often, failures_of, should_pause, successes_of }
 import ./src/plan { is_within, outcome_for }
 
@@ -47,8 +44,8 @@ pub proof fn a_phone_stays_included(
   }
 }
 
-// A phone that's paused or up to date is included too, if its place is below the share. Its outcome
-// doesn't show that, so the law above leaves it out.
+// A phone that's paused, up to date or in conflict is included too, if its place is below the
+// share. Its outcome doesn't show that, so the law above leaves it out.
 pub proof fn place_in_line_says_who_is_included(
   fleet: Fleet,
   plan: Plan,
@@ -62,7 +59,7 @@ pub proof fn place_in_line_says_who_is_included(
   claim if place_in_line(fleet.numbers[row], plan.seed) < plan.share {
     outcome != :not_included
   } else {
-    outcome is :not_included | :up_to_date | :model_paused
+    outcome is :not_included | :up_to_date | :model_paused | :conflicting_entries
   }
 }
 
@@ -116,6 +113,7 @@ pub proof fn order_makes_no_difference(
 ) {
   require row < fleet.size(), other_row < other_fleet.size()
   require fleet.phone(row) == other_fleet.phone(other_row)
+  require fleet.conflicting_rows.has(row) == other_fleet.conflicting_rows.has(other_row)
   require is_permutation(reports, reordered), have_same_models(held, held_again)
 
   claim decide(fleet, plan, reports, held).outcomes[row]
@@ -217,14 +215,46 @@ pub proof fn each_listed_phone_has_one_outcome(
   phone: Phone,
   outcome: Outcome,
 ) {
-  require phones.has(phone), Fleet(phones) succeeds
+  require phones.has(phone)
 
   spec fleet = Fleet(phones)
   spec decision = decide(fleet, plan, reports, held)
-  spec own = outcome_for(phone, plan, should_pause(phone.model, reports, plan.failure_limit, held))
+  spec is_paused = should_pause(phone.model, reports, plan.failure_limit, held)
+  spec own = outcome_for(phone, plan, is_paused, entries_disagree(phone.number, phones))
   claim decision.outcome_of(phone.number) == own
   claim decision.phones_with(outcome).has(phone.number) == (outcome == own)
   claim decision.to_update().has(phone.number) == (own == :update)
+}
+
+pub proof fn just_the_conflicts_are_named(
+  phones: [Phone],
+  plan: Plan,
+  reports: [Report],
+  held: [Model],
+  number: u64,
+) {
+  spec decision = decide(Fleet(phones), plan, reports, held)
+  spec disagree =
+    phones.any(a => phones.any(b => a.number == number and b.number == number and a != b))
+  claim (decision.outcome_of(number) == :conflicting_entries) == disagree
+  claim decision.phones_with(:conflicting_entries).has(number) == disagree
+  claim if disagree { not decision.to_update().has(number) }
+}
+
+// The two lists have the same entries for this number, and any at all for the other numbers.
+pub proof fn other_numbers_make_no_difference(
+  phones: [Phone],
+  others: [Phone],
+  plan: Plan,
+  reports: [Report],
+  held: [Model],
+  number: u64,
+) {
+  require every phone in phones { phone.number != number or others.has(phone) }
+  require every phone in others { phone.number != number or phones.has(phone) }
+
+  claim decide(Fleet(phones), plan, reports, held).outcome_of(number)
+    == decide(Fleet(others), plan, reports, held).outcome_of(number)
 }
 
 pub proof fn no_other_phone_has_an_outcome(
@@ -235,7 +265,7 @@ pub proof fn no_other_phone_has_an_outcome(
   number: u64,
   outcome: Outcome,
 ) {
-  require phones.all(phone => phone.number != number), Fleet(phones) succeeds
+  require phones.all(phone => phone.number != number)
 
   spec decision = decide(Fleet(phones), plan, reports, held)
   claim decision.outcome_of(number) is none
@@ -251,7 +281,7 @@ pub proof fn no_unfit_or_paused_entry_is_updated(
   held: [Model],
   phone: Phone,
 ) {
-  require phones.has(phone), Fleet(phones) succeeds
+  require phones.has(phone)
 
   spec decision = decide(Fleet(phones), plan, reports, held)
   claim if decision.to_update().has(phone.number) {
@@ -270,7 +300,7 @@ pub proof fn widening_keeps_every_update(
   reports: [Report],
   held: [Model],
 ) {
-  require wider >= plan.share, Fleet(phones) succeeds
+  require wider >= plan.share
 
   spec fleet = Fleet(phones)
   spec after = decide(fleet, Plan { ..plan, share: wider }, reports, held).to_update()
@@ -278,13 +308,14 @@ pub proof fn widening_keeps_every_update(
 }
 
 // `relisted` has the same entries in any order, and may repeat any of them.
-pub proof fn any_order_is_refused_alike(phones: [Phone], relisted: [Phone]) {
+pub proof fn any_order_gives_the_same_fleet(phones: [Phone], relisted: [Phone]) {
   require is_permutation(phones, relisted) or have_same_phones(phones, relisted)
 
-  claim (Fleet(phones) succeeds) == (Fleet(relisted) succeeds)
-  claim if Fleet(phones) fails ConflictingEntries { number: named } {
-    Fleet(relisted) fails ConflictingEntries { number } and number == named
-  }
+  claim identical(Fleet(phones), Fleet(relisted))
+
+  prove have_same_phones(phones, relisted)
+
+  same_phones_give_same_fleet(Fleet(phones), Fleet(relisted), phones, relisted)
 }
 
 pub proof fn any_order_is_decided_alike(
@@ -299,7 +330,6 @@ pub proof fn any_order_is_decided_alike(
 ) {
   require is_permutation(phones, relisted) or have_same_phones(phones, relisted)
   require is_permutation(reports, reordered), have_same_models(held, held_again)
-  require Fleet(phones) succeeds, Fleet(relisted) succeeds
 
   spec decision = decide(Fleet(phones), plan, reports, held)
   spec other = decide(Fleet(relisted), plan, reordered, held_again)
@@ -308,8 +338,7 @@ pub proof fn any_order_is_decided_alike(
   claim other.phones_with(outcome) == decision.phones_with(outcome)
   claim other.to_update() == decision.to_update()
 
-  prove have_same_phones(phones, relisted)
-  same_phones_give_same_fleet(Fleet(phones), Fleet(relisted))
+  any_order_gives_the_same_fleet(phones, relisted)
   prove every model: Model {
     successes_of(model, reports) == successes_of(model, reordered)
       and failures_of(model, reports) == failures_of(model, reordered)

@@ -16,7 +16,6 @@ pub type Model = pauses.Model
 pub type Percent = fleet.Percent
 pub type Hour = fleet.Hour
 pub type Fleet = fleet.Fleet
-pub type ConflictingEntries = fleet.ConflictingEntries
 
 // The rollout
 pub type Plan = plan.Plan

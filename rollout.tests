@@ -153,6 +153,52 @@ test "each held model is paused once, even with no reports or no phones" {
   expect released.pauses == [called_for]
 }
 
+test "a conflict holds back only its own phone" {
+  phones: List<Phone> = [
+    Phone { ..entry(1004), battery: 80 },
+    entry(1001),
+    entry(1002),
+    entry(1003),
+    entry(1003),
+    entry(1002, model: 2),
+    Phone { ..entry(1004), battery: 79 },
+    Phone { ..entry(1004), battery: 80 },
+  ]
+  expect Fleet(phones.reversed()) == Fleet(phones)
+
+  fleet = Fleet(if each(true, false) { phones.reversed() } else { phones })
+  decided = decide(fleet, example_plan, [])
+  expect decided.numbers == [1001, 1002, 1003, 1004]
+  expect decided.to_update() == [1001, 1003]
+  expect decided.phones_with(:conflicting_entries) == [1002, 1004]
+  expect decided.outcome_of(1004) == :conflicting_entries
+  expect decided.pauses == []
+}
+
+test "a conflict comes first, even if each entry alone would get the same outcome" {
+  fleet = Fleet([
+    Phone { ..entry(1001), version: 42 },
+    Phone { ..entry(1001), version: 43 },
+    entry(1003, model: 2),
+    Phone { ..entry(1003, model: 2), free_mb: 7999 },
+    entry(1005),
+    Phone { ..entry(1005), local_hour: 0 },
+  ])
+  decided = decide(fleet, example_plan, [report(2, 80, 20)])
+  expect decided.phones_with(:conflicting_entries) == [1001, 1003, 1005]
+  expect Outcome.all.filter(each => not decided.phones_with(each).is_empty())
+    == [:conflicting_entries]
+  expect decided.pauses == [Pause { model: 2, successes: 80, failures: 20, is_called_for: true }]
+  expect decided.outcome_of(1002) is none
+}
+
+test "a conflict isn't confused with a phone whose readings really are all 0" {
+  zeros = Phone { number: 1001, model: 0, version: 0, battery: 0, free_mb: 0, local_hour: 0 }
+  fleet = Fleet([zeros, entry(1002), entry(1002, model: 2)])
+  lenient = Plan { ..example_plan, min_battery: 0, min_free_mb: 0 }
+  expect decide(fleet, lenient, []).outcomes == [:update, :conflicting_entries]
+}
+
 test "the first reason that applies is given" {
   unfit = Phone { ..ready, battery: 0, free_mb: 0, local_hour: 12 }
   nobody = Plan { ..night_plan, share: 0 }
@@ -169,7 +215,7 @@ test "every window of hours matches the plain version" {
   for first in 0..24 {
     for last in 0..24 {
       plan = Plan { ..night_plan, hours: Hours { first: u8(first), last: u8(last) } }
-      expect decide(fleet, plan, []).outcomes == plain.outcomes(phones, plan, [])
+      expect decide(fleet, plan, []).outcomes == plain.outcomes(plain.rows(phones), plan, [])
     }
   }
 }
@@ -181,10 +227,12 @@ test "random fleets match the plain version" (seed: u32, size: u8) {
   reports = samples.reports(edit rng)
   held = samples.held(edit rng)
 
-  fleet = Fleet(phones)
+  listed = phones
+    + rng.sample(phones, rng.below(1 + size / 8)).map(phone => samples.altered(edit rng, phone))
+  fleet = Fleet(listed)
   decided = decide(fleet, plan, reports, held)
   expect decided.numbers == phones.map(phone => phone.number)
-  expect decided.outcomes == plain.outcomes(phones, plan, reports, held)
+  expect decided.outcomes == plain.outcomes(plain.rows(listed), plan, reports, held)
   expect decided.pauses.map(pause => pause.model)
     == plain.paused_models(plan, reports, held).keys().sorted()
   expect decided.pauses.filter(pause => pause.is_called_for).map(pause => pause.model)
@@ -196,6 +244,10 @@ test "the order of the lists makes no difference" (seed: u32, size: u8) {
   var phones = samples.phones(edit rng, size), reports = samples.reports(edit rng)
   plan = samples.plan(edit rng)
   held = samples.held(edit rng)
+  for phone in rng.sample(phones, rng.below(1 + size / 8)) {
+    phones.push(samples.altered(edit rng, phone))
+  }
+
   fleet = Fleet(phones)
   before = decide(fleet, plan, reports, held)
 
@@ -204,6 +256,7 @@ test "the order of the lists makes no difference" (seed: u32, size: u8) {
   rng.shuffle(edit reports)
   shuffled = Fleet(phones)
   after = decide(shuffled, plan, reports, held.reversed() + held)
+  expect shuffled == fleet
   expect after.numbers == before.numbers
   expect after.outcomes == before.outcomes
   expect after.pauses == before.pauses
@@ -257,9 +310,4 @@ test "a number from outside is accepted only if it's in range" {
   expect (Hour.of(n) is not none) == (0 <= n <= 23)
   expect (Percent.of(n) is not none) == (0 <= n <= 100)
   expect (BasisPoints.of(n) is not none) == (0 <= n <= 10_000)
-}
-
-test "a conflict's message names the phone" {
-  expect ConflictingEntries { number: ready.number }.text()
-    == "phone 490154203237518 is listed more than once, with different details"
 }

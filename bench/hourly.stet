@@ -12,7 +12,7 @@ const faulty_models: List<Model> = [3, 11]
 table Stage | title: Str {
   fleet     | "Fleet"
   decide    | "decide"
-  lists     | "seven lists"
+  lists     | "eight lists"
 }
 
 type Meter { spent: [Duration; 3] = [0s; 3], checksum: u64 = 0 }

@@ -11,12 +11,13 @@ fn main() {
   phones = samples.phones(edit rng, 200_000)
   reports = samples.reports(edit rng)
   fleet = Fleet(phones)
+  rows = plain.rows(phones)
   var shuffled = copy phones
   rng.shuffle(edit shuffled)
 
   plans = timing.inputs(List.filled_by(4, i => plan_with_seed(u32(i))))
   timings = timing.run((edit bench) => {
-    bench.time("plain", plans, plan => plain.outcomes(phones, plan, reports))
+    bench.time("plain", plans, plan => plain.outcomes(rows, plan, reports))
     bench.time("decide", plans, plan => decide(fleet, plan, reports).outcomes)
     bench.time("decide, to_update", plans, plan => decide(fleet, plan, reports).to_update())
     bench.time("Fleet, in order", plans, _ => Fleet(phones).size())

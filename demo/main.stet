@@ -20,7 +20,7 @@ fn main() {
     failure_limit: FailureLimit { min_failures: 10, max_rate: 500 },
   }
 
-  Console.print("share" + Outcome.all.map(outcome => cell(outcome.name)).join(""))
+  Console.print("share" + Outcome.all.map(outcome => cell(outcome, outcome.name)).join(""))
   for percent in [1, 5, 25, 50, 100] {
     plan.share = percent * 100
     fleet = Fleet(phones)
@@ -64,8 +64,9 @@ fn install(edit phone: Phone, version: u32, edit rng: Rng) -> Report {
 }
 
 fn print_stage(percent: Int, decision: Decision) {
-  counts = Outcome.all.map(outcome => cell(decision.phones_with(outcome).size.with_commas()))
+  counts =
+    Outcome.all.map(outcome => cell(outcome, decision.phones_with(outcome).size.with_commas()))
   Console.print("{percent}%".pad_start(5) + counts.join(""))
 }
 
-fn cell(text: Str) -> Text { text.pad_start(14) }
+fn cell(column: Outcome, text: Str) -> Text { text.pad_start(column.name.size + 2) }

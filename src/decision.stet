@@ -22,7 +22,7 @@ pub fn decide(fleet: Fleet, plan: Plan, reports: [Report], held: [Model]) -> Dec
   claim result.numbers == fleet.numbers
   claim every row, outcome in result.outcomes {
     is_paused = should_pause(fleet.models[row], reports, plan.failure_limit, held)
-    outcome == outcome_for(fleet.phone(row), plan, is_paused)
+    outcome == outcome_for(fleet.phone(row), plan, is_paused, fleet.conflicting_rows.has(row))
   }
 
   claim every model: Model {
@@ -38,7 +38,10 @@ pub fn decide(fleet: Fleet, plan: Plan, reports: [Report], held: [Model]) -> Dec
   claim result.pauses.strictly_sorted((a, b) => a.model < b.model)
 
   pauses = find_pauses(reports, plan.failure_limit, held)
-  Decision { numbers: fleet.numbers, outcomes: vectors.outcomes(fleet, plan, pauses), pauses }
+  var outcomes = vectors.outcomes(fleet, plan, pauses)
+  for row in fleet.conflicting_rows { outcomes[row] = :conflicting_entries }
+
+  Decision { numbers: fleet.numbers, outcomes, pauses }
 }
 
 // Returns the numbers of the phones to update now, lowest first.

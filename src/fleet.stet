@@ -3,7 +3,7 @@
 part gather, proofs/fleet
 
 import parallel
-import ./listing { Listing, Run, are_runs_before, keys_in }
+import ./listing { Listing, Run, Sorted, are_runs_before, keys_in }
 import ./pauses { Model }
 import ./sort_keys
 
@@ -19,16 +19,7 @@ pub data Phone {
   local_hour: Hour,
 }
 
-// Two entries have this number, and they disagree.
-pub data ConflictingEntries { number: u64 }
-
-ConflictingEntries is Shown {
-  fn text(self) -> Text {
-    "phone {@number} is listed more than once, with different details"
-  }
-}
-
-// Each phone has one row. The rows are in order of number, whatever order they were listed in.
+// Each number has one row. The rows are in order of number, whatever order they were listed in.
 pub type Fleet {
   pub readonly numbers: List<u64>,
   pub readonly models: List<Model>,
@@ -36,6 +27,10 @@ pub type Fleet {
   pub readonly batteries: List<Percent>,
   pub readonly free_mbs: List<u32>,
   pub readonly local_hours: List<Hour>,
+
+  // The rows of the numbers whose entries disagree, lowest first. Their readings are all 0, since
+  // keeping either entry's would make the fleet depend on the list's order.
+  pub readonly conflicting_rows: List<Size> = [],
 }
   where models.size == numbers.size
     and versions.size == numbers.size
@@ -45,21 +40,14 @@ pub type Fleet {
   claim every later in 0..@numbers.size {
     every earlier in 0..later { @numbers[earlier] < @numbers[later] }
   }
+  claim every row in @conflicting_rows { row < @numbers.size }
+  claim @conflicting_rows.strictly_sorted((a, b) => a < b)
 
-// Identical entries count as one phone. If entries disagree, this fails with the lowest such
-// number, since keeping either one would make the outcome depend on the list's order. It's about
-// twice as fast if the list is already in order of number.
-pub fn Fleet.new(phones: [Phone]) -> Fleet fails ConflictingEntries {
+// Identical entries count as one phone, and so do entries that have the same number and disagree.
+// It's about twice as fast if the list is already in order of number.
+pub fn Fleet.new(phones: [Phone]) -> Fleet {
   claim terminates
-  claim fails == phones.any(a => phones.any(b => a.number == b.number and a != b))
-  claim if fails ConflictingEntries { number } { is_lowest_conflict(number, phones) }
-  claim if succeeds {
-    every phone in phones { result.rows().has(phone) }
-  }
-
-  claim if succeeds {
-    every phone in result.rows() { phones.has(phone) }
-  }
+  claim result.is_fleet_of(phones)
 
   if is_in_order(phones) { return to_columns(phones) }
   if phones.size > sort_keys.max_keys { return sort_plainly(phones) }
@@ -67,26 +55,52 @@ pub fn Fleet.new(phones: [Phone]) -> Fleet fails ConflictingEntries {
 }
 
 fn sort_plainly(phones: [Phone]) -> Fleet {
-  claim if succeeds { are_rows_for(result.rows(), phones) }
-  claim if fails ConflictingEntries { number } { is_lowest_conflict(number, phones) }
+  claim result.is_fleet_of(phones)
 
   var sorted = copy phones
   sorted.sort_by_int(phone => Int(i128(phone.number) - (1 << 63)))
-  sorted.dedup()
   prove have_same_phones(sorted, phones) and numbers_never_fall(sorted)
-  for i in 1..sorted.size {
-    if sorted[i - 1].number == sorted[i].number {
-      proof same_phones_conflict_alike(sorted[i].number, sorted, phones)
-      fail ConflictingEntries { number: sorted[i].number }
+
+  var rows = List<Phone>(), conflicts = List<u64>()
+  for at, phone in sorted {
+    invariant are_rows_for(rows, conflicts, sorted[..at])
+
+    proof one_more_entry(rows, conflicts, sorted[..at], phone)
+    if rows.last()?.number != phone.number {
+      rows.push(phone)
+    } else if rows.last() != phone and conflicts.last() != phone.number {
+      conflicts.push(phone.number)
     }
   }
 
-  to_columns(sorted)
+  var fleet = to_columns(rows)
+  fleet.mark_conflicts(conflicts)
+  proof marked_rows_give_fleet(fleet, rows, conflicts, phones)
+  fleet
+}
+
+// Lists the rows of these numbers as conflicting, and clears their readings.
+fn Fleet.mark_conflicts(edit self, conflicts: [u64]) {
+  proved require @conflicting_rows.is_empty(), conflicts.strictly_sorted((a, b) => a < b)
+  proved require every number in conflicts { @numbers.has(number) }
+  claim @is_marked_from((old self).rows(), conflicts)
+
+  rows: List<Size> = conflicts.map(number => @numbers.partition_point(each => each < number))
+  for row in rows {
+    @models[row] = 0
+    @versions[row] = 0
+    @batteries[row] = 0
+    @free_mbs[row] = 0
+    @local_hours[row] = 0
+  }
+
+  @conflicting_rows = rows
 }
 
 pub fn Fleet.size(self) -> Size { @numbers.size }
 
-// `row` is a position in `numbers`, and not a phone's number.
+// `row` is a position in `numbers`, and not a phone's number. If it's one of `conflicting_rows`,
+// only the result's number means anything.
 pub fn Fleet.phone(self, row: Size) -> Phone {
   require row < @numbers.size
 
@@ -113,27 +127,37 @@ pub spec fn have_same_phones(some_phones: [Phone], others: [Phone]) -> Bool {
     and every phone in others { some_phones.has(phone) }
 }
 
-// `rows` has each listed phone once, in order of number, and no other.
-pub spec fn are_rows_for(rows: [Phone], listed: [Phone]) -> Bool {
-  claim if result { has_no_conflict(listed) }
-
-  numbers_rise(rows) and have_same_phones(rows, listed)
-}
-
-pub spec fn conflict(a: Phone, b: Phone) -> Bool { a.number == b.number and a != b }
-
-pub spec fn has_no_conflict(phones: [Phone]) -> Bool {
-  every a in phones {
-    every b in phones { not conflict(a, b) }
+pub spec fn entries_disagree(number: u64, listed: [Phone]) -> Bool {
+  any a in listed {
+    any b in listed { a.number == number and b.number == number and a != b }
   }
 }
 
-pub spec fn is_lowest_conflict(number: u64, phones: [Phone]) -> Bool {
-  (any a in phones {
-    any b in phones { conflict(a, b) and a.number == number }
-  })
-    and every a in phones {
-      every b in phones { not conflict(a, b) or a.number >= number }
+pub spec fn without_readings(number: u64) -> Phone {
+  Phone { number, model: 0, version: 0, battery: 0, free_mb: 0, local_hour: 0 }
+}
+
+// It has a row for each listed number and no other. That's the number's entry, unless its entries
+// disagree.
+pub spec fn Fleet.is_fleet_of(self, listed: [Phone]) -> Bool {
+  (every phone in listed { @numbers.has(phone.number) }) and every row, number in @numbers {
+    if entries_disagree(number, listed) {
+      @conflicting_rows.has(row) and @phone(row) == without_readings(number)
+    } else {
+      not @conflicting_rows.has(row) and listed.has(@phone(row))
+    }
+  }
+}
+
+// `rows` has one entry for each listed number, and `conflicts` has the numbers that also have some
+// other entry. Both are in order of number.
+pub spec fn are_rows_for(rows: [Phone], conflicts: [u64], listed: [Phone]) -> Bool {
+  numbers_rise(rows)
+    and conflicts.strictly_sorted((a, b) => a < b)
+    and (every phone in rows { listed.has(phone) })
+    and (every phone in listed { rows.has(phone) or conflicts.has(phone.number) })
+    and every number in conflicts {
+      entries_disagree(number, listed) and any phone in rows { phone.number == number }
     }
 }
 
@@ -149,7 +173,7 @@ fn is_in_order(phones: [Phone]) -> Bool {
 
 fn to_columns(phones: [Phone]) -> Fleet {
   proved require numbers_rise(phones)
-  claim result.rows() == phones
+  claim result.rows() == phones, result.conflicting_rows.is_empty()
 
   size = phones.size
   var numbers = List.filled(size, u64(0)), models = List.filled(size, u16(0))

@@ -20,7 +20,7 @@ test "identical entries count once" {
   expect rows(Fleet([phone(2), phone(1), phone(2)])) == [phone(1), phone(2)]
 }
 
-test "entries that disagree are refused, and the lowest number is named" (seed: u32) {
+test "each number whose entries disagree has one row, with no readings" (seed: u32) {
   var phones: List<Phone> = [
     phone(1),
     phone(1),
@@ -32,19 +32,23 @@ test "entries that disagree are refused, and the lowest number is named" (seed: 
   ]
   var rng = random.new(seed)
   rng.shuffle(edit phones)
-  expect Fleet(phones) fails ConflictingEntries { number: 5 }
+  fleet = Fleet(phones)
+  cleared = Phone { number: 5, model: 0, version: 0, battery: 0, free_mb: 0, local_hour: 0 }
+  expect rows(fleet) == [phone(1), cleared, Phone { ..cleared, number: 8 }]
+  expect fleet.conflicting_rows == [1, 2]
 }
 
-test "a fleet holds just the phones that were listed, or names a conflict" (phones: List<Phone>) {
+test "a fleet holds just the phones that were listed, and marks each conflict" (
+  phones: List<Phone>,
+) {
   conflicts = phones.filter(a => phones.any(b => a.number == b.number and a != b))
-  if conflicts.map(each => each.number).min() is some(lowest) {
-    expect Fleet(phones) fails ConflictingEntries { number } and number == lowest
-    return
-  }
+  fleet = Fleet(phones)
+  expect fleet.numbers == Set.of(phones.map(each => each.number)).keys().sorted()
+  expect fleet.conflicting_rows.map(row => fleet.numbers[row])
+    == Set.of(conflicts.map(each => each.number)).keys().sorted()
 
-  kept = rows(Fleet(phones))
-  expect kept.all(each => phones.has(each))
-  expect phones.all(listed => kept.count(each => each == listed) == 1)
+  kept = rows(fleet)
+  expect phones.all(listed => conflicts.has(listed) or kept.has(listed))
 }
 
 test "a fleet has the plain version's rows, however it's numbered and split" (
@@ -56,16 +60,11 @@ test "a fleet has the plain version's rows, however it's numbered and split" (
   var rng = random.new(seed)
   listed = samples.listing(edit rng, numbering, size)
   expected = plain.rows(listed)
-  if plain.lowest_conflict(expected) is some(lowest) {
-    expect Fleet(listed) fails ConflictingEntries { number } and number == lowest
-    expect sort_into_columns(listed, min_split_size / 4) fails ConflictingEntries { number }
-      and number == lowest
-    expect sort_plainly(listed) fails ConflictingEntries { number } and number == lowest
-  } else {
-    expect rows(Fleet(listed)) == expected
-    expect rows(sort_into_columns(listed, min_split_size / 4)) == expected
-    expect rows(sort_plainly(listed)) == expected
-  }
+  fleet = Fleet(listed)
+  expect rows(fleet) == expected.map(row => row.phone)
+  for i, row in expected { expect fleet.conflicting_rows.has(i) == row.has_conflict }
+  expect sort_into_columns(listed, min_split_size / 4) == fleet
+  expect sort_plainly(listed) == fleet
 }
 
 test "a list that's long enough to be split three times comes out in order" {

@@ -35,8 +35,7 @@ spec fn Rows.phones(self, numbers: [u64]) -> [Phone] {
 
 fn sort_into_columns(phones: [Phone], min_split_size: Size = 32_768) -> Fleet {
   require phones.size <= sort_keys.max_keys
-  claim if succeeds { are_rows_for(result.rows(), phones) }
-  claim if fails ConflictingEntries { number } { is_lowest_conflict(number, phones) }
+  claim result.is_fleet_of(phones)
 
   var keys = phones.map(phone => phone.number)
   listing = Listing { phones, layout: sort_keys.make_keys(edit keys), min_split_size }
@@ -49,12 +48,15 @@ fn sort_into_columns(phones: [Phone], min_split_size: Size = 32_768) -> Fleet {
   }
 
   prove listing.entries(keys) == phones
-  rows.sort_and_gather(listing, edit keys)
+  conflicts = rows.sort_and_gather(listing, edit keys)
   spec gathered = rows.phones(keys)
   Rows { models, versions, batteries, free_mbs, local_hours } = take rows
   keys.truncate(models.size)
   prove every row, number in keys { number == gathered[row].number }
-  fleet = Fleet { numbers: keys, models, versions, batteries, free_mbs, local_hours }
+  var fleet = Fleet { numbers: keys, models, versions, batteries, free_mbs, local_hours }
+  prove fleet.rows() == gathered
+  fleet.mark_conflicts(conflicts)
+  proof marked_rows_give_fleet(fleet, gathered, conflicts, phones)
 
   // If most entries were repeats, a copy gives back the room that they would have taken.
   if fleet.size() < phones.size / 2 { copy fleet } else { fleet }
@@ -70,86 +72,53 @@ fn with_room<T>(count: Size) -> List<T> {
 
 // This core gathers the lowest eighth of the keys while others sort the next eighth, quarter and
 // half. They don't help to gather, because moving the phones to their caches and the columns back
-// costs more than it saves.
-fn Rows.sort_and_gather(edit self, listing: Listing, edit keys: [u64]) {
+// costs more than it saves. This and its helpers return the numbers whose entries disagree.
+fn Rows.sort_and_gather(edit self, listing: Listing, edit keys: [u64]) -> List<u64> {
   proved require @models.is_empty(), listing.are_keys(keys)
-  claim if succeeds {
-    @models.size <= keys.size and are_rows_for(@phones(keys), listing.entries(old keys))
-  }
-
-  claim if fails ConflictingEntries { number } {
-    is_lowest_conflict(number, listing.entries(old keys))
-  }
+  claim @models.size <= keys.size, are_rows_for(@phones(keys), result, listing.entries(old keys))
 
   @add_halves(listing, edit keys, Rows.add_on_four, Listing.sort_on_four)
 }
 
-fn Rows.add_on_four(edit self, listing: Listing, edit keys: [u64]) {
+fn Rows.add_on_four(edit self, listing: Listing, edit keys: [u64]) -> List<u64> {
   proved require @models.is_empty(), listing.are_keys(keys)
-  claim if succeeds {
-    @models.size <= keys.size and are_rows_for(@phones(keys), listing.entries(old keys))
-  }
-
-  claim if fails ConflictingEntries { number } {
-    is_lowest_conflict(number, listing.entries(old keys))
-  }
+  claim @models.size <= keys.size, are_rows_for(@phones(keys), result, listing.entries(old keys))
 
   @add_halves(listing, edit keys, Rows.add_on_two, Listing.sort_on_two)
 }
 
-fn Rows.add_on_two(edit self, listing: Listing, edit keys: [u64]) {
+fn Rows.add_on_two(edit self, listing: Listing, edit keys: [u64]) -> List<u64> {
   proved require @models.is_empty(), listing.are_keys(keys)
-  claim if succeeds {
-    @models.size <= keys.size and are_rows_for(@phones(keys), listing.entries(old keys))
-  }
-
-  claim if fails ConflictingEntries { number } {
-    is_lowest_conflict(number, listing.entries(old keys))
-  }
+  claim @models.size <= keys.size, are_rows_for(@phones(keys), result, listing.entries(old keys))
 
   @add_halves(listing, edit keys, Rows.add_alone, Listing.sort_on_one)
 }
 
-fn Rows.add_alone(edit self, listing: Listing, edit keys: [u64]) {
+fn Rows.add_alone(edit self, listing: Listing, edit keys: [u64]) -> List<u64> {
   proved require @models.is_empty(), listing.are_keys(keys)
-  claim if succeeds {
-    @models.size <= keys.size and are_rows_for(@phones(keys), listing.entries(old keys))
-  }
+  claim @models.size <= keys.size, are_rows_for(@phones(keys), result, listing.entries(old keys))
 
-  claim if fails ConflictingEntries { number } {
-    is_lowest_conflict(number, listing.entries(old keys))
-  }
-
-  runs = listing.sort_on_one(edit keys)
-  @add_runs(listing, edit keys, 0, runs)
+  sorted = listing.sort_on_one(edit keys)
+  @add_runs(listing, edit keys, 0, sorted.runs)
+  sorted.conflicts
 }
 
 inline fn Rows.add_halves(
   edit self,
   listing: Listing,
   edit keys: [u64],
-  add_lower: pure fn(edit Rows, Listing, edit [u64]) fails ConflictingEntries,
-  sort_higher: pure fn(Listing, edit [u64]) -> List<Run> fails ConflictingEntries,
-) {
+  add_lower: pure fn(edit Rows, Listing, edit [u64]) -> List<u64>,
+  sort_higher: pure fn(Listing, edit [u64]) -> Sorted,
+) -> List<u64> {
   proved require @models.is_empty(), listing.are_keys(keys)
-  claim if succeeds {
-    @models.size <= keys.size and are_rows_for(@phones(keys), listing.entries(old keys))
-  }
+  claim @models.size <= keys.size, are_rows_for(@phones(keys), result, listing.entries(old keys))
 
-  claim if fails ConflictingEntries { number } {
-    is_lowest_conflict(number, listing.entries(old keys))
-  }
-
-  if keys.size < listing.min_split_size {
-    @add_alone(listing, edit keys)
-    return
-  }
+  if keys.size < listing.min_split_size { return @add_alone(listing, edit keys) }
 
   middle = listing.split(edit keys)
   spec lower_entries = listing.entries(keys[..middle])
   spec higher_entries = listing.entries(keys[middle..])
-  proof halves_give_conflict(lower_entries, higher_entries, listing.entries(old keys))
-  (_, runs) = keys.edit_split(
+  (lower_conflicts, sorted) = keys.edit_split(
     middle,
     (edit lower, edit higher) => parallel.both_complete(
       () => add_lower(edit self, listing, edit lower),
@@ -157,7 +126,7 @@ inline fn Rows.add_halves(
     ),
   )
 
-  spec higher_rows = listing.entries(keys_in(runs, keys[middle..]))
+  spec higher_rows = listing.entries(keys_in(sorted.runs, keys[middle..]))
   prove @phones(keys) == @phones(keys[..middle])
   proof halves_give_rows(
     lower_entries,
@@ -165,8 +134,11 @@ inline fn Rows.add_halves(
     listing.entries(old keys),
     @phones(keys),
     higher_rows,
+    lower_conflicts,
+    sorted.conflicts,
   )
-  @add_runs(listing, edit keys, middle, runs)
+  @add_runs(listing, edit keys, middle, sorted.runs)
+  lower_conflicts + sorted.conflicts
 }
 
 // The runs are those of `keys[start..]`.

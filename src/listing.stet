@@ -5,9 +5,8 @@ part proofs/listing
 import parallel
 import sorted/numbers { sort_u64s }
 import ./fleet {
-  ConflictingEntries, Phone, are_halves, are_rows_for, conflict, first_conflict_is_lowest,
-  halves_give_conflict, halves_give_rows, have_same_phones, is_lowest_conflict,
-  neighbors_give_order, numbers_never_fall,
+  Phone, are_halves, are_rows_for, entries_disagree, halves_give_rows, have_same_phones,
+  more_entries_still_disagree, neighbors_give_order, numbers_never_fall, numbers_rise,
 }
 import ./sort_keys { KeyLayout, are_rising_indexes, is_tie_at, lists_ties }
 
@@ -20,6 +19,9 @@ pub data Listing {
 
 // A range of keys that are in order of number, with one for each number.
 pub data Run { start: Size, size: Size }
+
+// Where a sort left the keys that it kept, and the numbers whose entries disagree, lowest first.
+pub data Sorted { runs: List<Run>, conflicts: List<u64> }
 
 pub spec fn Run.keys(self, keys: [u64]) -> [u64] {
   if @start + @size <= keys.size { keys[@start..@start + @size] } else { [] }
@@ -61,14 +63,16 @@ pub spec fn Listing.are_keys(self, keys: [u64]) -> Bool {
   @have_entries(keys) and every key in keys { @layout.is_key_for(key, @entry(key).number) }
 }
 
-// `kept` leads to each entry of `keys` once, in order of number.
-pub spec fn Listing.are_sorted_from(self, kept: [u64], keys: [u64]) -> Bool {
-  @have_entries(kept) and are_rows_for(@entries(kept), @entries(keys))
+// `kept` leads to one entry for each number of `keys`, in order, and `conflicts` has the numbers
+// whose entries disagree.
+pub spec fn Listing.are_sorted_from(self, kept: [u64], conflicts: [u64], keys: [u64]) -> Bool {
+  @have_entries(kept) and are_rows_for(@entries(kept), conflicts, @entries(keys))
 }
 
 // The same is true of what these runs hold, when they're read one after another.
-pub spec fn Listing.are_sorted_runs(self, runs: [Run], keys: [u64], before: [u64]) -> Bool {
-  are_runs_before(keys.size, runs) and @are_sorted_from(keys_in(runs, keys), before)
+pub spec fn Listing.are_sorted_runs(self, sorted: Sorted, keys: [u64], before: [u64]) -> Bool {
+  are_runs_before(keys.size, sorted.runs)
+    and @are_sorted_from(keys_in(sorted.runs, keys), sorted.conflicts, before)
 }
 
 pub inline fn Listing.phone(self, key: u64) -> Phone {
@@ -83,46 +87,41 @@ pub inline fn Listing.prefetch(self, key: u64) { @phones.prefetch(@layout.positi
 // These sort on up to four cores, two or one, and return the runs in order. There's a gap after
 // each run that had repeats. They aren't one recursive function, because a caller under
 // `must not panic` can't be released with a recursion that goes through a parallel call.
-pub fn Listing.sort_on_four(self, edit keys: [u64]) -> List<Run> {
+pub fn Listing.sort_on_four(self, edit keys: [u64]) -> Sorted {
   proved require @are_keys(keys)
-  claim if succeeds { @are_sorted_runs(result, keys, old keys) }
-  claim if fails ConflictingEntries { number } { is_lowest_conflict(number, @entries(old keys)) }
+  claim @are_sorted_runs(result, keys, old keys)
 
   @sort_halves(edit keys, Listing.sort_on_two)
 }
 
-pub fn Listing.sort_on_two(self, edit keys: [u64]) -> List<Run> {
+pub fn Listing.sort_on_two(self, edit keys: [u64]) -> Sorted {
   proved require @are_keys(keys)
-  claim if succeeds { @are_sorted_runs(result, keys, old keys) }
-  claim if fails ConflictingEntries { number } { is_lowest_conflict(number, @entries(old keys)) }
+  claim @are_sorted_runs(result, keys, old keys)
 
   @sort_halves(edit keys, Listing.sort_on_one)
 }
 
-pub fn Listing.sort_on_one(self, edit keys: [u64]) -> List<Run> {
+pub fn Listing.sort_on_one(self, edit keys: [u64]) -> Sorted {
   proved require @are_keys(keys)
-  claim if succeeds { @are_sorted_runs(result, keys, old keys) }
-  claim if fails ConflictingEntries { number } { is_lowest_conflict(number, @entries(old keys)) }
+  claim @are_sorted_runs(result, keys, old keys)
 
-  [Run { start: 0, size: @sort(edit keys) }]
+  (size, conflicts) = @sort(edit keys)
+  Sorted { runs: [Run { start: 0, size }], conflicts }
 }
 
 fn Listing.sort_halves(
   self,
   edit keys: [u64],
-  sort_half: pure fn(Listing, edit [u64]) -> List<Run> fails ConflictingEntries,
-) -> List<Run> {
+  sort_half: pure fn(Listing, edit [u64]) -> Sorted,
+) -> Sorted {
   proved require @are_keys(keys)
-  claim if succeeds { @are_sorted_runs(result, keys, old keys) }
-  claim if fails ConflictingEntries { number } { is_lowest_conflict(number, @entries(old keys)) }
+  claim @are_sorted_runs(result, keys, old keys)
 
   if keys.size < @min_split_size { return @sort_on_one(edit keys) }
 
-  // If both halves have conflicts, the call fails with the first's, which is the lower.
   middle = @split(edit keys)
   spec lower_entries = @entries(keys[..middle])
   spec higher_entries = @entries(keys[middle..])
-  proof halves_give_conflict(lower_entries, higher_entries, @entries(old keys))
   (first, second) = keys.edit_split(
     middle,
     (edit lower, edit higher) => parallel.both_complete(
@@ -131,16 +130,18 @@ fn Listing.sort_halves(
     ),
   )
 
-  moved = second.map(run => run.after(middle))
-  proof runs_join(first, second, moved, keys, middle)
+  moved = second.runs.map(run => run.after(middle))
+  proof runs_join(first.runs, second.runs, moved, keys, middle)
   proof halves_give_rows(
     lower_entries,
     higher_entries,
     @entries(old keys),
-    @entries(keys_in(first, keys[..middle])),
-    @entries(keys_in(second, keys[middle..])),
+    @entries(keys_in(first.runs, keys[..middle])),
+    @entries(keys_in(second.runs, keys[middle..])),
+    first.conflicts,
+    second.conflicts,
   )
-  first + moved
+  Sorted { runs: first.runs + moved, conflicts: first.conflicts + second.conflicts }
 }
 
 // Moves the keys of the lower numbers to the front, and returns how many there are.
@@ -156,15 +157,12 @@ pub inline fn Listing.split(self, edit keys: [u64]) -> Size {
   middle
 }
 
-// Leaves one key for each number at the front, in order of number, and returns how many there are.
-// Any key that ties with one of `keys` has to be among them.
-fn Listing.sort(self, edit keys: [u64]) -> Size {
+// Leaves one key for each number at the front, in order of number, and returns how many there are
+// and the numbers whose entries disagree. Any key that ties with one of `keys` has to be among
+// them.
+fn Listing.sort(self, edit keys: [u64]) -> (Size, List<u64>) {
   proved require @are_keys(keys)
-  claim if succeeds {
-    result <= keys.size and @are_sorted_from(keys[..result], old keys)
-  }
-
-  claim if fails ConflictingEntries { number } { is_lowest_conflict(number, @entries(old keys)) }
+  claim result.0 <= keys.size and @are_sorted_from(keys[..result.0], result.1, old keys)
 
   sort_u64s(edit keys)
   proof reordering_keeps_entries(self, keys, old keys)
@@ -177,9 +175,10 @@ fn Listing.sort(self, edit keys: [u64]) -> Size {
 
   @break_ties(edit keys, ties)
   prove have_same_phones(@entries(keys), @entries(old keys))
-  repeats = @find_repeats(keys, ties)
-  proof dropping_repeats_leaves_rows(self, keys.size, keys, repeats)
-  remove_at(edit keys, repeats)
+  (repeats, conflicts) = @find_repeats(keys, ties)
+  proof dropping_repeats_leaves_rows(self, keys.size, keys, repeats, conflicts)
+  proof more_entries_still_disagree(@entries(keys), @entries(old keys))
+  (remove_at(edit keys, repeats), conflicts)
 }
 
 fn Listing.break_ties(self, edit keys: [u64], ties: [Size]) {
@@ -228,31 +227,36 @@ inline fn Listing.sort_tied(self, edit tied: [u64]) {
   proof tie_breakers_sort_entries(self, tied, old tied)
 }
 
-// Returns the index of each key whose entry is the same as the one before it.
-fn Listing.find_repeats(self, keys: [u64], ties: [Size]) -> List<Size> {
+// Returns the index of each key whose number is the same as the one before it, and the numbers
+// whose entries disagree.
+fn Listing.find_repeats(self, keys: [u64], ties: [Size]) -> (List<Size>, List<u64>) {
   proved require are_rising_indexes(ties, keys.size), @are_in_order(keys, ties)
-  claim if succeeds { @lists_repeats(result, keys) }
-  claim if fails ConflictingEntries { number } { is_lowest_conflict(number, @entries(keys)) }
+  claim @lists_repeats(result.0, result.1, keys), result.1.strictly_sorted((a, b) => a < b)
+  claim every number in result.1 { entries_disagree(number, @entries(keys)) }
 
-  var repeats = List<Size>()
+  var repeats = List<Size>(), conflicts = List<u64>()
   for at, i in ties {
-    invariant are_rising_indexes(repeats, ties.get(at) else keys.size)
-    invariant every j in repeats { @entry(keys[j - 1]) == @entry(keys[j]) }
-    invariant every j in 1..(ties.get(at) else keys.size) {
+    spec next = ties.get(at) else keys.size
+
+    invariant are_rising_indexes(repeats, next), conflicts.strictly_sorted((a, b) => a < b)
+    invariant every j in repeats { @is_repeat(keys[j - 1], keys[j], conflicts) }
+    invariant every j in 1..next {
       @entry(keys[j - 1]).number < @entry(keys[j]).number or is_among(j, repeats)
+    }
+
+    invariant every number in conflicts {
+      next > 0
+        and number <= @entry(keys[next - 1]).number
+        and entries_disagree(number, @entries(keys))
     }
 
     (earlier, later) = (@phone(keys[i - 1]), @phone(keys[i]))
     if earlier.number != later.number { continue }
-    if earlier != later {
-      proof first_conflict_is_lowest(@entries(keys), i)
-      fail ConflictingEntries { number: later.number }
-    }
-
+    if earlier != later and conflicts.last() != later.number { conflicts.push(later.number) }
     repeats.push(i)
   }
 
-  repeats
+  (repeats, conflicts)
 }
 
 // Closes up the keys that aren't at these rising indexes, and returns how many there are.

@@ -19,6 +19,7 @@ pub data Hours { first: Hour, last: Hour }
 
 // A phone gets the first of these that applies to it.
 pub type Outcome =
+  | conflicting_entries
   | up_to_date
   | model_paused
   | not_included
@@ -28,7 +29,8 @@ pub type Outcome =
   | update
 
 // The rule for one phone, which the vector code has to follow.
-pub spec fn outcome_for(phone: Phone, plan: Plan, is_paused: Bool) -> Outcome {
+pub spec fn outcome_for(phone: Phone, plan: Plan, is_paused: Bool, has_conflict: Bool) -> Outcome {
+  if has_conflict { return :conflicting_entries }
   if phone.version >= plan.version { return :up_to_date }
   if is_paused { return :model_paused }
   if place_in_line(phone.number, plan.seed) >= plan.share { return :not_included }

@@ -30,6 +30,6 @@ test "every pattern of eight outcomes is selected" {
 test "random outcomes are selected as a plain loop would" (seed: u32) {
   var rng = random.new(seed)
   expect_plain_answers(
-    List.filled_by(rng.below(800), _ => Outcome.all[rng.below(1 + rng.below(7))])
+    List.filled_by(rng.below(800), _ => Outcome.all[rng.below(1 + rng.below(Outcome.all.size))])
   )
 }

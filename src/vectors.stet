@@ -32,12 +32,13 @@ inline fn ModelSet.has(self, model: Model) -> Bool {
   (@words[wide >> 5] >> (wide & 31)) & 1 != 0
 }
 
-// Returns an outcome for each of the fleet's rows.
+// Returns an outcome for each of the fleet's rows. Conflicts are few, so they're left to the
+// caller.
 pub simd fn outcomes(fleet: Fleet, plan: Plan, pauses: [Pause]) -> List<Outcome> {
   claim result.size == fleet.size()
   claim every row, outcome in result {
     is_paused = pauses.any(pause => pause.model == fleet.models[row])
-    outcome == outcome_for(fleet.phone(row), plan, is_paused)
+    outcome == outcome_for(fleet.phone(row), plan, is_paused, has_conflict: false)
   }
 
   simd.enable_gathers()
@@ -71,13 +72,13 @@ inline fn outcomes_by(
   for row in 0..fleet.numbers.size {
     // Every test runs, and later ones override earlier ones. This is a byte because the compiler
     // doesn't vectorize the same steps on an Outcome.
-    var code = u8(6)
-    code = if u8(fleet.local_hours[row]) -% plan.hours.first > hours_span { 5 } else { code }
-    code = if fleet.free_mbs[row] < plan.min_free_mb { 4 } else { code }
-    code = if fleet.batteries[row] < plan.min_battery { 3 } else { code }
-    code = if line.ticket(fleet.numbers[row], plan.seed) >= cutoff { 2 } else { code }
-    code = if is_paused(fleet.models[row]) { 1 } else { code }
-    code = if fleet.versions[row] >= plan.version { 0 } else { code }
+    var code = u8(7)
+    code = if u8(fleet.local_hours[row]) -% plan.hours.first > hours_span { 6 } else { code }
+    code = if fleet.free_mbs[row] < plan.min_free_mb { 5 } else { code }
+    code = if fleet.batteries[row] < plan.min_battery { 4 } else { code }
+    code = if line.ticket(fleet.numbers[row], plan.seed) >= cutoff { 3 } else { code }
+    code = if is_paused(fleet.models[row]) { 2 } else { code }
+    code = if fleet.versions[row] >= plan.version { 1 } else { code }
     found[row] = to_outcome(code)
   }
 
@@ -87,12 +88,12 @@ inline fn outcomes_by(
 // Indexing `Outcome.all` instead would keep the loop from being vectorized.
 inline fn to_outcome(code: u8) -> Outcome {
   match code {
-    0 => :up_to_date
-    1 => :model_paused
-    2 => :not_included
-    3 => :low_battery
-    4 => :low_storage
-    5 => :outside_hours
+    1 => :up_to_date
+    2 => :model_paused
+    3 => :not_included
+    4 => :low_battery
+    5 => :low_storage
+    6 => :outside_hours
     else => :update
   }
 }

@@ -16,15 +16,16 @@ fn main() {
   if seen.size < Outcome.all.size { panic("the samples don't reach every outcome") }
 
   for numbering in Numbering.all {
-    for size in 0..50_000 by 997 { compare_rows(numbering, size) }
-    for size in 200_000..200_010 { compare_rows(numbering, size) }
+    for size in 0..50_000 by 997 { compare_numbering(numbering, size) }
+    for size in 200_000..200_010 { compare_numbering(numbering, size) }
   }
 
   race_conflicts()
 }
 
-// The proofs assume that parallel work ends as it would in order. Here real threads find two
-// conflicts at once, in every pair of the parts that they sort, and the lower has to be named.
+// The proofs assume that parallel work ends as it would in order. Here real threads find conflicts
+// at once: one in each of every pair of the parts that they sort, then hundreds, and then one for
+// every phone.
 fn race_conflicts() {
   var rng = random.new(1)
   phones = samples.company_phones(edit rng, 200_000)
@@ -37,27 +38,28 @@ fn race_conflicts() {
     for higher in conflicting[i..] {
       var listed = phones + [lower, higher]
       rng.shuffle(edit listed)
-      if named_conflict(listed) != lower.number { fail Mismatch { size: listed.size } }
+      compare_rows(listed)
     }
   }
-}
 
-fn named_conflict(listed: [Phone]) -> u64? {
-  _ = Fleet(listed) catch conflict { return conflict.number }
-  none
-}
-
-fn compare_rows(numbering: Numbering, size: Size) {
-  var rng = random.new(size)
-  listed = samples.listing(edit rng, numbering, size)
-  expected = plain.rows(listed)
-  fleet = Fleet(listed) catch conflict {
-    if plain.lowest_conflict(expected) != conflict.number { fail Mismatch { size } }
-    return
+  for count in [500, phones.size] {
+    var listed = phones + rng.sample(phones, count).map(phone => samples.altered(edit rng, phone))
+    rng.shuffle(edit listed)
+    compare_rows(listed)
   }
+}
 
-  rows = List.filled_by(fleet.size(), row => fleet.phone(row))
-  if plain.lowest_conflict(expected) is not none or rows != expected { fail Mismatch { size } }
+fn compare_rows(listed: [Phone]) {
+  fleet = Fleet(listed)
+  var rows =
+    List.filled_by(fleet.size(), row => plain.Row { phone: fleet.phone(row), has_conflict: false })
+  for row in fleet.conflicting_rows { rows[row].has_conflict = true }
+  if rows != plain.rows(listed) { fail Mismatch { size: listed.size } }
+}
+
+fn compare_numbering(numbering: Numbering, size: Size) {
+  var rng = random.new(size)
+  compare_rows(samples.listing(edit rng, numbering, size))
 }
 
 fn compare(size: Size, edit seen: Set<Outcome>) {
@@ -67,11 +69,12 @@ fn compare(size: Size, edit seen: Set<Outcome>) {
   var reports = samples.reports(edit rng)
   if size % 2 == 1 { reports = reports.repeat(1 + size % 1000) }  // Enough to need the table.
   held = samples.held(edit rng)
-  expected = plain.outcomes(phones, plan, reports, held)
+  conflicting = rng.sample(phones, [0, min(size, 3), size / 4][size % 3])
+  var shuffled = phones + conflicting.map(phone => samples.altered(edit rng, phone))
+  rng.shuffle(edit shuffled)
+  expected = plain.outcomes(plain.rows(shuffled), plan, reports, held)
   seen.extend(expected)
 
-  var shuffled = copy phones
-  rng.shuffle(edit shuffled)
   fleet = Fleet(shuffled)
   decided = decide(fleet, plan, reports, held)
   if decided.outcomes != expected { fail Mismatch { size } }

@@ -3,29 +3,31 @@
 
 import rollout { Hours, Model, Outcome, Phone, Plan, Report }
 
-// The distinct entries, in order of number.
-pub fn rows(phones: [Phone]) -> List<Phone> {
-  var sorted = phones.sorted_by(phone => phone.number)
-  sorted.dedup()
-  sorted
-}
+// All that's listed for one number. If its entries disagree, it has no readings.
+pub data Row { phone: Phone, has_conflict: Bool }
 
-pub fn lowest_conflict(sorted: [Phone]) -> u64? {
-  for i in 1..sorted.size {
-    if sorted[i - 1].number == sorted[i].number { return sorted[i].number }
+// A row for each listed number, in order of number.
+pub fn rows(phones: [Phone]) -> List<Row> {
+  var found = List<Row>()
+  sorted = phones.sorted_by(phone => phone.number)
+  for entries in sorted.chunks_by(phone => phone.number) {
+    has_conflict = entries.any(entry => entry != entries[0])
+    found.push(Row {
+      phone: if has_conflict { blank(entries[0].number) } else { entries[0] },
+      has_conflict,
+    })
   }
 
-  none
+  found
 }
 
-pub fn outcomes(
-  phones: [Phone],
-  plan: Plan,
-  reports: [Report],
-  held: [Model] = [],
-) -> List<Outcome> {
+fn blank(number: u64) -> Phone {
+  Phone { number, model: 0, version: 0, battery: 0, free_mb: 0, local_hour: 0 }
+}
+
+pub fn outcomes(rows: [Row], plan: Plan, reports: [Report], held: [Model] = []) -> List<Outcome> {
   paused = paused_models(plan, reports, held)
-  phones.map(phone => outcome(phone, plan, paused))
+  rows.map(row => outcome(row, plan, paused))
 }
 
 pub fn paused_models(plan: Plan, reports: [Report], held: [Model] = []) -> Set<Model> {
@@ -46,7 +48,9 @@ pub fn paused_models(plan: Plan, reports: [Report], held: [Model] = []) -> Set<M
   paused
 }
 
-fn outcome(phone: Phone, plan: Plan, paused: Set<Model>) -> Outcome {
+fn outcome(row: Row, plan: Plan, paused: Set<Model>) -> Outcome {
+  phone = row.phone
+  if row.has_conflict { return :conflicting_entries }
   if phone.version >= plan.version { return :up_to_date }
   if paused.has(phone.model) { return :model_paused }
   if place(phone.number, plan.seed) >= plan.share { return :not_included }

@@ -75,7 +75,8 @@ fn phone_numbered(number: u64) -> Phone {
   Phone { ..phones(edit rng, 1)[0], number }
 }
 
-fn altered(edit rng: Rng, phone: Phone) -> Phone {
+// The same phone with one reading changed.
+pub fn altered(edit rng: Rng, phone: Phone) -> Phone {
   match rng.below(5) {
     0 => Phone { ..phone, model: phone.model ^ 1 }
     1 => Phone { ..phone, version: phone.version ^ 1 }

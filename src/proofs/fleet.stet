@@ -13,16 +13,26 @@ pub proof fn neighbors_give_order(phones: [Phone]) {
   claim numbers_never_fall(phones)
 }
 
-pub proof fn same_phones_conflict_alike(number: u64, some_phones: [Phone], others: [Phone]) {
-  require have_same_phones(some_phones, others)
-  claim is_lowest_conflict(number, some_phones) == is_lowest_conflict(number, others)
+pub proof fn more_entries_still_disagree(fewer: [Phone], more: [Phone]) {
+  require every phone in fewer { more.has(phone) }
+  claim every number: u64 {
+    if entries_disagree(number, fewer) { entries_disagree(number, more) }
+  }
 }
 
-// In a sorted list, the first two neighbors that conflict have the lowest number of any conflict.
-pub proof fn first_conflict_is_lowest(sorted: [Phone], at: Int) {
-  require numbers_never_fall(sorted), 0 < at < sorted.size, conflict(sorted[at - 1], sorted[at])
-  require every i in 1..at { not conflict(sorted[i - 1], sorted[i]) }
-  claim is_lowest_conflict(sorted[at].number, sorted)
+// The next entry of a sorted list starts a row, shows a new conflict or adds nothing.
+pub proof fn one_more_entry(rows: [Phone], conflicts: [u64], listed: [Phone], next: Phone) {
+  require are_rows_for(rows, conflicts, listed)
+  require every phone in listed { phone.number <= next.number }
+  claim if rows.last()?.number != next.number {
+    are_rows_for(rows + [next], conflicts, listed + [next])
+  } else if rows.last() != next and conflicts.last() != next.number {
+    are_rows_for(rows, conflicts + [next.number], listed + [next])
+  } else {
+    are_rows_for(rows, conflicts, listed + [next])
+  }
+
+  more_entries_still_disagree(listed, listed + [next])
 }
 
 // Together they have the phones of `whole`, and each number in `lower` is below all of `higher`.
@@ -32,35 +42,54 @@ pub spec fn are_halves(lower: [Phone], higher: [Phone], whole: [Phone]) -> Bool 
   }
 }
 
-// The higher half's conflict is only the lowest if the lower half has none.
-pub proof fn halves_give_conflict(lower: [Phone], higher: [Phone], whole: [Phone]) {
-  require are_halves(lower, higher, whole)
-  claim every number: u64 {
-    if is_lowest_conflict(number, lower) { is_lowest_conflict(number, whole) }
-  }
-
-  claim every number: u64 {
-    if has_no_conflict(lower) and is_lowest_conflict(number, higher) {
-      is_lowest_conflict(number, whole)
-    }
-  }
-}
-
 pub proof fn halves_give_rows(
   lower: [Phone],
   higher: [Phone],
   whole: [Phone],
   lower_rows: [Phone],
   higher_rows: [Phone],
+  lower_conflicts: [u64],
+  higher_conflicts: [u64],
 ) {
   require are_halves(lower, higher, whole)
-  require are_rows_for(lower_rows, lower), are_rows_for(higher_rows, higher)
-  claim are_rows_for(lower_rows + higher_rows, whole)
+  require are_rows_for(lower_rows, lower_conflicts, lower)
+  require are_rows_for(higher_rows, higher_conflicts, higher)
+  claim are_rows_for(lower_rows + higher_rows, lower_conflicts + higher_conflicts, whole)
+
+  more_entries_still_disagree(lower, whole)
+  more_entries_still_disagree(higher, whole)
 }
 
-pub proof fn same_phones_give_same_fleet(one: Fleet, other: Fleet) {
-  require have_same_phones(one.rows(), other.rows())
+// It has these rows, except that those of the conflicts are marked and have no readings.
+spec fn Fleet.is_marked_from(self, rows: [Phone], conflicts: [u64]) -> Bool {
+  @numbers.size == rows.size and every row, phone in rows {
+    if conflicts.has(phone.number) {
+      @conflicting_rows.has(row) and @phone(row) == without_readings(phone.number)
+    } else {
+      not @conflicting_rows.has(row) and @phone(row) == phone
+    }
+  }
+}
+
+proof fn marked_rows_give_fleet(fleet: Fleet, rows: [Phone], conflicts: [u64], listed: [Phone]) {
+  require are_rows_for(rows, conflicts, listed), fleet.is_marked_from(rows, conflicts)
+  claim fleet.is_fleet_of(listed)
+
+  prove every number: u64 { conflicts.has(number) == entries_disagree(number, listed) }
+}
+
+pub proof fn same_phones_give_same_fleet(
+  one: Fleet,
+  other: Fleet,
+  listed: [Phone],
+  relisted: [Phone],
+) {
+  require one.is_fleet_of(listed), other.is_fleet_of(relisted), have_same_phones(listed, relisted)
   claim identical(one, other)
 
-  same_members_sorted(one.rows(), other.rows(), (a, b) => a.number < b.number)
+  more_entries_still_disagree(listed, relisted)
+  more_entries_still_disagree(relisted, listed)
+  same_members_sorted(one.numbers, other.numbers, (a, b) => a < b)
+  same_members_sorted(one.conflicting_rows, other.conflicting_rows, (a, b) => a < b)
+  prove every row in 0..one.numbers.size { one.phone(row) == other.phone(row) }
 }

@@ -139,29 +139,50 @@ proof fn stretch_is_kept(start: Int, end: Int, keys: [u64], indexes: [Size]) {
   if end > start { stretch_is_kept(start, end - 1, keys, indexes) }
 }
 
+// The two entries have the same number, and only differ if that's among the conflicts.
+spec fn Listing.is_repeat(self, earlier: u64, later: u64, conflicts: [u64]) -> Bool {
+  number = @entry(later).number
+  @entry(earlier).number == number and (@entry(earlier) == @entry(later) or conflicts.has(number))
+}
+
 // An entry at one of these indexes repeats the one before it. Any other has a higher number.
-spec fn Listing.lists_repeats(self, repeats: [Size], keys: [u64]) -> Bool {
+spec fn Listing.lists_repeats(self, repeats: [Size], conflicts: [u64], keys: [u64]) -> Bool {
   are_rising_indexes(repeats, keys.size) and every i in 1..keys.size {
-    (earlier, later) = (@entry(keys[i - 1]), @entry(keys[i]))
-    if is_among(i, repeats) { earlier == later } else { earlier.number < later.number }
+    if is_among(i, repeats) {
+      @is_repeat(keys[i - 1], keys[i], conflicts)
+    } else {
+      @entry(keys[i - 1]).number < @entry(keys[i]).number
+    }
   }
 }
 
-proof fn dropping_repeats_leaves_rows(listing: Listing, end: Int, keys: [u64], repeats: [Size]) {
+proof fn dropping_repeats_leaves_rows(
+  listing: Listing,
+  end: Int,
+  keys: [u64],
+  repeats: [Size],
+  conflicts: [u64],
+) {
   spec kept = kept_before(end, keys, repeats)
+  spec rows = listing.entries(kept)
 
-  require 0 <= end <= keys.size, listing.have_entries(keys), listing.lists_repeats(repeats, keys)
+  require 0 <= end <= keys.size, listing.have_entries(keys)
+  require listing.lists_repeats(repeats, conflicts, keys)
   decreases end
 
-  claim listing.have_entries(kept)
+  claim listing.have_entries(kept), numbers_rise(rows)
   claim every key in kept {
     listing.entry(key).number <= listing.entry(keys[end - 1]).number
   }
 
-  claim are_rows_for(listing.entries(kept), listing.entries(keys[..end]))
+  claim every row in rows { listing.entries(keys[..end]).has(row) }
+  claim every phone in listing.entries(keys[..end]) {
+    (rows.has(phone) or conflicts.has(phone.number))
+      and any row in rows { row.number == phone.number }
+  }
 
   if end > 0 {
-    dropping_repeats_leaves_rows(listing, end - 1, keys, repeats)
+    dropping_repeats_leaves_rows(listing, end - 1, keys, repeats, conflicts)
     prove listing.entries(keys[..end])
       == listing.entries(keys[..end - 1]) + [listing.entry(keys[end - 1])]
   }
