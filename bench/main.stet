@@ -38,6 +38,18 @@ fn main() {
   })
 
   Console.print(unusual.text())
+
+  again = rng.sample(phones, 500)
+  var repeated = phones + again
+  var conflicting = phones + again.map(phone => samples.altered(edit rng, phone))
+  rng.shuffle(edit repeated)
+  rng.shuffle(edit conflicting)
+  relisted = timing.run((edit bench) => {
+    bench.time("a round, 500 repeats", plans, plan => round(repeated, plan, reports))
+    bench.time("a round, 500 conflicts", plans, plan => round(conflicting, plan, reports))
+  })
+
+  Console.print(relisted.comparison_text("a round, 500 repeats"))
 }
 
 fn without_conflicts(edit rng: random.Rng, numbering: Numbering) -> List<Phone> {
