@@ -90,6 +90,13 @@ pub proof fn same_phones_give_same_fleet(
   more_entries_still_disagree(listed, relisted)
   more_entries_still_disagree(relisted, listed)
   same_members_sorted(one.numbers, other.numbers, (a, b) => a < b)
+  prove one.numbers == other.numbers
+  prove every row in 0..one.numbers.size {
+    one.conflicting_rows.has(row) == other.conflicting_rows.has(row)
+  }
+
+  prove every row in one.conflicting_rows { other.conflicting_rows.has(row) }
+  prove every row in other.conflicting_rows { one.conflicting_rows.has(row) }
   same_members_sorted(one.conflicting_rows, other.conflicting_rows, (a, b) => a < b)
   prove every row in 0..one.numbers.size { one.phone(row) == other.phone(row) }
 }
