@@ -61,21 +61,25 @@ fn sort_plainly(phones: [Phone]) -> Fleet {
   sorted.sort_by_int(phone => Int(i128(phone.number) - (1 << 63)))
   prove have_same_phones(sorted, phones) and numbers_never_fall(sorted)
 
-  var rows = List<Phone>(), conflicts = List<u64>()
-  for at, phone in sorted {
-    invariant are_rows_for(rows, conflicts, sorted[..at])
+  spec listed = sorted
+  var kept: Size = 0, conflicts = List<u64>()
+  for at in 0..sorted.size {
+    invariant kept <= at and sorted[at..] == listed[at..]
+    invariant are_rows_for(sorted[..kept], conflicts, listed[..at])
 
-    proof one_more_entry(rows, conflicts, sorted[..at], phone)
-    if rows.last()?.number != phone.number {
-      rows.push(phone)
-    } else if rows.last() != phone and conflicts.last() != phone.number {
+    (previous, phone) = (sorted.get(kept - 1), sorted[at])
+    proof one_more_entry(sorted[..kept], conflicts, listed[..at], phone)
+    if previous?.number != phone.number {
+      sorted[kept] = phone
+      kept += 1
+    } else if previous != phone and conflicts.last() != phone.number {
       conflicts.push(phone.number)
     }
   }
 
-  var fleet = to_columns(rows)
+  var fleet = to_columns(sorted[..kept])
   fleet.mark_conflicts(conflicts)
-  proof marked_rows_give_fleet(fleet, rows, conflicts, phones)
+  proof marked_rows_give_fleet(fleet, sorted[..kept], conflicts, phones)
   fleet
 }
 

@@ -81,10 +81,16 @@ pub fn find_pauses(reports: [Report], limit: FailureLimit, held: [Model] = []) -
   var models = by_model.keys().filter(model => limit.is_passed_by(by_model[model]))
   prove every model: Model { models.has(model) == fails_too_often(model, reports, limit) }
   models.extend(held)
-  prove every model: Model { models.has(model) == should_pause(model, reports, limit, held) }
+  prove every model: Model {
+    models.has(model) == should_pause(model, reports, limit, held)
+  }
+
   models.sort()
   models.dedup()
-  prove every model: Model { models.has(model) == should_pause(model, reports, limit, held) }
+  prove every model: Model {
+    models.has(model) == should_pause(model, reports, limit, held)
+  }
+
   models.map(model => {
     totals = by_model.get(model) else Totals {}
     Pause {
