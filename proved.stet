@@ -313,8 +313,6 @@ pub proof fn any_order_gives_the_same_fleet(phones: [Phone], relisted: [Phone]) 
 
   claim identical(Fleet(phones), Fleet(relisted))
 
-  prove have_same_phones(phones, relisted)
-
   same_phones_give_same_fleet(Fleet(phones), Fleet(relisted), phones, relisted)
 }
 

@@ -59,7 +59,6 @@ fn sort_plainly(phones: [Phone]) -> Fleet {
 
   var sorted = copy phones
   sorted.sort_by_int(phone => Int(i128(phone.number) - (1 << 63)))
-  prove have_same_phones(sorted, phones) and numbers_never_fall(sorted)
 
   spec listed = sorted
   var kept: Size = 0, conflicts = List<u64>()
@@ -68,7 +67,6 @@ fn sort_plainly(phones: [Phone]) -> Fleet {
     invariant are_rows_for(sorted[..kept], conflicts, listed[..at])
 
     (previous, phone) = (sorted.get(kept - 1), sorted[at])
-    proof one_more_entry(sorted[..kept], conflicts, listed[..at], phone)
     if previous?.number != phone.number {
       sorted[kept] = phone
       kept += 1

@@ -52,9 +52,7 @@ fn sort_into_columns(phones: [Phone], min_split_size: Size = 32_768) -> Fleet {
   spec gathered = rows.phones(keys)
   Rows { models, versions, batteries, free_mbs, local_hours } = take rows
   keys.truncate(models.size)
-  prove every row, number in keys { number == gathered[row].number }
   var fleet = Fleet { numbers: keys, models, versions, batteries, free_mbs, local_hours }
-  prove fleet.rows() == gathered
   fleet.mark_conflicts(conflicts)
   proof marked_rows_give_fleet(fleet, gathered, conflicts, phones)
 
@@ -127,7 +125,6 @@ inline fn Rows.add_halves(
   )
 
   spec higher_rows = listing.entries(keys_in(sorted.runs, keys[middle..]))
-  prove @phones(keys) == @phones(keys[..middle])
   proof halves_give_rows(
     lower_entries,
     higher_entries,

@@ -174,7 +174,6 @@ fn Listing.sort(self, edit keys: [u64]) -> (Size, List<u64>) {
   }
 
   @break_ties(edit keys, ties)
-  prove have_same_phones(@entries(keys), @entries(old keys))
   (repeats, conflicts) = @find_repeats(keys, ties)
   proof dropping_repeats_leaves_rows(self, keys.size, keys, repeats, conflicts)
   proof more_entries_still_disagree(@entries(keys), @entries(old keys))
@@ -200,6 +199,7 @@ fn Listing.break_ties(self, edit keys: [u64], ties: [Size]) {
       ties[k] < done and @entry(keys[ties[k] - 1]).number <= @entry(keys[ties[k]]).number
     }
 
+    // Entries only move among their ties, and none is lost.
     invariant @stay_among_ties(keys, old keys)
     invariant is_permutation(@entries(keys), @entries(old keys))
 
@@ -207,7 +207,6 @@ fn Listing.break_ties(self, edit keys: [u64], ties: [Size]) {
     spec before = keys
     @sort_tied(edit keys[ties[first] - 1..i + 1])
     proof reordering_part_reorders_all(self, keys, before, ties[first] - 1, i + 1)
-    proof permutation_transitive(@entries(keys), @entries(before), @entries(old keys))
     first = last + 1
     spec done = i + 1
   }

@@ -20,21 +20,6 @@ pub proof fn more_entries_still_disagree(fewer: [Phone], more: [Phone]) {
   }
 }
 
-// The next entry of a sorted list starts a row, shows a new conflict or adds nothing.
-pub proof fn one_more_entry(rows: [Phone], conflicts: [u64], listed: [Phone], next: Phone) {
-  require are_rows_for(rows, conflicts, listed)
-  require every phone in listed { phone.number <= next.number }
-  claim if rows.last()?.number != next.number {
-    are_rows_for(rows + [next], conflicts, listed + [next])
-  } else if rows.last() != next and conflicts.last() != next.number {
-    are_rows_for(rows, conflicts + [next.number], listed + [next])
-  } else {
-    are_rows_for(rows, conflicts, listed + [next])
-  }
-
-  more_entries_still_disagree(listed, listed + [next])
-}
-
 // Together they have the phones of `whole`, and each number in `lower` is below all of `higher`.
 pub spec fn are_halves(lower: [Phone], higher: [Phone], whole: [Phone]) -> Bool {
   have_same_phones(lower + higher, whole) and every low in lower {
@@ -55,9 +40,6 @@ pub proof fn halves_give_rows(
   require are_rows_for(lower_rows, lower_conflicts, lower)
   require are_rows_for(higher_rows, higher_conflicts, higher)
   claim are_rows_for(lower_rows + higher_rows, lower_conflicts + higher_conflicts, whole)
-
-  more_entries_still_disagree(lower, whole)
-  more_entries_still_disagree(higher, whole)
 }
 
 // It has these rows, except that those of the conflicts are marked and have no readings.
@@ -74,8 +56,6 @@ spec fn Fleet.is_marked_from(self, rows: [Phone], conflicts: [u64]) -> Bool {
 proof fn marked_rows_give_fleet(fleet: Fleet, rows: [Phone], conflicts: [u64], listed: [Phone]) {
   require are_rows_for(rows, conflicts, listed), fleet.is_marked_from(rows, conflicts)
   claim fleet.is_fleet_of(listed)
-
-  prove every number: u64 { conflicts.has(number) == entries_disagree(number, listed) }
 }
 
 pub proof fn same_phones_give_same_fleet(
@@ -87,16 +67,9 @@ pub proof fn same_phones_give_same_fleet(
   require one.is_fleet_of(listed), other.is_fleet_of(relisted), have_same_phones(listed, relisted)
   claim identical(one, other)
 
-  more_entries_still_disagree(listed, relisted)
-  more_entries_still_disagree(relisted, listed)
   same_members_sorted(one.numbers, other.numbers, (a, b) => a < b)
-  prove one.numbers == other.numbers
-  prove every row in 0..one.numbers.size {
-    one.conflicting_rows.has(row) == other.conflicting_rows.has(row)
-  }
 
   prove every row in one.conflicting_rows { other.conflicting_rows.has(row) }
   prove every row in other.conflicting_rows { one.conflicting_rows.has(row) }
   same_members_sorted(one.conflicting_rows, other.conflicting_rows, (a, b) => a < b)
-  prove every row in 0..one.numbers.size { one.phone(row) == other.phone(row) }
 }

@@ -87,6 +87,8 @@ proof fn reordering_part_reorders_all(
 
   spec front = listing.entries(keys[..start])
   spec back = listing.entries(keys[end..])
+
+  // The two lists differ only in the part between these.
   prove listing.entries(keys) == front + listing.entries(keys[start..end]) + back
   prove listing.entries(before) == front + listing.entries(before[start..end]) + back
 }
