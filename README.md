@@ -88,21 +88,22 @@ bench/hourly.stet decides a rollout afresh every hour, from a new unsorted list 
 |-|-|-|
 | `Fleet(phones)` | 1.1 ms | 1.8 ms |
 | `decide` | 0.2 ms | 0.2 ms |
-| `phones_with`, for all seven outcomes | 0.3 ms | 0.3 ms |
+| `phones_with`, for every outcome | 0.3 ms | 0.3 ms |
 
-With only AVX2, a round takes about 2.4 ms on four cores, or 4.3 ms on one. bench/main.stet times the plain version, which takes about 4 ms just to decide, and some tiny and unusual lists.
+With only AVX2, a round takes about 2.4 ms on four cores, or 4.3 ms on one. bench/main.stet times the plain version, which takes about 4 ms just to decide, and some tiny and unusual lists. A round with 500 conflicts takes about as long as one with 500 identical repeats.
 
-Building the fleet costs more than deciding, so reuse it when only the plan or the reports have changed. It takes 0.4 ms if the phones are already in order of number. An unsorted list of 32,768 or more is sorted on up to eight cores, which `STET_CORES` can limit. A fleet takes 20 bytes a phone, or up to 40 if the list had repeats. It's sorted in that same memory, apart from lists of the entries whose numbers are equal or very close. A decision takes one more byte a phone.
+Building the fleet costs more than deciding, so reuse it when only the plan or the reports have changed. It takes 0.4 ms if the phones are already in order of number. An unsorted list of 32,768 or more is sorted on up to eight cores, which `STET_CORES` can limit. A fleet takes 20 bytes a phone, or up to 40 if the list had repeats, and 8 more for each conflict. It's sorted in that same memory, apart from lists of the entries whose numbers are equal or very close. A decision takes one more byte a phone.
 
 ## What's proved
 These hold from the list of phones that you pass in to the lists that you get back, through the fast sort and the vector code.
 
-- `Fleet(phones)` holds every listed phone once, in order of number, and no other. It fails exactly when two entries conflict, and names the lowest such number.
-- Each listed phone has exactly one outcome, the one in the table above. `outcome_of` returns it, and the phone is in that outcome's list and no other. A number that wasn't listed has no outcome, and is in no list.
-- `to_update` never lists a phone that's short of battery or space, outside the hours, already up to date, or of a paused model. A share of 0 updates nobody, and one of 10,000 leaves nobody out.
-- The same phones and reports, in any order, get the same outcomes, lists and pauses, or are refused with the same number. Repeating a phone's entry changes nothing either, and a phone's outcome doesn't depend on the other phones.
-- Widening a rollout changes nothing for a phone that was already included, and takes none off `to_update`. With the same seed and no smaller a share, it never goes back to `not_included`, even if its readings, the other phones or the reports change.
-- A model is paused exactly when its reports add up to too many failures, and never if it has none. Its `Pause` has its total successes and failures. While the failure limit stays the same, adding reports can't lift a pause unless they have successes for that model.
+- `Fleet(phones)` holds every listed number once, in order, and no other. A number's row is in `conflicting_rows`, with readings of 0, exactly when its entries disagree. Otherwise the row is the entry that was listed.
+- Each listed number has exactly one outcome, the one in the table above, which is `conflicting_entries` exactly when its entries disagree. `outcome_of` returns it, and the number is in that outcome's list and no other. A number that wasn't listed has no outcome, and is in no list.
+- `to_update` never lists a phone that's in conflict, short of battery or space, outside the hours, already up to date, or of a paused model. A share of 0 updates nobody, and one of 10,000 leaves nobody out.
+- The same phones, reports and held models, in any order, give the same fleet, outcomes, lists and pauses. Repeating a phone's entry or a held model changes nothing either. A phone's outcome doesn't depend on other numbers' entries, whether or not they conflict.
+- Widening a rollout changes nothing for a phone that was already included, and takes none off `to_update`. With the same seed and no smaller a share, it never goes back to `not_included`, even if its readings, the other phones, the reports or the held models change.
+- A model is paused exactly when it's held or its reports call for it. Its `Pause` has its total successes and failures, and `is_called_for` is true exactly when the reports call for it, which they never do for a model with no failures.
+- Adding reports never restarts a model that's held or has reached the ceiling, and a pause that's carried into the next round lasts, whatever that round's plan and reports are. While the failure limit stays the same and the model isn't released, adding reports can't lift any pause unless they have successes for that model.
 - `to_update` and `phones_with` are in order of number, and the pauses are in order of model. None has a repeat.
 - `place_in_line` equals a fixed copy of the scramble, for every number and seed, so an edit to the code alone can't move a phone's place.
 - Building a fleet, deciding, and listing or looking up the outcomes always come to an end.
@@ -114,11 +115,11 @@ The laws are in proved.stet. The other claims are beside the code, with their le
 - They say nothing about how much time or memory a call takes.
 - They're about the source, and not the machine code that it's compiled to.
 - They assume the claims of Stet's own libraries, including that its vector sort sorts, and that parallel work gives the result that it would on one core. That sort checks its order as it runs, and can fall back on a plain one.
-- They believe the readings and reports that you pass in.
+- They believe the readings, reports and held models that you pass in.
 
 ## What's only tested
 - That the scramble is a good one: numbers in a run are spread evenly, and another seed puts other phones first. Six places are also compared with a separate program's.
 - That the compiled AVX2 and AVX-512 code matches a separately written plain version (test/plain.stet), on fleets of up to 200,019 phones. It hasn't been run on ARM.
-- That real threads name the lower conflict when two of them each find one, and that the sort splits its work about evenly.
-- That `Percent.of`, `Hour.of` and `BasisPoints.of` accept just their ranges, and that a conflict's message names the phone.
+- That real threads lose no conflict when several of them find some at once, and that the sort splits its work about evenly.
+- That `Percent.of`, `Hour.of` and `BasisPoints.of` accept just their ranges.
 - That the example above prints what's shown, and can be released from another project under `must not panic`. That project proves the sort again, which takes about 20 seconds the first time.
