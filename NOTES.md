@@ -5,13 +5,17 @@ None.
 
 ## Rules that must always hold
 1. Widening a rollout never drops a phone that was already included.
-2. A model is paused exactly when it's held or its reports call for it, and a paused model gets no updates.
+2. A model is paused exactly when it's held or its totals call for it, and a paused model gets no updates. Its totals are its reports' plus the log's.
 3. Every listed number has exactly one outcome, whatever order the lists are in. It's `conflicting_entries` exactly when its entries disagree.
 4. The SIMD decisions match the plain version's exactly.
 5. No phone is told to update when it's short of battery or space, outside the plan's hours, or already on that version or a later one.
 6. A phone's place in line depends only on its number and the plan's seed, and no release of this package changes it.
 7. Adding reports never restarts a model that's held or has reached the ceiling.
 8. Nothing that a caller can read from a fleet or a decision depends on the list's order, and one phone's conflict changes no other phone's outcome.
+9. No phone is told to update while it has an open or successful attempt, has reached the limit on attempts, or is within its delay.
+10. However often a phone is tried, the log counts it at most once in a model's totals.
+11. The log's order and repeats change nothing.
+12. The only added entry that takes a failure back is a `succeeded` for an attempt that had timed out.
 
 ## Other rules
 - A share is of the line and not of the fleet, so 1% includes about 1% of the phones, and maybe none of a small fleet.
@@ -21,3 +25,6 @@ None.
 - A report that's passed twice counts twice.
 - A `max_rate` of 10,000 never pauses a model, though the ceiling or a hold still can.
 - If the plan's first and last hours are equal, the window is that one hour. For the whole day, use 0 and 23.
+- With a timeout of 0, an attempt that has only started has failed from its start on.
+- A `succeeded` or `failed` entry counts at once, even if its start is later than now. A failed phone then waits until that start plus its delay, even with a wait of 0.
+- Entries with the same number and start are one attempt even if they name different models. The number counts for each of those models, including one that only a beaten entry names.
