@@ -2,6 +2,7 @@
 // its proofs, and can't be imported.
 
 import ./rollout { BasisPoints, Fleet, Model, Outcome, Phone, Plan, Report, decide, place_in_line }
+import ./src/attempts { no_log }
 import ./src/fleet { entries_disagree, have_same_phones, same_phones_give_same_fleet }
 import ./src/pauses { fails_too_often, failures_of, should_pause, successes_of }
 import ./src/plan { is_within, outcome_for }
@@ -220,7 +221,7 @@ pub proof fn each_listed_phone_has_one_outcome(
   spec fleet = Fleet(phones)
   spec decision = decide(fleet, plan, reports, held)
   spec is_paused = should_pause(phone.model, reports, plan.failure_limit, held)
-  spec own = outcome_for(phone, plan, is_paused, entries_disagree(phone.number, phones))
+  spec own = outcome_for(phone, plan, is_paused, entries_disagree(phone.number, phones), no_log)
   claim decision.outcome_of(phone.number) == own
   claim decision.phones_with(outcome).has(phone.number) == (outcome == own)
   claim decision.to_update().has(phone.number) == (own == :update)

@@ -4,6 +4,7 @@ pub module
 
 must not panic
 
+import ./src/attempts
 import ./src/decision
 import ./src/fleet
 import ./src/line
@@ -24,6 +25,11 @@ pub type Hours = plan.Hours
 pub type FailureLimit = pauses.FailureLimit
 pub type Report = pauses.Report
 
+// The attempts to install
+pub type AttemptLog = attempts.AttemptLog
+pub type LogEntry = attempts.LogEntry
+pub type AttemptState = attempts.AttemptState
+
 // The answer
 pub type Decision = decision.Decision
 pub type Outcome = plan.Outcome
@@ -31,15 +37,22 @@ pub type Pause = pauses.Pause
 pub type Total = pauses.Total
 pub type Place = line.Place
 
-// Gives each phone one outcome. `reports` are for this plan's version, and should cover the whole
-// rollout so far, since nothing is remembered between calls. For the same reason, a pause only
-// outlasts the reports that call for it if its model is passed in `held`, which pauses any model.
-pub fn decide(fleet: Fleet, plan: Plan, reports: [Report], held: [Model] = []) -> Decision {
+// Gives each phone one outcome. `reports` and `log` are for this plan's version, and should cover
+// the whole rollout so far, since nothing is remembered between calls. They're added up, so put
+// each install in just one of them. A pause only outlasts the failures that call for it if its
+// model is passed in `held`, which pauses any model.
+pub fn decide(
+  fleet: Fleet,
+  plan: Plan,
+  reports: [Report],
+  held: [Model] = [],
+  log: AttemptLog = attempts.no_log,
+) -> Decision {
   from fleet
 
   claim terminates
 
-  decision.decide(fleet, plan, reports, held)
+  decision.decide(fleet, plan, reports, held, log)
 }
 
 // A rollout with this seed includes the phone once its share is greater than the result.

@@ -29,7 +29,7 @@ fn outcome(phone: Phone, plan: Plan = night_plan, reports: [Report] = []) -> Out
   decide(fleet, plan, reports).outcomes[0]
 }
 
-// The plan in README.md's example. It includes phones 1001 to 1004, and not 1005.
+// The plan in README.md's example. It includes phones 1001 to 1004 and 1006, and not 1005 or 1009.
 const example_plan = Plan {
   version: 42,
   seed: 2027,
@@ -52,6 +52,19 @@ fn entry(number: u64, model: Model = 1) -> Phone {
 
 fn report(model: Model, successes: u32, failures: u32) -> Report {
   Report { model, successes, failures }
+}
+
+fn logged(number: u64, start: u32, state: AttemptState, model: Model = 1) -> LogEntry {
+  LogEntry { number, model, start, state }
+}
+
+fn log_at(now: u32, entries: [LogEntry], wait: u32 = 60, limit: u32 = 3) -> AttemptLog {
+  AttemptLog { entries, now, timeout: 120, wait, limit }
+}
+
+fn outcomes_under(log: AttemptLog, phones: [Phone]) -> List<Outcome> {
+  fleet = Fleet(phones)
+  decide(fleet, example_plan, [], log: log).outcomes
 }
 
 test "each condition holds a phone back at its edge" {
@@ -207,6 +220,114 @@ test "the first reason that applies is given" {
   expect outcome(unfit, nobody) == :not_included
   expect outcome(unfit) == :low_battery
   expect outcome(Phone { ..unfit, battery: 100 }) == :low_storage
+}
+
+test "a phone that's installing or has installed isn't told again" {
+  fleet = Fleet([
+    entry(1001),
+    entry(1002),
+    entry(1003),
+    Phone { ..entry(1004), version: 42 },
+    entry(1006),
+  ])
+  entries = [
+    logged(1001, 881, :started),
+    logged(1002, 880, :started),
+    logged(1003, 800, :succeeded),
+    logged(1003, 800, :started),
+    logged(1004, 990, :started),
+    logged(1006, 5000, :started),
+  ]
+  log = log_at(1000, entries)
+  expect decide(fleet, example_plan, [], [], log).outcomes
+    == [:installing, :update, :reported_installed, :up_to_date, :installing]
+
+  holding = decide(fleet, example_plan, [], [1], log)
+  expect holding.outcomes
+    == [:installing, :model_paused, :reported_installed, :up_to_date, :installing]
+}
+
+test "a phone waits twice as long after each failure, until it reaches the limit" {
+  phones = [entry(1001)]
+  var entries: List<LogEntry> = [logged(1001, 100, :failed)]
+  expect outcomes_under(log_at(159, entries), phones) == [:waiting_to_retry]
+  expect outcomes_under(log_at(160, entries), phones) == [:update]
+  expect outcomes_under(log_at(160, entries, limit: 0), phones) == [:gave_up]
+
+  entries.push(logged(1001, 160, :failed))
+  expect outcomes_under(log_at(279, entries), phones) == [:waiting_to_retry]
+  expect outcomes_under(log_at(280, entries), phones) == [:update]
+
+  entries.push(logged(1001, 280, :started))
+  expect outcomes_under(log_at(399, entries), phones) == [:installing]
+  expect outcomes_under(log_at(400, entries), phones) == [:gave_up]
+}
+
+test "the log's outcomes take their places among the others" {
+  phones = [
+    Phone { ..entry(1001), battery: 12 },
+    Phone { ..entry(1002), battery: 80 },
+    Phone { ..entry(1002), battery: 79 },
+    entry(1005),
+    entry(1009),
+  ]
+  entries = [
+    logged(1001, 990, :failed),
+    logged(1002, 990, :started),
+    logged(1005, 990, :failed),
+    logged(1009, 990, :started),
+  ]
+  expect outcomes_under(log_at(1000, entries), phones)
+    == [:waiting_to_retry, :conflicting_entries, :not_included, :installing]
+  expect outcomes_under(log_at(1050, entries), phones)
+    == [:low_battery, :conflicting_entries, :not_included, :installing]
+}
+
+test "no timeout or delay wraps round at the end of the clock" {
+  phones = [entry(1001), entry(1002)]
+  entries = List.filled_by(70, start => logged(1001, u32(start), :failed))
+    + [logged(1002, 4_294_967_290, :started)]
+  expect outcomes_under(log_at(4_294_967_295, entries, limit: 100), phones)
+    == [:waiting_to_retry, :installing]
+  expect outcomes_under(log_at(4_294_967_295, entries, wait: 0, limit: 100), phones)
+    == [:update, :installing]
+}
+
+test "the shortest wait outlasts the clock at the 33rd failure, and the longest never overflows" {
+  most = u32.max_value()
+  phones = [entry(1001)]
+  early = List.filled_by(33, i => logged(1001, u32(i), :failed))
+  expect outcomes_under(log_at(most, early[..32], wait: 1, limit: most), phones) == [:update]
+  expect outcomes_under(log_at(most, early, wait: 1, limit: most), phones) == [:waiting_to_retry]
+
+  late = List.filled_by(each(1, 33, 34, 65, 129), i => logged(1001, most - u32(i), :failed))
+  expect outcomes_under(log_at(most, late, wait: most, limit: most), phones) == [:waiting_to_retry]
+}
+
+test "a failure whose start is later than now holds its phone back, even with a wait of 0" {
+  entries = [logged(1001, 5000, :failed)]
+  expect outcomes_under(log_at(4999, entries, wait: 0), [entry(1001)]) == [:waiting_to_retry]
+  expect outcomes_under(log_at(5000, entries, wait: 0), [entry(1001)]) == [:update]
+}
+
+test "random logs match the plain version, in any order and with repeats" (seed: u32, size: u8) {
+  var rng = random.new(seed)
+  phones = samples.phones(edit rng, 20)
+  plan = samples.plan(edit rng)
+  reports = samples.reports(edit rng)
+  held = samples.held(edit rng)
+  entries = samples.log_entries(edit rng, phones, size / 2)
+  log = samples.log(edit rng, entries)
+
+  listed = phones + [samples.altered(edit rng, phones[0])]
+  fleet = Fleet(listed)
+  decided = decide(fleet, plan, reports, held, log)
+  expect decided.outcomes == plain.outcomes(plain.rows(listed), plan, reports, held, log)
+
+  var relogged = entries + rng.sample(entries, entries.size / 2)
+  rng.shuffle(edit relogged)
+  again = decide(fleet, plan, reports, held, AttemptLog { ..log, entries: relogged })
+  expect again.outcomes == decided.outcomes
 }
 
 test "every window of hours matches the plain version" {

@@ -12,7 +12,7 @@ const faulty_models: List<Model> = [3, 11]
 table Stage | title: Str {
   fleet     | "Fleet"
   decide    | "decide"
-  lists     | "eight lists"
+  lists     | "the lists"
 }
 
 type Meter { spent: [Duration; 3] = [0s; 3], checksum: u64 = 0 }

@@ -22,6 +22,8 @@ pub data AttemptLog {
   limit: u32,    // A phone isn't tried again after this many failed attempts. 0 acts as 1.
 }
 
+pub const no_log = AttemptLog { entries: [], now: 0, timeout: 0, wait: 0, limit: 0 }
+
 // What one phone's attempts come to.
 pub data History {
   has_succeeded: Bool = false,
@@ -32,8 +34,54 @@ pub data History {
 
 type Attempt { number: u64, start: u32, state: AttemptState }
 
+spec fn is_logged(number: u64, start: u32, state: AttemptState, entries: [LogEntry]) -> Bool {
+  any entry in entries {
+    entry.number == number and entry.start == start and entry.state == state
+  }
+}
+
+// How an attempt stands now, where `started` means that it's open. It's none if it isn't logged.
+pub spec fn AttemptLog.state_of(self, number: u64, start: u32) -> AttemptState? {
+  if is_logged(number, start, :failed, @entries) { return :failed }
+  if is_logged(number, start, :succeeded, @entries) { return :succeeded }
+  if not is_logged(number, start, :started, @entries) { return none }
+  if @now < Int(start) + @timeout { :started } else { :failed }
+}
+
+pub spec fn AttemptLog.has_attempt(self, number: u64, state: AttemptState) -> Bool {
+  any entry in @entries {
+    entry.number == number and @state_of(number, entry.start) == state
+  }
+}
+
+// The starts of a phone's failed attempts.
+pub spec fn AttemptLog.failed_starts(self, number: u64) -> SpecSet<u32> {
+  failed =
+    @entries.filter(entry => entry.number == number and @state_of(number, entry.start) == :failed)
+  SpecSet.of(failed.map(entry => entry.start))
+}
+
+pub spec fn AttemptLog.has_reached_limit(self, number: u64) -> Bool {
+  @failed_starts(number).size() >= max(@limit, 1)
+}
+
+pub spec fn AttemptLog.is_within_delay(self, number: u64) -> Bool {
+  failures = @failed_starts(number).size()
+  failures > 0 and any entry in @entries {
+    entry.number == number and @now < entry.start + Int(@wait) * Int(2).power(failures - 1)
+  }
+}
+
+pub fn History.is_waiting(self, now: u32, wait: u32) -> Bool {
+  if @failures == 0 { return false }
+
+  // After 32 doublings, any wait but 0 outlasts the clock, so more can't change the answer.
+  delay = u64(wait) << min(@failures - 1, 32)
+  now < delay + @latest_start
+}
+
 // Returns a history for each logged number.
-pub fn AttemptLog.histories(self) -> Map<u64, History> {
+internal fn AttemptLog.histories(self) -> Map<u64, History> {
   var histories = Map<u64, History>()
   for attempt in @attempts() {
     edit history = histories.get_or_insert(attempt.number, History {})

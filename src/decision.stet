@@ -1,5 +1,6 @@
-// Puts the pauses and the vector code together, and answers questions about the result.
+// Puts the pauses, the vector code and the log together, and answers questions about the result.
 
+import ./attempts { AttemptLog, History }
 import ./fleet { Fleet }
 import ./pauses { Model, Pause, Report, fails_too_often, find_pauses, should_pause }
 import ./plan { Outcome, Plan, outcome_for }
@@ -16,13 +17,19 @@ pub type Decision {
     every earlier in 0..later { @numbers[earlier] < @numbers[later] }
   }
 
-pub fn decide(fleet: Fleet, plan: Plan, reports: [Report], held: [Model]) -> Decision {
+pub fn decide(
+  fleet: Fleet,
+  plan: Plan,
+  reports: [Report],
+  held: [Model],
+  log: AttemptLog,
+) -> Decision {
   from fleet
 
   claim result.numbers == fleet.numbers
   claim every row, outcome in result.outcomes {
     is_paused = should_pause(fleet.models[row], reports, plan.failure_limit, held)
-    outcome == outcome_for(fleet.phone(row), plan, is_paused, fleet.conflicting_rows.has(row))
+    outcome == outcome_for(fleet.phone(row), plan, is_paused, fleet.conflicting_rows.has(row), log)
   }
 
   claim every model: Model {
@@ -37,11 +44,32 @@ pub fn decide(fleet: Fleet, plan: Plan, reports: [Report], held: [Model]) -> Dec
 
   claim result.pauses.strictly_sorted((a, b) => a.model < b.model)
 
+  histories = log.histories()
   pauses = find_pauses(reports, plan.failure_limit, held)
   var outcomes = vectors.outcomes(fleet, plan, pauses)
+  if not histories.is_empty() {
+    for row, number in fleet.numbers {
+      history = histories.get(number) else continue
+      outcomes[row] = first_of(outcomes[row], outcome_after(history, log))
+    }
+  }
+
   for row in fleet.conflicting_rows { outcomes[row] = :conflicting_entries }
 
   Decision { numbers: fleet.numbers, outcomes, pauses }
+}
+
+// The outcome of a phone that nothing but its attempts could hold back.
+fn outcome_after(history: History, log: AttemptLog) -> Outcome {
+  if history.has_succeeded { return :reported_installed }
+  if history.is_installing { return :installing }
+  if history.failures >= max(log.limit, 1) { return :gave_up }
+  if history.is_waiting(log.now, log.wait) { return :waiting_to_retry }
+  :update
+}
+
+fn first_of(a: Outcome, b: Outcome) -> Outcome {
+  if Int(a) <= Int(b) { a } else { b }
 }
 
 // Returns the numbers of the phones to update now, lowest first.

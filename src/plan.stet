@@ -1,5 +1,6 @@
 // What an administrator asks for, and the answers that a phone can get.
 
+import ./attempts { AttemptLog }
 import ./fleet { Hour, Percent, Phone }
 import ./line { BasisPoints, place_in_line }
 import ./pauses { FailureLimit }
@@ -21,19 +22,33 @@ pub data Hours { first: Hour, last: Hour }
 pub type Outcome =
   | conflicting_entries
   | up_to_date
+  | reported_installed
+  | installing
+  | gave_up
   | model_paused
   | not_included
+  | waiting_to_retry
   | low_battery
   | low_storage
   | outside_hours
   | update
 
 // The rule for one phone, which the vector code has to follow.
-pub spec fn outcome_for(phone: Phone, plan: Plan, is_paused: Bool, has_conflict: Bool) -> Outcome {
+pub spec fn outcome_for(
+  phone: Phone,
+  plan: Plan,
+  is_paused: Bool,
+  has_conflict: Bool,
+  log: AttemptLog,
+) -> Outcome {
   if has_conflict { return :conflicting_entries }
   if phone.version >= plan.version { return :up_to_date }
+  if log.has_attempt(phone.number, :succeeded) { return :reported_installed }
+  if log.has_attempt(phone.number, :started) { return :installing }
+  if log.has_reached_limit(phone.number) { return :gave_up }
   if is_paused { return :model_paused }
   if place_in_line(phone.number, plan.seed) >= plan.share { return :not_included }
+  if log.is_within_delay(phone.number) { return :waiting_to_retry }
   if phone.battery < plan.min_battery { return :low_battery }
   if phone.free_mb < plan.min_free_mb { return :low_storage }
   if not is_within(phone.local_hour, plan.hours) { return :outside_hours }

@@ -2,6 +2,7 @@
 
 import cpu/simd
 import cpu/simd512
+import ./attempts { no_log }
 import ./fleet { Fleet }
 import ./line
 import ./pauses { Model, Pause }
@@ -33,12 +34,12 @@ inline fn ModelSet.has(self, model: Model) -> Bool {
 }
 
 // Returns an outcome for each of the fleet's rows. Conflicts are few, so they're left to the
-// caller.
+// caller, and so is the log.
 pub simd fn outcomes(fleet: Fleet, plan: Plan, pauses: [Pause]) -> List<Outcome> {
   claim result.size == fleet.size()
   claim every row, outcome in result {
     is_paused = pauses.any(pause => pause.model == fleet.models[row])
-    outcome == outcome_for(fleet.phone(row), plan, is_paused, has_conflict: false)
+    outcome == outcome_for(fleet.phone(row), plan, is_paused, has_conflict: false, log: no_log)
   }
 
   simd.enable_gathers()
@@ -72,12 +73,12 @@ inline fn outcomes_by(
   for row in 0..fleet.numbers.size {
     // Every test runs, and later ones override earlier ones. This is a byte because the compiler
     // doesn't vectorize the same steps on an Outcome.
-    var code = u8(7)
-    code = if u8(fleet.local_hours[row]) -% plan.hours.first > hours_span { 6 } else { code }
-    code = if fleet.free_mbs[row] < plan.min_free_mb { 5 } else { code }
-    code = if fleet.batteries[row] < plan.min_battery { 4 } else { code }
-    code = if line.ticket(fleet.numbers[row], plan.seed) >= cutoff { 3 } else { code }
-    code = if is_paused(fleet.models[row]) { 2 } else { code }
+    var code = u8(11)
+    code = if u8(fleet.local_hours[row]) -% plan.hours.first > hours_span { 10 } else { code }
+    code = if fleet.free_mbs[row] < plan.min_free_mb { 9 } else { code }
+    code = if fleet.batteries[row] < plan.min_battery { 8 } else { code }
+    code = if line.ticket(fleet.numbers[row], plan.seed) >= cutoff { 6 } else { code }
+    code = if is_paused(fleet.models[row]) { 5 } else { code }
     code = if fleet.versions[row] >= plan.version { 1 } else { code }
     found[row] = to_outcome(code)
   }
@@ -89,11 +90,11 @@ inline fn outcomes_by(
 inline fn to_outcome(code: u8) -> Outcome {
   match code {
     1 => :up_to_date
-    2 => :model_paused
-    3 => :not_included
-    4 => :low_battery
-    5 => :low_storage
-    6 => :outside_hours
+    5 => :model_paused
+    6 => :not_included
+    8 => :low_battery
+    9 => :low_storage
+    10 => :outside_hours
     else => :update
   }
 }

@@ -11,8 +11,11 @@ fn main() {
   var seen = Set<Outcome>()
 
   // The small sizes leave every possible remainder after the last whole vector.
-  for size in 0..1000 { compare(size, edit seen) }
-  for size in 200_000..200_020 { compare(size, edit seen) }
+  for has_log in [false, true] {
+    for size in 0..1000 { compare(size, has_log, edit seen) }
+    for size in 200_000..200_020 { compare(size, has_log, edit seen) }
+  }
+
   if seen.size < Outcome.all.size { panic("the samples don't reach every outcome") }
 
   for numbering in Numbering.all {
@@ -62,7 +65,7 @@ fn compare_numbering(numbering: Numbering, size: Size) {
   compare_rows(samples.listing(edit rng, numbering, size))
 }
 
-fn compare(size: Size, edit seen: Set<Outcome>) {
+fn compare(size: Size, has_log: Bool, edit seen: Set<Outcome>) {
   var rng = random.new(size)
   phones = samples.phones(edit rng, size)
   plan = samples.plan(edit rng)
@@ -72,11 +75,13 @@ fn compare(size: Size, edit seen: Set<Outcome>) {
   conflicting = rng.sample(phones, [0, min(size, 3), size / 4][size % 3])
   var shuffled = phones + conflicting.map(phone => samples.altered(edit rng, phone))
   rng.shuffle(edit shuffled)
-  expected = plain.outcomes(plain.rows(shuffled), plan, reports, held)
+  entries = samples.log_entries(edit rng, phones, if has_log { 2 * size } else { 0 })
+  log = samples.log(edit rng, entries)
+  expected = plain.outcomes(plain.rows(shuffled), plan, reports, held, log)
   seen.extend(expected)
 
   fleet = Fleet(shuffled)
-  decided = decide(fleet, plan, reports, held)
+  decided = decide(fleet, plan, reports, held, log)
   if decided.outcomes != expected { fail Mismatch { size } }
 
   for outcome in Outcome.all {

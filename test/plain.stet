@@ -1,10 +1,15 @@
 // The plain version, which decides one phone at a time. It uses the package's types and none of its
 // code, so that a slip in one can't change both.
 
-import rollout { Hours, Model, Outcome, Phone, Plan, Report }
+import rollout { AttemptLog, Hours, LogEntry, Model, Outcome, Phone, Plan, Report }
 
 // All that's listed for one number. If its entries disagree, it has no readings.
 pub data Row { phone: Phone, has_conflict: Bool }
+
+// How many of one number's attempts stand each way now.
+data Attempts { open: Int = 0, succeeded: Int = 0, failed: Int = 0, latest_start: Int = 0 }
+
+const no_log = AttemptLog { entries: [], now: 0, timeout: 0, wait: 0, limit: 0 }
 
 // A row for each listed number, in order of number.
 pub fn rows(phones: [Phone]) -> List<Row> {
@@ -25,9 +30,50 @@ fn blank(number: u64) -> Phone {
   Phone { number, model: 0, version: 0, battery: 0, free_mb: 0, local_hour: 0 }
 }
 
-pub fn outcomes(rows: [Row], plan: Plan, reports: [Report], held: [Model] = []) -> List<Outcome> {
+pub fn outcomes(
+  rows: [Row],
+  plan: Plan,
+  reports: [Report],
+  held: [Model] = [],
+  log: AttemptLog = no_log,
+) -> List<Outcome> {
   paused = paused_models(plan, reports, held)
-  rows.map(row => outcome(row, plan, paused))
+  by_number = log.entries.group_by(entry => entry.number)
+  rows.map(row => {
+    tried = by_number.get(row.phone.number).map(own => attempts(own, log)) else Attempts {}
+    outcome(row, plan, paused, tried, log)
+  })
+}
+
+// `own` is one number's entries.
+fn attempts(own: [LogEntry], log: AttemptLog) -> Attempts {
+  var tried = Attempts {}
+  sorted = own.sorted_by(entry => entry.start)
+  for attempt in sorted.chunks_by(entry => entry.start) {
+    start = Int(attempt[0].start)
+    tried.latest_start = start
+    if attempt.any(entry => entry.state == :failed) {
+      tried.failed += 1
+    } else if attempt.any(entry => entry.state == :succeeded) {
+      tried.succeeded += 1
+    } else if log.now - start < log.timeout {
+      tried.open += 1
+    } else {
+      tried.failed += 1
+    }
+  }
+
+  tried
+}
+
+fn is_waiting(tried: Attempts, log: AttemptLog) -> Bool {
+  var delay = Int(log.wait)
+  for _ in 0..tried.failed {
+    if log.now < tried.latest_start + delay { return true }
+    delay *= 2
+  }
+
+  false
 }
 
 pub fn paused_models(plan: Plan, reports: [Report], held: [Model] = []) -> Set<Model> {
@@ -48,12 +94,16 @@ pub fn paused_models(plan: Plan, reports: [Report], held: [Model] = []) -> Set<M
   paused
 }
 
-fn outcome(row: Row, plan: Plan, paused: Set<Model>) -> Outcome {
+fn outcome(row: Row, plan: Plan, paused: Set<Model>, tried: Attempts, log: AttemptLog) -> Outcome {
   phone = row.phone
   if row.has_conflict { return :conflicting_entries }
   if phone.version >= plan.version { return :up_to_date }
+  if tried.succeeded > 0 { return :reported_installed }
+  if tried.open > 0 { return :installing }
+  if tried.failed >= log.limit and tried.failed != 0 { return :gave_up }
   if paused.has(phone.model) { return :model_paused }
   if place(phone.number, plan.seed) >= plan.share { return :not_included }
+  if is_waiting(tried, log) { return :waiting_to_retry }
   if phone.battery < plan.min_battery { return :low_battery }
   if phone.free_mb < plan.min_free_mb { return :low_storage }
   if not is_within(Int(phone.local_hour), plan.hours) { return :outside_hours }

@@ -1,7 +1,9 @@
 // Random inputs whose values are close enough together to tie, and include each type's extremes.
 
 import random { Rng }
-import rollout { FailureLimit, Hours, Model, Phone, Plan, Report }
+import rollout {
+  AttemptLog, AttemptState, FailureLimit, Hours, LogEntry, Model, Phone, Plan, Report,
+}
 
 // The numbers are all different, and in order.
 pub fn phones(edit rng: Rng, count: Size) -> List<Phone> {
@@ -113,6 +115,40 @@ pub fn reports(edit rng: Rng) -> List<Report> {
 // Half of these lists are empty. The others are in no order, and may have repeats.
 pub fn held(edit rng: Rng) -> List<Model> {
   List.filled_by(if rng.chance(0.5) { 1 + rng.below(6) } else { 0 }, _ => model(edit rng))
+}
+
+// Entries in no order, for these phones and for some that aren't listed. A phone's entries often
+// share a start, and sometimes name another model.
+pub fn log_entries(edit rng: Rng, listed: [Phone], count: Size) -> List<LogEntry> {
+  logged = rng.sample(listed, rng.below(listed.size + 1)) + phones(edit rng, 3)
+  first_start = [u32(0), u32.max_value() - 7][rng.below(2)]
+  List.filled_by(count, _ => {
+    phone = logged[rng.below(logged.size)]
+    LogEntry {
+      number: phone.number,
+      model: if rng.chance(0.1) { model(edit rng) } else { phone.model },
+      start: if rng.chance(0.05) { edgy(edit rng) } else { first_start + u32(rng.below(8)) },
+      state: [AttemptState.started, :started, :succeeded, :failed, :failed][rng.below(5)],
+    }
+  })
+}
+
+// Its time is usually close to the entries' starts.
+pub fn log(edit rng: Rng, entries: [LogEntry]) -> AttemptLog {
+  from entries
+
+  start = entries.first()?.start else 0
+  AttemptLog {
+    entries,
+    now: start.saturating_add(small(edit rng)),
+    timeout: small(edit rng),
+    wait: small(edit rng),
+    limit: small(edit rng),
+  }
+}
+
+fn small(edit rng: Rng) -> u32 {
+  if rng.chance(0.1) { edgy(edit rng) } else { u32(rng.below(6)) }
 }
 
 fn model(edit rng: Rng) -> Model {
