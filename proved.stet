@@ -1,10 +1,13 @@
 // The rules that users rely on, stated about the package's public calls. This file is only here for
 // its proofs, and can't be imported.
 
-import ./rollout { BasisPoints, Fleet, Model, Outcome, Phone, Plan, Report, decide, place_in_line }
-import ./src/attempts { no_log }
+import ./rollout {
+  AttemptLog, BasisPoints, Fleet, Model, Outcome, Phone, Plan, Report, decide, place_in_line,
+}
 import ./src/fleet { entries_disagree, have_same_phones, same_phones_give_same_fleet }
-import ./src/pauses { fails_too_often, failures_of, should_pause, successes_of }
+import ./src/pauses {
+  fails_too_often, failures_of, should_pause, successes_of, total_failures, total_successes,
+}
 import ./src/plan { is_within, outcome_for }
 
 pub proof fn widening_drops_nobody(
@@ -13,13 +16,14 @@ pub proof fn widening_drops_nobody(
   wider: BasisPoints,
   reports: [Report],
   held: [Model],
+  log: AttemptLog,
   row: Size,
 ) {
   require wider >= plan.share, row < fleet.size()
 
-  spec before = decide(fleet, plan, reports, held).outcomes[row]
+  spec before = decide(fleet, plan, reports, held, log).outcomes[row]
   claim before == :not_included
-    or decide(fleet, Plan { ..plan, share: wider }, reports, held).outcomes[row] == before
+    or decide(fleet, Plan { ..plan, share: wider }, reports, held, log).outcomes[row] == before
 }
 
 // Between two stages, phones join and leave, readings change and reports come in.
@@ -28,39 +32,44 @@ pub proof fn a_phone_stays_included(
   plan: Plan,
   reports: [Report],
   held: [Model],
+  log: AttemptLog,
   row: Size,
   later_fleet: Fleet,
   later_plan: Plan,
   later_reports: [Report],
   later_held: [Model],
+  later_log: AttemptLog,
   later_row: Size,
 ) {
   require row < fleet.size(), later_row < later_fleet.size()
   require later_fleet.numbers[later_row] == fleet.numbers[row]
   require later_plan.seed == plan.seed, later_plan.share >= plan.share
 
-  claim if decide(fleet, plan, reports, held).outcomes[row] is :update | :low_battery | :low_storage
-      | :outside_hours {
-    decide(later_fleet, later_plan, later_reports, later_held).outcomes[later_row] != :not_included
+  spec outcome = decide(fleet, plan, reports, held, log).outcomes[row]
+  claim if outcome is :waiting_to_retry | :low_battery | :low_storage | :outside_hours | :update {
+    decide(later_fleet, later_plan, later_reports, later_held, later_log).outcomes[later_row]
+      != :not_included
   }
 }
 
-// A phone that's paused, up to date or in conflict is included too, if its place is below the
+// A phone whose outcome comes before `not_included` is included too, if its place is below the
 // share. Its outcome doesn't show that, so the law above leaves it out.
 pub proof fn place_in_line_says_who_is_included(
   fleet: Fleet,
   plan: Plan,
   reports: [Report],
   held: [Model],
+  log: AttemptLog,
   row: Size,
 ) {
   require row < fleet.size()
 
-  spec outcome = decide(fleet, plan, reports, held).outcomes[row]
+  spec outcome = decide(fleet, plan, reports, held, log).outcomes[row]
   claim if place_in_line(fleet.numbers[row], plan.seed) < plan.share {
     outcome != :not_included
   } else {
     outcome is :not_included | :up_to_date | :model_paused | :conflicting_entries
+      | :reported_installed | :installing | :gave_up
   }
 }
 
@@ -69,12 +78,13 @@ pub proof fn no_unfit_phone_is_updated(
   plan: Plan,
   reports: [Report],
   held: [Model],
+  log: AttemptLog,
   row: Size,
 ) {
   require row < fleet.size()
 
   spec phone = fleet.phone(row)
-  spec decision = decide(fleet, plan, reports, held)
+  spec decision = decide(fleet, plan, reports, held, log)
   claim if decision.outcomes[row] == :update {
     decision.pauses.all(pause => pause.model != phone.model)
       and phone.version < plan.version
@@ -89,13 +99,17 @@ pub proof fn shares_run_from_nobody_to_everybody(
   plan: Plan,
   reports: [Report],
   held: [Model],
+  log: AttemptLog,
   row: Size,
 ) {
   require row < fleet.size()
 
-  claim if plan.share == 0 { decide(fleet, plan, reports, held).outcomes[row] != :update }
+  claim if plan.share == 0 {
+    decide(fleet, plan, reports, held, log).outcomes[row] != :update
+  }
+
   claim if plan.share == 10_000 {
-    decide(fleet, plan, reports, held).outcomes[row] != :not_included
+    decide(fleet, plan, reports, held, log).outcomes[row] != :not_included
   }
 }
 
@@ -107,6 +121,7 @@ pub proof fn order_makes_no_difference(
   plan: Plan,
   reports: [Report],
   held: [Model],
+  log: AttemptLog,
   reordered: [Report],
   held_again: [Model],
   row: Size,
@@ -117,8 +132,8 @@ pub proof fn order_makes_no_difference(
   require fleet.conflicting_rows.has(row) == other_fleet.conflicting_rows.has(other_row)
   require is_permutation(reports, reordered), have_same_models(held, held_again)
 
-  claim decide(fleet, plan, reports, held).outcomes[row]
-    == decide(other_fleet, plan, reordered, held_again).outcomes[other_row]
+  claim decide(fleet, plan, reports, held, log).outcomes[row]
+    == decide(other_fleet, plan, reordered, held_again, log).outcomes[other_row]
 }
 
 // This holds for a model that has no phones in the fleet, too.
@@ -127,14 +142,15 @@ pub proof fn pauses_follow_the_reports_and_holds(
   plan: Plan,
   reports: [Report],
   held: [Model],
+  log: AttemptLog,
   model: Model,
 ) {
-  spec pauses = decide(fleet, plan, reports, held).pauses
+  spec pauses = decide(fleet, plan, reports, held, log).pauses
   claim pauses.any(pause => pause.model == model)
-    == (held.has(model) or fails_too_often(model, reports, plan.failure_limit))
+    == (held.has(model) or fails_too_often(model, reports, log, plan.failure_limit))
   claim every pause in pauses {
-    pause.has_totals_of(reports)
-      and pause.is_called_for == fails_too_often(pause.model, reports, plan.failure_limit)
+    pause.has_totals_of(reports, log)
+      and pause.is_called_for == fails_too_often(pause.model, reports, log, plan.failure_limit)
   }
 
   claim every pause in pauses {
@@ -150,37 +166,42 @@ pub proof fn only_its_own_successes_lift_a_pause(
   plan: Plan,
   reports: [Report],
   held: [Model],
+  log: AttemptLog,
   model: Model,
   later_fleet: Fleet,
   later_plan: Plan,
   later_reports: [Report],
   later_held: [Model],
+  later_log: AttemptLog,
 ) {
   require later_plan.failure_limit == plan.failure_limit
   require later_held.has(model) or not held.has(model)
-  require successes_of(model, later_reports) <= successes_of(model, reports)
-  require failures_of(model, later_reports) >= failures_of(model, reports)
+  require total_successes(model, later_reports, later_log) <= total_successes(model, reports, log)
+  require total_failures(model, later_reports, later_log) >= total_failures(model, reports, log)
 
-  claim if decide(fleet, plan, reports, held).pauses.any(pause => pause.model == model) {
-    decide(later_fleet, later_plan, later_reports, later_held).pauses
+  claim if decide(fleet, plan, reports, held, log).pauses.any(pause => pause.model == model) {
+    decide(later_fleet, later_plan, later_reports, later_held, later_log).pauses
       .any(pause => pause.model == model)
   }
 }
 
-// Neither later reports nor a looser plan can restart a model whose pause is carried over, as
+// No later report, later log or looser plan can restart a model whose pause is carried over, as
 // README.md shows.
 pub proof fn a_carried_pause_lasts(
   fleet: Fleet,
   plan: Plan,
   reports: [Report],
   held: [Model],
+  log: AttemptLog,
   model: Model,
   later_fleet: Fleet,
   later_plan: Plan,
   later_reports: [Report],
+  later_log: AttemptLog,
 ) {
-  spec pauses = decide(fleet, plan, reports, held).pauses
-  spec later = decide(later_fleet, later_plan, later_reports, pauses.map(pause => pause.model))
+  spec pauses = decide(fleet, plan, reports, held, log).pauses
+  spec later =
+    decide(later_fleet, later_plan, later_reports, pauses.map(pause => pause.model), later_log)
   claim if pauses.any(pause => pause.model == model) {
     later.pauses.any(pause => pause.model == model)
   }
@@ -192,6 +213,7 @@ pub proof fn adding_reports_lifts_no_hold_or_ceiling(
   plan: Plan,
   reports: [Report],
   held: [Model],
+  log: AttemptLog,
   model: Model,
   added: [Report],
   later_reports: [Report],
@@ -199,9 +221,9 @@ pub proof fn adding_reports_lifts_no_hold_or_ceiling(
   require is_permutation(later_reports, reports + added)
   require held.has(model)
     or (plan.failure_limit.ceiling is some(ceiling)
-      and failures_of(model, reports) >= max(ceiling, 1))
+      and total_failures(model, reports, log) >= max(ceiling, 1))
 
-  spec later = decide(fleet, plan, later_reports, held)
+  spec later = decide(fleet, plan, later_reports, held, log)
   claim later.pauses.any(pause => pause.model == model)
   claim every row, outcome in later.outcomes { outcome != :update or fleet.models[row] != model }
 }
@@ -213,15 +235,16 @@ pub proof fn each_listed_phone_has_one_outcome(
   plan: Plan,
   reports: [Report],
   held: [Model],
+  log: AttemptLog,
   phone: Phone,
   outcome: Outcome,
 ) {
   require phones.has(phone)
 
   spec fleet = Fleet(phones)
-  spec decision = decide(fleet, plan, reports, held)
-  spec is_paused = should_pause(phone.model, reports, plan.failure_limit, held)
-  spec own = outcome_for(phone, plan, is_paused, entries_disagree(phone.number, phones), no_log)
+  spec decision = decide(fleet, plan, reports, held, log)
+  spec is_paused = should_pause(phone.model, reports, log, plan.failure_limit, held)
+  spec own = outcome_for(phone, plan, is_paused, entries_disagree(phone.number, phones), log)
   claim decision.outcome_of(phone.number) == own
   claim decision.phones_with(outcome).has(phone.number) == (outcome == own)
   claim decision.to_update().has(phone.number) == (own == :update)
@@ -232,9 +255,10 @@ pub proof fn just_the_conflicts_are_named(
   plan: Plan,
   reports: [Report],
   held: [Model],
+  log: AttemptLog,
   number: u64,
 ) {
-  spec decision = decide(Fleet(phones), plan, reports, held)
+  spec decision = decide(Fleet(phones), plan, reports, held, log)
   spec disagree =
     phones.any(a => phones.any(b => a.number == number and b.number == number and a != b))
   claim (decision.outcome_of(number) == :conflicting_entries) == disagree
@@ -249,13 +273,14 @@ pub proof fn other_numbers_make_no_difference(
   plan: Plan,
   reports: [Report],
   held: [Model],
+  log: AttemptLog,
   number: u64,
 ) {
   require every phone in phones { phone.number != number or others.has(phone) }
   require every phone in others { phone.number != number or phones.has(phone) }
 
-  claim decide(Fleet(phones), plan, reports, held).outcome_of(number)
-    == decide(Fleet(others), plan, reports, held).outcome_of(number)
+  claim decide(Fleet(phones), plan, reports, held, log).outcome_of(number)
+    == decide(Fleet(others), plan, reports, held, log).outcome_of(number)
 }
 
 pub proof fn no_other_phone_has_an_outcome(
@@ -263,12 +288,13 @@ pub proof fn no_other_phone_has_an_outcome(
   plan: Plan,
   reports: [Report],
   held: [Model],
+  log: AttemptLog,
   number: u64,
   outcome: Outcome,
 ) {
   require phones.all(phone => phone.number != number)
 
-  spec decision = decide(Fleet(phones), plan, reports, held)
+  spec decision = decide(Fleet(phones), plan, reports, held, log)
   claim decision.outcome_of(number) is none
   claim not decision.phones_with(outcome).has(number)
   claim not decision.to_update().has(number)
@@ -280,11 +306,12 @@ pub proof fn no_unfit_or_paused_entry_is_updated(
   plan: Plan,
   reports: [Report],
   held: [Model],
+  log: AttemptLog,
   phone: Phone,
 ) {
   require phones.has(phone)
 
-  spec decision = decide(Fleet(phones), plan, reports, held)
+  spec decision = decide(Fleet(phones), plan, reports, held, log)
   claim if decision.to_update().has(phone.number) {
     decision.pauses.all(pause => pause.model != phone.model)
       and phone.version < plan.version
@@ -300,12 +327,13 @@ pub proof fn widening_keeps_every_update(
   wider: BasisPoints,
   reports: [Report],
   held: [Model],
+  log: AttemptLog,
 ) {
   require wider >= plan.share
 
   spec fleet = Fleet(phones)
-  spec after = decide(fleet, Plan { ..plan, share: wider }, reports, held).to_update()
-  claim every number in decide(fleet, plan, reports, held).to_update() { after.has(number) }
+  spec after = decide(fleet, Plan { ..plan, share: wider }, reports, held, log).to_update()
+  claim every number in decide(fleet, plan, reports, held, log).to_update() { after.has(number) }
 }
 
 // `relisted` has the same entries in any order, and may repeat any of them.
@@ -323,6 +351,7 @@ pub proof fn any_order_is_decided_alike(
   plan: Plan,
   reports: [Report],
   held: [Model],
+  log: AttemptLog,
   reordered: [Report],
   held_again: [Model],
   outcome: Outcome,
@@ -330,8 +359,8 @@ pub proof fn any_order_is_decided_alike(
   require is_permutation(phones, relisted) or have_same_phones(phones, relisted)
   require is_permutation(reports, reordered), have_same_models(held, held_again)
 
-  spec decision = decide(Fleet(phones), plan, reports, held)
-  spec other = decide(Fleet(relisted), plan, reordered, held_again)
+  spec decision = decide(Fleet(phones), plan, reports, held, log)
+  spec other = decide(Fleet(relisted), plan, reordered, held_again, log)
   claim other.numbers == decision.numbers, other.outcomes == decision.outcomes
   claim other.pauses == decision.pauses
   claim other.phones_with(outcome) == decision.phones_with(outcome)

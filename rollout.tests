@@ -245,6 +245,7 @@ test "a phone that's installing or has installed isn't told again" {
   holding = decide(fleet, example_plan, [], [1], log)
   expect holding.outcomes
     == [:installing, :model_paused, :reported_installed, :up_to_date, :installing]
+  expect holding.pauses == [Pause { model: 1, successes: 1, failures: 1, is_called_for: false }]
 }
 
 test "a phone waits twice as long after each failure, until it reaches the limit" {
@@ -310,6 +311,69 @@ test "a failure whose start is later than now holds its phone back, even with a 
   expect outcomes_under(log_at(5000, entries, wait: 0), [entry(1001)]) == [:update]
 }
 
+test "a phone counts once, however often it has failed" {
+  fleet = Fleet([entry(1001), entry(1002)])
+  reports = [report(1, 50, 0)]
+  var entries = List.filled_by(12, start => logged(1001, u32(start), :failed))
+    + List.filled(3, logged(1002, 0, :failed))
+  if each(false, true) { entries.reverse() }
+  log = log_at(1000, entries)
+
+  decided = decide(fleet, example_plan, reports, [], log)
+  expect decided.outcomes == [:gave_up, :update]
+  expect decided.pauses == []
+
+  holding = decide(fleet, example_plan, reports, [1], log)
+  expect holding.outcomes == [:gave_up, :model_paused]
+  expect holding.pauses == [Pause { model: 1, successes: 50, failures: 2, is_called_for: false }]
+}
+
+test "unlisted phones that go silent pause their model, and a late success can lift that" {
+  fleet = Fleet([entry(1003, model: 2)])
+  reports = [report(2, 80, 1)]
+  var entries = List.filled_by(9, i => logged(u64(2001 + i), 0, :started, model: 2))
+  expect decide(fleet, example_plan, reports, [], log_at(119, entries)).outcomes == [:update]
+
+  timed_out = decide(fleet, example_plan, reports, [], log_at(120, entries))
+  expect timed_out.outcomes == [:model_paused]
+  expect timed_out.pauses == [Pause { model: 2, successes: 80, failures: 10, is_called_for: true }]
+
+  entries.push(logged(2001, 0, :succeeded, model: 2))
+  lifted = decide(fleet, each(example_plan, with_ceiling(10)), reports, [], log_at(120, entries))
+  expect lifted.outcomes == [:update]
+  expect lifted.pauses == []
+  expect decide(fleet, example_plan, reports, [2], log_at(120, entries)).pauses
+    == [Pause { model: 2, successes: 81, failures: 9, is_called_for: false }]
+}
+
+test "a phone that has ever failed counts as a failure, even if it then succeeds" {
+  fleet = Fleet([entry(1001), entry(1002)])
+  entries = [
+    logged(1001, 100, :failed),
+    logged(1001, 100, :succeeded),
+    logged(1002, 0, :failed),
+    logged(1002, 100, :succeeded),
+  ]
+  decided = decide(fleet, example_plan, [], [], log_at(130, entries))
+  expect decided.outcomes == [:waiting_to_retry, :reported_installed]
+  expect decided.pauses == []
+
+  reached = decide(fleet, with_ceiling(2), [], [], log_at(130, entries))
+  expect reached.outcomes == [:model_paused, :reported_installed]
+  expect reached.pauses == [Pause { model: 1, successes: 0, failures: 2, is_called_for: true }]
+}
+
+test "a phone counts for each model that its entries name, whatever the list says" {
+  fleet = Fleet([Phone { ..entry(1001), version: 42 }])
+  entries = [logged(1001, 0, :failed, model: 2), logged(1001, 100, :succeeded, model: 3)]
+  decided = decide(fleet, with_ceiling(1), [], [], log_at(1000, entries))
+  expect decided.outcomes == [:up_to_date]
+  expect decided.pauses == [
+    Pause { model: 2, successes: 0, failures: 1, is_called_for: true },
+    Pause { model: 3, successes: 0, failures: 1, is_called_for: true },
+  ]
+}
+
 test "random logs match the plain version, in any order and with repeats" (seed: u32, size: u8) {
   var rng = random.new(seed)
   phones = samples.phones(edit rng, 20)
@@ -323,11 +387,13 @@ test "random logs match the plain version, in any order and with repeats" (seed:
   fleet = Fleet(listed)
   decided = decide(fleet, plan, reports, held, log)
   expect decided.outcomes == plain.outcomes(plain.rows(listed), plan, reports, held, log)
+  expect decided.pauses == plain.pauses(plan, reports, held, log)
 
   var relogged = entries + rng.sample(entries, entries.size / 2)
   rng.shuffle(edit relogged)
   again = decide(fleet, plan, reports, held, AttemptLog { ..log, entries: relogged })
   expect again.outcomes == decided.outcomes
+  expect again.pauses == decided.pauses
 }
 
 test "every window of hours matches the plain version" {

@@ -72,6 +72,21 @@ pub spec fn AttemptLog.is_within_delay(self, number: u64) -> Bool {
   }
 }
 
+// The numbers that count as failures of this model.
+pub spec fn AttemptLog.failed_numbers(self, model: Model) -> SpecSet<u64> {
+  failed = @entries.filter(entry => entry.model == model and @has_attempt(entry.number, :failed))
+  SpecSet.of(failed.map(entry => entry.number))
+}
+
+pub spec fn AttemptLog.succeeded_numbers(self, model: Model) -> SpecSet<u64> {
+  succeeded = @entries.filter(
+    entry => entry.model == model
+      and @has_attempt(entry.number, :succeeded)
+      and not @has_attempt(entry.number, :failed)
+  )
+  SpecSet.of(succeeded.map(entry => entry.number))
+}
+
 pub fn History.is_waiting(self, now: u32, wait: u32) -> Bool {
   if @failures == 0 { return false }
 

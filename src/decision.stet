@@ -28,24 +28,24 @@ pub fn decide(
 
   claim result.numbers == fleet.numbers
   claim every row, outcome in result.outcomes {
-    is_paused = should_pause(fleet.models[row], reports, plan.failure_limit, held)
+    is_paused = should_pause(fleet.models[row], reports, log, plan.failure_limit, held)
     outcome == outcome_for(fleet.phone(row), plan, is_paused, fleet.conflicting_rows.has(row), log)
   }
 
   claim every model: Model {
     result.pauses.any(pause => pause.model == model)
-      == should_pause(model, reports, plan.failure_limit, held)
+      == should_pause(model, reports, log, plan.failure_limit, held)
   }
 
   claim every pause in result.pauses {
-    pause.has_totals_of(reports)
-      and pause.is_called_for == fails_too_often(pause.model, reports, plan.failure_limit)
+    pause.has_totals_of(reports, log)
+      and pause.is_called_for == fails_too_often(pause.model, reports, log, plan.failure_limit)
   }
 
   claim result.pauses.strictly_sorted((a, b) => a.model < b.model)
 
   histories = log.histories()
-  pauses = find_pauses(reports, plan.failure_limit, held)
+  pauses = find_pauses(reports, log, histories, plan.failure_limit, held)
   var outcomes = vectors.outcomes(fleet, plan, pauses)
   if not histories.is_empty() {
     for row, number in fleet.numbers {

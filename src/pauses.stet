@@ -1,5 +1,6 @@
 // Decides which models get no more updates: those that fail too often, and those that are held.
 
+import ./attempts { AttemptLog, History }
 import ./line { BasisPoints }
 
 // The caller's own id for a model of phone.
@@ -17,15 +18,15 @@ pub data FailureLimit {
   ceiling: u32? = none,  // This many failures pause a model, whatever else is true. 0 acts as 1.
 }
 
-// A paused model, with the totals of its reports.
+// A paused model, with the totals of its reports and its logged phones.
 pub data Pause {
   model: Model,
   successes: Total,
   failures: Total,
-  is_called_for: Bool,  // By its reports. If not, the model would restart if it were released.
+  is_called_for: Bool,  // By these totals. If not, the model would restart if it were released.
 }
 
-// This is wide enough for the sum of any list of reports.
+// This is wide enough for the sum of any list of reports and any log.
 pub type Total = i128 where 0 <= it <= 1 << 88
 
 type Totals { successes: Total = 0, failures: Total = 0 }
@@ -39,13 +40,27 @@ pub spec fn failures_of(model: Model, reports: [Report]) -> Int {
   reports.sum(report => if report.model == model { Int(report.failures) } else { 0 })
 }
 
-pub spec fn Pause.has_totals_of(self, reports: [Report]) -> Bool {
-  @successes == successes_of(@model, reports) and @failures == failures_of(@model, reports)
+pub spec fn total_successes(model: Model, reports: [Report], log: AttemptLog) -> Int {
+  successes_of(model, reports) + log.succeeded_numbers(model).size()
 }
 
-pub spec fn fails_too_often(model: Model, reports: [Report], limit: FailureLimit) -> Bool {
-  failures = failures_of(model, reports)
-  installs = successes_of(model, reports) + failures
+pub spec fn total_failures(model: Model, reports: [Report], log: AttemptLog) -> Int {
+  failures_of(model, reports) + log.failed_numbers(model).size()
+}
+
+pub spec fn Pause.has_totals_of(self, reports: [Report], log: AttemptLog) -> Bool {
+  @successes == total_successes(@model, reports, log)
+    and @failures == total_failures(@model, reports, log)
+}
+
+pub spec fn fails_too_often(
+  model: Model,
+  reports: [Report],
+  log: AttemptLog,
+  limit: FailureLimit,
+) -> Bool {
+  failures = total_failures(model, reports, log)
+  installs = total_successes(model, reports, log) + failures
   if limit.ceiling is some(ceiling) and failures >= ceiling and failures > 0 { return true }
   failures >= limit.min_failures and failures * 10_000 > installs * limit.max_rate
 }
@@ -53,42 +68,53 @@ pub spec fn fails_too_often(model: Model, reports: [Report], limit: FailureLimit
 pub spec fn should_pause(
   model: Model,
   reports: [Report],
+  log: AttemptLog,
   limit: FailureLimit,
   held: [Model],
 ) -> Bool {
-  held.has(model) or fails_too_often(model, reports, limit)
+  held.has(model) or fails_too_often(model, reports, log, limit)
 }
 
-// Adds up each model's reports, and returns the pauses in order of model.
-pub fn find_pauses(reports: [Report], limit: FailureLimit, held: [Model] = []) -> List<Pause> {
+// Adds up each model's reports and logged phones, and returns the pauses in order of model.
+pub fn find_pauses(
+  reports: [Report],
+  log: AttemptLog,
+  histories: Map<u64, History>,
+  limit: FailureLimit,
+  held: [Model],
+) -> List<Pause> {
   claim every model: Model {
-    result.any(pause => pause.model == model) == should_pause(model, reports, limit, held)
+    result.any(pause => pause.model == model) == should_pause(model, reports, log, limit, held)
   }
 
   claim every pause in result {
-    pause.has_totals_of(reports)
-      and pause.is_called_for == fails_too_often(pause.model, reports, limit)
+    pause.has_totals_of(reports, log)
+      and pause.is_called_for == fails_too_often(pause.model, reports, log, limit)
   }
 
   claim result.strictly_sorted((a, b) => a.model < b.model)
 
   // Whatever the limit is, only a hold can pause a model that has never failed.
   claim every pause in result {
-    held.has(pause.model) or failures_of(pause.model, reports) > 0
+    held.has(pause.model) or total_failures(pause.model, reports, log) > 0
   }
 
-  by_model = add_up(reports)
+  var by_model = add_up(reports)
+  add_logged_phones(edit by_model, log, histories)
   var models = by_model.keys().filter(model => limit.is_passed_by(by_model[model]))
-  prove every model: Model { models.has(model) == fails_too_often(model, reports, limit) }
+  prove every model: Model {
+    models.has(model) == fails_too_often(model, reports, log, limit)
+  }
+
   models.extend(held)
   prove every model: Model {
-    models.has(model) == should_pause(model, reports, limit, held)
+    models.has(model) == should_pause(model, reports, log, limit, held)
   }
 
   models.sort()
   models.dedup()
   prove every model: Model {
-    models.has(model) == should_pause(model, reports, limit, held)
+    models.has(model) == should_pause(model, reports, log, limit, held)
   }
 
   models.map(model => {
@@ -107,6 +133,24 @@ fn FailureLimit.is_passed_by(self, totals: Totals) -> Bool {
 
   installs = totals.successes + totals.failures
   totals.failures >= @min_failures and totals.failures * 10_000 > installs * @max_rate
+}
+
+// Counts each number once for each model that its entries name.
+fn add_logged_phones(
+  edit by_model: Map<Model, Totals>,
+  log: AttemptLog,
+  histories: Map<u64, History>,
+) {
+  named = Set.of(log.entries.map(entry => (entry.number, entry.model)))
+  for (number, model) in named {
+    history = histories[number]
+    edit totals = by_model.get_or_insert(model, Totals {})
+    if history.failures > 0 {
+      totals.failures += 1
+    } else if history.has_succeeded {
+      totals.successes += 1
+    }
+  }
 }
 
 fn add_up(reports: [Report]) -> Map<Model, Totals> {

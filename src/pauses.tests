@@ -1,7 +1,13 @@
+import ./attempts { no_log }
+
 const five_percent = FailureLimit { min_failures: 3, max_rate: 500 }
 
+fn pauses_for(reports: [Report], limit: FailureLimit) -> List<Pause> {
+  find_pauses(reports, no_log, no_log.histories(), limit, held: [])
+}
+
 fn is_paused(successes: u32, failures: u32, limit: FailureLimit = five_percent) -> Bool {
-  not find_pauses([Report { model: 1, successes, failures }], limit).is_empty()
+  not pauses_for([Report { model: 1, successes, failures }], limit).is_empty()
 }
 
 test "a rate that's exactly at the limit is allowed" {
@@ -16,7 +22,7 @@ test "a few early failures don't pause a model" {
 
 test "the strictest limit pauses at the first failure, and not before" {
   strictest = FailureLimit { min_failures: 0, max_rate: 0 }
-  expect find_pauses([], strictest).is_empty()
+  expect pauses_for([], strictest).is_empty()
   expect not is_paused(0, 0, strictest)
   expect not is_paused(100, 0, strictest)
   expect is_paused(u32.max_value(), 1, strictest)
@@ -31,7 +37,7 @@ test "a model's reports are added up before they're judged" {
     Report { model: 5, successes: 96, failures: 0 },
   ]
 
-  expect find_pauses(reports, five_percent) == [
+  expect pauses_for(reports, five_percent) == [
     Pause { model: 2, successes: 1, failures: 3, is_called_for: true },
     Pause { model: 9, successes: 1, failures: 4, is_called_for: true },
   ]
@@ -40,16 +46,16 @@ test "a model's reports are added up before they're judged" {
 test "totals whose products don't fit in 64 bits are still judged exactly" {
   most = u32.max_value()
   reports = List.filled(300_000, Report { model: 1, successes: most, failures: most })
-  expect find_pauses(reports, FailureLimit { min_failures: 1, max_rate: 5000 }).size == 0
-  expect find_pauses(reports, FailureLimit { min_failures: 1, max_rate: 4999 }).size == 1
+  expect pauses_for(reports, FailureLimit { min_failures: 1, max_rate: 5000 }).size == 0
+  expect pauses_for(reports, FailureLimit { min_failures: 1, max_rate: 4999 }).size == 1
 }
 
 test "failures that add up past 32 bits reach the highest ceiling" {
   most = u32.max_value()
   limit = FailureLimit { min_failures: most, max_rate: 10_000, ceiling: most }
   report = Report { model: 1, successes: 0, failures: most - 1 }
-  expect find_pauses([report], limit).size == 0
-  expect find_pauses([report, report], limit).size == 1
+  expect pauses_for([report], limit).size == 0
+  expect pauses_for([report, report], limit).size == 1
 }
 
 test "the table adds up to the same totals as the Map" (reports: List<Report>) {

@@ -83,6 +83,7 @@ fn compare(size: Size, has_log: Bool, edit seen: Set<Outcome>) {
   fleet = Fleet(shuffled)
   decided = decide(fleet, plan, reports, held, log)
   if decided.outcomes != expected { fail Mismatch { size } }
+  if decided.pauses != plain.pauses(plan, reports, held, log) { fail Mismatch { size } }
 
   for outcome in Outcome.all {
     var numbers = List<u64>()

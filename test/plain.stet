@@ -1,7 +1,7 @@
 // The plain version, which decides one phone at a time. It uses the package's types and none of its
 // code, so that a slip in one can't change both.
 
-import rollout { AttemptLog, Hours, LogEntry, Model, Outcome, Phone, Plan, Report }
+import rollout { AttemptLog, Hours, LogEntry, Model, Outcome, Pause, Phone, Plan, Report }
 
 // All that's listed for one number. If its entries disagree, it has no readings.
 pub data Row { phone: Phone, has_conflict: Bool }
@@ -37,12 +37,27 @@ pub fn outcomes(
   held: [Model] = [],
   log: AttemptLog = no_log,
 ) -> List<Outcome> {
-  paused = paused_models(plan, reports, held)
+  paused = paused_models(plan, reports + logged_reports(log), held)
   by_number = log.entries.group_by(entry => entry.number)
   rows.map(row => {
     tried = by_number.get(row.phone.number).map(own => attempts(own, log)) else Attempts {}
     outcome(row, plan, paused, tried, log)
   })
+}
+
+// A report for each logged number, under each model that its entries name.
+pub fn logged_reports(log: AttemptLog) -> List<Report> {
+  var reports = List<Report>()
+  for _, own in log.entries.group_by(entry => entry.number) {
+    tried = attempts(own, log)
+    failures = u32(tried.failed > 0)
+    successes = u32(tried.failed == 0 and tried.succeeded > 0)
+    for model, _ in own.group_by(entry => entry.model) {
+      reports.push(Report { model, successes, failures })
+    }
+  }
+
+  reports
 }
 
 // `own` is one number's entries.
@@ -74,6 +89,20 @@ fn is_waiting(tried: Attempts, log: AttemptLog) -> Bool {
   }
 
   false
+}
+
+pub fn pauses(plan: Plan, reports: [Report], held: [Model], log: AttemptLog) -> List<Pause> {
+  all_reports = reports + logged_reports(log)
+  called_for = paused_models(plan, all_reports)
+  paused_models(plan, all_reports, held).keys().sorted().map(model => {
+    own = all_reports.filter(report => report.model == model)
+    Pause {
+      model,
+      successes: own.sum(report => Int(report.successes)),
+      failures: own.sum(report => Int(report.failures)),
+      is_called_for: called_for.has(model),
+    }
+  })
 }
 
 pub fn paused_models(plan: Plan, reports: [Report], held: [Model] = []) -> Set<Model> {
