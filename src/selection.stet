@@ -30,8 +30,12 @@ pub simd fn select(numbers: [u64], found: [Outcome], wanted: Outcome) -> List<u6
 
   simd512.enable()
 
+  // Several outcomes are often absent, as the log's are when there's no log.
+  total = found.count(each => each == wanted)
+  if total == 0 { return [] }
+
   var selected = List<u64>(), offsets = [u8(0); block_size], start: Size = 0
-  selected.reserve_exact(found.count(each => each == wanted))
+  selected.reserve_exact(total)
   while start + block_size <= found.size {
     invariant selected == selected_before(start, numbers, found, wanted)
 
