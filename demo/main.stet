@@ -1,15 +1,23 @@
 // Rolls an update out to 200,000 made-up phones in five stages. One model fails too often, and is
-// paused after the first stage and held from then on.
+// paused after the first stage and held from then on. Each attempt is logged, so a phone that
+// can't install is tried at most three times, and counts once.
 
 import random { Rng }
-import rollout { Decision, FailureLimit, Fleet, Hours, Model, Outcome, Phone, Plan, Report, decide }
+import rollout {
+  AttemptLog, AttemptState, FailureLimit, Fleet, Hours, LogEntry, Model, Outcome, Phone, Plan,
+  decide,
+}
 
 const faulty_model: Model = 3
+const hours_per_stage = 10
+
+// `counts` has the number of phones with each outcome.
+type Stage { percent: Int, counts: List<Size> }
 
 fn main() {
   var rng = random.new(1)
   var phones = List.filled_by(200_000, i => made_up_phone(u64(i), edit rng))
-  var reports = List<Report>(), held = List<Model>()
+  var entries = List<LogEntry>(), held = List<Model>(), now: u32 = 0
   var plan = Plan {
     version: 42,
     seed: 2027,
@@ -20,27 +28,40 @@ fn main() {
     failure_limit: FailureLimit { min_failures: 10, max_rate: 500 },
   }
 
-  Console.print("share" + Outcome.all.map(outcome => cell(outcome, outcome.name)).join(""))
+  var stages = List<Stage>()
   for percent in [1, 5, 25, 50, 100] {
     plan.share = percent * 100
     fleet = Fleet(phones)
-    decision = decide(fleet, plan, reports, held)
+    decision = decide(fleet, plan, [], held, log_at(now, entries))
     held = decision.pauses.map(pause => pause.model)
-    print_stage(percent, decision)
+    counts: List<Size> = Outcome.all.map(outcome => decision.phones_with(outcome).size)
+    stages.push(Stage { percent, counts })
 
     // A made-up phone's number is its position in the list.
     for number in decision.to_update() {
-      reports.push(install(edit phones[Int(number)], plan.version, edit rng))
+      edit phone = phones[Int(number)]
+      started = LogEntry { number, model: phone.model, start: now, state: :started }
+      entries.push(started)
+      if install(edit phone, plan.version, edit rng) is some(state) {
+        entries.push(LogEntry { ..started, state })
+      }
     }
 
-    for edit phone in phones { phone.local_hour = (phone.local_hour + 10) % 24 }
+    now += 60 * hours_per_stage
+    for edit phone in phones { phone.local_hour = (phone.local_hour + hours_per_stage) % 24 }
   }
 
+  print_stages(stages)
+
   fleet = Fleet(phones)
-  for pause in decide(fleet, plan, reports, held).pauses {
-    installs = pause.successes + pause.failures
-    Console.print("Model {pause.model} is paused: {pause.failures} of {installs} installs failed.")
+  for pause in decide(fleet, plan, [], held, log_at(now, entries)).pauses {
+    tried = pause.successes + pause.failures
+    Console.print("Model {pause.model} is paused: {pause.failures} of {tried} phones failed.")
   }
+}
+
+fn log_at(now: u32, entries: [LogEntry]) -> AttemptLog {
+  AttemptLog { entries, now, timeout: 12 * 60, wait: 8 * 60, limit: 3 }
 }
 
 fn made_up_phone(number: u64, edit rng: Rng) -> Phone {
@@ -54,19 +75,24 @@ fn made_up_phone(number: u64, edit rng: Rng) -> Phone {
   }
 }
 
-fn install(edit phone: Phone, version: u32, edit rng: Rng) -> Report {
-  if rng.chance(if phone.model == faulty_model { 0.3 } else { 0.01 }) {
-    return Report { model: phone.model, successes: 0, failures: 1 }
-  }
+// Returns how the phone says that it ended, or none if it never says. One phone in 200 can't
+// install at all.
+fn install(edit phone: Phone, version: u32, edit rng: Rng) -> AttemptState? {
+  if rng.chance(0.002) { return none }
+  if phone.number % 200 == 0 { return :failed }
+  if rng.chance(if phone.model == faulty_model { 0.3 } else { 0.01 }) { return :failed }
 
   phone.version = version
-  Report { model: phone.model, successes: 1, failures: 0 }
+  :succeeded
 }
 
-fn print_stage(percent: Int, decision: Decision) {
-  counts =
-    Outcome.all.map(outcome => cell(outcome, decision.phones_with(outcome).size.with_commas()))
-  Console.print("{percent}%".pad_start(5) + counts.join(""))
+fn print_stages(stages: [Stage]) {
+  print_row("share", stages.map(stage => "{stage.percent}%"))
+  for i, outcome in Outcome.all {
+    print_row(outcome.name, stages.map(stage => stage.counts[i].with_commas()))
+  }
 }
 
-fn cell(column: Outcome, text: Str) -> Text { text.pad_start(column.name.size + 2) }
+fn print_row(title: Str, cells: [Text]) {
+  Console.print(title.pad_end(20) + cells.map(cell => cell.pad_start(9)).join(""))
+}
