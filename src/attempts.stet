@@ -1,5 +1,7 @@
 // Reads the caller's log of attempts to install, and sums up what has happened to each phone.
 
+part proofs/attempts
+
 import ./pauses { Model }
 
 // Among one attempt's entries, a later case beats an earlier one.
@@ -40,12 +42,16 @@ spec fn is_logged(number: u64, start: u32, state: AttemptState, entries: [LogEnt
   }
 }
 
+spec fn strongest_state(number: u64, start: u32, entries: [LogEntry]) -> AttemptState? {
+  if is_logged(number, start, :failed, entries) { return :failed }
+  if is_logged(number, start, :succeeded, entries) { return :succeeded }
+  if is_logged(number, start, :started, entries) { :started } else { none }
+}
+
 // How an attempt stands now, where `started` means that it's open. It's none if it isn't logged.
 pub spec fn AttemptLog.state_of(self, number: u64, start: u32) -> AttemptState? {
-  if is_logged(number, start, :failed, @entries) { return :failed }
-  if is_logged(number, start, :succeeded, @entries) { return :succeeded }
-  if not is_logged(number, start, :started, @entries) { return none }
-  if @now < Int(start) + @timeout { :started } else { :failed }
+  state = strongest_state(number, start, @entries)
+  if state != :started or @now < Int(start) + @timeout { state } else { :failed }
 }
 
 pub spec fn AttemptLog.has_attempt(self, number: u64, state: AttemptState) -> Bool {
@@ -56,6 +62,10 @@ pub spec fn AttemptLog.has_attempt(self, number: u64, state: AttemptState) -> Bo
 
 // The starts of a phone's failed attempts.
 pub spec fn AttemptLog.failed_starts(self, number: u64) -> SpecSet<u32> {
+  opaque
+
+  claim every start: u32 { result.has(start) == (@state_of(number, start) == :failed) }
+
   failed =
     @entries.filter(entry => entry.number == number and @state_of(number, entry.start) == :failed)
   SpecSet.of(failed.map(entry => entry.start))
@@ -72,13 +82,32 @@ pub spec fn AttemptLog.is_within_delay(self, number: u64) -> Bool {
   }
 }
 
+pub spec fn AttemptLog.names(self, number: u64, model: Model) -> Bool {
+  any entry in @entries { entry.number == number and entry.model == model }
+}
+
 // The numbers that count as failures of this model.
 pub spec fn AttemptLog.failed_numbers(self, model: Model) -> SpecSet<u64> {
+  opaque
+
+  claim every number: u64 {
+    result.has(number) == (@names(number, model) and @has_attempt(number, :failed))
+  }
+
   failed = @entries.filter(entry => entry.model == model and @has_attempt(entry.number, :failed))
   SpecSet.of(failed.map(entry => entry.number))
 }
 
 pub spec fn AttemptLog.succeeded_numbers(self, model: Model) -> SpecSet<u64> {
+  opaque
+
+  claim every number: u64 {
+    result.has(number)
+      == (@names(number, model)
+        and @has_attempt(number, :succeeded)
+        and not @has_attempt(number, :failed))
+  }
+
   succeeded = @entries.filter(
     entry => entry.model == model
       and @has_attempt(entry.number, :succeeded)
@@ -88,17 +117,29 @@ pub spec fn AttemptLog.succeeded_numbers(self, model: Model) -> SpecSet<u64> {
 }
 
 pub fn History.is_waiting(self, now: u32, wait: u32) -> Bool {
+  claim result == (@failures > 0 and now < @latest_start + Int(wait) * Int(2).power(@failures - 1))
+
   if @failures == 0 { return false }
 
   // After 32 doublings, any wait but 0 outlasts the clock, so more can't change the answer.
   delay = u64(wait) << min(@failures - 1, 32)
+  proof power_grows_with_exponent(2, 32, @failures - 1)
+  proof shift_is_power(min(@failures - 1, 32))
   now < delay + @latest_start
 }
 
 // Returns a history for each logged number.
 internal fn AttemptLog.histories(self) -> Map<u64, History> {
+  claim @has_histories(result)
+
+  attempts = @attempts()
   var histories = Map<u64, History>()
-  for attempt in @attempts() {
+  for at, attempt in attempts {
+    invariant every each in attempts[..at] { histories.has(each.number) }
+    invariant every number: u64 {
+      (histories.get(number) else History {}).sums_up(number, attempts[..at])
+    }
+
     edit history = histories.get_or_insert(attempt.number, History {})
     history.latest_start = max(history.latest_start, attempt.start)
     match attempt.state {
@@ -108,12 +149,20 @@ internal fn AttemptLog.histories(self) -> Map<u64, History> {
     }
   }
 
+  prove every number: u64 { (histories.get(number) else History {}).is_of(number, self) } by {
+    attempts_give_history(self, attempts, number, histories.get(number) else History {})
+  }
+
   histories
 }
 
 // Returns each attempt once, as it stands now, so one that's still `started` is open.
 fn AttemptLog.attempts(self) -> List<Attempt> {
-  strongest_states(@entries).map(((number, start), state) => {
+  claim @has_attempts(result)
+
+  states = strongest_states(@entries)
+  prove every entry in @entries { states.get((entry.number, entry.start)) is not none }
+  states.map(((number, start), state) => {
     has_timed_out = state == :started and @now >= Int(start) + @timeout
     Attempt { number, start, state: if has_timed_out { :failed } else { state } }
   })
@@ -121,8 +170,14 @@ fn AttemptLog.attempts(self) -> List<Attempt> {
 
 // The keys are a number and a start.
 fn strongest_states(entries: [LogEntry]) -> Map<(u64, u32), AttemptState> {
+  claim every key: (u64, u32) { result.get(key) == strongest_state(key.0, key.1, entries) }
+
   var states = Map<(u64, u32), AttemptState>()
-  for entry in entries {
+  for at, entry in entries {
+    invariant every key: (u64, u32) {
+      states.get(key) == strongest_state(key.0, key.1, entries[..at])
+    }
+
     edit state = states.get_or_insert((entry.number, entry.start), entry.state)
     if Int(entry.state) > Int(state) { state = entry.state }
   }

@@ -1,7 +1,9 @@
 // Puts the pauses, the vector code and the log together, and answers questions about the result.
 
-import ./attempts { AttemptLog, History }
-import ./fleet { Fleet }
+part proofs/decision
+
+import ./attempts { AttemptLog, History, no_log }
+import ./fleet { Fleet, Phone }
 import ./pauses { Model, Pause, Report, fails_too_often, find_pauses, should_pause }
 import ./plan { Outcome, Plan, outcome_for }
 import ./selection
@@ -47,16 +49,46 @@ pub fn decide(
   histories = log.histories()
   pauses = find_pauses(reports, log, histories, plan.failure_limit, held)
   var outcomes = vectors.outcomes(fleet, plan, pauses)
-  if not histories.is_empty() {
-    for row, number in fleet.numbers {
-      history = histories.get(number) else continue
-      outcomes[row] = first_of(outcomes[row], outcome_after(history, log))
-    }
+  apply_histories(edit outcomes, fleet.numbers, log, histories)
+  prove every row, outcome in outcomes {
+    is_paused = should_pause(fleet.models[row], reports, log, plan.failure_limit, held)
+    outcome == outcome_for(fleet.phone(row), plan, is_paused, false, log)
+  } by {
+    log_can_be_applied_last(
+      fleet.phone(row),
+      plan,
+      should_pause(fleet.models[row], reports, log, plan.failure_limit, held),
+      log,
+    )
   }
 
   for row in fleet.conflicting_rows { outcomes[row] = :conflicting_entries }
 
   Decision { numbers: fleet.numbers, outcomes, pauses }
+}
+
+// Gives each phone the outcome that its attempts call for, if that comes before the one it has.
+fn apply_histories(
+  edit outcomes: [Outcome],
+  numbers: [u64],
+  log: AttemptLog,
+  histories: Map<u64, History>,
+) {
+  require outcomes.size == numbers.size
+  proved require log.has_histories(histories)
+  claim every row, number in numbers {
+    outcomes[row] == first_of((old outcomes)[row], logged_outcome(number, log))
+  }
+
+  prove every number: u64 {
+    outcome_after(histories.get(number) else History {}, log) == logged_outcome(number, log)
+  }
+
+  if histories.is_empty() { return }
+  for row, number in numbers {
+    history = histories.get(number) else History {}
+    outcomes[row] = first_of(outcomes[row], outcome_after(history, log))
+  }
 }
 
 // The outcome of a phone that nothing but its attempts could hold back.

@@ -1,6 +1,8 @@
 // Decides which models get no more updates: those that fail too often, and those that are held.
 
-import ./attempts { AttemptLog, History }
+part proofs/pauses
+
+import ./attempts { AttemptLog, History, distinct_keys_give_size }
 import ./line { BasisPoints }
 
 // The caller's own id for a model of phone.
@@ -83,6 +85,8 @@ pub fn find_pauses(
   limit: FailureLimit,
   held: [Model],
 ) -> List<Pause> {
+  proved require log.has_histories(histories)
+
   claim every model: Model {
     result.any(pause => pause.model == model) == should_pause(model, reports, log, limit, held)
   }
@@ -99,8 +103,7 @@ pub fn find_pauses(
     held.has(pause.model) or total_failures(pause.model, reports, log) > 0
   }
 
-  var by_model = add_up(reports)
-  add_logged_phones(edit by_model, log, histories)
+  by_model = add_up_with_log(reports, log, histories)
   var models = by_model.keys().filter(model => limit.is_passed_by(by_model[model]))
   prove every model: Model {
     models.has(model) == fails_too_often(model, reports, log, limit)
@@ -135,14 +138,28 @@ fn FailureLimit.is_passed_by(self, totals: Totals) -> Bool {
   totals.failures >= @min_failures and totals.failures * 10_000 > installs * @max_rate
 }
 
-// Counts each number once for each model that its entries name.
-fn add_logged_phones(
-  edit by_model: Map<Model, Totals>,
+// Each logged number counts once for each model that its entries name.
+fn add_up_with_log(
+  reports: [Report],
   log: AttemptLog,
   histories: Map<u64, History>,
-) {
-  named = Set.of(log.entries.map(entry => (entry.number, entry.model)))
-  for (number, model) in named {
+) -> Map<Model, Totals> {
+  proved require log.has_histories(histories)
+  claim every model: Model {
+    totals = result.get(model) else Totals {}
+    totals.successes == total_successes(model, reports, log)
+      and totals.failures == total_failures(model, reports, log)
+  }
+
+  var by_model = add_up(reports)
+  proof reports_leave_room(by_model, reports)
+  named = Set.of(log.entries.map(entry => (entry.number, entry.model))).into_list()
+  for at, (number, model) in named {
+    invariant holds_counts(by_model, reports, log, named[..at])
+    invariant every _, so_far in by_model {
+      max(so_far.successes, so_far.failures) <= reports.size * 0xffff_ffff + at
+    }
+
     history = histories[number]
     edit totals = by_model.get_or_insert(model, Totals {})
     if history.failures > 0 {
@@ -151,6 +168,16 @@ fn add_logged_phones(
       totals.successes += 1
     }
   }
+
+  prove every model: Model {
+    count_in(log.succeeded_numbers(model), model, named) == log.succeeded_numbers(model).size()
+      and count_in(log.failed_numbers(model), model, named) == log.failed_numbers(model).size()
+  } by {
+    pairs_count_each_once(log.succeeded_numbers(model), model, named)
+    pairs_count_each_once(log.failed_numbers(model), model, named)
+  }
+
+  by_model
 }
 
 fn add_up(reports: [Report]) -> Map<Model, Totals> {

@@ -1,0 +1,18 @@
+// Why the vector code can leave the log out.
+
+part of decision
+
+// The outcome of a phone that nothing but the log could hold back.
+spec fn logged_outcome(number: u64, log: AttemptLog) -> Outcome {
+  if log.has_attempt(number, :succeeded) { return :reported_installed }
+  if log.has_attempt(number, :started) { return :installing }
+  if log.has_reached_limit(number) { return :gave_up }
+  if log.is_within_delay(number) { :waiting_to_retry } else { :update }
+}
+
+proof fn log_can_be_applied_last(phone: Phone, plan: Plan, is_paused: Bool, log: AttemptLog) {
+  claim outcome_for(phone, plan, is_paused, false, log) == first_of(
+    outcome_for(phone, plan, is_paused, false, no_log),
+    logged_outcome(phone.number, log),
+  )
+}
