@@ -2,7 +2,11 @@
 // its proofs, and can't be imported.
 
 import ./rollout {
-  AttemptLog, BasisPoints, Fleet, Model, Outcome, Phone, Plan, Report, decide, place_in_line,
+  AttemptLog, BasisPoints, Fleet, LogEntry, Model, Outcome, Phone, Plan, Report, decide,
+  place_in_line,
+}
+import ./src/attempts {
+  are_same_log, fewer_keys_give_smaller_size, same_log_counts_alike, same_log_tries_alike,
 }
 import ./src/fleet { entries_disagree, have_same_phones, same_phones_give_same_fleet }
 import ./src/pauses {
@@ -114,7 +118,7 @@ pub proof fn shares_run_from_nobody_to_everybody(
 }
 
 // A phone's outcome doesn't depend on where it's listed, on the other phones, or on the order of
-// the reports or the held models.
+// the reports, the held models or the log.
 pub proof fn order_makes_no_difference(
   fleet: Fleet,
   other_fleet: Fleet,
@@ -124,6 +128,7 @@ pub proof fn order_makes_no_difference(
   log: AttemptLog,
   reordered: [Report],
   held_again: [Model],
+  relogged: AttemptLog,
   row: Size,
   other_row: Size,
 ) {
@@ -131,9 +136,13 @@ pub proof fn order_makes_no_difference(
   require fleet.phone(row) == other_fleet.phone(other_row)
   require fleet.conflicting_rows.has(row) == other_fleet.conflicting_rows.has(other_row)
   require is_permutation(reports, reordered), have_same_models(held, held_again)
+  require are_same_log(log, relogged)
 
   claim decide(fleet, plan, reports, held, log).outcomes[row]
-    == decide(other_fleet, plan, reordered, held_again, log).outcomes[other_row]
+    == decide(other_fleet, plan, reordered, held_again, relogged).outcomes[other_row]
+
+  same_log_tries_alike(log, relogged)
+  same_log_counts_alike(log, relogged)
 }
 
 // This holds for a model that has no phones in the fleet, too.
@@ -226,6 +235,82 @@ pub proof fn adding_reports_lifts_no_hold_or_ceiling(
   spec later = decide(fleet, plan, later_reports, held, log)
   claim later.pauses.any(pause => pause.model == model)
   claim every row, outcome in later.outcomes { outcome != :update or fleet.models[row] != model }
+}
+
+// `numbers` has each number that's logged under the model, however many entries it has.
+pub proof fn a_phone_counts_at_most_once(
+  fleet: Fleet,
+  plan: Plan,
+  reports: [Report],
+  held: [Model],
+  log: AttemptLog,
+  model: Model,
+  numbers: [u64],
+) {
+  require every entry in log.entries { entry.model != model or numbers.has(entry.number) }
+
+  spec reported = successes_of(model, reports) + failures_of(model, reports)
+  claim every pause in decide(fleet, plan, reports, held, log).pauses {
+    pause.model != model or pause.successes + pause.failures <= reported + numbers.size
+  }
+
+  spec counted = log.succeeded_numbers(model).keys() + log.failed_numbers(model).keys()
+  pigeonhole(counted, number => number, numbers)
+}
+
+// Time passes, and any entries are added but a `succeeded` for an attempt that had timed out.
+pub proof fn only_a_late_success_takes_a_failure_back(
+  fleet: Fleet,
+  plan: Plan,
+  reports: [Report],
+  held: [Model],
+  log: AttemptLog,
+  model: Model,
+  later_log: AttemptLog,
+) {
+  require later_log.now >= log.now, later_log.timeout == log.timeout
+  require every entry in log.entries { later_log.entries.has(entry) }
+  require every entry in later_log.entries {
+    entry.state != :succeeded or not has_timed_out(entry.number, entry.start, log)
+  }
+
+  spec failures = total_failures(model, reports, log)
+  claim total_failures(model, reports, later_log) >= failures
+  claim if plan.failure_limit.ceiling is some(ceiling) and failures >= max(ceiling, 1) {
+    decide(fleet, plan, reports, held, later_log).pauses.any(pause => pause.model == model)
+  }
+
+  prove every entry in log.entries {
+    log.state_of(entry.number, entry.start) != :failed
+      or later_log.state_of(entry.number, entry.start) == :failed
+  }
+
+  fewer_keys_give_smaller_size(log.failed_numbers(model), later_log.failed_numbers(model))
+}
+
+spec fn has_timed_out(number: u64, start: u32, log: AttemptLog) -> Bool {
+  own = log.entries.filter(entry => entry.number == number and entry.start == start)
+  own.size > 0 and own.all(entry => entry.state == :started) and log.now >= Int(start) + log.timeout
+}
+
+pub proof fn an_empty_log_changes_nothing(
+  fleet: Fleet,
+  plan: Plan,
+  reports: [Report],
+  held: [Model],
+  log: AttemptLog,
+) {
+  require log.entries.is_empty()
+
+  spec decision = decide(fleet, plan, reports, held, log)
+  claim every outcome in decision.outcomes {
+    outcome is not (:reported_installed | :installing | :gave_up | :waiting_to_retry)
+  }
+
+  claim every pause in decision.pauses {
+    pause.successes == successes_of(pause.model, reports)
+      and pause.failures == failures_of(pause.model, reports)
+  }
 }
 
 // The rest start from the caller's list of phones, and end at the lists that the caller acts on.
@@ -321,6 +406,42 @@ pub proof fn no_unfit_or_paused_entry_is_updated(
   }
 }
 
+// This covers each entry, so a phone is only told again once every one of its attempts has failed.
+pub proof fn no_phone_is_told_again_too_soon(
+  phones: [Phone],
+  plan: Plan,
+  reports: [Report],
+  held: [Model],
+  log: AttemptLog,
+  entry: LogEntry,
+) {
+  require log.entries.has(entry)
+
+  spec is_told = decide(Fleet(phones), plan, reports, held, log).to_update().has(entry.number)
+  spec failures = log.failed_starts(entry.number).size()
+  spec is_logged_as_failed = log.entries.any(
+    other => other.number == entry.number and other.start == entry.start and other.state == :failed
+  )
+  claim if is_told {
+    is_logged_as_failed or has_timed_out(entry.number, entry.start, log)
+  }
+
+  claim if is_told { 1 <= failures < log.limit }
+  claim if is_told {
+    log.now >= entry.start + Int(log.wait) * Int(2).power(failures - 1)
+  }
+
+  prove if is_told {
+    not log.has_attempt(entry.number, :succeeded)
+      and not log.has_attempt(entry.number, :started)
+      and not log.has_reached_limit(entry.number)
+      and not log.is_within_delay(entry.number)
+  }
+
+  prove if is_told { log.state_of(entry.number, entry.start) == :failed }
+  prove if is_told { log.failed_starts(entry.number).has(entry.start) }
+}
+
 pub proof fn widening_keeps_every_update(
   phones: [Phone],
   plan: Plan,
@@ -354,19 +475,23 @@ pub proof fn any_order_is_decided_alike(
   log: AttemptLog,
   reordered: [Report],
   held_again: [Model],
+  relogged: AttemptLog,
   outcome: Outcome,
 ) {
   require is_permutation(phones, relisted) or have_same_phones(phones, relisted)
   require is_permutation(reports, reordered), have_same_models(held, held_again)
+  require are_same_log(log, relogged)
 
   spec decision = decide(Fleet(phones), plan, reports, held, log)
-  spec other = decide(Fleet(relisted), plan, reordered, held_again, log)
+  spec other = decide(Fleet(relisted), plan, reordered, held_again, relogged)
   claim other.numbers == decision.numbers, other.outcomes == decision.outcomes
   claim other.pauses == decision.pauses
   claim other.phones_with(outcome) == decision.phones_with(outcome)
   claim other.to_update() == decision.to_update()
 
   any_order_gives_the_same_fleet(phones, relisted)
+  same_log_tries_alike(log, relogged)
+  same_log_counts_alike(log, relogged)
   prove every model: Model {
     successes_of(model, reports) == successes_of(model, reordered)
       and failures_of(model, reports) == failures_of(model, reordered)

@@ -19,6 +19,16 @@ pub proof fn distinct_keys_give_size<T: Exact, K: Key>(
   pigeonhole(keys.keys(), each => each, items.map(key))
 }
 
+pub proof fn fewer_keys_give_smaller_size<K: Key>(fewer: SpecSet<K>, more: SpecSet<K>) {
+  require every key: K {
+    if fewer.has(key) { more.has(key) }
+  }
+
+  claim fewer.size() <= more.size()
+
+  pigeonhole(fewer.keys(), key => key, more.keys())
+}
+
 // `attempts` has each logged attempt once, as it stands now.
 spec fn AttemptLog.has_attempts(self, attempts: [Attempt]) -> Bool {
   attempts.all_distinct(attempt => (attempt.number, attempt.start))
@@ -71,4 +81,47 @@ proof fn attempts_give_history(
   claim history.is_of(number, log)
 
   attempts_give_failures(log, attempts, number)
+}
+
+// They differ only in their entries' order and repeats.
+pub spec fn are_same_log(log: AttemptLog, other: AttemptLog) -> Bool {
+  (log.now, log.timeout, log.wait, log.limit) == (other.now, other.timeout, other.wait, other.limit)
+    and (every entry in log.entries { other.entries.has(entry) })
+    and every entry in other.entries { log.entries.has(entry) }
+}
+
+pub proof fn same_log_tries_alike(log: AttemptLog, other: AttemptLog) {
+  require are_same_log(log, other)
+  claim every number: u64 {
+    log.has_reached_limit(number) == other.has_reached_limit(number)
+      and log.is_within_delay(number) == other.is_within_delay(number)
+      and every state: AttemptState {
+        log.has_attempt(number, state) == other.has_attempt(number, state)
+      }
+  }
+
+  prove every number: u64 {
+    every start: u32 { log.state_of(number, start) == other.state_of(number, start) }
+  }
+
+  prove every number: u64 {
+    log.failed_starts(number).size() == other.failed_starts(number).size()
+  } by {
+    fewer_keys_give_smaller_size(log.failed_starts(number), other.failed_starts(number))
+    fewer_keys_give_smaller_size(other.failed_starts(number), log.failed_starts(number))
+  }
+}
+
+pub proof fn same_log_counts_alike(log: AttemptLog, other: AttemptLog) {
+  require are_same_log(log, other)
+  claim every model: Model {
+    log.succeeded_numbers(model).size() == other.succeeded_numbers(model).size()
+      and log.failed_numbers(model).size() == other.failed_numbers(model).size()
+  } by {
+    same_log_tries_alike(log, other)
+    fewer_keys_give_smaller_size(log.succeeded_numbers(model), other.succeeded_numbers(model))
+    fewer_keys_give_smaller_size(other.succeeded_numbers(model), log.succeeded_numbers(model))
+    fewer_keys_give_smaller_size(log.failed_numbers(model), other.failed_numbers(model))
+    fewer_keys_give_smaller_size(other.failed_numbers(model), log.failed_numbers(model))
+  }
 }
