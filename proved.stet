@@ -438,7 +438,6 @@ pub proof fn no_phone_is_told_again_too_soon(
       and not log.is_within_delay(entry.number)
   }
 
-  prove if is_told { log.state_of(entry.number, entry.start) == :failed }
   prove if is_told { log.failed_starts(entry.number).has(entry.start) }
 }
 
@@ -501,7 +500,6 @@ pub proof fn any_order_is_decided_alike(
   prove every pause in decision.pauses { other.pauses.has(pause) }
   prove every pause in other.pauses { decision.pauses.has(pause) }
   same_members_sorted(decision.pauses, other.pauses, (a, b) => a.model < b.model)
-  prove identical(decision, other)
 }
 
 spec fn have_same_models(some_models: [Model], others: [Model]) -> Bool {

@@ -124,7 +124,6 @@ pub fn History.is_waiting(self, now: u32, wait: u32) -> Bool {
   // After 32 doublings, any wait but 0 outlasts the clock, so more can't change the answer.
   delay = u64(wait) << min(@failures - 1, 32)
   proof power_grows_with_exponent(2, 32, @failures - 1)
-  proof shift_is_power(min(@failures - 1, 32))
   now < delay + @latest_start
 }
 

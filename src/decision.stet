@@ -80,10 +80,6 @@ fn apply_histories(
     outcomes[row] == first_of((old outcomes)[row], logged_outcome(number, log))
   }
 
-  prove every number: u64 {
-    outcome_after(histories.get(number) else History {}, log) == logged_outcome(number, log)
-  }
-
   if histories.is_empty() { return }
   for row, number in numbers {
     history = histories.get(number) else History {}

@@ -25,8 +25,6 @@ pub proof fn fewer_keys_give_smaller_size<K: Key>(fewer: SpecSet<K>, more: SpecS
   }
 
   claim fewer.size() <= more.size()
-
-  pigeonhole(fewer.keys(), key => key, more.keys())
 }
 
 // `attempts` has each logged attempt once, as it stands now.

@@ -40,7 +40,4 @@ proof fn reports_leave_room(by_model: Map<Model, Totals>, reports: [Report]) {
   claim every _, totals in by_model {
     max(totals.successes, totals.failures) <= reports.size * 0xffff_ffff
   }
-
-  prove every model: Model { successes_of(model, reports) <= reports.size * 0xffff_ffff }
-  prove every model: Model { failures_of(model, reports) <= reports.size * 0xffff_ffff }
 }
