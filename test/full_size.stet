@@ -1,7 +1,7 @@
 // Compares the package with the plain version, on small fleets and on fleets of the real size.
 
 import random
-import rollout { Fleet, Outcome, Phone, decide }
+import rollout { AttemptLog, Fleet, LogEntry, Outcome, Phone, Plan, decide }
 import ./plain
 import ./samples { Numbering }
 
@@ -24,6 +24,25 @@ fn main() {
   }
 
   race_conflicts()
+  retry_one_phone(400_000)
+}
+
+fn retry_one_phone(size: u32) {
+  var rng = random.new(1)
+  phone = Phone { number: 1, model: 1, version: 0, battery: 0, free_mb: 0, local_hour: 0 }
+  plan = Plan { ..samples.plan(edit rng), version: 1, share: 10_000 }
+  var entries =
+    List.filled_by(size, i => LogEntry { number: 1, model: 1, start: u32(i), state: :failed })
+  rng.shuffle(edit entries)
+
+  fleet = Fleet([phone])
+  for (limit, expected) in [(size, Outcome.gave_up), (size + 1, Outcome.model_paused)] {
+    log = AttemptLog { entries, now: u32.max_value(), timeout: 120, wait: 60, limit }
+    decided = decide(fleet, plan, [], [1], log)
+    if decided.outcomes != [expected] or decided.pauses != plain.pauses(plan, [], [1], log) {
+      fail Mismatch { size }
+    }
+  }
 }
 
 // The proofs assume that parallel work ends as it would in order. Here real threads find conflicts
