@@ -116,8 +116,9 @@ pub spec fn AttemptLog.succeeded_numbers(self, model: Model) -> SpecSet<u64> {
   SpecSet.of(succeeded.map(entry => entry.number))
 }
 
+// Whether the phone has failed, and its delay hasn't yet run out.
 pub fn History.is_waiting(self, now: u32, wait: u32) -> Bool {
-  claim result == (@failures > 0 and now < @latest_start + Int(wait) * Int(2).power(@failures - 1))
+  claim result == @is_within_delay(now, wait)
 
   if @failures == 0 { return false }
 

@@ -47,12 +47,18 @@ spec fn History.sums_up(self, number: u64, attempts: [Attempt]) -> Bool {
       or attempts.any(each => each.number == number and each.start == @latest_start))
 }
 
+spec fn History.is_within_delay(self, now: u32, wait: u32) -> Bool {
+  @failures > 0 and now < @latest_start + Int(wait) * Int(2).power(@failures - 1)
+}
+
+// This mustn't call ordinary code, such as `is_waiting`. The proofs would then assume that it
+// returns, and a caller under `must not panic` couldn't be released.
 pub spec fn History.is_of(self, number: u64, log: AttemptLog) -> Bool {
   @has_succeeded == log.has_attempt(number, :succeeded)
     and @is_installing == log.has_attempt(number, :started)
     and (@failures > 0) == log.has_attempt(number, :failed)
     and @failures == log.failed_starts(number).size()
-    and @is_waiting(log.now, log.wait) == log.is_within_delay(number)
+    and @is_within_delay(log.now, log.wait) == log.is_within_delay(number)
 }
 
 internal spec fn AttemptLog.has_histories(self, histories: Map<u64, History>) -> Bool {
