@@ -1,10 +1,12 @@
 # rollout
-A Stet package that decides which company phones should get an update now. Each phone's number is scrambled into a stable place in line, and a plan includes the front of that line. Vector code then tests each phone's version, model, battery, free space and local hour. You get the phones to update, a reason for each of the rest, and a pause for any model that fails too often.
+A Stet package that decides which company phones should get an update now. Each phone's number is scrambled into a stable place in line, and a plan includes the front of that line. Vector code then tests each phone's version, model, battery, free space and local hour, and a log of attempts keeps a phone from being tried too soon or too often. You get the phones to update, a reason for each of the rest, and a pause for any model that fails too often.
 
 Add it to a project with `stet add PATH/TO/THIS/FOLDER acme/rollout`.
 
 ```stet
-import acme/rollout { FailureLimit, Fleet, Hours, Phone, Plan, Report, decide }
+import acme/rollout {
+  AttemptLog, FailureLimit, Fleet, Hours, LogEntry, Model, Phone, Plan, Report, decide,
+}
 
 fn main() {
   fleet = Fleet([
@@ -24,31 +26,47 @@ fn main() {
     failure_limit: FailureLimit { min_failures: 10, max_rate: 500 },  // 5%
   }
 
-  // Pass every report for this version so far, since nothing is remembered between calls.
-  var reports: List<Report> = [Report { model: 2, successes: 80, failures: 20 }]
-  decision = decide(fleet, plan, reports)
+  // Nothing is remembered between calls, so save these between runs. The report is of installs that
+  // aren't in the log.
+  reports = [Report { model: 2, successes: 80, failures: 20 }]
+  var entries = List<LogEntry>(), held = List<Model>()
 
-  Console.print("update {decision.to_update()}")
-  for row, number in decision.numbers { Console.print("{number}: {decision.outcomes[row].name}") }
-  for pause in decision.pauses { Console.print("model {pause.model} is paused") }
+  for now in [u32(0), 60, 120] {
+    log = AttemptLog { entries, now, timeout: 120, wait: 60, limit: 3 }
+    decision = decide(fleet, plan, reports, held, log)
+    Console.print("minute {now}: update {decision.to_update()}")
 
-  // Carry each round's pauses into the next, or late successes could lift them.
-  held = decision.pauses.map(pause => pause.model)
-  reports.push(Report { model: 2, successes: 300, failures: 0 })
-  for pause in decide(fleet, plan, reports, held).pauses {
-    why = if pause.is_called_for { "its reports call for it" } else { "it's held" }
-    Console.print("model {pause.model} is still paused, since {why}")
+    // Carry each round's pauses into the next, or late successes could lift them.
+    held = decision.pauses.map(pause => pause.model)
+
+    for row, outcome in decision.outcomes {
+      (number, model) = (fleet.numbers[row], fleet.models[row])
+      if outcome == :update {
+        // Log the attempt before you tell the phone, so that it counts even if the phone dies.
+        entries.push(LogEntry { number, model, start: now, state: :started })
+      } else {
+        Console.print("  {number}: {outcome.name}")
+      }
+    }
+
+    // 1001 says that it installed, which is logged under its attempt's start. 1004 never answers.
+    if now == 0 { entries.push(LogEntry { number: 1001, model: 1, start: 0, state: :succeeded }) }
   }
 }
 ```
 ```text
-update [1001, 1004]
-1001: update
-1002: low_battery
-1003: model_paused
-1004: update
-model 2 is paused
-model 2 is still paused, since it's held
+minute 0: update [1001, 1004]
+  1002: low_battery
+  1003: model_paused
+minute 60: update []
+  1001: reported_installed
+  1002: low_battery
+  1003: model_paused
+  1004: installing
+minute 120: update [1004]
+  1001: reported_installed
+  1002: low_battery
+  1003: model_paused
 ```
 
 A phone gets the first of these outcomes that applies.
@@ -57,8 +75,12 @@ A phone gets the first of these outcomes that applies.
 |-|-|
 | `conflicting_entries` | Its number is listed more than once, and the entries differ in any detail. |
 | `up_to_date` | It has the plan's version or a later one. |
-| `model_paused` | Its model is held, or the model's reports call for a pause. |
+| `reported_installed` | One of its attempts succeeded, though the list still shows an older version. |
+| `installing` | One of its attempts is open. |
+| `gave_up` | Its failed attempts have reached the log's `limit`. A limit of 0 acts as 1. |
+| `model_paused` | Its model is held, or the model's totals call for a pause. |
 | `not_included` | `place_in_line(number, seed)`, from 0 to 9,999, isn't below the plan's `share`. |
+| `waiting_to_retry` | It has failed, and `now` is before its latest start plus its delay. The delay is `wait` after one failed attempt, and doubles with each further one. |
 | `low_battery` | Its battery is below `min_battery`. |
 | `low_storage` | Its free space is below `min_free_mb`. |
 | `outside_hours` | Its local hour is outside `hours`. |
@@ -68,21 +90,32 @@ A phone gets the first of these outcomes that applies.
 
 Check numbers from outside with `Percent.of(n)`, `Hour.of(n)` and, for a share or a rate, `BasisPoints.of(n)`. These return none for a number that's out of range, whereas putting it straight into a `Phone` or a `Plan` panics.
 
-demo/main.stet widens a rollout to 200,000 phones in five stages. Build it with `stet build demo/main.stet -o tmp/demo`, and run `tmp/demo`.
+demo/main.stet widens a rollout to 200,000 phones in five stages, and logs each attempt. Build it with `stet build demo/main.stet -o tmp/demo`, and run `tmp/demo`.
+
+## The log
+`held` and `log` may both be left out of `decide`. A log has this version's attempts so far, in any order, and none is refused. Its times are `u32` minutes on your own clock, and a start may be later than `now`. No sum or doubling wraps round or is cut short.
+
+Entries with the same number and start are one attempt, so **log how an attempt ended under the time when it started.** Among them `failed` beats `succeeded`, which beats `started`. An attempt that has only started is open while `now` is before its start plus `timeout`, and has failed from then on.
+
+The log counts phones. A logged number adds one failure to its model's totals if any of its attempts has failed, even if another succeeded. Otherwise it adds one success if any succeeded. It counts alike for each model that its entries name, whatever the list of phones says, and even if it isn't listed.
+
+- **Put an install in the log or in a report, never both,** or it counts twice.
+- **A lost `succeeded` counts as a failure until it's logged,** from the timeout on, even if the list shows the phone as up to date. Logging it late takes back that timeout, so it can lift a pause that isn't held, even at the ceiling. No other added entry takes a failure back.
+- **Leaving out a phone's entries gives it a fresh start.** That's how to retry one that `gave_up`. It also takes the phone out of its model's totals.
 
 ## Pauses
-A model's reports call for a pause when it has at least `min_failures` failures, and they're more than `max_rate` of its installs.
+A model's totals are its reports' plus the log's. They call for a pause when it has at least `min_failures` failures, and they're more than `max_rate` of its installs.
 
 A rate is slow to show a fault that starts late: at 5%, a model with 100,000 successes is still updated after 5,263 failures in a row. To stop sooner, give a ceiling, as in `FailureLimit { min_failures: 10, max_rate: 500, ceiling: 200 }`. That many failures or more also call for a pause, whatever the model's successes, `min_failures` and `max_rate`. A ceiling of 0 acts as 1.
 
-A model's reports are added up, so count each install in just one of them. If you keep running totals, pass only the latest for each model. Reports name no phone, so a phone that failed is told to update again, and each of its failures counts. One phone that keeps failing can pause its whole model.
+A model's reports are added up, so count each install in just one of them. If you keep running totals, pass only the latest for each model. Reports name no phone, so a phone whose failure is only in a report is told to update again, and each of its failures counts. Use the log instead, or one phone that keeps failing can pause its whole model.
 
-**To make a pause last,** pass the models of one round's pauses as the next round's `held`, as the example does, and save that list between runs. Otherwise late successes can lift a pause, and nobody is asked. To stop a model by hand, add it to the list, whose order and repeats don't matter. A held model is always among the pauses, even if it has no reports or no phones. Each pause has the model's total `successes` and `failures`, and `is_called_for` says whether its reports call for it now. If they don't, the model would restart if it were released.
+**To make a pause last,** pass the models of one round's pauses as the next round's `held`, as the example does, and save that list between runs. Otherwise late successes can lift a pause, and nobody is asked. To stop a model by hand, add it to the list, whose order and repeats don't matter. A held model is always among the pauses, even if it has no reports or no phones. Each pause has the model's total `successes` and `failures`, and `is_called_for` says whether those call for it now. If they don't, the model would restart if it were released.
 
-**To resume a model after a fix,** release it by taking it off `held`, and leave out its reports from before the fix. Releasing it doesn't lift a pause that its reports still call for.
+**To resume a model after a fix,** release it by taking it off `held`, and leave out its reports and its failed attempts from before the fix. Leave out all of such an attempt's entries, since a `started` alone times out. Releasing a model doesn't lift a pause that its totals still call for.
 
 ## Speed
-bench/hourly.stet decides a rollout afresh every hour, from a new unsorted list of 200,000 IMEIs and up to 167,000 reports. These are its times for one round, on an EPYC with AVX-512.
+bench/hourly.stet decides a rollout afresh every hour, from a new unsorted list of 200,000 IMEIs and up to 167,000 reports. These are its times for one round with no log, on an EPYC with AVX-512.
 
 | Step | Four cores | One core |
 |-|-|-|
@@ -92,7 +125,9 @@ bench/hourly.stet decides a rollout afresh every hour, from a new unsorted list 
 
 With only AVX2, a round takes about 2.4 ms on four cores, or 4.3 ms on one. bench/main.stet times the plain version, which takes about 4 ms just to decide, and some tiny and unusual lists. A round with 500 conflicts takes about as long as one with 500 identical repeats.
 
-Building the fleet costs more than deciding, so reuse it when only the plan or the reports have changed. It takes 0.4 ms if the phones are already in order of number. An unsorted list of 32,768 or more is sorted on up to eight cores, which `STET_CORES` can limit. A fleet takes 20 bytes a phone, or up to 40 if the list had repeats, and 8 more for each conflict. It's sorted in that same memory, apart from lists of the entries whose numbers are equal or very close. A decision takes one more byte a phone.
+bench/log.stet times whole rounds with a log. **With 400,000 unsorted entries for 200,000 phones, a round takes 45 to 95 ms,** on a noisy Xeon where one with no log takes about 3 ms. If every entry is for one number, it takes 5 to 45 ms. The log is read on one core.
+
+With no log, building the fleet costs more than deciding, so reuse it when only the plan or the reports have changed. It takes 0.4 ms if the phones are already in order of number. An unsorted list of 32,768 or more is sorted on up to eight cores, which `STET_CORES` can limit. A fleet takes 20 bytes a phone, or up to 40 if the list had repeats, and 8 more for each conflict. It's sorted in that same memory, apart from lists of the entries whose numbers are equal or very close. A decision takes one more byte a phone.
 
 ## What's proved
 These hold from the list of phones that you pass in to the lists that you get back, through the fast sort and the vector code.
@@ -100,10 +135,13 @@ These hold from the list of phones that you pass in to the lists that you get ba
 - `Fleet(phones)` holds every listed number once, in order, and no other. A number's row is in `conflicting_rows`, with readings of 0, exactly when its entries disagree. Otherwise the row is the entry that was listed.
 - Each listed number has exactly one outcome, the one in the table above, which is `conflicting_entries` exactly when its entries disagree. `outcome_of` returns it, and the number is in that outcome's list and no other. A number that wasn't listed has no outcome, and is in no list.
 - `to_update` never lists a phone that's in conflict, short of battery or space, outside the hours, already up to date, or of a paused model. A share of 0 updates nobody, and one of 10,000 leaves nobody out.
-- The same phones, reports and held models, in any order, give the same fleet, outcomes, lists and pauses. Repeating a phone's entry or a held model changes nothing either. A phone's outcome doesn't depend on other numbers' entries, whether or not they conflict.
-- Widening a rollout changes nothing for a phone that was already included, and takes none off `to_update`. With the same seed and no smaller a share, it never goes back to `not_included`, even if its readings, the other phones, the reports or the held models change.
-- A model is paused exactly when it's held or its reports call for it. Its `Pause` has its total successes and failures, and `is_called_for` is true exactly when the reports call for it, which they never do for a model with no failures.
-- Adding reports never restarts a model that's held or has reached the ceiling, and a pause that's carried into the next round lasts, whatever that round's plan and reports are. While the failure limit stays the same and the model isn't released, adding reports can't lift any pause unless they have successes for that model.
+- `to_update` never lists a phone that has an open or successful attempt, has reached the limit, or is within its delay, however long that has grown.
+- The same phones, reports, held models and log entries, in any order, give the same fleet, outcomes, lists and pauses. Repeating a phone's entry, a held model or a log entry changes nothing either. A phone's outcome doesn't depend on other numbers' entries in the list of phones, whether or not they conflict.
+- Widening a rollout changes nothing for a phone that was already included, and takes none off `to_update`. With the same seed and no smaller a share, it never goes back to `not_included`, even if its readings, the other phones, the reports, the held models or the log change.
+- A model is paused exactly when it's held or its totals call for it. Its `Pause` has those totals, and `is_called_for` is true exactly when they call for it, which they never do for a model with no failures.
+- However often a phone is tried, the log counts it at most once in a model's totals. An empty log adds nothing to them, and gives no phone one of the log's four outcomes.
+- While the timeout stays the same, neither a later `now` nor added log entries can lower a model's failures or restart one that has reached the ceiling, unless one is a `succeeded` for an attempt that had timed out.
+- Adding reports never restarts a model that's held or has reached the ceiling, and a pause that's carried into the next round lasts, whatever that round's plan, reports and log are. While the failure limit and the log stay the same and the model isn't released, adding reports can't lift any pause unless they have successes for that model.
 - `to_update` and `phones_with` are in order of number, and the pauses are in order of model. None has a repeat.
 - `place_in_line` equals a fixed copy of the scramble, for every number and seed, so an edit to the code alone can't move a phone's place.
 - Building a fleet, deciding, and listing or looking up the outcomes always come to an end.
@@ -115,11 +153,11 @@ The laws are in proved.stet. The other claims are beside the code, with their le
 - They say nothing about how much time or memory a call takes.
 - They're about the source, and not the machine code that it's compiled to.
 - They assume the claims of Stet's own libraries, including that its vector sort sorts, and that parallel work gives the result that it would on one core. That sort checks its order as it runs, and can fall back on a plain one.
-- They believe the readings, reports and held models that you pass in.
+- They believe the readings, reports, held models, log and time that you pass in.
 
 ## What's only tested
 - That the scramble is a good one: numbers in a run are spread evenly, and another seed puts other phones first. Six places are also compared with a separate program's.
-- That the compiled AVX2 and AVX-512 code matches a separately written plain version (test/plain.stet), on fleets of up to 200,019 phones. It hasn't been run on ARM.
+- That the compiled AVX2 and AVX-512 code matches a separately written plain version (test/plain.stet), on fleets of up to 200,019 phones, with and without logs of twice as many entries. It hasn't been run on ARM.
 - That real threads lose no conflict when several of them find some at once, and that the sort splits its work about evenly.
 - That `Percent.of`, `Hour.of` and `BasisPoints.of` accept just their ranges.
-- That the example above prints what's shown, and can be released from another project under `must not panic`. That project proves the sort again, which takes about 20 seconds the first time.
+- That the example above prints what's shown, and can be released from another project under `must not panic`. That project proves the sort and the log's totals again, which can take a minute the first time.
