@@ -4,18 +4,21 @@
 None.
 
 ## Rules that must always hold
-1. Widening a rollout never drops a phone that was already included.
+1. Widening a rollout never drops a phone that was already included. Under a cap, it never moves one from `update` to `queued` either.
 2. A model is paused exactly when it's held or its totals call for it, and a paused model gets no updates. Its totals are its reports' plus the log's.
 3. Every listed number has exactly one outcome, whatever order the lists are in. It's `conflicting_entries` exactly when its entries disagree.
 4. The SIMD decisions match the plain version's exactly.
 5. No phone is told to update when it's short of battery or space, outside the plan's hours, or already on that version or a later one.
 6. A phone's place in line depends only on its number and the plan's seed, and no release of this package changes it.
 7. Adding reports never restarts a model that's held or has reached the ceiling.
-8. Nothing that a caller can read from a fleet or a decision depends on the list's order, and one phone's conflict changes no other phone's outcome.
+8. Nothing that a caller can read from a fleet or a decision depends on the list's order. One phone's entries in the list, even if they conflict, change no other phone's outcome, except between `update` and `queued` under a cap.
 9. No phone is told to update while it has an open or successful attempt, has reached the limit on attempts, or is within its delay.
 10. However often a phone is tried, the log counts it at most once in a model's totals.
 11. The log's order and repeats change nothing.
 12. The only added entry that takes a failure back is a `succeeded` for an attempt that had timed out.
+13. A round never tells more phones to update than it has room for. Its room is the cap less the phones whose outcome is `installing`, and is never below 0.
+14. No phone is queued while there's room left, or when there's no cap.
+15. A cap only turns `update` into `queued`. It changes no other outcome, and no pause.
 
 ## Other rules
 - A share is of the line and not of the fleet, so 1% includes about 1% of the phones, and maybe none of a small fleet.
