@@ -29,7 +29,8 @@ fn outcome(phone: Phone, plan: Plan = night_plan, reports: [Report] = []) -> Out
   decide(fleet, plan, reports).outcomes[0]
 }
 
-// The plan in README.md's example. It includes phones 1001 to 1004 and 1006, and not 1005 or 1009.
+// The plan in README.md's example. It includes phones 1001 to 1004, 1006 and 1007, and not 1005 or
+// 1009.
 const example_plan = Plan {
   version: 42,
   seed: 2027,
@@ -65,6 +66,14 @@ fn log_at(now: u32, entries: [LogEntry], wait: u32 = 60, limit: u32 = 3) -> Atte
 fn outcomes_under(log: AttemptLog, phones: [Phone]) -> List<Outcome> {
   fleet = Fleet(phones)
   decide(fleet, example_plan, [], log: log).outcomes
+}
+
+// Its line runs 1007, 1006, 1002, 1001, 1003, 1004.
+fn with_cap(cap: u32?) -> Plan { Plan { ..example_plan, cap } }
+
+fn capped_outcomes(cap: u32?, phones: [Phone], log: AttemptLog = attempts.no_log) -> List<Outcome> {
+  fleet = Fleet(phones)
+  decide(fleet, with_cap(cap), [], log: log).outcomes
 }
 
 test "each condition holds a phone back at its edge" {
@@ -372,6 +381,88 @@ test "a phone counts for each model that its entries name, whatever the list say
     Pause { model: 2, successes: 0, failures: 1, is_called_for: true },
     Pause { model: 3, successes: 0, failures: 1, is_called_for: true },
   ]
+}
+
+test "the ready phones that don't fit under the cap are queued" {
+  phones = [entry(1001), entry(1002), entry(1003)]
+  expect capped_outcomes(none, phones) == [:update, :update, :update]
+  expect capped_outcomes(each(u32(3), 4_294_967_295), phones) == [:update, :update, :update]
+  expect capped_outcomes(2, phones) == [:update, :update, :queued]
+  expect capped_outcomes(0, phones) == [:queued, :queued, :queued]
+}
+
+test "a phone that isn't ready takes no room, and keeps its outcome" {
+  phones = [
+    Phone { ..entry(1001), battery: 12 },
+    Phone { ..entry(1002), version: 42 },
+    entry(1003),
+    Phone { ..entry(1004), local_hour: 12 },
+    entry(1005),
+    Phone { ..entry(1006), free_mb: 1999 },
+    Phone { ..entry(1007), battery: 80 },
+    Phone { ..entry(1007), battery: 79 },
+  ]
+  var expected: List<Outcome> = [
+    :low_battery,
+    :up_to_date,
+    :update,
+    :outside_hours,
+    :not_included,
+    :low_storage,
+    :conflicting_entries,
+  ]
+  expect capped_outcomes(1, phones) == expected
+
+  expected[2] = :queued
+  expect capped_outcomes(0, phones) == expected
+}
+
+test "each installing phone takes room once, even if it isn't included" {
+  phones = [entry(1001), entry(1002), entry(1003), entry(1005)]
+  entries = [logged(1001, 900, :started), logged(1001, 910, :started), logged(1005, 950, :started)]
+  log = log_at(1000, entries)
+  expect capped_outcomes(each(u32(1), 2), phones, log)
+    == [:installing, :queued, :queued, :installing]
+  expect capped_outcomes(3, phones, log) == [:installing, :update, :queued, :installing]
+  expect capped_outcomes(4, phones, log) == [:installing, :update, :update, :installing]
+}
+
+test "an attempt gives its room back when it times out or succeeds" {
+  phones = [entry(1001), entry(1002)]
+  var entries: List<LogEntry> = [logged(1001, 0, :started)]
+  expect capped_outcomes(1, phones, log_at(119, entries, limit: 1)) == [:installing, :queued]
+  expect capped_outcomes(1, phones, log_at(120, entries, limit: 1)) == [:gave_up, :update]
+
+  entries.push(logged(1001, 0, :succeeded))
+  expect capped_outcomes(1, phones, log_at(119, entries, limit: 1))
+    == [:reported_installed, :update]
+}
+
+test "an open attempt takes no room if its phone is up to date or isn't listed" {
+  phones = [entry(1001), Phone { ..entry(1002), version: 42 }]
+  entries = [logged(1002, 990, :started), logged(2001, 990, :started)]
+  expect capped_outcomes(1, phones, log_at(1000, entries)) == [:update, :up_to_date]
+}
+
+test "a paused model's phone takes room only while it's installing" {
+  fleet = Fleet([entry(1001), entry(1002), entry(1006, model: 2), entry(1007, model: 2)])
+  idle = decide(fleet, with_cap(2), [], [2])
+  expect idle.outcomes == [:update, :update, :model_paused, :model_paused]
+  expect idle.pauses == [Pause { model: 2, successes: 0, failures: 0, is_called_for: false }]
+
+  entries = [logged(1007, 990, :started, model: 2)]
+  busy = decide(fleet, with_cap(2), [], [2], log_at(1000, entries))
+  expect busy.outcomes == [:queued, :update, :model_paused, :installing]
+  expect busy.pauses == idle.pauses
+}
+
+test "a cap of 5,000 updates the first 5,000 in line of 200,000 phones" {
+  fleet = Fleet(List.filled_by(200_000, i => entry(u64(i + 1))))
+  decided = decide(fleet, Plan { ..with_cap(5000), share: 10_000 }, [])
+  var in_line = copy fleet.numbers
+  in_line.sort_by_int(number => place_in_line(number, example_plan.seed))
+  expect decided.to_update() == in_line[..5000].sorted()
+  expect decided.phones_with(:queued) == in_line[5000..].sorted()
 }
 
 test "random logs match the plain version, in any order and with repeats" (seed: u32, size: u8) {

@@ -1,4 +1,5 @@
-// Puts the pauses, the vector code and the log together, and answers questions about the result.
+// Puts the pauses, the vector code, the log and the cap together, and answers questions about the
+// result.
 
 part proofs/decision
 
@@ -6,6 +7,7 @@ import ./attempts { AttemptLog, History, no_log }
 import ./fleet { Fleet, Phone }
 import ./pauses { Model, Pause, Report, fails_too_often, find_pauses, should_pause }
 import ./plan { Outcome, Plan, outcome_for }
+import ./queue
 import ./selection
 import ./vectors
 
@@ -63,6 +65,9 @@ pub fn decide(
   }
 
   for row in fleet.conflicting_rows { outcomes[row] = :conflicting_entries }
+  if plan.cap is some(cap) {
+    queue.apply_cap(edit outcomes, fleet.numbers, plan.seed, cap)
+  }
 
   Decision { numbers: fleet.numbers, outcomes, pauses }
 }

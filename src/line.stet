@@ -2,7 +2,7 @@
 //
 // Changing any constant or step here would reshuffle every rollout that's under way.
 
-const places = 10_000
+pub const places = 10_000
 
 // A share in hundredths of a percent, so 250 is 2.5% and 10_000 is everything.
 pub type BasisPoints = Int where 0 <= it <= places

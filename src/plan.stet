@@ -13,6 +13,7 @@ pub data Plan {
   min_free_mb: u32,
   hours: Hours,
   failure_limit: FailureLimit,
+  cap: u32? = none,  // How many phones may install at once. 0 updates nobody.
 }
 
 // Both ends are included, and they may cross midnight: 22 and 4 run from 22:00 to 04:59.
@@ -31,9 +32,10 @@ pub type Outcome =
   | low_battery
   | low_storage
   | outside_hours
+  | queued
   | update
 
-// The rule for one phone, which the vector code has to follow.
+// The rule for one phone when there's no cap, which the vector code has to follow.
 pub spec fn outcome_for(
   phone: Phone,
   plan: Plan,

@@ -73,7 +73,7 @@ inline fn outcomes_by(
   for row in 0..fleet.numbers.size {
     // Every test runs, and later ones override earlier ones. This is a byte because the compiler
     // doesn't vectorize the same steps on an Outcome.
-    var code = u8(11)
+    var code = u8(12)
     code = if u8(fleet.local_hours[row]) -% plan.hours.first > hours_span { 10 } else { code }
     code = if fleet.free_mbs[row] < plan.min_free_mb { 9 } else { code }
     code = if fleet.batteries[row] < plan.min_battery { 8 } else { code }

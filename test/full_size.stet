@@ -1,7 +1,7 @@
 // Compares the package with the plain version, on small fleets and on fleets of the real size.
 
 import random
-import rollout { AttemptLog, Fleet, LogEntry, Outcome, Phone, Plan, decide }
+import rollout { AttemptLog, Decision, Fleet, LogEntry, Outcome, Pause, Phone, Plan, decide }
 import ./plain
 import ./samples { Numbering }
 
@@ -96,13 +96,21 @@ fn compare(size: Size, has_log: Bool, edit seen: Set<Outcome>) {
   rng.shuffle(edit shuffled)
   entries = samples.log_entries(edit rng, phones, if has_log { 2 * size } else { 0 })
   log = samples.log(edit rng, entries)
-  expected = plain.outcomes(plain.rows(shuffled), plan, reports, held, log)
-  seen.extend(expected)
+  rows = plain.rows(shuffled)
+  pauses = plain.pauses(plan, reports, held, log)
+  uncapped = plain.outcomes(rows, plan, reports, held, log)
+  capped_plan = Plan { ..plan, cap: samples.cap(edit rng, uncapped) }
+  capped = plain.outcomes(rows, capped_plan, reports, held, log)
+  seen.extend(uncapped + capped)
 
   fleet = Fleet(shuffled)
-  decided = decide(fleet, plan, reports, held, log)
-  if decided.outcomes != expected { fail Mismatch { size } }
-  if decided.pauses != plain.pauses(plan, reports, held, log) { fail Mismatch { size } }
+  compare_decision(decide(fleet, plan, reports, held, log), phones, uncapped, pauses)
+  compare_decision(decide(fleet, capped_plan, reports, held, log), phones, capped, pauses)
+}
+
+fn compare_decision(decided: Decision, phones: [Phone], expected: [Outcome], pauses: [Pause]) {
+  size = phones.size
+  if decided.outcomes != expected or decided.pauses != pauses { fail Mismatch { size } }
 
   for outcome in Outcome.all {
     var numbers = List<u64>()

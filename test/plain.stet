@@ -39,10 +39,21 @@ pub fn outcomes(
 ) -> List<Outcome> {
   paused = paused_models(plan, reports + logged_reports(log), held)
   by_number = log.entries.group_by(entry => entry.number)
-  rows.map(row => {
+  var found = rows.map(row => {
     tried = by_number.get(row.phone.number).map(own => attempts(own, log)) else Attempts {}
     outcome(row, plan, paused, tried, log)
   })
+
+  cap = plan.cap else return found
+  var busy = found.count(each => each == :installing)
+  var line = List.filled_by(rows.size, row => row)
+  line.sort_by(row => (place(rows[row].phone.number, plan.seed), rows[row].phone.number))
+  for row in line {
+    if found[row] != :update { continue }
+    if busy < cap { busy += 1 } else { found[row] = :queued }
+  }
+
+  found
 }
 
 // A report for each logged number, under each model that its entries name.

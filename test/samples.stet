@@ -2,7 +2,7 @@
 
 import random { Rng }
 import rollout {
-  AttemptLog, AttemptState, FailureLimit, Hours, LogEntry, Model, Phone, Plan, Report,
+  AttemptLog, AttemptState, FailureLimit, Hours, LogEntry, Model, Outcome, Phone, Plan, Report,
 }
 
 // The numbers are all different, and in order.
@@ -102,6 +102,11 @@ pub fn plan(edit rng: Rng) -> Plan {
       ceiling: if rng.chance(0.5) { u32(rng.below(12)) } else { none },
     },
   }
+}
+
+// From a cap of 0 to one that leaves room to spare, for a round that has these outcomes with none.
+pub fn cap(edit rng: Rng, uncapped: [Outcome]) -> u32 {
+  u32(rng.below(uncapped.count(each => each is :installing | :update) + 2))
 }
 
 pub fn reports(edit rng: Rng) -> List<Report> {
