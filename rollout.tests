@@ -465,6 +465,70 @@ test "a cap of 5,000 updates the first 5,000 in line of 200,000 phones" {
   expect decided.phones_with(:queued) == in_line[5000..].sorted()
 }
 
+test "a cap can split any place, and its lowest numbers go first" {
+  place = each(0, 5000, 9999)
+  tied = List
+    .filled_by(100_000, i => u64(i))
+    .filter(number => place_in_line(number, example_plan.seed) == place)
+  expect tied.size >= 3
+
+  fleet = Fleet(tied.reversed().map(number => entry(number)))
+  for cap in 0..=tied.size {
+    decided = decide(fleet, Plan { ..with_cap(u32(cap)), share: 10_000 }, [])
+    expect decided.to_update() == tied[..cap]
+  }
+}
+
+test "a phone's conflict gives its turn to the next in line" {
+  phones: List<Phone> = [entry(1001), entry(1002), entry(1003)]
+  expect capped_outcomes(1, phones) == [:queued, :update, :queued]
+  expect capped_outcomes(1, phones + [entry(1002, model: 2)])
+    == [:update, :conflicting_entries, :queued]
+}
+
+test "a capped rollout reaches every phone, though some always fail or go silent" (seed: u32) {
+  var rng = random.new(seed), entries = List<LogEntry>(), outcomes = List<Outcome>()
+  cap = u32(2 + rng.below(4))
+  plan = Plan { ..with_cap(cap), seed, share: 10_000 }
+  fleet = Fleet(List.filled_by(12, i => entry(u64(i))))
+  endings = List.filled_by(12, _ => AttemptState.all[rng.below(3)])
+  for hour in 0..48 {
+    now = u32(60 * hour)
+    decided = decide(fleet, plan, [report(1, 1000, 0)], [], log_at(now, entries))
+    expect decided.to_update().size + decided.phones_with(:installing).size <= cap
+    for number in decided.to_update() { entries.push(logged(number, now, endings[Int(number)])) }
+    outcomes = decided.outcomes
+  }
+
+  for row, ending in endings {
+    expect outcomes[row] == if ending == :succeeded { :reported_installed } else { :gave_up }
+  }
+}
+
+test "random caps match the plain version, and widening takes nobody's turn" (
+  seed: u32,
+  size: u8,
+  a: BasisPoints,
+  b: BasisPoints,
+) {
+  var rng = random.new(seed)
+  phones = samples.phones(edit rng, size)
+    .map(phone => if rng.chance(0.7) { entry(phone.number) } else { phone })
+  entries = samples.log_entries(edit rng, phones, size / 16)
+  log = samples.log(edit rng, entries)
+  fleet = Fleet(phones)
+  var plan = Plan { ..example_plan, seed, share: min(a, b) }
+  plan.cap = samples.cap(edit rng, decide(fleet, plan, [], [], log).outcomes)
+
+  narrow = decide(fleet, plan, [], [], log)
+  expect narrow.outcomes == plain.outcomes(plain.rows(phones), plan, [], [], log)
+
+  wide = decide(fleet, Plan { ..plan, share: max(a, b) }, [], [], log)
+  for row, before in narrow.outcomes {
+    expect before == :not_included or wide.outcomes[row] == before
+  }
+}
+
 test "random logs match the plain version, in any order and with repeats" (seed: u32, size: u8) {
   var rng = random.new(seed)
   phones = samples.phones(edit rng, 20)
