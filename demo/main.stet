@@ -1,6 +1,7 @@
 // Rolls an update out to 200,000 made-up phones in five stages. One model fails too often, and is
 // paused after the first stage and held from then on. Each attempt is logged, so a phone that
-// can't install is tried at most three times, and counts once.
+// can't install is tried at most three times, and counts once. A cap keeps more than 5,000 from
+// installing at once.
 
 import random { Rng }
 import rollout {
@@ -26,6 +27,7 @@ fn main() {
     min_free_mb: 2000,
     hours: Hours { first: 20, last: 5 },
     failure_limit: FailureLimit { min_failures: 10, max_rate: 500 },
+    cap: 5000,
   }
 
   var stages = List<Stage>()
