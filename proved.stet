@@ -13,6 +13,7 @@ import ./src/pauses {
   fails_too_often, failures_of, should_pause, successes_of, total_failures, total_successes,
 }
 import ./src/plan { is_within, outcome_for }
+import ./src/queue { later_places_make_no_difference, without_cap }
 
 pub proof fn widening_drops_nobody(
   fleet: Fleet,
@@ -28,6 +29,15 @@ pub proof fn widening_drops_nobody(
   spec before = decide(fleet, plan, reports, held, log).outcomes[row]
   claim before == :not_included
     or decide(fleet, Plan { ..plan, share: wider }, reports, held, log).outcomes[row] == before
+
+  later_places_make_no_difference(
+    plan.share,
+    decide(fleet, plan, reports, held, log).outcomes,
+    decide(fleet, Plan { ..plan, share: wider }, reports, held, log).outcomes,
+    fleet.numbers,
+    plan.seed,
+    plan.cap,
+  )
 }
 
 // Between two stages, phones join and leave, readings change and reports come in.
@@ -49,7 +59,7 @@ pub proof fn a_phone_stays_included(
   require later_fleet.numbers[later_row] == fleet.numbers[row]
   require later_plan.seed == plan.seed, later_plan.share >= plan.share
 
-  spec outcome = decide(fleet, plan, reports, held, log).outcomes[row]
+  spec outcome = without_cap(decide(fleet, plan, reports, held, log).outcomes[row])
   claim if outcome is :waiting_to_retry | :low_battery | :low_storage | :outside_hours | :update {
     decide(later_fleet, later_plan, later_reports, later_held, later_log).outcomes[later_row]
       != :not_included
@@ -118,7 +128,8 @@ pub proof fn shares_run_from_nobody_to_everybody(
 }
 
 // A phone's outcome doesn't depend on where it's listed, on the other phones, or on the order of
-// the reports, the held models or the log.
+// the reports, the held models or the log. Under a cap, the other phones do decide whether a ready
+// one is queued.
 pub proof fn order_makes_no_difference(
   fleet: Fleet,
   other_fleet: Fleet,
@@ -138,11 +149,16 @@ pub proof fn order_makes_no_difference(
   require is_permutation(reports, reordered), have_same_models(held, held_again)
   require are_same_log(log, relogged)
 
-  claim decide(fleet, plan, reports, held, log).outcomes[row]
-    == decide(other_fleet, plan, reordered, held_again, relogged).outcomes[other_row]
+  spec outcome = decide(fleet, plan, reports, held, log).outcomes[row]
+  spec other = decide(other_fleet, plan, reordered, held_again, relogged).outcomes[other_row]
+  claim differ_only_by_cap(outcome, other, plan)
 
   same_log_tries_alike(log, relogged)
   same_log_counts_alike(log, relogged)
+}
+
+spec fn differ_only_by_cap(a: Outcome?, b: Outcome?, plan: Plan) -> Bool {
+  a == b or (plan.cap is not none and a is some(:queued | :update) and b is some(:queued | :update))
 }
 
 // This holds for a model that has no phones in the fleet, too.
@@ -329,9 +345,10 @@ pub proof fn each_listed_phone_has_one_outcome(
   spec fleet = Fleet(phones)
   spec decision = decide(fleet, plan, reports, held, log)
   spec is_paused = should_pause(phone.model, reports, log, plan.failure_limit, held)
-  spec own = outcome_for(phone, plan, is_paused, entries_disagree(phone.number, phones), log)
-  claim decision.outcome_of(phone.number) == own
-  claim decision.phones_with(outcome).has(phone.number) == (outcome == own)
+  spec uncapped = outcome_for(phone, plan, is_paused, entries_disagree(phone.number, phones), log)
+  spec own = decision.outcome_of(phone.number)
+  claim differ_only_by_cap(own, uncapped, plan)
+  claim decision.phones_with(outcome).has(phone.number) == (own == outcome)
   claim decision.to_update().has(phone.number) == (own == :update)
 }
 
@@ -364,8 +381,9 @@ pub proof fn other_numbers_make_no_difference(
   require every phone in phones { phone.number != number or others.has(phone) }
   require every phone in others { phone.number != number or phones.has(phone) }
 
-  claim decide(Fleet(phones), plan, reports, held, log).outcome_of(number)
-    == decide(Fleet(others), plan, reports, held, log).outcome_of(number)
+  spec outcome = decide(Fleet(phones), plan, reports, held, log).outcome_of(number)
+  spec other = decide(Fleet(others), plan, reports, held, log).outcome_of(number)
+  claim differ_only_by_cap(outcome, other, plan)
 }
 
 pub proof fn no_other_phone_has_an_outcome(
@@ -454,6 +472,13 @@ pub proof fn widening_keeps_every_update(
   spec fleet = Fleet(phones)
   spec after = decide(fleet, Plan { ..plan, share: wider }, reports, held, log).to_update()
   claim every number in decide(fleet, plan, reports, held, log).to_update() { after.has(number) }
+
+  prove every row, outcome in decide(fleet, plan, reports, held, log).outcomes {
+    outcome != :update
+      or decide(fleet, Plan { ..plan, share: wider }, reports, held, log).outcomes[row] == :update
+  } by {
+    widening_drops_nobody(fleet, plan, wider, reports, held, log, row)
+  }
 }
 
 // `relisted` has the same entries in any order, and may repeat any of them.
@@ -496,6 +521,14 @@ pub proof fn any_order_is_decided_alike(
       and failures_of(model, reports) == failures_of(model, reordered)
   }
 
+  later_places_make_no_difference(
+    10_000,
+    decision.outcomes,
+    other.outcomes,
+    decision.numbers,
+    plan.seed,
+    plan.cap,
+  )
   prove other.numbers == decision.numbers and other.outcomes == decision.outcomes
   prove every pause in decision.pauses { other.pauses.has(pause) }
   prove every pause in other.pauses { decision.pauses.has(pause) }

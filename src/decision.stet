@@ -7,7 +7,7 @@ import ./attempts { AttemptLog, History, no_log }
 import ./fleet { Fleet, Phone }
 import ./pauses { Model, Pause, Report, fails_too_often, find_pauses, should_pause }
 import ./plan { Outcome, Plan, outcome_for }
-import ./queue
+import ./queue { apply_cap, follows_cap, without_cap }
 import ./selection
 import ./vectors
 
@@ -33,8 +33,11 @@ pub fn decide(
   claim result.numbers == fleet.numbers
   claim every row, outcome in result.outcomes {
     is_paused = should_pause(fleet.models[row], reports, log, plan.failure_limit, held)
-    outcome == outcome_for(fleet.phone(row), plan, is_paused, fleet.conflicting_rows.has(row), log)
+    without_cap(outcome)
+      == outcome_for(fleet.phone(row), plan, is_paused, fleet.conflicting_rows.has(row), log)
   }
+
+  claim follows_cap(result.outcomes, fleet.numbers, plan.seed, plan.cap)
 
   claim every model: Model {
     result.pauses.any(pause => pause.model == model)
@@ -65,9 +68,7 @@ pub fn decide(
   }
 
   for row in fleet.conflicting_rows { outcomes[row] = :conflicting_entries }
-  if plan.cap is some(cap) {
-    queue.apply_cap(edit outcomes, fleet.numbers, plan.seed, cap)
-  }
+  if plan.cap is some(cap) { apply_cap(edit outcomes, fleet.numbers, plan.seed, cap) }
 
   Decision { numbers: fleet.numbers, outcomes, pauses }
 }
