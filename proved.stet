@@ -13,7 +13,9 @@ import ./src/pauses {
   fails_too_often, failures_of, should_pause, successes_of, total_failures, total_successes,
 }
 import ./src/plan { is_within, outcome_for }
-import ./src/queue { later_places_make_no_difference, without_cap }
+import ./src/queue {
+  later_places_make_no_difference, ready_phones_are_updated_or_queued, without_cap,
+}
 
 pub proof fn widening_drops_nobody(
   fleet: Fleet,
@@ -457,6 +459,64 @@ pub proof fn no_phone_is_told_again_too_soon(
   }
 
   prove if is_told { log.failed_starts(entry.number).has(entry.start) }
+}
+
+pub proof fn a_round_fills_its_room_and_no_more(
+  phones: [Phone],
+  plan: Plan,
+  cap: u32,
+  reports: [Report],
+  held: [Model],
+  log: AttemptLog,
+) {
+  require plan.cap == cap
+
+  spec decision = decide(Fleet(phones), plan, reports, held, log)
+  spec uncapped = decide(Fleet(phones), Plan { ..plan, cap: none }, reports, held, log)
+  spec told = decision.to_update().size
+  spec installing = decision.phones_with(:installing).size
+  claim told == min(uncapped.to_update().size, max(cap - installing, 0))
+
+  // No round adds to a network that's full, or keeps a phone waiting for one that isn't.
+  claim if told > 0 { installing + told <= cap }
+  claim if decision.phones_with(:queued).size > 0 { installing + told >= cap }
+
+  ready_phones_are_updated_or_queued(decision.outcomes, uncapped.outcomes)
+}
+
+pub proof fn a_cap_only_queues_ready_phones(
+  phones: [Phone],
+  plan: Plan,
+  reports: [Report],
+  held: [Model],
+  log: AttemptLog,
+  number: u64,
+) {
+  spec decision = decide(Fleet(phones), plan, reports, held, log)
+  spec uncapped = decide(Fleet(phones), Plan { ..plan, cap: none }, reports, held, log)
+  claim uncapped.outcome_of(number) != :queued
+  claim decision.outcome_of(number) == uncapped.outcome_of(number)
+    or (decision.outcome_of(number) == :queued and uncapped.outcome_of(number) == :update)
+  claim decision.pauses == uncapped.pauses
+
+  prove every pause in decision.pauses { uncapped.pauses.has(pause) }
+  prove every pause in uncapped.pauses { decision.pauses.has(pause) }
+  same_members_sorted(decision.pauses, uncapped.pauses, (a, b) => a.model < b.model)
+}
+
+pub proof fn nobody_jumps_the_queue(
+  phones: [Phone],
+  plan: Plan,
+  reports: [Report],
+  held: [Model],
+  log: AttemptLog,
+  told: u64,
+  queued: u64,
+) {
+  spec decision = decide(Fleet(phones), plan, reports, held, log)
+  claim if decision.to_update().has(told) and decision.phones_with(:queued).has(queued) {
+    (place_in_line(told, plan.seed), told) < (place_in_line(queued, plan.seed), queued)
+  }
 }
 
 pub proof fn widening_keeps_every_update(

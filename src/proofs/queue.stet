@@ -29,6 +29,17 @@ proof fn each_ready_phone_has_a_place(outcomes: [Outcome], standings: [Standing]
   }
 }
 
+pub proof fn ready_phones_are_updated_or_queued(outcomes: [Outcome], uncapped: [Outcome]) {
+  require outcomes.size == uncapped.size
+  require every row, outcome in outcomes { without_cap(outcome) == uncapped[row] }
+  claim tally(:update, outcomes) + tally(:queued, outcomes) == tally(:update, uncapped)
+
+  last = outcomes.size - 1
+  if last >= 0 {
+    ready_phones_are_updated_or_queued(outcomes[..last], uncapped[..last])
+  }
+}
+
 proof fn more_rows_give_greater_tally(wanted: Outcome, fewer: [Outcome], more: [Outcome]) {
   require fewer.size == more.size
   require every row, outcome in fewer { outcome != wanted or more[row] == wanted }
