@@ -118,7 +118,6 @@ fn find_last_place(standings: [Standing], room: Size) -> (Standing, Size) {
   for place in 0..places {
     invariant left == room - count_ahead_of(place, standings)
 
-    proof one_more_place(place, standings)
     if counts[place] > left { return (u16(place), left) }
     left -= counts[place]
   }

@@ -11,13 +11,6 @@ spec fn count_ahead_of(place: Int, standings: [Standing]) -> Int {
   standings.count(each => each < place)
 }
 
-proof fn one_more_place(place: Int, standings: [Standing]) {
-  claim count_ahead_of(place + 1, standings)
-    == count_ahead_of(place, standings) + count_at(place, standings)
-
-  if standings.size > 0 { one_more_place(place, standings[..standings.size - 1]) }
-}
-
 proof fn each_ready_phone_has_a_place(outcomes: [Outcome], standings: [Standing]) {
   require outcomes.size == standings.size
   require every row, outcome in outcomes { (outcome == :update) == (standings[row] < not_ready) }
