@@ -1,5 +1,5 @@
 # rollout
-A Stet package that decides which company phones should get an update now. Each phone's number is scrambled into a stable place in line, and a plan includes the front of that line. Vector code then tests each phone's version, model, battery, free space and local hour, and a log of attempts keeps a phone from being tried too soon or too often. You get the phones to update, a reason for each of the rest, and a pause for any model that fails too often.
+A Stet package that decides which company phones should get an update now. Each phone's number is scrambled into a stable place in line, and a plan includes the front of that line. Vector code then tests each phone's version, model, battery, free space and local hour, and a log of attempts keeps a phone from being tried too soon or too often. A cap can limit how many install at once. You get the phones to update, a reason for each of the rest, and a pause for any model that fails too often.
 
 Add it to a project with `stet add PATH/TO/THIS/FOLDER acme/rollout`.
 
@@ -84,13 +84,14 @@ A phone gets the first of these outcomes that applies.
 | `low_battery` | Its battery is below `min_battery`. |
 | `low_storage` | Its free space is below `min_free_mb`. |
 | `outside_hours` | Its local hour is outside `hours`. |
+| `queued` | It's ready, but the plan's `cap` leaves no room for it in this round. |
 | `update` | Nothing holds it back. |
 
 `decision.phones_with(outcome)` lists the phones with one outcome, and `decision.outcome_of(number)` looks up one phone. Phones always come back in order of number. `Fleet(phones)` counts identical entries once, and never refuses a list. A number whose entries disagree is also there once, and holds back no other phone, so `decision.phones_with(:conflicting_entries)` names every conflict. If you read the fleet itself, such a number's row is in `fleet.conflicting_rows`, and its readings are all 0.
 
 Check numbers from outside with `Percent.of(n)`, `Hour.of(n)` and, for a share or a rate, `BasisPoints.of(n)`. These return none for a number that's out of range, whereas putting it straight into a `Phone` or a `Plan` panics.
 
-demo/main.stet widens a rollout to 200,000 phones in five stages, and logs each attempt. Build it with `stet build demo/main.stet -o tmp/demo`, and run `tmp/demo`.
+demo/main.stet widens a rollout to 200,000 phones in five stages, under a cap of 5,000, and logs each attempt. Build it with `stet build demo/main.stet -o tmp/demo`, and run `tmp/demo`.
 
 ## The log
 `held` and `log` may both be left out of `decide`. A log has this version's attempts so far, in any order, and none is refused. Its times are `u32` minutes on your own clock, and a start may be later than `now`. No sum or doubling wraps round or is cut short.
@@ -102,6 +103,16 @@ The log counts phones. A logged number adds one failure to its model's totals if
 - **Put an install in the log or in a report, never both,** or it counts twice.
 - **A lost `succeeded` counts as a failure until it's logged,** from the timeout on, even if the list shows the phone as up to date. Logging it late takes back that timeout, so it can lift a pause that isn't held, even at the ceiling. No other added entry takes a failure back.
 - **Leaving out a phone's entries gives it a fresh start.** That's how to retry one that `gave_up`. It also takes the phone out of its model's totals.
+
+## The cap
+To keep downloads from swamping your network, give the plan a cap, as in `Plan { ..plan, cap: 5000 }`. It's any `u32`, and there's none unless you give one.
+
+A phone is ready if it would get `update` with no cap. A round's room is the cap less the number of phones whose outcome is `installing`, and is never below 0, so a cap of 0 updates nobody. As many ready phones as fit get `update`, and the rest are `queued`. Every other outcome, and every pause, is as it would be with no cap.
+
+**Ready phones go in order of `place_in_line(number, seed)`, and those that share a place go in order of number.** So widening a rollout never takes a phone off `to_update`, since the phones that it adds are behind all the others. Being queued earns a phone nothing in the next round, and one that's due a retry goes by its place too. Whether a ready phone is queued depends on the other phones, so a conflict or a low battery ahead of it can give it a turn.
+
+- **Use the log with a cap.** Only the log says who's installing, so without it every round has the whole cap as its room. A phone that keeps failing would also take a turn in every round, and enough of them would stall the line.
+- **Only the outcome `installing` takes room.** An open attempt takes none if its phone is in conflict, up to date or not listed. Nor does an attempt that has timed out, so make `timeout` longer than a slow download.
 
 ## Pauses
 A model's totals are its reports' plus the log's. They call for a pause when it has at least `min_failures` failures, and they're more than `max_rate` of its installs.
@@ -125,6 +136,8 @@ bench/hourly.stet decides a rollout afresh every hour, from a new unsorted list 
 
 With only AVX2, a round takes about 2.4 ms on four cores, or 4.3 ms on one. bench/main.stet times the plain version, which takes about 4 ms just to decide, and some tiny and unusual lists. A round with 500 conflicts takes about as long as one with 500 identical repeats.
 
+bench/cap.stet times whole rounds with a cap. **With a cap, a round for 200,000 unsorted phones and no log takes 2.5 to 3.7 ms,** on a noisy Xeon where one with no cap takes about 2.1 ms. A cap that has room for every ready phone adds next to nothing. Otherwise the round needs two more bytes a phone while it's decided.
+
 bench/log.stet times whole rounds with a log. **With 400,000 unsorted entries for 200,000 phones, a round takes 45 to 95 ms,** on a noisy Xeon where one with no log takes about 3 ms. If every entry is for one number, it takes 5 to 45 ms. The log is read on one core.
 
 With no log, building the fleet costs more than deciding, so reuse it when only the plan or the reports have changed. It takes 0.4 ms if the phones are already in order of number. An unsorted list of 32,768 or more is sorted on up to eight cores, which `STET_CORES` can limit. A fleet takes 20 bytes a phone, or up to 40 if the list had repeats, and 8 more for each conflict. It's sorted in that same memory, apart from lists of the entries whose numbers are equal or very close. A decision takes one more byte a phone.
@@ -136,8 +149,10 @@ These hold from the list of phones that you pass in to the lists that you get ba
 - Each listed number has exactly one outcome, the one in the table above, which is `conflicting_entries` exactly when its entries disagree. `outcome_of` returns it, and the number is in that outcome's list and no other. A number that wasn't listed has no outcome, and is in no list.
 - `to_update` never lists a phone that's in conflict, short of battery or space, outside the hours, already up to date, or of a paused model. A share of 0 updates nobody, and one of 10,000 leaves nobody out.
 - `to_update` never lists a phone that has an open or successful attempt, has reached the limit, or is within its delay, however long that has grown.
-- The same phones, reports, held models and log entries, in any order, give the same fleet, outcomes, lists and pauses. Repeating a phone's entry, a held model or a log entry changes nothing either. A phone's outcome doesn't depend on other numbers' entries in the list of phones, whether or not they conflict.
-- Widening a rollout changes nothing for a phone that was already included, and takes none off `to_update`. With the same seed and no smaller a share, it never goes back to `not_included`, even if its readings, the other phones, the reports, the held models or the log change.
+- A round never tells more phones to update than it has room for, and no phone is queued while there's room left or when there's no cap. `to_update` has every ready phone, or exactly as many as fit.
+- A cap only turns `update` into `queued`, and changes no pause. Each phone on `to_update` is ahead of each queued one, by place and then by number.
+- The same phones, reports, held models and log entries, in any order, give the same fleet, outcomes, lists and pauses. Repeating a phone's entry, a held model or a log entry changes nothing either. A phone's outcome doesn't depend on other numbers' entries in the list of phones, whether or not they conflict, except that under a cap they can decide between `update` and `queued`.
+- Widening a rollout changes nothing for a phone that was already included, and takes none off `to_update`, even under a cap. With the same seed and no smaller a share, it never goes back to `not_included`, even if its readings, the other phones, the reports, the held models or the log change.
 - A model is paused exactly when it's held or its totals call for it. Its `Pause` has those totals, and `is_called_for` is true exactly when they call for it, which they never do for a model with no failures.
 - However often a phone is tried, the log counts it at most once in a model's totals. An empty log adds nothing to them, and gives no phone one of the log's four outcomes.
 - While the timeout stays the same, neither a later `now` nor added log entries can lower a model's failures or restart one that has reached the ceiling, unless one is a `succeeded` for an attempt that had timed out.
@@ -157,7 +172,8 @@ The laws are in proved.stet. The other claims are beside the code, with their le
 
 ## What's only tested
 - That the scramble is a good one: numbers in a run are spread evenly, and another seed puts other phones first. Six places are also compared with a separate program's.
-- That the compiled AVX2 and AVX-512 code matches a separately written plain version (test/plain.stet), on fleets of up to 200,019 phones, with and without logs of twice as many entries. It hasn't been run on ARM.
+- That the compiled AVX2 and AVX-512 code matches a separately written plain version (test/plain.stet), on fleets of up to 200,019 phones, with and without logs of twice as many entries, and with and without a cap. It hasn't been run on ARM.
+- That a capped rollout with a log gets through its whole line, round after round, even if some phones always fail or never answer.
 - That real threads lose no conflict when several of them find some at once, and that the sort splits its work about evenly.
 - That `Percent.of`, `Hour.of` and `BasisPoints.of` accept just their ranges.
 - That the example above prints what's shown, and can be released from another project under `must not panic`. That project proves the sort and the log's totals again, which can take a minute the first time.
