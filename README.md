@@ -136,7 +136,7 @@ bench/hourly.stet decides a rollout afresh every hour, from a new unsorted list 
 
 With only AVX2, a round takes about 2.4 ms on four cores, or 4.3 ms on one. bench/main.stet times the plain version, which takes about 4 ms just to decide, and some tiny and unusual lists. A round with 500 conflicts takes about as long as one with 500 identical repeats.
 
-bench/cap.stet times whole rounds with a cap. **With a cap, a round for 200,000 unsorted phones and no log takes 2.5 to 3.7 ms,** on a noisy Xeon where one with no cap takes about 2.1 ms. A cap that has room for every ready phone adds next to nothing. Otherwise the round needs two more bytes a phone while it's decided.
+bench/cap.stet times whole rounds with a cap. **With a cap, a round for 200,000 unsorted phones and no log takes 2.3 to 3.7 ms,** on a noisy Xeon where one with no cap takes about 2 ms. A cap that has room for every ready phone adds next to nothing. Otherwise the round needs two more bytes a phone while it's decided.
 
 bench/log.stet times whole rounds with a log. **With 400,000 unsorted entries for 200,000 phones, a round takes 45 to 95 ms,** on a noisy Xeon where one with no log takes about 3 ms. If every entry is for one number, it takes 5 to 45 ms. The log is read on one core.
 
