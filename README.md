@@ -145,35 +145,54 @@ With no log, building the fleet costs more than deciding, so reuse it when only 
 ## What's proved
 These hold from the list of phones that you pass in to the lists that you get back, through the fast sort and the vector code.
 
-- `Fleet(phones)` holds every listed number once, in order, and no other. A number's row is in `conflicting_rows`, with readings of 0, exactly when its entries disagree. Otherwise the row is the entry that was listed.
-- Each listed number has exactly one outcome, the one in the table above, which is `conflicting_entries` exactly when its entries disagree. `outcome_of` returns it, and the number is in that outcome's list and no other. A number that wasn't listed has no outcome, and is in no list.
-- `to_update` never lists a phone that's in conflict, short of battery or space, outside the hours, already up to date, or of a paused model. A share of 0 updates nobody, and one of 10,000 leaves nobody out.
-- `to_update` never lists a phone that has an open or successful attempt, has reached the limit, or is within its delay, however long that has grown.
-- A round never tells more phones to update than it has room for, and no phone is queued while there's room left or when there's no cap. `to_update` has every ready phone, or exactly as many as fit.
-- A cap only turns `update` into `queued`, and changes no pause. Each phone on `to_update` is ahead of each queued one, by place and then by number.
-- The same phones, reports, held models and log entries, in any order, give the same fleet, outcomes, lists and pauses. Repeating a phone's entry, a held model or a log entry changes nothing either. A phone's outcome doesn't depend on other numbers' entries in the list of phones, whether or not they conflict, except that under a cap they can decide between `update` and `queued`.
-- Widening a rollout changes nothing for a phone that was already included, and takes none off `to_update`, even under a cap. With the same seed and no smaller a share, it never goes back to `not_included`, even if its readings, the other phones, the reports, the held models or the log change.
-- A model is paused exactly when it's held or its totals call for it. Its `Pause` has those totals, and `is_called_for` is true exactly when they call for it, which they never do for a model with no failures.
-- However often a phone is tried, the log counts it at most once in a model's totals. An empty log adds nothing to them, and gives no phone one of the log's four outcomes.
-- While the timeout stays the same, neither a later `now` nor added log entries can lower a model's failures or restart one that has reached the ceiling, unless one is a `succeeded` for an attempt that had timed out.
-- Adding reports never restarts a model that's held or has reached the ceiling, and a pause that's carried into the next round lasts, whatever that round's plan, reports and log are. While the failure limit and the log stay the same and the model isn't released, adding reports can't lift any pause unless they have successes for that model.
-- `to_update` and `phones_with` are in order of number, and the pauses are in order of model. None has a repeat.
+**Phones and outcomes**
+- `Fleet(phones)` holds every listed number once, in order, and no other. A number's row is the entry that was listed, unless its entries disagree. Then, and only then, the row is in `conflicting_rows`, with readings of 0.
+- Each listed number has exactly one outcome, the first that applies in the table above. `outcome_of` returns it, and the number is in that outcome's list and no other. A number that wasn't listed has no outcome, and is in no list.
+- `to_update` never lists a phone that's in conflict, short of battery or space, outside the hours, already up to date, or of a paused model.
+- Nor does it list a phone whose log shows an open or successful attempt, or that has reached the limit on attempts, or is still waiting to retry.
+
+**Widening**
+- A share of 0 updates nobody. With a share of 10,000, no phone is `not_included`.
+- If you raise the share and change nothing else, each phone that was included keeps its outcome. So none comes off `to_update`, even under a cap.
+- If you keep the seed and don't lower the share, an included phone never goes back to `not_included`, whatever else changes. It can still be held back for another reason, or queued.
 - `place_in_line` equals a fixed copy of the scramble, for every number and seed, so an edit to the code alone can't move a phone's place.
+
+**The cap**
+- A round never tells more phones to update than it has room for. No phone is queued while there's room left, or when there's no cap.
+- A cap only turns `update` into `queued`, and changes no pause.
+- Each phone on `to_update` is ahead of each queued one, by place and then by number.
+
+**Pauses**
+- A model is paused exactly when it's held or its totals call for it. Its `Pause` has those totals, and `is_called_for` says whether they call for it. They never do if it has no failures.
+- A pause that you pass on in `held` lasts, whatever the next round's plan, reports and log are.
+- If you add reports and change nothing else, only successes for a model can lift its pause. Even they can't if it's held or has reached the ceiling.
+- If time passes or you add log entries, and nothing else changes, a model's failures never fall, so one that has reached the ceiling stays paused. The one exception is adding a `succeeded` for an attempt that had timed out.
+- However often a phone is tried, the log counts it at most once in a model's totals.
+- An empty log adds nothing to the totals, and gives no phone `reported_installed`, `installing`, `gave_up` or `waiting_to_retry`.
+
+**Order**
+- The order of the phones, reports, held models and log entries makes no difference to the fleet, outcomes, lists or pauses. Nor does repeating any of them, except a report, which then counts twice.
+- A phone's outcome doesn't depend on the other phones in the list, except that under a cap they can decide between `update` and `queued`.
+- `to_update` and `phones_with` are in order of number, and the pauses are in order of model. None has a repeat.
+
+**Every call**
 - Building a fleet, deciding, and listing or looking up the outcomes always come to an end.
-- No call panics, unless memory runs out, or you ask `fleet.phone(row)` for a row that the fleet doesn't have.
+- No call panics, unless memory runs out, or you give it a value that's out of range: a battery, hour, share or rate, or a row that `fleet.phone(row)` doesn't have.
 
 The laws are in proved.stet. The other claims are beside the code, with their lemmas in src/proofs/. None of this package's code checks its answer at run time.
 
 ### Where the proofs stop
+- **They don't say that real downloads stay within the cap.** Only phones whose outcome is `installing` in this call take room. One that's still downloading takes none if it isn't logged, has timed out, is in conflict or isn't in this list, as when you pass one model at a time.
+- **They count attempts as the log does, by number and start.** With a `wait` of 0, a phone can be retried in the minute when its failed attempt started, and the log can't tell the two apart. The retry then never shows as open or successful, and doesn't count toward the limit. A `wait` of 1 or more prevents that.
+- They believe the readings, reports, held models, log and time that you pass in.
 - They say nothing about how much time or memory a call takes.
 - They're about the source, and not the machine code that it's compiled to.
 - They assume the claims of Stet's own libraries, including that its vector sort sorts, and that parallel work gives the result that it would on one core. That sort checks its order as it runs, and can fall back on a plain one.
-- They believe the readings, reports, held models, log and time that you pass in.
 
 ## What's only tested
 - That the scramble is a good one: numbers in a run are spread evenly, and another seed puts other phones first. Six places are also compared with a separate program's.
 - That the compiled AVX2 and AVX-512 code matches a separately written plain version (test/plain.stet), on fleets of up to 200,019 phones, with and without logs of twice as many entries, and with and without a cap. It hasn't been run on ARM.
-- That a capped rollout with a log gets through its whole line, round after round, even if some phones always fail or never answer.
+- That a capped rollout with a log gets through its whole line, round after round, even if some phones always fail or never answer. That's tried on 12 phones.
 - That real threads lose no conflict when several of them find some at once, and that the sort splits its work about evenly.
 - That `Percent.of`, `Hour.of` and `BasisPoints.of` accept just their ranges.
 - That the example above prints what's shown, and can be released from another project under `must not panic`. That project proves the sort and the log's totals again, which can take a minute the first time.
