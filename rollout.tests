@@ -46,6 +46,10 @@ fn with_ceiling(ceiling: u32, max_rate: BasisPoints = 500) -> Plan {
   Plan { ..example_plan, failure_limit }
 }
 
+fn with_fleet_limit(ceiling: u32? = none) -> Plan {
+  Plan { ..example_plan, fleet_limit: FailureLimit { min_failures: 10, max_rate: 500, ceiling } }
+}
+
 // It meets all of the example plan's conditions.
 fn entry(number: u64, model: Model = 1) -> Phone {
   Phone { number, model, version: 41, battery: 90, free_mb: 8000, local_hour: 23 }
@@ -381,6 +385,23 @@ test "a phone counts for each model that its entries name, whatever the list say
     Pause { model: 2, successes: 0, failures: 1, is_called_for: true },
     Pause { model: 3, successes: 0, failures: 1, is_called_for: true },
   ]
+}
+
+test "an update that fails on every phone of its first stage goes no further" {
+  fleet = Fleet(List.filled_by(200_000, i => entry(u64(i + 1), model: u16((i + 1) % 400))))
+  first_stage = decide(fleet, Plan { ..example_plan, share: 100 }, []).to_update()
+  expect first_stage.size == 1990
+  entries = first_stage.map(number => logged(number, 0, :failed, model: u16(number % 400)))
+  log = log_at(1000, entries)
+
+  unlimited = decide(fleet, Plan { ..example_plan, share: 10_000 }, [], [], log)
+  expect unlimited.pauses.size == 11
+  expect unlimited.phones_with(:model_paused).size == 5500
+  expect unlimited.to_update().size == 194_500
+
+  limited = decide(fleet, Plan { ..with_fleet_limit(), share: 10_000 }, [], [], log)
+  expect limited.pauses == unlimited.pauses
+  expect limited.to_update().size == 0
 }
 
 test "the ready phones that don't fit under the cap are queued" {

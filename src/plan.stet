@@ -13,7 +13,8 @@ pub data Plan {
   min_free_mb: u32,
   hours: Hours,
   failure_limit: FailureLimit,
-  cap: u32? = none,  // How many phones may install at once. 0 updates nobody.
+  cap: u32? = none,                   // How many phones may install at once. 0 updates nobody.
+  fleet_limit: FailureLimit? = none,  // For the sum of every model's totals.
 }
 
 // Both ends are included, and they may cross midnight: 22 and 4 run from 22:00 to 04:59.
