@@ -10,7 +10,8 @@ import ./src/attempts {
 }
 import ./src/fleet { entries_disagree, have_same_phones, same_phones_give_same_fleet }
 import ./src/pauses {
-  fails_too_often, failures_of, should_pause, successes_of, total_failures, total_successes,
+  fails_too_often, failures_of, fleet_fails_too_often, should_pause, successes_of, total_failures,
+  total_successes,
 }
 import ./src/plan { is_within, outcome_for }
 import ./src/queue {
@@ -424,6 +425,19 @@ pub proof fn no_unfit_or_paused_entry_is_updated(
       and phone.free_mb >= plan.min_free_mb
       and is_within(phone.local_hour, plan.hours)
   }
+}
+
+// It doesn't matter how the failures are spread among the models, or which phones are listed.
+pub proof fn a_failing_fleet_gets_no_updates(
+  phones: [Phone],
+  plan: Plan,
+  reports: [Report],
+  held: [Model],
+  log: AttemptLog,
+) {
+  require fleet_fails_too_often(reports, log, plan.fleet_limit)
+
+  claim decide(Fleet(phones), plan, reports, held, log).to_update().is_empty()
 }
 
 // This covers each entry, so a phone is only told again once every one of its attempts has failed.

@@ -61,8 +61,31 @@ pub spec fn fails_too_often(
   log: AttemptLog,
   limit: FailureLimit,
 ) -> Bool {
-  failures = total_failures(model, reports, log)
-  installs = total_successes(model, reports, log) + failures
+  calls_for_pause(total_successes(model, reports, log), total_failures(model, reports, log), limit)
+}
+
+pub spec fn fleet_fails_too_often(
+  reports: [Report],
+  log: AttemptLog,
+  limit: FailureLimit?,
+) -> Bool {
+  successes = all_models().sum(model => total_successes(model, reports, log))
+  failures = all_models().sum(model => total_failures(model, reports, log))
+  limit is some(given) and calls_for_pause(successes, failures, given)
+}
+
+// Every possible id, once.
+pub spec fn all_models() -> [Model] {
+  opaque
+
+  claim result.size == 65_536
+  claim every model: Model { result[model] == model }
+
+  range_list(0, 65_536).map(id => u16.wrap(id))
+}
+
+spec fn calls_for_pause(successes: Int, failures: Int, limit: FailureLimit) -> Bool {
+  installs = successes + failures
   if limit.ceiling is some(ceiling) and failures >= ceiling and failures > 0 { return true }
   failures >= limit.min_failures and failures * 10_000 > installs * limit.max_rate
 }
