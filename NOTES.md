@@ -19,10 +19,11 @@ None.
 13. A round never tells more phones to update than it has room for. Its room is the cap less the phones whose outcome is `installing`, and is never below 0.
 14. No phone is queued while there's room left, or when there's no cap.
 15. A cap only turns `update` into `queued`. It changes no other outcome, and no pause.
+16. No phone is told to update while the whole fleet's totals call for a pause. They're the sum of every model's totals, and the plan's `fleet_limit` judges them afresh each round.
 
 ## Other rules
 - A share is of the line and not of the fleet, so 1% includes about 1% of the phones, and maybe none of a small fleet.
-- A plan covers every model in the fleet. To update only some models, pass only those phones.
+- A plan covers every model in the fleet. To update only some models, pass only those phones, but still every model's reports and log entries.
 - A number whose entries disagree has one row in the fleet, and counts once in its size. All of that row's readings are 0, even those that the entries agree on.
 - A model that has reports but no phones in the fleet can still be listed as paused.
 - A report that's passed twice counts twice.
@@ -30,4 +31,4 @@ None.
 - If the plan's first and last hours are equal, the window is that one hour. For the whole day, use 0 and 23.
 - With a timeout of 0, an attempt that has only started has failed from its start on.
 - A `succeeded` or `failed` entry counts at once, even if its start is later than now. A failed phone then waits until that start plus its delay, even with a wait of 0.
-- Entries with the same number and start are one attempt even if they name different models. The number counts for each of those models, including one that only a beaten entry names.
+- Entries with the same number and start are one attempt even if they name different models. The number counts for each of those models, including one that only a beaten entry names, and so more than once in the fleet's totals.

@@ -1,5 +1,5 @@
 # rollout
-A Stet package that decides which company phones should get an update now. Each phone's number is scrambled into a stable place in line, and a plan includes the front of that line. Vector code then tests each phone's version, model, battery, free space and local hour, and a log of attempts keeps a phone from being tried too soon or too often. A cap can limit how many install at once. You get the phones to update, a reason for each of the rest, and a pause for any model that fails too often.
+A Stet package that decides which company phones should get an update now. Each phone's number is scrambled into a stable place in line, and a plan includes the front of that line. Vector code then tests each phone's version, model, battery, free space and local hour, and a log of attempts keeps a phone from being tried too soon or too often. A cap can limit how many install at once. You get the phones to update, a reason for each of the rest, and a pause for any model that fails too often, or for the whole rollout.
 
 Add it to a project with `stet add PATH/TO/THIS/FOLDER acme/rollout`.
 
@@ -79,6 +79,7 @@ A phone gets the first of these outcomes that applies.
 | `installing` | One of its attempts is open. |
 | `gave_up` | Its failed attempts have reached the log's `limit`. A limit of 0 acts as 1. |
 | `model_paused` | Its model is held, or the model's totals call for a pause. |
+| `rollout_paused` | The plan has a `fleet_limit`, and the whole fleet's totals call for a pause. |
 | `not_included` | `place_in_line(number, seed)`, from 0 to 9,999, isn't below the plan's `share`. |
 | `waiting_to_retry` | It has failed, and `now` is before its latest start plus its delay. The delay is `wait` after one failed attempt, and doubles with each further one. |
 | `low_battery` | Its battery is below `min_battery`. |
@@ -125,6 +126,13 @@ A model's reports are added up, so count each install in just one of them. If yo
 
 **To resume a model after a fix,** release it by taking it off `held`, and leave out its reports and its failed attempts from before the fix. Leave out all of such an attempt's entries, since a `started` alone times out. Releasing a model doesn't lift a pause that its totals still call for.
 
+### The whole fleet
+Each model has to reach its limit alone, so with many models, an update that fails on every phone of a small stage may pause few of them. To stop them all, give the plan a limit for the whole fleet, as in `Plan { ..plan, fleet_limit: FailureLimit { min_failures: 10, max_rate: 500 } }`. There's none unless you give one.
+
+It has the same rules as a model's, and may have a ceiling. It judges the sum of every model's totals, including models that are paused, held or not listed. While that sum calls for a pause, `decision.is_rollout_paused` is true, and every phone gets `rollout_paused` unless an earlier outcome applies. The models' own pauses don't change.
+
+**The fleet's pause is judged afresh each round,** and `held` doesn't carry it over, so late successes can lift it with nobody asked. To keep the rollout stopped, set the plan's `cap` to 0 when `is_rollout_paused` is true, and save that between runs.
+
 ## Speed
 bench/hourly.stet decides a rollout afresh every hour, from a new unsorted list of 200,000 IMEIs and up to 167,000 reports. These are its times for one round with no log, on an EPYC with AVX-512.
 
@@ -164,7 +172,8 @@ These hold from the list of phones that you pass in to the lists that you get ba
 
 **Pauses**
 - A model is paused exactly when it's held or its totals call for it. Its `Pause` has those totals, and `is_called_for` says whether they call for it. They never do if it has no failures.
-- A pause that you pass on in `held` lasts, whatever the next round's plan, reports and log are.
+- `is_rollout_paused` is true exactly when the plan has a `fleet_limit`, and the sum of every model's totals calls for a pause under it. `to_update` is then empty.
+- A model's pause that you pass on in `held` lasts, whatever the next round's plan, reports and log are.
 - If you add reports and change nothing else, only successes for a model can lift its pause. Even they can't if it's held or has reached the ceiling.
 - If time passes or you add log entries, and nothing else changes, a model's failures never fall, so one that has reached the ceiling stays paused. The one exception is adding a `succeeded` for an attempt that had timed out.
 - However often a phone is tried, the log counts it at most once in a model's totals.

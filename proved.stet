@@ -10,8 +10,8 @@ import ./src/attempts {
 }
 import ./src/fleet { entries_disagree, have_same_phones, same_phones_give_same_fleet }
 import ./src/pauses {
-  fails_too_often, failures_of, fleet_fails_too_often, should_pause, successes_of, total_failures,
-  total_successes,
+  any_order_judges_fleet_alike, fails_too_often, failures_of, fleet_fails_too_often, should_pause,
+  successes_of, total_failures, total_successes,
 }
 import ./src/plan { is_within, outcome_for }
 import ./src/queue {
@@ -86,7 +86,7 @@ pub proof fn place_in_line_says_who_is_included(
     outcome != :not_included
   } else {
     outcome is :not_included | :up_to_date | :model_paused | :conflicting_entries
-      | :reported_installed | :installing | :gave_up
+      | :reported_installed | :installing | :gave_up | :rollout_paused
   }
 }
 
@@ -158,6 +158,7 @@ pub proof fn order_makes_no_difference(
 
   same_log_tries_alike(log, relogged)
   same_log_counts_alike(log, relogged)
+  any_order_judges_fleet_alike(reports, log, reordered, relogged, plan.fleet_limit)
 }
 
 spec fn differ_only_by_cap(a: Outcome?, b: Outcome?, plan: Plan) -> Bool {
@@ -348,7 +349,15 @@ pub proof fn each_listed_phone_has_one_outcome(
   spec fleet = Fleet(phones)
   spec decision = decide(fleet, plan, reports, held, log)
   spec is_paused = should_pause(phone.model, reports, log, plan.failure_limit, held)
-  spec uncapped = outcome_for(phone, plan, is_paused, entries_disagree(phone.number, phones), log)
+  spec is_rollout_paused = fleet_fails_too_often(reports, log, plan.fleet_limit)
+  spec uncapped = outcome_for(
+    phone,
+    plan,
+    is_paused,
+    is_rollout_paused,
+    entries_disagree(phone.number, phones),
+    log,
+  )
   spec own = decision.outcome_of(phone.number)
   claim differ_only_by_cap(own, uncapped, plan)
   claim decision.phones_with(outcome).has(phone.number) == (own == outcome)
@@ -435,9 +444,9 @@ pub proof fn a_failing_fleet_gets_no_updates(
   held: [Model],
   log: AttemptLog,
 ) {
-  require fleet_fails_too_often(reports, log, plan.fleet_limit)
-
-  claim decide(Fleet(phones), plan, reports, held, log).to_update().is_empty()
+  spec decision = decide(Fleet(phones), plan, reports, held, log)
+  claim decision.is_rollout_paused == fleet_fails_too_often(reports, log, plan.fleet_limit)
+  claim if decision.is_rollout_paused { decision.to_update().is_empty() }
 }
 
 // This covers each entry, so a phone is only told again once every one of its attempts has failed.
@@ -511,7 +520,7 @@ pub proof fn a_cap_only_queues_ready_phones(
   claim uncapped.outcome_of(number) != :queued
   claim decision.outcome_of(number) == uncapped.outcome_of(number)
     or (decision.outcome_of(number) == :queued and uncapped.outcome_of(number) == :update)
-  claim decision.pauses == uncapped.pauses
+  claim decision.pauses == uncapped.pauses, decision.is_rollout_paused == uncapped.is_rollout_paused
 
   prove every pause in decision.pauses { uncapped.pauses.has(pause) }
   prove every pause in uncapped.pauses { decision.pauses.has(pause) }
@@ -583,13 +592,14 @@ pub proof fn any_order_is_decided_alike(
   spec decision = decide(Fleet(phones), plan, reports, held, log)
   spec other = decide(Fleet(relisted), plan, reordered, held_again, relogged)
   claim other.numbers == decision.numbers, other.outcomes == decision.outcomes
-  claim other.pauses == decision.pauses
+  claim other.pauses == decision.pauses, other.is_rollout_paused == decision.is_rollout_paused
   claim other.phones_with(outcome) == decision.phones_with(outcome)
   claim other.to_update() == decision.to_update()
 
   any_order_gives_the_same_fleet(phones, relisted)
   same_log_tries_alike(log, relogged)
   same_log_counts_alike(log, relogged)
+  any_order_judges_fleet_alike(reports, log, reordered, relogged, plan.fleet_limit)
   prove every model: Model {
     successes_of(model, reports) == successes_of(model, reordered)
       and failures_of(model, reports) == failures_of(model, reordered)

@@ -402,6 +402,56 @@ test "an update that fails on every phone of its first stage goes no further" {
   limited = decide(fleet, Plan { ..with_fleet_limit(), share: 10_000 }, [], [], log)
   expect limited.pauses == unlimited.pauses
   expect limited.to_update().size == 0
+  expect limited.phones_with(:rollout_paused) == unlimited.to_update()
+}
+
+test "the fleet's limit judges every model's totals, even a held or unlisted one's" {
+  fleet = Fleet([
+    entry(1001),
+    Phone { ..entry(1002), version: 42 },
+    entry(1003, model: 2),
+    entry(1004),
+    entry(1005),
+  ])
+  entries = [logged(1004, 990, :started), logged(2001, 0, :failed, model: 4)]
+  log = log_at(1000, entries)
+  var reports: List<Report> = [report(2, 100, 4), report(3, 89, 5)]
+
+  paused = decide(fleet, with_fleet_limit(), reports, [2], log)
+  expect paused.is_rollout_paused
+  expect paused.outcomes
+    == [:rollout_paused, :up_to_date, :model_paused, :installing, :rollout_paused]
+  expect paused.pauses == [Pause { model: 2, successes: 100, failures: 4, is_called_for: false }]
+
+  nobody = Fleet([])
+  expect decide(nobody, with_fleet_limit(), reports, [2], log).is_rollout_paused
+
+  reports.push(report(3, 1, 0))
+  lifted = decide(fleet, with_fleet_limit(), reports, [2], log)
+  expect not lifted.is_rollout_paused
+  expect lifted.outcomes == [:update, :up_to_date, :model_paused, :installing, :not_included]
+  expect lifted.pauses == paused.pauses
+
+  reached = decide(fleet, with_fleet_limit(ceiling: 10), reports, [2], log)
+  expect reached.is_rollout_paused
+  expect reached.outcomes == paused.outcomes
+  expect reached.pauses == paused.pauses
+}
+
+test "a cap of 0 keeps a rollout stopped after late successes lift its pause" {
+  fleet = Fleet([entry(1001)])
+  plan = Plan { ..with_fleet_limit(), cap: 0 }
+  reports = [report(2, 0, 5), report(3, 0, 5), report(4, 190, 0)]
+  expect decide(fleet, plan, reports[..2]).outcomes == [:rollout_paused]
+  expect decide(fleet, plan, reports).outcomes == [:queued]
+}
+
+test "a phone that's logged under two models counts twice for the fleet" {
+  fleet = Fleet([entry(1001)])
+  entries = [logged(2001, 0, :failed, model: 0), logged(2001, 0, :failed, model: 65_535)]
+  plan = with_fleet_limit(ceiling: 2)
+  expect decide(fleet, plan, [], [], log_at(1000, entries[..1])).outcomes == [:update]
+  expect decide(fleet, plan, [], [], log_at(1000, entries)).outcomes == [:rollout_paused]
 }
 
 test "the ready phones that don't fit under the cap are queued" {

@@ -5,7 +5,9 @@ part proofs/decision
 
 import ./attempts { AttemptLog, History, no_log }
 import ./fleet { Fleet, Phone }
-import ./pauses { Model, Pause, Report, fails_too_often, find_pauses, should_pause }
+import ./pauses {
+  Model, Pause, Pauses, Report, fails_too_often, find_pauses, fleet_fails_too_often, should_pause,
+}
 import ./plan { Outcome, Plan, outcome_for }
 import ./queue { apply_cap, follows_cap, without_cap }
 import ./selection
@@ -16,6 +18,7 @@ pub type Decision {
   pub readonly numbers: [u64],
   pub readonly outcomes: List<Outcome>,
   pub readonly pauses: List<Pause>,
+  pub readonly is_rollout_paused: Bool,  // By the plan's `fleet_limit`.
 } where outcomes.size == numbers.size
   claim every later in 0..@numbers.size {
     every earlier in 0..later { @numbers[earlier] < @numbers[later] }
@@ -33,8 +36,14 @@ pub fn decide(
   claim result.numbers == fleet.numbers
   claim every row, outcome in result.outcomes {
     is_paused = should_pause(fleet.models[row], reports, log, plan.failure_limit, held)
-    without_cap(outcome)
-      == outcome_for(fleet.phone(row), plan, is_paused, fleet.conflicting_rows.has(row), log)
+    without_cap(outcome) == outcome_for(
+      fleet.phone(row),
+      plan,
+      is_paused,
+      result.is_rollout_paused,
+      fleet.conflicting_rows.has(row),
+      log,
+    )
   }
 
   claim follows_cap(result.outcomes, fleet.numbers, plan.seed, plan.cap)
@@ -50,19 +59,23 @@ pub fn decide(
   }
 
   claim result.pauses.strictly_sorted((a, b) => a.model < b.model)
+  claim result.is_rollout_paused == fleet_fails_too_often(reports, log, plan.fleet_limit)
 
   histories = log.histories()
-  pauses = find_pauses(reports, log, histories, plan.failure_limit, held)
-  var outcomes = vectors.outcomes(fleet, plan, pauses)
+  Pauses { of_models, is_rollout_paused } =
+    find_pauses(reports, log, histories, plan.failure_limit, plan.fleet_limit, held)
+  var outcomes = vectors.outcomes(fleet, plan, of_models)
+  if is_rollout_paused { pause_rollout(edit outcomes) }
   apply_histories(edit outcomes, fleet.numbers, log, histories)
   prove every row, outcome in outcomes {
     is_paused = should_pause(fleet.models[row], reports, log, plan.failure_limit, held)
-    outcome == outcome_for(fleet.phone(row), plan, is_paused, false, log)
+    outcome == outcome_for(fleet.phone(row), plan, is_paused, is_rollout_paused, false, log)
   } by {
     log_can_be_applied_last(
       fleet.phone(row),
       plan,
       should_pause(fleet.models[row], reports, log, plan.failure_limit, held),
+      is_rollout_paused,
       log,
     )
   }
@@ -70,7 +83,13 @@ pub fn decide(
   for row in fleet.conflicting_rows { outcomes[row] = :conflicting_entries }
   if plan.cap is some(cap) { apply_cap(edit outcomes, fleet.numbers, plan.seed, cap) }
 
-  Decision { numbers: fleet.numbers, outcomes, pauses }
+  Decision { numbers: fleet.numbers, outcomes, pauses: of_models, is_rollout_paused }
+}
+
+fn pause_rollout(edit outcomes: [Outcome]) {
+  claim every row, outcome in outcomes { outcome == first_of((old outcomes)[row], :rollout_paused) }
+
+  for edit outcome in outcomes { outcome = first_of(outcome, :rollout_paused) }
 }
 
 // Gives each phone the outcome that its attempts call for, if that comes before the one it has.

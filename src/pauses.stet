@@ -1,8 +1,11 @@
 // Decides which models get no more updates: those that fail too often, and those that are held.
+// The whole rollout is paused if the models fail too often between them.
 
 part proofs/pauses
 
-import ./attempts { AttemptLog, History, distinct_keys_give_size }
+import ./attempts {
+  AttemptLog, History, are_same_log, distinct_keys_give_size, same_log_counts_alike,
+}
 import ./line { BasisPoints }
 
 // The caller's own id for a model of phone.
@@ -28,8 +31,13 @@ pub data Pause {
   is_called_for: Bool,  // By these totals. If not, the model would restart if it were released.
 }
 
+pub data Pauses { of_models: List<Pause>, is_rollout_paused: Bool }
+
 // This is wide enough for the sum of any list of reports and any log.
 pub type Total = i128 where 0 <= it <= 1 << 88
+
+// This is wide enough for the sum of a Total for each model.
+type FleetTotal = i128 where 0 <= it <= 1 << 104
 
 type Totals { successes: Total = 0, failures: Total = 0 }
 type Tally { successes: u64 = 0, failures: u64 = 0 }
@@ -106,28 +114,33 @@ pub fn find_pauses(
   log: AttemptLog,
   histories: Map<u64, History>,
   limit: FailureLimit,
+  fleet_limit: FailureLimit?,
   held: [Model],
-) -> List<Pause> {
+) -> Pauses {
   proved require log.has_histories(histories)
 
   claim every model: Model {
-    result.any(pause => pause.model == model) == should_pause(model, reports, log, limit, held)
+    result.of_models.any(pause => pause.model == model)
+      == should_pause(model, reports, log, limit, held)
   }
 
-  claim every pause in result {
+  claim every pause in result.of_models {
     pause.has_totals_of(reports, log)
       and pause.is_called_for == fails_too_often(pause.model, reports, log, limit)
   }
 
-  claim result.strictly_sorted((a, b) => a.model < b.model)
+  claim result.of_models.strictly_sorted((a, b) => a.model < b.model)
 
   // Whatever the limit is, only a hold can pause a model that has never failed.
-  claim every pause in result {
+  claim every pause in result.of_models {
     held.has(pause.model) or total_failures(pause.model, reports, log) > 0
   }
 
+  claim result.is_rollout_paused == fleet_fails_too_often(reports, log, fleet_limit)
+
   by_model = add_up_with_log(reports, log, histories)
-  var models = by_model.keys().filter(model => limit.is_passed_by(by_model[model]))
+  var models = by_model.keys()
+    .filter(model => limit.is_passed_by(by_model[model].successes, by_model[model].failures))
   prove every model: Model {
     models.has(model) == fails_too_often(model, reports, log, limit)
   }
@@ -143,22 +156,51 @@ pub fn find_pauses(
     models.has(model) == should_pause(model, reports, log, limit, held)
   }
 
-  models.map(model => {
+  of_models = models.map(model => {
     totals = by_model.get(model) else Totals {}
     Pause {
       model,
       successes: totals.successes,
       failures: totals.failures,
-      is_called_for: limit.is_passed_by(totals),
+      is_called_for: limit.is_passed_by(totals.successes, totals.failures),
     }
   })
+
+  proof values_sum_all_models(
+    by_model,
+    totals => totals.successes,
+    model => total_successes(model, reports, log),
+  )
+  proof values_sum_all_models(
+    by_model,
+    totals => totals.failures,
+    model => total_failures(model, reports, log),
+  )
+  is_rollout_paused = fleet_limit is some(given) and given.is_passed_by_sum(by_model.values())
+  Pauses { of_models, is_rollout_paused }
 }
 
-fn FailureLimit.is_passed_by(self, totals: Totals) -> Bool {
-  if @ceiling is some(ceiling) and totals.failures >= max(ceiling, 1) { return true }
+fn FailureLimit.is_passed_by(self, successes: FleetTotal, failures: FleetTotal) -> Bool {
+  if @ceiling is some(ceiling) and failures >= max(ceiling, 1) { return true }
 
-  installs = totals.successes + totals.failures
-  totals.failures >= @min_failures and totals.failures * 10_000 > installs * @max_rate
+  installs = successes + failures
+  failures >= @min_failures and failures * 10_000 > installs * @max_rate
+}
+
+fn FailureLimit.is_passed_by_sum(self, all_totals: [Totals]) -> Bool {
+  proved require all_totals.size <= 65_536
+
+  var successes: FleetTotal = 0, failures: FleetTotal = 0
+  for at, totals in all_totals {
+    invariant max(successes, failures) <= at * (1 << 88)
+    invariant successes == all_totals[..at].sum(each => each.successes)
+    invariant failures == all_totals[..at].sum(each => each.failures)
+
+    successes += totals.successes
+    failures += totals.failures
+  }
+
+  @is_passed_by(successes, failures)
 }
 
 // Each logged number counts once for each model that its entries name.

@@ -3,7 +3,7 @@ import ./attempts { no_log }
 const five_percent = FailureLimit { min_failures: 3, max_rate: 500 }
 
 fn pauses_for(reports: [Report], limit: FailureLimit) -> List<Pause> {
-  find_pauses(reports, no_log, no_log.histories(), limit, held: [])
+  find_pauses(reports, no_log, no_log.histories(), limit, fleet_limit: none, held: []).of_models
 }
 
 fn is_paused(successes: u32, failures: u32, limit: FailureLimit = five_percent) -> Bool {
@@ -56,6 +56,16 @@ test "failures that add up past 32 bits reach the highest ceiling" {
   report = Report { model: 1, successes: 0, failures: most - 1 }
   expect pauses_for([report], limit).size == 0
   expect pauses_for([report, report], limit).size == 1
+}
+
+test "the fleet's totals are judged exactly, with the largest reports for every model" {
+  most = u32.max_value()
+  reports =
+    List.filled_by(5 * 65_536, i => Report { model: u16.wrap(i), successes: most, failures: most })
+  limit = FailureLimit { min_failures: 1, max_rate: each(4999, 5000) }
+  lenient = FailureLimit { min_failures: 1, max_rate: 10_000 }
+  found = find_pauses(reports, no_log, no_log.histories(), lenient, limit, held: [])
+  expect found.is_rollout_paused == (limit.max_rate == 4999)
 }
 
 test "the table adds up to the same totals as the Map" (reports: List<Report>) {

@@ -28,6 +28,7 @@ pub type Outcome =
   | installing
   | gave_up
   | model_paused
+  | rollout_paused
   | not_included
   | waiting_to_retry
   | low_battery
@@ -41,6 +42,7 @@ pub spec fn outcome_for(
   phone: Phone,
   plan: Plan,
   is_paused: Bool,
+  is_rollout_paused: Bool,
   has_conflict: Bool,
   log: AttemptLog,
 ) -> Outcome {
@@ -50,6 +52,7 @@ pub spec fn outcome_for(
   if log.has_attempt(phone.number, :started) { return :installing }
   if log.has_reached_limit(phone.number) { return :gave_up }
   if is_paused { return :model_paused }
+  if is_rollout_paused { return :rollout_paused }
   if place_in_line(phone.number, plan.seed) >= plan.share { return :not_included }
   if log.is_within_delay(phone.number) { return :waiting_to_retry }
   if phone.battery < plan.min_battery { return :low_battery }

@@ -34,12 +34,19 @@ inline fn ModelSet.has(self, model: Model) -> Bool {
 }
 
 // Returns an outcome for each of the fleet's rows. Conflicts are few, so they're left to the
-// caller, and so is the log.
+// caller, and so are the log and a pause of the whole rollout.
 pub simd fn outcomes(fleet: Fleet, plan: Plan, pauses: [Pause]) -> List<Outcome> {
   claim result.size == fleet.size()
   claim every row, outcome in result {
     is_paused = pauses.any(pause => pause.model == fleet.models[row])
-    outcome == outcome_for(fleet.phone(row), plan, is_paused, has_conflict: false, log: no_log)
+    outcome == outcome_for(
+      fleet.phone(row),
+      plan,
+      is_paused,
+      is_rollout_paused: false,
+      has_conflict: false,
+      log: no_log,
+    )
   }
 
   simd.enable_gathers()
@@ -73,11 +80,11 @@ inline fn outcomes_by(
   for row in 0..fleet.numbers.size {
     // Every test runs, and later ones override earlier ones. This is a byte because the compiler
     // doesn't vectorize the same steps on an Outcome.
-    var code = u8(12)
-    code = if u8(fleet.local_hours[row]) -% plan.hours.first > hours_span { 10 } else { code }
-    code = if fleet.free_mbs[row] < plan.min_free_mb { 9 } else { code }
-    code = if fleet.batteries[row] < plan.min_battery { 8 } else { code }
-    code = if line.ticket(fleet.numbers[row], plan.seed) >= cutoff { 6 } else { code }
+    var code = u8(13)
+    code = if u8(fleet.local_hours[row]) -% plan.hours.first > hours_span { 11 } else { code }
+    code = if fleet.free_mbs[row] < plan.min_free_mb { 10 } else { code }
+    code = if fleet.batteries[row] < plan.min_battery { 9 } else { code }
+    code = if line.ticket(fleet.numbers[row], plan.seed) >= cutoff { 7 } else { code }
     code = if is_paused(fleet.models[row]) { 5 } else { code }
     code = if fleet.versions[row] >= plan.version { 1 } else { code }
     found[row] = to_outcome(code)
@@ -91,10 +98,10 @@ inline fn to_outcome(code: u8) -> Outcome {
   match code {
     1 => :up_to_date
     5 => :model_paused
-    6 => :not_included
-    8 => :low_battery
-    9 => :low_storage
-    10 => :outside_hours
+    7 => :not_included
+    9 => :low_battery
+    10 => :low_storage
+    11 => :outside_hours
     else => :update
   }
 }

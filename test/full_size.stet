@@ -98,14 +98,18 @@ fn compare(size: Size, has_log: Bool, edit seen: Set<Outcome>) {
   log = samples.log(edit rng, entries)
   rows = plain.rows(shuffled)
   pauses = plain.pauses(plan, reports, held, log)
+  is_rollout_paused = plain.is_rollout_paused(plan, reports + plain.logged_reports(log))
   uncapped = plain.outcomes(rows, plan, reports, held, log)
   capped_plan = Plan { ..plan, cap: samples.cap(edit rng, uncapped) }
   capped = plain.outcomes(rows, capped_plan, reports, held, log)
   seen.extend(uncapped + capped)
 
   fleet = Fleet(shuffled)
-  compare_decision(decide(fleet, plan, reports, held, log), phones, uncapped, pauses)
-  compare_decision(decide(fleet, capped_plan, reports, held, log), phones, capped, pauses)
+  for (each_plan, expected) in [(plan, uncapped), (capped_plan, capped)] {
+    decided = decide(fleet, each_plan, reports, held, log)
+    if decided.is_rollout_paused != is_rollout_paused { fail Mismatch { size } }
+    compare_decision(decided, phones, expected, pauses)
+  }
 }
 
 fn compare_decision(decided: Decision, phones: [Phone], expected: [Outcome], pauses: [Pause]) {

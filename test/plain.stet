@@ -1,7 +1,9 @@
 // The plain version, which decides one phone at a time. It uses the package's types and none of its
 // code, so that a slip in one can't change both.
 
-import rollout { AttemptLog, Hours, LogEntry, Model, Outcome, Pause, Phone, Plan, Report }
+import rollout {
+  AttemptLog, FailureLimit, Hours, LogEntry, Model, Outcome, Pause, Phone, Plan, Report,
+}
 
 // All that's listed for one number. If its entries disagree, it has no readings.
 pub data Row { phone: Phone, has_conflict: Bool }
@@ -37,11 +39,13 @@ pub fn outcomes(
   held: [Model] = [],
   log: AttemptLog = no_log,
 ) -> List<Outcome> {
-  paused = paused_models(plan, reports + logged_reports(log), held)
+  all_reports = reports + logged_reports(log)
+  paused = paused_models(plan, all_reports, held)
+  is_stopped = is_rollout_paused(plan, all_reports)
   by_number = log.entries.group_by(entry => entry.number)
   var found = rows.map(row => {
     tried = by_number.get(row.phone.number).map(own => attempts(own, log)) else Attempts {}
-    outcome(row, plan, paused, tried, log)
+    outcome(row, plan, paused, is_stopped, tried, log)
   })
 
   cap = plan.cap else return found
@@ -119,22 +123,34 @@ pub fn pauses(plan: Plan, reports: [Report], held: [Model], log: AttemptLog) -> 
 pub fn paused_models(plan: Plan, reports: [Report], held: [Model] = []) -> Set<Model> {
   var paused = Set.of(held)
   for model, own in reports.group_by(report => report.model) {
-    failures = own.sum(report => Int(report.failures))
-    installs = failures + own.sum(report => Int(report.successes))
-    limit = plan.failure_limit
-    if failures >= limit.min_failures and failures * 10_000 > installs * limit.max_rate {
-      paused.add(model)
-    }
-
-    if limit.ceiling is some(ceiling) and failures >= ceiling and failures != 0 {
-      paused.add(model)
-    }
+    if is_too_many(own, plan.failure_limit) { paused.add(model) }
   }
 
   paused
 }
 
-fn outcome(row: Row, plan: Plan, paused: Set<Model>, tried: Attempts, log: AttemptLog) -> Outcome {
+pub fn is_rollout_paused(plan: Plan, reports: [Report]) -> Bool {
+  plan.fleet_limit is some(limit) and is_too_many(reports, limit)
+}
+
+fn is_too_many(reports: [Report], limit: FailureLimit) -> Bool {
+  failures = reports.sum(report => Int(report.failures))
+  installs = failures + reports.sum(report => Int(report.successes))
+  if failures >= limit.min_failures and failures * 10_000 > installs * limit.max_rate {
+    return true
+  }
+
+  limit.ceiling is some(ceiling) and failures >= ceiling and failures != 0
+}
+
+fn outcome(
+  row: Row,
+  plan: Plan,
+  paused: Set<Model>,
+  is_stopped: Bool,
+  tried: Attempts,
+  log: AttemptLog,
+) -> Outcome {
   phone = row.phone
   if row.has_conflict { return :conflicting_entries }
   if phone.version >= plan.version { return :up_to_date }
@@ -142,6 +158,7 @@ fn outcome(row: Row, plan: Plan, paused: Set<Model>, tried: Attempts, log: Attem
   if tried.open > 0 { return :installing }
   if tried.failed >= log.limit and tried.failed != 0 { return :gave_up }
   if paused.has(phone.model) { return :model_paused }
+  if is_stopped { return :rollout_paused }
   if place(phone.number, plan.seed) >= plan.share { return :not_included }
   if is_waiting(tried, log) { return :waiting_to_retry }
   if phone.battery < plan.min_battery { return :low_battery }

@@ -101,6 +101,16 @@ pub fn plan(edit rng: Rng) -> Plan {
       max_rate: 500 * rng.below(11),
       ceiling: if rng.chance(0.5) { u32(rng.below(12)) } else { none },
     },
+    fleet_limit: if rng.chance(0.3) { fleet_limit(edit rng) } else { none },
+  }
+}
+
+// It's close to what the sample reports add up to.
+fn fleet_limit(edit rng: Rng) -> FailureLimit {
+  FailureLimit {
+    min_failures: u32(rng.below(60)),
+    max_rate: 500 * rng.below(21),
+    ceiling: if rng.chance(0.5) { u32(rng.below(120)) } else { none },
   }
 }
 

@@ -1,4 +1,4 @@
-// Why the vector code can leave the log out.
+// Why the vector code can leave out the log, and a pause of the whole rollout.
 
 part of decision
 
@@ -10,9 +10,18 @@ spec fn logged_outcome(number: u64, log: AttemptLog) -> Outcome {
   if log.is_within_delay(number) { :waiting_to_retry } else { :update }
 }
 
-proof fn log_can_be_applied_last(phone: Phone, plan: Plan, is_paused: Bool, log: AttemptLog) {
-  claim outcome_for(phone, plan, is_paused, false, log) == first_of(
-    outcome_for(phone, plan, is_paused, false, no_log),
+proof fn log_can_be_applied_last(
+  phone: Phone,
+  plan: Plan,
+  is_paused: Bool,
+  is_rollout_paused: Bool,
+  log: AttemptLog,
+) {
+  claim outcome_for(phone, plan, is_paused, is_rollout_paused, false, log) == first_of(
+    first_of(
+      outcome_for(phone, plan, is_paused, false, false, no_log),
+      if is_rollout_paused { :rollout_paused } else { :update },
+    ),
     logged_outcome(phone.number, log),
   )
 }

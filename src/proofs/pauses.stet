@@ -1,4 +1,5 @@
-// Why counting distinct pairs of a number and a model counts each phone once.
+// Why counting distinct pairs of a number and a model counts each phone once, and why adding up the
+// models that have totals adds up every model.
 
 part of pauses
 
@@ -40,4 +41,68 @@ proof fn reports_leave_room(by_model: Map<Model, Totals>, reports: [Report]) {
   claim every _, totals in by_model {
     max(totals.successes, totals.failures) <= reports.size * 0xffff_ffff
   }
+}
+
+proof fn values_sum_all_models(
+  by_model: Map<Model, Totals>,
+  field: fn(Totals) -> Int,
+  total: fn(Model) -> Int,
+) {
+  require every model: Model {
+    total(model) == if by_model.get(model) is some(totals) { field(totals) } else { 0 }
+  }
+
+  claim by_model.size <= 65_536
+  claim by_model.values().sum(field) == all_models().sum(total)
+
+  pigeonhole_in_range(by_model.keys(), model => Int(model), 0, 65_536)
+  listed_models_give_sum(by_model.keys(), by_model.values(), field, total)
+  sum_same(all_models(), model => if by_model.keys().has(model) { total(model) } else { 0 }, total)
+}
+
+proof fn listed_models_give_sum(
+  models: [Model],
+  values: [Totals],
+  field: fn(Totals) -> Int,
+  total: fn(Model) -> Int,
+) {
+  require models.all_distinct(model => model), values.size == models.size
+  require every at, model in models { field(values[at]) == total(model) }
+  claim values.sum(field)
+    == all_models().sum(model => if models.has(model) { total(model) } else { 0 })
+
+  last = models.size - 1
+  if last >= 0 {
+    listed_models_give_sum(models[..last], values[..last], field, total)
+    sum_differs_at(
+      all_models(),
+      models[last],
+      model => if models.has(model) { total(model) } else { 0 },
+      model => if models[..last].has(model) { total(model) } else { 0 },
+    )
+  }
+}
+
+pub proof fn any_order_judges_fleet_alike(
+  reports: [Report],
+  log: AttemptLog,
+  reordered: [Report],
+  relogged: AttemptLog,
+  limit: FailureLimit?,
+) {
+  require is_permutation(reports, reordered), are_same_log(log, relogged)
+  claim fleet_fails_too_often(reports, log, limit)
+    == fleet_fails_too_often(reordered, relogged, limit)
+
+  same_log_counts_alike(log, relogged)
+  sum_same(
+    all_models(),
+    model => total_successes(model, reports, log),
+    model => total_successes(model, reordered, relogged),
+  )
+  sum_same(
+    all_models(),
+    model => total_failures(model, reports, log),
+    model => total_failures(model, reordered, relogged),
+  )
 }
