@@ -515,6 +515,35 @@ test "an open attempt takes no room if its phone is up to date or isn't listed" 
   expect capped_outcomes(1, phones, log_at(1000, entries)) == [:update, :up_to_date]
 }
 
+test "an open attempt takes room once, even if its phone is unlisted or in conflict" {
+  conflict = [entry(1001), Phone { ..entry(1001), battery: 89 }]
+  fleet = Fleet(conflict[..each(0, 2)] + [entry(1002)])
+  var entries: List<LogEntry> = [logged(1001, 980, :started), logged(1001, 990, :started)]
+  expect decide(fleet, with_cap(1), [], [], log_at(1000, entries)).outcome_of(1002) == :queued
+  expect decide(fleet, with_cap(2), [], [], log_at(1000, entries)).to_update() == [1002]
+  expect decide(fleet, with_cap(1), [], [], log_at(1110, entries)).to_update() == [1002]
+
+  updated = [Phone { ..entry(1001), version: 42 }, entry(1002)]
+  expect capped_outcomes(1, updated, log_at(1000, entries)) == [:up_to_date, :update]
+
+  entries.push(logged(1001, 990, :succeeded))
+  expect decide(fleet, with_cap(1), [], [], log_at(1000, entries)).to_update() == [1002]
+}
+
+test "rounds that each list one model share the cap" {
+  plan = Plan { ..with_cap(5000), share: 10_000 }
+  phones = List.filled_by(200_000, i => entry(u64(i + 1), model: u16((i + 1) % 40)))
+  by_model = phones.group_by(phone => phone.model)
+  var entries = List<LogEntry>()
+  for model in u16(0)..40 {
+    fleet = Fleet(by_model[model])
+    decided = decide(fleet, plan, [], [], log_at(1000, entries))
+    expect decided.to_update().size == if model == 0 { 5000 } else { 0 }
+    expect decided.phones_with(:queued).size == if model == 0 { 0 } else { 5000 }
+    for number in decided.to_update() { entries.push(logged(number, 1000, :started, model)) }
+  }
+}
+
 test "a paused model's phone takes room only while it's installing" {
   fleet = Fleet([entry(1001), entry(1002), entry(1006, model: 2), entry(1007, model: 2)])
   idle = decide(fleet, with_cap(2), [], [2])
