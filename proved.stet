@@ -484,6 +484,7 @@ pub proof fn no_phone_is_told_again_too_soon(
   prove if is_told { log.failed_starts(entry.number).has(entry.start) }
 }
 
+// The log says who takes room. All that the list can do is show that a phone is up to date.
 pub proof fn a_round_fills_its_room_and_no_more(
   phones: [Phone],
   plan: Plan,
@@ -497,7 +498,8 @@ pub proof fn a_round_fills_its_room_and_no_more(
   spec decision = decide(Fleet(phones), plan, reports, held, log)
   spec uncapped = decide(Fleet(phones), Plan { ..plan, cap: none }, reports, held, log)
   spec told = decision.to_update().size
-  spec installing = decision.phones_with(:installing).size
+  spec up_to_date = SpecSet.of(decision.phones_with(:up_to_date))
+  spec installing = log.installing_numbers().difference(up_to_date).size()
   claim told == min(uncapped.to_update().size, max(cap - installing, 0))
 
   // No round adds to a network that's full, or keeps a phone waiting for one that isn't.

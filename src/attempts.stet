@@ -116,6 +116,18 @@ pub spec fn AttemptLog.succeeded_numbers(self, model: Model) -> SpecSet<u64> {
   SpecSet.of(succeeded.map(entry => entry.number))
 }
 
+// The numbers that have an open attempt and no successful one.
+pub spec fn AttemptLog.installing_numbers(self) -> SpecSet<u64> {
+  opaque
+
+  claim every number: u64 {
+    result.has(number) == (@has_attempt(number, :started) and not @has_attempt(number, :succeeded))
+  }
+
+  SpecSet.of(@entries.map(entry => entry.number))
+    .filter(number => @has_attempt(number, :started) and not @has_attempt(number, :succeeded))
+}
+
 // Whether the phone has failed, and its delay hasn't yet run out.
 pub fn History.is_waiting(self, now: u32, wait: u32) -> Bool {
   claim result == @is_within_delay(now, wait)
