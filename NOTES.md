@@ -16,7 +16,7 @@ None.
 10. However often a phone is tried, the log counts it at most once in a model's totals.
 11. The log's order and repeats change nothing.
 12. The only added entry that takes a failure back is a `succeeded` for an attempt that had timed out.
-13. A round never tells more phones to update than it has room for. Its room is the cap less the phones whose outcome is `installing`, and is never below 0.
+13. Whichever phones are listed, a round never tells more phones to update than it has room for. Its room is the cap less the numbers that have an open attempt and no successful one, and aren't `up_to_date`. It's never below 0.
 14. No phone is queued while there's room left, or when there's no cap.
 15. A cap only turns `update` into `queued`. It changes no other outcome, and no pause.
 16. No phone is told to update while the whole fleet's totals call for a pause. They're the sum of every model's totals, and the plan's `fleet_limit` judges them afresh each round.
@@ -29,6 +29,7 @@ None.
 - A report that's passed twice counts twice.
 - A `max_rate` of 10,000 never pauses a model, though the ceiling or a hold still can.
 - If the plan's first and last hours are equal, the window is that one hour. For the whole day, use 0 and 23.
+- Only this round's list can show that a phone is up to date. If it's left out or in conflict, its open attempt takes room again.
 - With a timeout of 0, an attempt that has only started has failed from its start on.
 - A `succeeded` or `failed` entry counts at once, even if its start is later than now. A failed phone then waits until that start plus its delay, even with a wait of 0.
 - Entries with the same number and start are one attempt even if they name different models. The number counts for each of those models, including one that only a beaten entry names, and so more than once in the fleet's totals.

@@ -108,12 +108,13 @@ The log counts phones. A logged number adds one failure to its model's totals if
 ## The cap
 To keep downloads from swamping your network, give the plan a cap, as in `Plan { ..plan, cap: 5000 }`. It's any `u32`, and there's none unless you give one.
 
-A phone is ready if it would get `update` with no cap. A round's room is the cap less the number of phones whose outcome is `installing`, and is never below 0, so a cap of 0 updates nobody. As many ready phones as fit get `update`, and the rest are `queued`. Every other outcome, and every pause, is as it would be with no cap.
+A phone is ready if it would get `update` with no cap. A number takes room, once, when it has an open attempt and no successful one, unless its outcome is `up_to_date`. That's so even if it's in conflict or isn't listed, so you can pass one model at a time, if each round gets the whole log. A round's room is the cap less those numbers, and is never below 0, so a cap of 0 updates nobody. As many ready phones as fit get `update`, and the rest are `queued`. Every other outcome, and every pause, is as it would be with no cap.
 
 **Ready phones go in order of `place_in_line(number, seed)`, and those that share a place go in order of number.** So widening a rollout never takes a phone off `to_update`, since the phones that it adds are behind all the others. Being queued earns a phone nothing in the next round, and one that's due a retry goes by its place too. Whether a ready phone is queued depends on the other phones, so a conflict or a low battery ahead of it can give it a turn.
 
 - **Use the log with a cap.** Only the log says who's installing, so without it every round has the whole cap as its room. A phone that keeps failing would also take a turn in every round, and enough of them would stall the line.
-- **Only the outcome `installing` takes room.** An open attempt takes none if its phone is in conflict, up to date or not listed. Nor does an attempt that has timed out, so make `timeout` longer than a slow download.
+- **An attempt that has timed out takes no room,** so make `timeout` longer than a slow download.
+- **A start that's wrongly far in the future holds room** until its attempt ends or you leave it out, as when seconds are logged for minutes. As many of those as the cap stop the whole rollout.
 
 ## Pauses
 A model's totals are its reports' plus the log's. They call for a pause when it has at least `min_failures` failures, and they're more than `max_rate` of its installs.
@@ -166,7 +167,7 @@ These hold from the list of phones that you pass in to the lists that you get ba
 - `place_in_line` equals a fixed copy of the scramble, for every number and seed, so an edit to the code alone can't move a phone's place.
 
 **The cap**
-- A round never tells more phones to update than it has room for. No phone is queued while there's room left, or when there's no cap.
+- Whichever phones are listed, a round never tells more phones to update than it has room for. No phone is queued while there's room left, or when there's no cap.
 - A cap only turns `update` into `queued`, and changes no pause.
 - Each phone on `to_update` is ahead of each queued one, by place and then by number.
 
@@ -191,7 +192,7 @@ These hold from the list of phones that you pass in to the lists that you get ba
 The laws are in proved.stet. The other claims are beside the code, with their lemmas in src/proofs/. None of this package's code checks its answer at run time.
 
 ### Where the proofs stop
-- **They don't say that real downloads stay within the cap.** Only phones whose outcome is `installing` in this call take room. One that's still downloading takes none if it isn't logged, has timed out, is in conflict or isn't in this list, as when you pass one model at a time.
+- **They don't say that real downloads stay within the cap.** A phone that's still downloading takes no room if it has timed out or isn't in this call's log. So log one round's starts before you decide the next.
 - **They count attempts as the log does, by number and start.** With a `wait` of 0, a phone can be retried in the minute when its failed attempt started, and the log can't tell the two apart. The retry then never shows as open or successful, and doesn't count toward the limit. A `wait` of 1 or more prevents that.
 - They believe the readings, reports, held models, log and time that you pass in.
 - They say nothing about how much time or memory a call takes.

@@ -15,7 +15,8 @@ import ./src/pauses {
 }
 import ./src/plan { is_within, outcome_for }
 import ./src/queue {
-  later_places_make_no_difference, ready_phones_are_updated_or_queued, without_cap,
+  is_up_to_date, later_places_make_no_difference, numbers_taking_room,
+  ready_phones_are_updated_or_queued, room_for, same_log_leaves_same_room, without_cap,
 }
 
 pub proof fn widening_drops_nobody(
@@ -39,7 +40,7 @@ pub proof fn widening_drops_nobody(
     decide(fleet, Plan { ..plan, share: wider }, reports, held, log).outcomes,
     fleet.numbers,
     plan.seed,
-    plan.cap,
+    room_for(fleet, plan, log),
   )
 }
 
@@ -499,7 +500,8 @@ pub proof fn a_round_fills_its_room_and_no_more(
   spec uncapped = decide(Fleet(phones), Plan { ..plan, cap: none }, reports, held, log)
   spec told = decision.to_update().size
   spec up_to_date = SpecSet.of(decision.phones_with(:up_to_date))
-  spec installing = log.installing_numbers().difference(up_to_date).size()
+  spec taking_room = log.installing_numbers().difference(up_to_date)
+  spec installing = taking_room.size()
   claim told == min(uncapped.to_update().size, max(cap - installing, 0))
 
   // No round adds to a network that's full, or keeps a phone waiting for one that isn't.
@@ -507,6 +509,27 @@ pub proof fn a_round_fills_its_room_and_no_more(
   claim if decision.phones_with(:queued).size > 0 { installing + told >= cap }
 
   ready_phones_are_updated_or_queued(decision.outcomes, uncapped.outcomes)
+  prove every number: u64 {
+    up_to_date.has(number) == is_up_to_date(number, Fleet(phones), plan.version)
+  } by {
+    the_fleet_says_who_is_up_to_date(Fleet(phones), plan, reports, held, log, number)
+  }
+
+  spec counted = numbers_taking_room(Fleet(phones), plan.version, log)
+  fewer_keys_give_smaller_size(taking_room, counted)
+  fewer_keys_give_smaller_size(counted, taking_room)
+}
+
+proof fn the_fleet_says_who_is_up_to_date(
+  fleet: Fleet,
+  plan: Plan,
+  reports: [Report],
+  held: [Model],
+  log: AttemptLog,
+  number: u64,
+) {
+  claim decide(fleet, plan, reports, held, log).phones_with(:up_to_date).has(number)
+    == is_up_to_date(number, fleet, plan.version)
 }
 
 pub proof fn a_cap_only_queues_ready_phones(
@@ -599,6 +622,7 @@ pub proof fn any_order_is_decided_alike(
   claim other.to_update() == decision.to_update()
 
   any_order_gives_the_same_fleet(phones, relisted)
+  same_log_leaves_same_room(Fleet(phones), plan, log, relogged)
   same_log_tries_alike(log, relogged)
   same_log_counts_alike(log, relogged)
   any_order_judges_fleet_alike(reports, log, reordered, relogged, plan.fleet_limit)
@@ -613,7 +637,7 @@ pub proof fn any_order_is_decided_alike(
     other.outcomes,
     decision.numbers,
     plan.seed,
-    plan.cap,
+    room_for(Fleet(phones), plan, log),
   )
   prove other.numbers == decision.numbers and other.outcomes == decision.outcomes
   prove every pause in decision.pauses { other.pauses.has(pause) }

@@ -509,10 +509,26 @@ test "an attempt gives its room back when it times out or succeeds" {
     == [:reported_installed, :update]
 }
 
-test "an open attempt takes no room if its phone is up to date or isn't listed" {
+test "an open attempt takes no room if its phone is up to date, but does if it isn't listed" {
   phones = [entry(1001), Phone { ..entry(1002), version: 42 }]
   entries = [logged(1002, 990, :started), logged(2001, 990, :started)]
-  expect capped_outcomes(1, phones, log_at(1000, entries)) == [:update, :up_to_date]
+  expect capped_outcomes(1, phones, log_at(1000, entries)) == [:queued, :up_to_date]
+  expect capped_outcomes(2, phones, log_at(1000, entries)) == [:update, :up_to_date]
+}
+
+test "a conflict's open attempt takes room, even if each of its entries is up to date" {
+  phones = [entry(1001), Phone { ..entry(1002), version: 42 }, Phone { ..entry(1002), version: 43 }]
+  entries = [logged(1002, 990, :started)]
+  expect capped_outcomes(1, phones, log_at(1000, entries)) == [:queued, :conflicting_entries]
+}
+
+test "a start that's far in the future holds room until its attempt ends" {
+  var entries: List<LogEntry> = [logged(2001, 60_000, :started)]
+  expect capped_outcomes(1, [entry(1001)], log_at(each(u32(0), 60_119), entries)) == [:queued]
+  expect capped_outcomes(1, [entry(1001)], log_at(60_120, entries)) == [:update]
+
+  entries.push(logged(2001, 60_000, each(AttemptState.failed, :succeeded)))
+  expect capped_outcomes(1, [entry(1001)], log_at(1000, entries)) == [:update]
 }
 
 test "an open attempt takes room once, even if its phone is unlisted or in conflict" {
@@ -616,12 +632,14 @@ test "random caps match the plain version, and widening takes nobody's turn" (
     .map(phone => if rng.chance(0.7) { entry(phone.number) } else { phone })
   entries = samples.log_entries(edit rng, phones, size / 16)
   log = samples.log(edit rng, entries)
-  fleet = Fleet(phones)
+  listed = phones
+    + rng.sample(phones, rng.below(1 + size / 4)).map(phone => samples.altered(edit rng, phone))
+  fleet = Fleet(listed)
   var plan = Plan { ..example_plan, seed, share: min(a, b) }
   plan.cap = samples.cap(edit rng, decide(fleet, plan, [], [], log).outcomes)
 
   narrow = decide(fleet, plan, [], [], log)
-  expect narrow.outcomes == plain.outcomes(plain.rows(phones), plan, [], [], log)
+  expect narrow.outcomes == plain.outcomes(plain.rows(listed), plan, [], [], log)
 
   wide = decide(fleet, Plan { ..plan, share: max(a, b) }, [], [], log)
   for row, before in narrow.outcomes {

@@ -3,13 +3,13 @@
 
 part proofs/decision
 
-import ./attempts { AttemptLog, History, no_log }
+import ./attempts { AttemptLog, History, distinct_keys_give_size, no_log }
 import ./fleet { Fleet, Phone }
 import ./pauses {
   Model, Pause, Pauses, Report, fails_too_often, find_pauses, fleet_fails_too_often, should_pause,
 }
 import ./plan { Outcome, Plan, outcome_for }
-import ./queue { apply_cap, follows_cap, without_cap }
+import ./queue { apply_cap, follows_cap, is_up_to_date, numbers_taking_room, room_for, without_cap }
 import ./selection
 import ./vectors
 
@@ -46,7 +46,7 @@ pub fn decide(
     )
   }
 
-  claim follows_cap(result.outcomes, fleet.numbers, plan.seed, plan.cap)
+  claim follows_cap(result.outcomes, fleet.numbers, plan.seed, room_for(fleet, plan, log))
 
   claim every model: Model {
     result.pauses.any(pause => pause.model == model)
@@ -64,26 +64,57 @@ pub fn decide(
   histories = log.histories()
   Pauses { of_models, is_rollout_paused } =
     find_pauses(reports, log, histories, plan.failure_limit, plan.fleet_limit, held)
-  var outcomes = vectors.outcomes(fleet, plan, of_models)
-  if is_rollout_paused { pause_rollout(edit outcomes) }
-  apply_histories(edit outcomes, fleet.numbers, log, histories)
+  var outcomes = outcomes_before_log(fleet, plan, of_models, is_rollout_paused)
+  proof counts_give_room_taken(fleet, plan.version, log, outcomes)
+  room_taken = apply_histories(edit outcomes, fleet.numbers, log, histories)
   prove every row, outcome in outcomes {
     is_paused = should_pause(fleet.models[row], reports, log, plan.failure_limit, held)
-    outcome == outcome_for(fleet.phone(row), plan, is_paused, is_rollout_paused, false, log)
+    outcome == outcome_for(
+      fleet.phone(row),
+      plan,
+      is_paused,
+      is_rollout_paused,
+      fleet.conflicting_rows.has(row),
+      log,
+    )
   } by {
     log_can_be_applied_last(
       fleet.phone(row),
       plan,
       should_pause(fleet.models[row], reports, log, plan.failure_limit, held),
       is_rollout_paused,
+      fleet.conflicting_rows.has(row),
       log,
     )
   }
 
-  for row in fleet.conflicting_rows { outcomes[row] = :conflicting_entries }
-  if plan.cap is some(cap) { apply_cap(edit outcomes, fleet.numbers, plan.seed, cap) }
+  if plan.cap is some(cap) {
+    apply_cap(edit outcomes, fleet.numbers, plan.seed, max(cap - room_taken, 0))
+  }
 
   Decision { numbers: fleet.numbers, outcomes, pauses: of_models, is_rollout_paused }
+}
+
+// The outcomes that the phones would have if none had been tried, and there were no cap.
+fn outcomes_before_log(
+  fleet: Fleet,
+  plan: Plan,
+  pauses: [Pause],
+  is_rollout_paused: Bool,
+) -> List<Outcome> {
+  claim result.size == fleet.size()
+  claim every row, outcome in result {
+    is_paused = pauses.any(pause => pause.model == fleet.models[row])
+    has_conflict = fleet.conflicting_rows.has(row)
+    outcome
+      == outcome_for(fleet.phone(row), plan, is_paused, is_rollout_paused, has_conflict, no_log)
+  }
+
+  var outcomes = vectors.outcomes(fleet, plan, pauses)
+  if is_rollout_paused { pause_rollout(edit outcomes) }
+  for row in fleet.conflicting_rows { outcomes[row] = :conflicting_entries }
+
+  outcomes
 }
 
 fn pause_rollout(edit outcomes: [Outcome]) {
@@ -93,23 +124,35 @@ fn pause_rollout(edit outcomes: [Outcome]) {
 }
 
 // Gives each phone the outcome that its attempts call for, if that comes before the one it has.
+// Returns how many numbers take room under a cap, which would otherwise need each looked up again.
 fn apply_histories(
   edit outcomes: [Outcome],
   numbers: [u64],
   log: AttemptLog,
   histories: Map<u64, History>,
-) {
+) -> Int {
   require outcomes.size == numbers.size
   proved require log.has_histories(histories)
   claim every row, number in numbers {
     outcomes[row] == first_of((old outcomes)[row], logged_outcome(number, log))
   }
 
-  if histories.is_empty() { return }
+  claim result
+    == log.installing_numbers().size() - finished_before(numbers.size, numbers, old outcomes, log)
+
+  proof histories_give_installing(log, histories)
+  if histories.is_empty() { return 0 }
+
+  var finished: Size = 0
   for row, number in numbers {
-    history = histories.get(number) else History {}
-    outcomes[row] = first_of(outcomes[row], outcome_after(history, log))
+    invariant finished == finished_before(row, numbers, old outcomes, log)
+
+    logged = outcome_after(histories.get(number) else History {}, log)
+    if logged == :installing and outcomes[row] == :up_to_date { finished += 1 }
+    outcomes[row] = first_of(outcomes[row], logged)
   }
+
+  histories.count((_, history) => history.is_installing and not history.has_succeeded) - finished
 }
 
 // The outcome of a phone that nothing but its attempts could hold back.

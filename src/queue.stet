@@ -6,8 +6,10 @@
 part proofs/queue
 
 import cpu/simd512
+import ./attempts { AttemptLog, are_same_log, fewer_keys_give_smaller_size, same_log_tries_alike }
+import ./fleet { Fleet }
 import ./line { Place, place_in_line, places }
-import ./plan { Outcome }
+import ./plan { Outcome, Plan }
 
 // A ready phone's place in line, or else `not_ready`, which is behind every place.
 type Standing = u16 where it <= not_ready
@@ -21,12 +23,34 @@ spec fn tally(wanted: Outcome, outcomes: [Outcome]) -> Int {
   outcomes.count(each => each == wanted)
 }
 
+// How many phones a round may tell to update. It's none if there's no cap.
+pub spec fn room_for(fleet: Fleet, plan: Plan, log: AttemptLog) -> Int? {
+  cap = plan.cap else return none
+  max(cap - numbers_taking_room(fleet, plan.version, log).size(), 0)
+}
+
+pub spec fn numbers_taking_room(fleet: Fleet, version: u32, log: AttemptLog) -> SpecSet<u64> {
+  opaque
+
+  claim every number: u64 {
+    result.has(number)
+      == (log.installing_numbers().has(number) and not is_up_to_date(number, fleet, version))
+  }
+
+  log.installing_numbers().filter(number => not is_up_to_date(number, fleet, version))
+}
+
+pub spec fn is_up_to_date(number: u64, fleet: Fleet, version: u32) -> Bool {
+  any row, each in fleet.numbers {
+    each == number and not fleet.conflicting_rows.has(row) and fleet.versions[row] >= version
+  }
+}
+
 // The rule for which of the ready phones are queued.
-pub spec fn follows_cap(outcomes: [Outcome], numbers: [u64], seed: u32, cap: u32?) -> Bool {
-  most = cap else return not outcomes.has(:queued)
-  room = max(most - tally(:installing, outcomes), 0)
+pub spec fn follows_cap(outcomes: [Outcome], numbers: [u64], seed: u32, room: Int?) -> Bool {
+  most = room else return not outcomes.has(:queued)
   updates = tally(:update, outcomes)
-  (if outcomes.has(:queued) { updates == room } else { updates <= room })
+  (if outcomes.has(:queued) { updates == most } else { updates <= most })
     and are_in_turn(outcomes, numbers, seed)
 }
 
@@ -43,13 +67,12 @@ spec fn are_in_turn(outcomes: [Outcome], numbers: [u64], seed: u32) -> Bool {
 }
 
 // `outcomes` are as they'd be with no cap, and `numbers` are in order.
-pub fn apply_cap(edit outcomes: [Outcome], numbers: [u64], seed: u32, cap: u32) {
+pub fn apply_cap(edit outcomes: [Outcome], numbers: [u64], seed: u32, room: Size) {
   require outcomes.size == numbers.size
   proved require not outcomes.has(:queued)
   claim every row, outcome in outcomes { without_cap(outcome) == (old outcomes)[row] }
-  claim follows_cap(outcomes, numbers, seed, cap)
+  claim follows_cap(outcomes, numbers, seed, room)
 
-  room = max(cap - outcomes.count(each => each == :installing), 0)
   if outcomes.count(each => each == :update) <= room { return }
 
   standings = find_standings(outcomes, numbers, seed)
@@ -62,7 +85,6 @@ pub fn apply_cap(edit outcomes: [Outcome], numbers: [u64], seed: u32, cap: u32) 
     invariant left == max(spare - count_at(last_place, standings[..row]), 0)
     invariant tally(:update, outcomes[..row])
       == count_ahead_of(last_place, standings[..row]) + spare - left
-    invariant tally(:installing, outcomes) == tally(:installing, old outcomes)
     invariant every done in 0..row { outcomes[done] != :update or standings[done] <= last_place }
     invariant every done in 0..row { outcomes[done] != :queued or standings[done] >= last_place }
     invariant every done in 0..row {

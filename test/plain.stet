@@ -49,7 +49,14 @@ pub fn outcomes(
   })
 
   cap = plan.cap else return found
-  var busy = found.count(each => each == :installing)
+  var listed = Map<u64, Outcome>()
+  for at, row in rows { listed[row.phone.number] = found[at] }
+
+  var busy = by_number.count((number, own) => {
+    tried = attempts(own, log)
+    tried.open > 0 and tried.succeeded == 0 and listed.get(number) != :up_to_date
+  })
+
   var line = List.filled_by(rows.size, row => row)
   line.sort_by(row => (place(rows[row].phone.number, plan.seed), rows[row].phone.number))
   for row in line {

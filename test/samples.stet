@@ -5,6 +5,8 @@ import rollout {
   AttemptLog, AttemptState, FailureLimit, Hours, LogEntry, Model, Outcome, Phone, Plan, Report,
 }
 
+const unlisted_in_log = 3
+
 // The numbers are all different, and in order.
 pub fn phones(edit rng: Rng, count: Size) -> List<Phone> {
   gap = u64.max_value() / u64(count + 1)
@@ -116,7 +118,8 @@ fn fleet_limit(edit rng: Rng) -> FailureLimit {
 
 // From a cap of 0 to one that leaves room to spare, for a round that has these outcomes with none.
 pub fn cap(edit rng: Rng, uncapped: [Outcome]) -> u32 {
-  u32(rng.below(uncapped.count(each => each is :installing | :update) + 2))
+  listed = uncapped.count(each => each is :conflicting_entries | :installing | :update)
+  u32(rng.below(listed + unlisted_in_log + 2))
 }
 
 pub fn reports(edit rng: Rng) -> List<Report> {
@@ -135,7 +138,7 @@ pub fn held(edit rng: Rng) -> List<Model> {
 // Entries in no order, for these phones and for some that aren't listed. A phone's entries often
 // share a start, and sometimes name another model.
 pub fn log_entries(edit rng: Rng, listed: [Phone], count: Size) -> List<LogEntry> {
-  logged = rng.sample(listed, rng.below(listed.size + 1)) + phones(edit rng, 3)
+  logged = rng.sample(listed, rng.below(listed.size + 1)) + phones(edit rng, unlisted_in_log)
   first_start = [u32(0), u32.max_value() - 7][rng.below(2)]
   List.filled_by(count, _ => {
     phone = logged[rng.below(logged.size)]

@@ -47,11 +47,10 @@ proof fn more_rows_give_greater_tally(wanted: Outcome, fewer: [Outcome], more: [
   }
 }
 
-// The two rounds have the same phones installing, and the same ones ready at places below `share`.
+// The two rounds have the same phones ready at places below `share`.
 pub spec fn agree_below(share: Int, a: [Outcome], b: [Outcome], numbers: [u64], seed: u32) -> Bool {
   a.size == numbers.size and b.size == numbers.size and every row, number in numbers {
-    (a[row] == :installing) == (b[row] == :installing)
-      and (place_in_line(number, seed) >= share or without_cap(a[row]) == without_cap(b[row]))
+    place_in_line(number, seed) >= share or without_cap(a[row]) == without_cap(b[row])
   }
 }
 
@@ -62,15 +61,15 @@ pub proof fn later_places_make_no_difference(
   b: [Outcome],
   numbers: [u64],
   seed: u32,
-  cap: u32?,
+  room: Int?,
 ) {
-  require follows_cap(a, numbers, seed, cap), follows_cap(b, numbers, seed, cap)
+  require follows_cap(a, numbers, seed, room), follows_cap(b, numbers, seed, room)
   require agree_below(share, a, b, numbers, seed)
   claim every row, number in numbers {
     if place_in_line(number, seed) < share { a[row] == b[row] }
   } by {
-    keeps_its_turn(row, share, a, b, numbers, seed, cap)
-    keeps_its_turn(row, share, b, a, numbers, seed, cap)
+    keeps_its_turn(row, share, a, b, numbers, seed, room)
+    keeps_its_turn(row, share, b, a, numbers, seed, room)
   }
 }
 
@@ -81,16 +80,29 @@ proof fn keeps_its_turn(
   b: [Outcome],
   numbers: [u64],
   seed: u32,
-  cap: u32?,
+  room: Int?,
 ) {
-  require follows_cap(a, numbers, seed, cap), follows_cap(b, numbers, seed, cap)
+  require follows_cap(a, numbers, seed, room), follows_cap(b, numbers, seed, room)
   require agree_below(share, a, b, numbers, seed)
   require 0 <= row < numbers.size, place_in_line(numbers[row], seed) < share
   claim a[row] != :update or b[row] != :queued
 
   // Otherwise `b` would fill the room with phones that are ahead of it, which `a` updates too.
-  if a[row] == :update and b[row] == :queued {
-    more_rows_give_greater_tally(:installing, b, a)
-    more_rows_give_greater_tally(:update, b, a)
-  }
+  if a[row] == :update and b[row] == :queued { more_rows_give_greater_tally(:update, b, a) }
+}
+
+pub proof fn same_log_leaves_same_room(
+  fleet: Fleet,
+  plan: Plan,
+  log: AttemptLog,
+  other: AttemptLog,
+) {
+  require are_same_log(log, other)
+  claim room_for(fleet, plan, log) == room_for(fleet, plan, other)
+
+  same_log_tries_alike(log, other)
+  spec by_log = numbers_taking_room(fleet, plan.version, log)
+  spec by_other = numbers_taking_room(fleet, plan.version, other)
+  fewer_keys_give_smaller_size(by_log, by_other)
+  fewer_keys_give_smaller_size(by_other, by_log)
 }
