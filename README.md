@@ -103,6 +103,7 @@ The log counts phones. A logged number adds one failure to its model's totals if
 
 - **Put an install in the log or in a report, never both,** or it counts twice.
 - **A lost `succeeded` counts as a failure until it's logged,** from the timeout on, even if the list shows the phone as up to date. Logging it late takes back that timeout, so it can lift a pause that isn't held, even at the ceiling. No other added entry takes a failure back.
+- **A phone that reports success and then falls back to the old version still counts as a success,** and is never retried, because the package can't tell that from a stale list. To find such phones, look for those that stay in `decision.phones_with(:reported_installed)`, and get a new reading of each. Once a reading from after the success shows the old version, log `failed` under the successful attempt's start. That attempt then counts like any other that failed, toward a retry, the `limit` and a pause.
 - **Leaving out a phone's entries gives it a fresh start.** That's how to retry one that `gave_up`. It also takes the phone out of its model's totals.
 
 ## The cap

@@ -376,6 +376,22 @@ test "a phone that has ever failed counts as a failure, even if it then succeeds
   expect reached.pauses == [Pause { model: 1, successes: 0, failures: 2, is_called_for: true }]
 }
 
+test "a phone that falls back counts as a success until its attempt is logged as failed" {
+  fleet = Fleet([entry(1001), entry(1002), entry(1003)])
+  var entries: List<LogEntry> = [logged(1002, 0, :succeeded), logged(1003, 0, :succeeded)]
+  expect decide(fleet, with_ceiling(2), [], [], log_at(each(u32(1000), 50_000), entries)).outcomes
+    == [:update, :reported_installed, :reported_installed]
+
+  entries.push(logged(1002, 0, :failed))
+  expect decide(fleet, with_ceiling(2), [], [], log_at(1000, entries)).outcomes
+    == [:update, :update, :reported_installed]
+
+  entries.push(logged(1003, 0, :failed))
+  decided = decide(fleet, with_ceiling(2), [], [], log_at(1000, entries))
+  expect decided.outcomes == [:model_paused, :model_paused, :model_paused]
+  expect decided.pauses == [Pause { model: 1, successes: 0, failures: 2, is_called_for: true }]
+}
+
 test "a phone counts for each model that its entries name, whatever the list says" {
   fleet = Fleet([Phone { ..entry(1001), version: 42 }])
   entries = [logged(1001, 0, :failed, model: 2), logged(1001, 100, :succeeded, model: 3)]
