@@ -80,6 +80,23 @@ fn capped_outcomes(cap: u32?, phones: [Phone], log: AttemptLog = attempts.no_log
   decide(fleet, with_cap(cap), [], log: log).outcomes
 }
 
+// The entries that README.md's steps for resuming a model keep. Change the two together.
+fn entries_after_fix(model: Model, _before: Decision, log: AttemptLog) -> List<LogEntry> {
+  by_number = log.entries.group_by(each => each.number)
+  log.entries.filter(each => {
+    own = by_number[each.number]
+    if own.all(other => other.model != model) { return true }
+    attempt_state(each.start, own, log) != :failed
+  })
+}
+
+// `own` is one number's entries. An attempt that's still `started` is open.
+fn attempt_state(start: u32, own: [LogEntry], log: AttemptLog) -> AttemptState {
+  if own.any(each => each.start == start and each.state == :failed) { return :failed }
+  if own.any(each => each.start == start and each.state == :succeeded) { return :succeeded }
+  if log.now < Int(start) + log.timeout { :started } else { :failed }
+}
+
 test "each condition holds a phone back at its edge" {
   expect outcome(ready) == :update
   expect outcome(Phone { ..ready, version: 12 }) == :up_to_date
@@ -401,6 +418,23 @@ test "a phone counts for each model that its entries name, whatever the list say
     Pause { model: 2, successes: 0, failures: 1, is_called_for: true },
     Pause { model: 3, successes: 0, failures: 1, is_called_for: true },
   ]
+}
+
+test "a bad fix is paused at ten failures, despite 100,000 successes before it" {
+  updated = List.filled_by(100_000, i => Phone { ..entry(u64(100_001 + i)), version: 42 })
+  fleet = Fleet(updated + [entry(1001), entry(1002), entry(1003)])
+  old_entries = updated.map(phone => logged(phone.number, 0, :succeeded))
+    + [logged(1001, 0, :failed), logged(1002, 0, :succeeded), logged(1003, 990, :started)]
+  old_log = log_at(1000, old_entries)
+
+  var entries = entries_after_fix(1, decide(fleet, example_plan, [], [1], old_log), old_log)
+  expect decide(fleet, example_plan, [], [], log_at(1000, entries)).outcomes[..3]
+    == [:update, :reported_installed, :installing]
+
+  for number in u64(2001)..=2010 { entries.push(logged(number, 1000, :failed)) }
+  decided = decide(fleet, example_plan, [], [], log_at(1000, entries))
+  expect decided.outcome_of(1001) == :model_paused
+  expect decided.pauses == [Pause { model: 1, successes: 1, failures: 10, is_called_for: true }]
 }
 
 test "an update that fails on every phone of its first stage goes no further" {
