@@ -437,6 +437,29 @@ test "a bad fix is paused at ten failures, despite 100,000 successes before it" 
   expect decided.pauses == [Pause { model: 1, successes: 1, failures: 10, is_called_for: true }]
 }
 
+test "a resumed model starts its totals afresh, and no phone is told twice" (seed: u32, size: u8) {
+  var rng = random.new(seed)
+  phones = List.filled_by(20, i => Phone { ..entry(u64(i)), version: u32(41 + rng.below(2)) })
+  fleet = Fleet(phones)
+  old_entries = samples.log_entries(edit rng, phones, size / 4)
+  old_log = samples.log(edit rng, old_entries)
+  before = decide(fleet, example_plan, [], [1], old_log)
+  installing = before.phones_with(:installing)
+  installed = before.phones_with(:reported_installed)
+
+  entries = entries_after_fix(1, before, old_log)
+  after = decide(fleet, example_plan, [], [1], AttemptLog { ..old_log, entries })
+  expect after.phones_with(:installing) == installing
+  expect after.phones_with(:reported_installed) == installed
+  expect after.pauses.filter(pause => pause.model == 1)
+    == [Pause { model: 1, successes: installed.size, failures: 0, is_called_for: false }]
+
+  // Only a phone that was installing can still time out.
+  ended = AttemptLog { ..old_log, entries, now: u32.max_value(), timeout: 0 }
+  expect decide(fleet, example_plan, [], [1], ended).pauses
+    .any(pause => pause.model == 1 and pause.failures == installing.size)
+}
+
 test "an update that fails on every phone of its first stage goes no further" {
   fleet = Fleet(List.filled_by(200_000, i => entry(u64(i + 1), model: u16((i + 1) % 400))))
   first_stage = decide(fleet, Plan { ..example_plan, share: 100 }, []).to_update()
