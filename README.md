@@ -126,7 +126,14 @@ A model's reports are added up, so count each install in just one of them. If yo
 
 **To make a pause last,** pass the models of one round's pauses as the next round's `held`, as the example does, and save that list between runs. Otherwise late successes can lift a pause, and nobody is asked. To stop a model by hand, add it to the list, whose order and repeats don't matter. A held model is always among the pauses, even if it has no reports or no phones. Each pause has the model's total `successes` and `failures`, and `is_called_for` says whether those call for it now. If they don't, the model would restart if it were released.
 
-**To resume a model after a fix,** release it by taking it off `held`, and leave out its reports and its failed attempts from before the fix. Leave out all of such an attempt's entries, since a `started` alone times out. Releasing a model doesn't lift a pause that its totals still call for.
+**To resume a model after a fix,** start its totals afresh, so that the fix is judged by its own installs. Old failures would keep it paused, and old successes would hide a bad fix.
+
+1. Decide a round while the model is still held. Use a fresh list that has all of its phones, with no conflicts, since step 3 goes by their outcomes.
+2. From then on, leave out the model's reports from before the fix.
+3. For each number that's logged under the model, leave out every entry from before the fix, **successes too.** The one exception is that a phone that's `installing` keeps its open attempt, and one that's `reported_installed` keeps its successful attempt, so that neither is told again. Don't log a late answer for an attempt that you've left out.
+4. Take the model off `held`.
+
+The attempts that you keep count toward the fix's totals. What you leave out also leaves the whole fleet's totals, which can lift the fleet's pause or bring one on.
 
 ### The whole fleet
 Each model has to reach its limit alone, so with many models, an update that fails on every phone of a small stage may pause few of them. To stop them all, give the plan a limit for the whole fleet, as in `Plan { ..plan, fleet_limit: FailureLimit { min_failures: 10, max_rate: 500 } }`. There's none unless you give one.
@@ -204,6 +211,7 @@ The laws are in proved.stet. The other claims are beside the code, with their le
 - That the scramble is a good one: numbers in a run are spread evenly, and another seed puts other phones first. Six places are also compared with a separate program's.
 - That the compiled AVX2 and AVX-512 code matches a separately written plain version (test/plain.stet), on fleets of up to 200,019 phones, with and without logs of twice as many entries, and with and without a cap. It hasn't been run on ARM.
 - That a capped rollout with a log gets through its whole line, round after round, even if some phones always fail or never answer. That's tried on 12 phones.
+- That the steps for resuming a model judge the fix by its own installs and the attempts that are kept, and tell no phone twice. The tests follow a copy of those steps.
 - That real threads lose no conflict when several of them find some at once, and that the sort splits its work about evenly.
 - That `Percent.of`, `Hour.of` and `BasisPoints.of` accept just their ranges.
 - That the example above prints what's shown, and can be released from another project under `must not panic`. That project proves the sort and the log's totals again, which can take a minute the first time.

@@ -81,12 +81,16 @@ fn capped_outcomes(cap: u32?, phones: [Phone], log: AttemptLog = attempts.no_log
 }
 
 // The entries that README.md's steps for resuming a model keep. Change the two together.
-fn entries_after_fix(model: Model, _before: Decision, log: AttemptLog) -> List<LogEntry> {
+fn entries_after_fix(model: Model, before: Decision, log: AttemptLog) -> List<LogEntry> {
   by_number = log.entries.group_by(each => each.number)
   log.entries.filter(each => {
     own = by_number[each.number]
     if own.all(other => other.model != model) { return true }
-    attempt_state(each.start, own, log) != :failed
+    match before.outcome_of(each.number) {
+      some(:installing) => attempt_state(each.start, own, log) == :started
+      some(:reported_installed) => attempt_state(each.start, own, log) == :succeeded
+      else => false
+    }
   })
 }
 
@@ -451,13 +455,18 @@ test "a resumed model starts its totals afresh, and no phone is told twice" (see
   after = decide(fleet, example_plan, [], [1], AttemptLog { ..old_log, entries })
   expect after.phones_with(:installing) == installing
   expect after.phones_with(:reported_installed) == installed
+
+  // Some sample entries name another model, and count for that one.
+  named = entries.filter(each => each.model == 1).map(each => each.number)
+  successes = installed.count(number => named.has(number))
   expect after.pauses.filter(pause => pause.model == 1)
-    == [Pause { model: 1, successes: installed.size, failures: 0, is_called_for: false }]
+    == [Pause { model: 1, successes, failures: 0, is_called_for: false }]
 
   // Only a phone that was installing can still time out.
   ended = AttemptLog { ..old_log, entries, now: u32.max_value(), timeout: 0 }
-  expect decide(fleet, example_plan, [], [1], ended).pauses
-    .any(pause => pause.model == 1 and pause.failures == installing.size)
+  expect decide(fleet, example_plan, [], [1], ended).pauses.any(
+    pause => pause.model == 1 and pause.failures == installing.count(number => named.has(number))
+  )
 }
 
 test "an update that fails on every phone of its first stage goes no further" {
