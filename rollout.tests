@@ -298,6 +298,20 @@ test "a phone waits twice as long after each failure, until it reaches the limit
   expect outcomes_under(log_at(400, entries), phones) == [:gave_up]
 }
 
+test "with a wait of 0, a phone waits a minute after each failure, until it reaches the limit" {
+  (state, timeout) = each((AttemptState.failed, u32(120)), (AttemptState.started, u32(0)))
+  phones = [entry(1001)]
+  entries = [logged(1001, 1000, state), logged(1001, 1001, state), logged(1001, 1002, state)]
+  log = AttemptLog { entries, now: 1002, timeout, wait: 0, limit: 3 }
+  for at, latest in entries[..2] {
+    so_far = AttemptLog { ..log, entries: entries[..at + 1], now: latest.start }
+    expect outcomes_under(so_far, phones) == [:waiting_to_retry]
+    expect outcomes_under(AttemptLog { ..so_far, now: latest.start + 1 }, phones) == [:update]
+  }
+
+  expect outcomes_under(log, phones) == [:gave_up]
+}
+
 test "the log's outcomes take their places among the others" {
   phones = [
     Phone { ..entry(1001), battery: 12 },
