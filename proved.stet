@@ -475,6 +475,9 @@ pub proof fn no_phone_is_told_again_too_soon(
     log.now >= entry.start + Int(log.wait) * Int(2).power(failures - 1)
   }
 
+  // A retry that shared a start with an earlier attempt would be lost in the log.
+  claim if is_told { log.now > entry.start }
+
   prove if is_told {
     not log.has_attempt(entry.number, :succeeded)
       and not log.has_attempt(entry.number, :started)
