@@ -20,6 +20,7 @@ None.
 14. No phone is queued while there's room left, or when there's no cap.
 15. A cap only turns `update` into `queued`. It changes no other outcome, and no pause.
 16. No phone is told to update while the whole fleet's totals call for a pause. They're the sum of every model's totals, and the plan's `fleet_limit` judges them afresh each round.
+17. A phone is only told to update later than the start of each of its logged attempts.
 
 ## Other rules
 - A share is of the line and not of the fleet, so 1% includes about 1% of the phones, and maybe none of a small fleet.

@@ -81,7 +81,7 @@ A phone gets the first of these outcomes that applies.
 | `model_paused` | Its model is held, or the model's totals call for a pause. |
 | `rollout_paused` | The plan has a `fleet_limit`, and the whole fleet's totals call for a pause. |
 | `not_included` | `place_in_line(number, seed)`, from 0 to 9,999, isn't below the plan's `share`. |
-| `waiting_to_retry` | It has failed, and `now` is before its latest start plus its delay. The delay is `wait` after one failed attempt, and doubles with each further one. |
+| `waiting_to_retry` | It has failed, and `now` is before its latest start plus its delay. The delay is `wait` after one failed attempt, and doubles with each further one. With a `wait` of 0, it's always one minute. |
 | `low_battery` | Its battery is below `min_battery`. |
 | `low_storage` | Its free space is below `min_free_mb`. |
 | `outside_hours` | Its local hour is outside `hours`. |
@@ -167,6 +167,7 @@ These hold from the list of phones that you pass in to the lists that you get ba
 - Each listed number has exactly one outcome, the first that applies in the table above. `outcome_of` returns it, and the number is in that outcome's list and no other. A number that wasn't listed has no outcome, and is in no list.
 - `to_update` never lists a phone that's in conflict, short of battery or space, outside the hours, already up to date, or of a paused model.
 - Nor does it list a phone whose log shows an open or successful attempt, or that has reached the limit on attempts, or is still waiting to retry.
+- A phone is only told to update later than the start of each of its logged attempts, so the log can tell a retry from them.
 
 **Widening**
 - A share of 0 updates nobody. With a share of 10,000, no phone is `not_included`.
@@ -201,7 +202,6 @@ The laws are in proved.stet. The other claims are beside the code, with their le
 
 ### Where the proofs stop
 - **They don't say that real downloads stay within the cap.** A phone that's still downloading takes no room if it has timed out or isn't in this call's log. So log one round's starts before you decide the next.
-- **They count attempts as the log does, by number and start.** With a `wait` of 0, a phone can be retried in the minute when its failed attempt started, and the log can't tell the two apart. The retry then never shows as open or successful, and doesn't count toward the limit. A `wait` of 1 or more prevents that.
 - They believe the readings, reports, held models, log and time that you pass in.
 - They say nothing about how much time or memory a call takes.
 - They're about the source, and not the machine code that it's compiled to.

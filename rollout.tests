@@ -356,7 +356,8 @@ test "the shortest wait outlasts the clock at the 33rd failure, and the longest 
 test "a failure whose start is later than now holds its phone back, even with a wait of 0" {
   entries = [logged(1001, 5000, :failed)]
   expect outcomes_under(log_at(4999, entries, wait: 0), [entry(1001)]) == [:waiting_to_retry]
-  expect outcomes_under(log_at(5000, entries, wait: 0), [entry(1001)]) == [:update]
+  expect outcomes_under(log_at(5000, entries, wait: 0), [entry(1001)]) == [:waiting_to_retry]
+  expect outcomes_under(log_at(5001, entries, wait: 0), [entry(1001)]) == [:update]
 }
 
 test "a phone counts once, however often it has failed" {

@@ -16,6 +16,7 @@ pub data LogEntry {
 }
 
 // This version's attempts so far, in any order. Times are in minutes, on the caller's clock.
+// With a `wait` of 0, the delay is one minute after any number of failures.
 pub data AttemptLog {
   entries: [LogEntry],
   now: u32,
@@ -78,8 +79,12 @@ pub spec fn AttemptLog.has_reached_limit(self, number: u64) -> Bool {
 pub spec fn AttemptLog.is_within_delay(self, number: u64) -> Bool {
   failures = @failed_starts(number).size()
   failures > 0 and any entry in @entries {
-    entry.number == number and @now < entry.start + Int(@wait) * Int(2).power(failures - 1)
+    entry.number == number and @now < entry.start + delay_after(failures, @wait)
   }
+}
+
+spec fn delay_after(failures: Int, wait: u32) -> Int {
+  if wait == 0 { 1 } else { Int(wait) * Int(2).power(failures - 1) }
 }
 
 pub spec fn AttemptLog.names(self, number: u64, model: Model) -> Bool {
@@ -134,7 +139,10 @@ pub fn History.is_waiting(self, now: u32, wait: u32) -> Bool {
 
   if @failures == 0 { return false }
 
-  // After 32 doublings, any wait but 0 outlasts the clock, so more can't change the answer.
+  // A retry needs a start of its own, or the log would take it for the attempt that failed.
+  if wait == 0 { return now <= @latest_start }
+
+  // After 32 doublings, any wait outlasts the clock, so more can't change the answer.
   delay = u64(wait) << min(@failures - 1, 32)
   proof power_grows_with_exponent(2, 32, @failures - 1)
   now < delay + @latest_start

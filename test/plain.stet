@@ -106,7 +106,7 @@ fn attempts(own: [LogEntry], log: AttemptLog) -> Attempts {
 fn is_waiting(tried: Attempts, log: AttemptLog) -> Bool {
   var delay = Int(log.wait)
   for _ in 0..tried.failed {
-    if log.now < tried.latest_start + delay { return true }
+    if log.now < tried.latest_start + max(delay, 1) { return true }
     delay *= 2
   }
 

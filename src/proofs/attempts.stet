@@ -48,7 +48,7 @@ spec fn History.sums_up(self, number: u64, attempts: [Attempt]) -> Bool {
 }
 
 spec fn History.is_within_delay(self, now: u32, wait: u32) -> Bool {
-  @failures > 0 and now < @latest_start + Int(wait) * Int(2).power(@failures - 1)
+  @failures > 0 and now < @latest_start + delay_after(@failures, wait)
 }
 
 // This mustn't call ordinary code, such as `is_waiting`. The proofs would then assume that it
