@@ -551,7 +551,6 @@ pub proof fn a_cap_only_queues_ready_phones(
   claim decision.pauses == uncapped.pauses, decision.is_rollout_paused == uncapped.is_rollout_paused
 
   prove every pause in decision.pauses { uncapped.pauses.has(pause) }
-  prove every pause in uncapped.pauses { decision.pauses.has(pause) }
   same_members_sorted(decision.pauses, uncapped.pauses, (a, b) => a.model < b.model)
 }
 

@@ -199,8 +199,10 @@ fn Listing.break_ties(self, edit keys: [u64], ties: [Size]) {
       ties[k] < done and @entry(keys[ties[k] - 1]).number <= @entry(keys[ties[k]]).number
     }
 
-    // Entries only move among their ties, and none is lost.
+    // Entries only move among their ties.
     invariant @stay_among_ties(keys, old keys)
+
+    // None is lost.
     invariant is_permutation(@entries(keys), @entries(old keys))
 
     if ties.get(last + 1) == i + 1 { continue }

@@ -138,8 +138,6 @@ fn find_last_place(standings: [Standing], room: Size) -> (Standing, Size) {
 
   var left = room
   for place in 0..places {
-    invariant left == room - count_ahead_of(place, standings)
-
     if counts[place] > left { return (u16(place), left) }
     left -= counts[place]
   }

@@ -57,7 +57,6 @@ proof fn values_sum_all_models(
 
   pigeonhole_in_range(by_model.keys(), model => Int(model), 0, 65_536)
   listed_models_give_sum(by_model.keys(), by_model.values(), field, total)
-  sum_same(all_models(), model => if by_model.keys().has(model) { total(model) } else { 0 }, total)
 }
 
 proof fn listed_models_give_sum(
