@@ -211,7 +211,7 @@ The laws are in proved.stet. The other claims are beside the code, with their le
 - That the scramble is a good one: numbers in a run are spread evenly, and another seed puts other phones first. Six places are also compared with a separate program's.
 - That the compiled AVX2 and AVX-512 code matches a separately written plain version (test/plain.stet), on fleets of up to 200,019 phones, with and without logs of twice as many entries, and with and without a cap. It hasn't been run on ARM.
 - That a capped rollout with a log gets through its whole line, round after round, even if some phones always fail or never answer. That's tried on 12 phones.
-- That the steps for resuming a model judge the fix by its own installs and the attempts that are kept, and tell no phone twice. The tests follow a copy of those steps.
+- That the steps for resuming a model judge the fix by its own installs and the attempts that are kept, and that a phone that's `installing` or `reported_installed` stays so. The tests follow a copy of those steps.
 - That real threads lose no conflict when several of them find some at once, and that the sort splits its work about evenly.
 - That `Percent.of`, `Hour.of` and `BasisPoints.of` accept just their ranges.
 - That the example above prints what's shown, and can be released from another project under `must not panic`. That project proves the sort and the log's totals again, which can take a minute the first time.
