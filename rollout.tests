@@ -729,8 +729,7 @@ test "random caps match the plain version, and widening takes nobody's turn" (
     .map(phone => if rng.chance(0.7) { entry(phone.number) } else { phone })
   entries = samples.log_entries(edit rng, phones, size / 16)
   log = samples.log(edit rng, entries)
-  listed = phones
-    + rng.sample(phones, rng.below(1 + size / 4)).map(phone => samples.altered(edit rng, phone))
+  listed = samples.with_conflicts(edit rng, phones, rng.below(1 + size / 4))
   fleet = Fleet(listed)
   var plan = Plan { ..example_plan, seed, share: min(a, b) }
   plan.cap = samples.cap(edit rng, decide(fleet, plan, [], [], log).outcomes)
@@ -753,7 +752,7 @@ test "random logs match the plain version, in any order and with repeats" (seed:
   entries = samples.log_entries(edit rng, phones, size / 2)
   log = samples.log(edit rng, entries)
 
-  listed = phones + [samples.altered(edit rng, phones[0])]
+  listed = samples.with_conflicts(edit rng, phones, 1)
   fleet = Fleet(listed)
   decided = decide(fleet, plan, reports, held, log)
   expect decided.outcomes == plain.outcomes(plain.rows(listed), plan, reports, held, log)
@@ -784,8 +783,7 @@ test "random fleets match the plain version" (seed: u32, size: u8) {
   reports = samples.reports(edit rng)
   held = samples.held(edit rng)
 
-  listed = phones
-    + rng.sample(phones, rng.below(1 + size / 8)).map(phone => samples.altered(edit rng, phone))
+  listed = samples.with_conflicts(edit rng, phones, rng.below(1 + size / 8))
   fleet = Fleet(listed)
   decided = decide(fleet, plan, reports, held)
   expect decided.numbers == phones.map(phone => phone.number)
@@ -801,9 +799,7 @@ test "the order of the lists makes no difference" (seed: u32, size: u8) {
   var phones = samples.phones(edit rng, size), reports = samples.reports(edit rng)
   plan = samples.plan(edit rng)
   held = samples.held(edit rng)
-  for phone in rng.sample(phones, rng.below(1 + size / 8)) {
-    phones.push(samples.altered(edit rng, phone))
-  }
+  phones = samples.with_conflicts(edit rng, phones, rng.below(1 + size / 8))
 
   fleet = Fleet(phones)
   before = decide(fleet, plan, reports, held)

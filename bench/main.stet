@@ -39,9 +39,8 @@ fn main() {
 
   Console.print(unusual.text())
 
-  again = rng.sample(phones, 500)
-  var repeated = phones + again
-  var conflicting = phones + again.map(phone => samples.altered(edit rng, phone))
+  var repeated = phones + rng.sample(phones, 500)
+  var conflicting = samples.with_conflicts(edit rng, phones, 500)
   rng.shuffle(edit repeated)
   rng.shuffle(edit conflicting)
   relisted = timing.run((edit bench) => {

@@ -65,7 +65,7 @@ fn race_conflicts() {
   }
 
   for count in [500, phones.size] {
-    var listed = phones + rng.sample(phones, count).map(phone => samples.altered(edit rng, phone))
+    var listed = samples.with_conflicts(edit rng, phones, count)
     rng.shuffle(edit listed)
     compare_rows(listed)
   }
@@ -91,8 +91,7 @@ fn compare(size: Size, has_log: Bool, edit seen: Set<Outcome>) {
   var reports = samples.reports(edit rng)
   if size % 2 == 1 { reports = reports.repeat(1 + size % 1000) }  // Enough to need the table.
   held = samples.held(edit rng)
-  conflicting = rng.sample(phones, [0, min(size, 3), size / 4][size % 3])
-  var shuffled = phones + conflicting.map(phone => samples.altered(edit rng, phone))
+  var shuffled = samples.with_conflicts(edit rng, phones, [0, min(size, 3), size / 4][size % 3])
   rng.shuffle(edit shuffled)
   entries = samples.log_entries(edit rng, phones, if has_log { 2 * size } else { 0 })
   log = samples.log(edit rng, entries)

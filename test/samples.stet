@@ -61,9 +61,7 @@ pub fn listing(edit rng: Rng, numbering: Numbering, count: Size) -> List<Phone> 
   }))
 
   listed.append(rng.sample(listed, min(count, rng.below(5))))
-  if rng.chance(0.3) {
-    for phone in rng.sample(listed, min(count, 3)) { listed.push(altered(edit rng, phone)) }
-  }
+  if rng.chance(0.3) { listed = with_conflicts(edit rng, listed, min(count, 3)) }
 
   match rng.below(5) {
     0 => listed.sort_by(phone => phone.number)
@@ -79,8 +77,13 @@ fn phone_numbered(number: u64) -> Phone {
   Phone { ..phones(edit rng, 1)[0], number }
 }
 
+// The list, and then an entry that disagrees with each of `count` of its entries.
+pub fn with_conflicts(edit rng: Rng, listed: [Phone], count: Size) -> List<Phone> {
+  listed + rng.sample(listed, count).map(phone => altered(edit rng, phone))
+}
+
 // The same phone with one reading changed.
-pub fn altered(edit rng: Rng, phone: Phone) -> Phone {
+fn altered(edit rng: Rng, phone: Phone) -> Phone {
   match rng.below(5) {
     0 => Phone { ..phone, model: phone.model ^ 1 }
     1 => Phone { ..phone, version: phone.version ^ 1 }
