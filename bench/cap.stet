@@ -4,6 +4,7 @@ import random
 import rollout { FailureLimit, Fleet, Hours, Outcome, Phone, Plan, decide }
 import extra/timing
 import /test/samples
+import ./round
 
 const uncapped = Plan {
   version: 42,
@@ -23,18 +24,12 @@ fn main() {
   for (title, share) in [("every phone", 10_000), ("half", 5000), ("one in twenty", 500)] {
     plans = timing.inputs([Plan { ..uncapped, share }])
     timings = timing.run(timing.Options { time_per_case: 1s, rounds: 20 }, (edit bench) => {
-      bench.time("no cap", plans, plan => round(phones, plan))
+      bench.time("no cap", plans, plan => round.run(phones, plan))
       for cap in [u32(0), 5000, 50_000, u32.max_value()] {
-        bench.time("a cap of {cap}", plans, plan => round(phones, Plan { ..plan, cap }))
+        bench.time("a cap of {cap}", plans, plan => round.run(phones, Plan { ..plan, cap }))
       }
     })
 
     Console.print("Ready: {title}\n{timings.text()}")
   }
-}
-
-fn round(phones: [Phone], plan: Plan) -> List<List<u64>> {
-  fleet = Fleet(phones)
-  decision = decide(fleet, plan, [])
-  Outcome.all.map(outcome => decision.phones_with(outcome))
 }

@@ -4,6 +4,7 @@ import random { Rng }
 import rollout { AttemptLog, FailureLimit, Fleet, Hours, LogEntry, Outcome, Phone, Plan, decide }
 import extra/timing
 import /test/samples
+import ./round
 
 const log_size = 400_000
 
@@ -40,7 +41,11 @@ fn main() {
 
   times = timing.inputs([u32(10_000)])
   timings = timing.run(timing.Options { time_per_case: 2s, rounds: 20 }, (edit bench) => {
-    for (name, entries) in logs { bench.time(name, times, now => round(phones, entries, now)) }
+    for (name, entries) in logs {
+      bench.time(name, times, now => {
+        round.run(phones, plan, log: AttemptLog { entries, now, timeout: 120, wait: 60, limit: 3 })
+      })
+    }
   })
 
   Console.print(timings.text())
@@ -50,11 +55,4 @@ fn attempt(phone: Phone, edit rng: Rng) -> List<LogEntry> {
   start = u32(rng.below(10_000))
   started = LogEntry { number: phone.number, model: phone.model, start, state: :started }
   [started, LogEntry { ..started, state: if rng.chance(0.01) { :failed } else { :succeeded } }]
-}
-
-fn round(phones: [Phone], entries: [LogEntry], now: u32) -> List<List<u64>> {
-  fleet = Fleet(phones)
-  log = AttemptLog { entries, now, timeout: 120, wait: 60, limit: 3 }
-  decision = decide(fleet, plan, [], [], log)
-  Outcome.all.map(outcome => decision.phones_with(outcome))
 }

@@ -5,6 +5,7 @@ import rollout { FailureLimit, Fleet, Hours, Outcome, Phone, Plan, Report, decid
 import extra/timing
 import /test/plain
 import /test/samples { Numbering }
+import ./round
 
 fn main() {
   var rng = random.new(1)
@@ -29,7 +30,7 @@ fn main() {
   lists = Numbering.all.map(numbering => without_conflicts(edit rng, numbering))
   unusual = timing.run((edit bench) => {
     for size in [5, 100, 5000] {
-      bench.time("a round of {size}", plans, plan => round(shuffled[..size], plan, reports))
+      bench.time("a round of {size}", plans, plan => round.run(shuffled[..size], plan, reports))
     }
 
     for i, numbering in Numbering.all {
@@ -44,8 +45,8 @@ fn main() {
   rng.shuffle(edit repeated)
   rng.shuffle(edit conflicting)
   relisted = timing.run((edit bench) => {
-    bench.time("a round, 500 repeats", plans, plan => round(repeated, plan, reports))
-    bench.time("a round, 500 conflicts", plans, plan => round(conflicting, plan, reports))
+    bench.time("a round, 500 repeats", plans, plan => round.run(repeated, plan, reports))
+    bench.time("a round, 500 conflicts", plans, plan => round.run(conflicting, plan, reports))
   })
 
   Console.print(relisted.comparison_text("a round, 500 repeats"))
@@ -55,12 +56,6 @@ fn without_conflicts(edit rng: random.Rng, numbering: Numbering) -> List<Phone> 
   var listed = samples.listing(edit rng, numbering, 200_000)
   rng.shuffle(edit listed)
   listed.map(phone => Phone { ..listed[0], number: phone.number })
-}
-
-fn round(phones: [Phone], plan: Plan, reports: [Report]) -> List<List<u64>> {
-  fleet = Fleet(phones)
-  decision = decide(fleet, plan, reports)
-  Outcome.all.map(outcome => decision.phones_with(outcome))
 }
 
 // Every outcome is common among the sample phones under this plan.

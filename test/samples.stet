@@ -7,6 +7,8 @@ import rollout {
 
 const unlisted_in_log = 3
 
+pub const no_log = AttemptLog { entries: [], now: 0, timeout: 0, wait: 0, limit: 0 }
+
 // The numbers are all different, and in order.
 pub fn phones(edit rng: Rng, count: Size) -> List<Phone> {
   gap = u64.max_value() / u64(count + 1)
