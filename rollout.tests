@@ -2,35 +2,8 @@ import random
 import ./test/plain
 import ./test/samples
 
-const night_plan = Plan {
-  version: 12,
-  seed: 2027,
-  share: 10_000,
-  min_battery: 40,
-  min_free_mb: 2000,
-  hours: Hours { first: 22, last: 4 },
-  failure_limit: FailureLimit { min_failures: 3, max_rate: 500 },
-}
-
-// It only just meets each of the plan's conditions. Its place in line is 8620.
-const ready = Phone {
-  number: 490_154_203_237_518,
-  model: 7,
-  version: 11,
-  battery: 40,
-  free_mb: 2000,
-  local_hour: 22,
-}
-
-const failing: List<Report> = [Report { model: 7, successes: 0, failures: 3 }]
-
-fn outcome(phone: Phone, plan: Plan = night_plan, reports: [Report] = []) -> Outcome {
-  fleet = Fleet([phone])
-  decide(fleet, plan, reports).outcomes[0]
-}
-
-// The plan in README.md's example. It includes phones 1001 to 1004, 1006 and 1007, and not 1005 or
-// 1009.
+// The plan in README.md's example. It includes phones 1007, 1006, 1002, 1001, 1003 and 1004, which
+// stand in line in that order, and not 1005 or 1009.
 const example_plan = Plan {
   version: 42,
   seed: 2027,
@@ -40,6 +13,10 @@ const example_plan = Plan {
   hours: Hours { first: 22, last: 4 },
   failure_limit: FailureLimit { min_failures: 10, max_rate: 500 },
 }
+
+fn with_share(share: BasisPoints) -> Plan { Plan { ..example_plan, share } }
+
+fn with_cap(cap: u32?) -> Plan { Plan { ..example_plan, cap } }
 
 fn with_ceiling(ceiling: u32, max_rate: BasisPoints = 500) -> Plan {
   failure_limit = FailureLimit { ..example_plan.failure_limit, max_rate, ceiling }
@@ -51,7 +28,7 @@ fn with_fleet_limit(ceiling: u32? = none) -> Plan {
 }
 
 // It meets all of the example plan's conditions.
-fn entry(number: u64, model: Model = 1) -> Phone {
+fn ready(number: u64, model: Model = 1) -> Phone {
   Phone { number, model, version: 41, battery: 90, free_mb: 8000, local_hour: 23 }
 }
 
@@ -67,17 +44,15 @@ fn log_at(now: u32, entries: [LogEntry], wait: u32 = 60, limit: u32 = 3) -> Atte
   AttemptLog { entries, now, timeout: 120, wait, limit }
 }
 
-fn outcomes_under(log: AttemptLog, phones: [Phone]) -> List<Outcome> {
+// One round's outcomes, in order of number.
+fn outcomes(
+  phones: [Phone],
+  plan: Plan = example_plan,
+  reports: [Report] = [],
+  log: AttemptLog = samples.no_log,
+) -> List<Outcome> {
   fleet = Fleet(phones)
-  decide(fleet, example_plan, [], log: log).outcomes
-}
-
-// Its line runs 1007, 1006, 1002, 1001, 1003, 1004.
-fn with_cap(cap: u32?) -> Plan { Plan { ..example_plan, cap } }
-
-fn capped_outcomes(cap: u32?, phones: [Phone], log: AttemptLog = attempts.no_log) -> List<Outcome> {
-  fleet = Fleet(phones)
-  decide(fleet, with_cap(cap), [], log: log).outcomes
+  decide(fleet, plan, reports, log: log).outcomes
 }
 
 // The entries that README.md's steps for resuming a model keep. Change the two together.
@@ -102,33 +77,36 @@ fn attempt_state(start: u32, own: [LogEntry], log: AttemptLog) -> AttemptState {
 }
 
 test "each condition holds a phone back at its edge" {
-  expect outcome(ready) == :update
-  expect outcome(Phone { ..ready, version: 12 }) == :up_to_date
-  expect outcome(Phone { ..ready, version: 13 }) == :up_to_date
-  expect outcome(Phone { ..ready, battery: 39 }) == :low_battery
-  expect outcome(Phone { ..ready, free_mb: 1999 }) == :low_storage
-  expect outcome(Phone { ..ready, local_hour: 21 }) == :outside_hours
-  expect outcome(Phone { ..ready, local_hour: 4 }) == :update
-  expect outcome(Phone { ..ready, local_hour: 5 }) == :outside_hours
-  expect outcome(ready, Plan { ..night_plan, share: 8620 }) == :not_included
-  expect outcome(ready, Plan { ..night_plan, share: 8621 }) == :update
+  barely = Phone { ..ready(1001), battery: 30, free_mb: 2000, local_hour: 22 }
+  expect outcomes([barely]) == [:update]
+  expect outcomes([Phone { ..barely, version: 42 }]) == [:up_to_date]
+  expect outcomes([Phone { ..barely, version: 43 }]) == [:up_to_date]
+  expect outcomes([Phone { ..barely, battery: 29 }]) == [:low_battery]
+  expect outcomes([Phone { ..barely, free_mb: 1999 }]) == [:low_storage]
+  expect outcomes([Phone { ..barely, local_hour: 21 }]) == [:outside_hours]
+  expect outcomes([Phone { ..barely, local_hour: 4 }]) == [:update]
+  expect outcomes([Phone { ..barely, local_hour: 5 }]) == [:outside_hours]
+
+  at_place_8620 = Phone { ..barely, number: 490_154_203_237_518 }
+  expect outcomes([at_place_8620], with_share(8620)) == [:not_included]
+  expect outcomes([at_place_8620], with_share(8621)) == [:update]
 }
 
 test "a pause stops its own model and no other" {
-  expect outcome(ready, night_plan, failing) == :model_paused
-  expect outcome(Phone { ..ready, model: each(u16(6), 8, 39) }, night_plan, failing) == :update
+  failing = [report(7, 0, 10)]
+  expect outcomes([ready(1001, model: 7)], reports: failing) == [:model_paused]
+  expect outcomes([ready(1001, model: each(u16(6), 8, 39))], reports: failing) == [:update]
 }
 
 test "any number of models can be paused" {
-  phones = List.filled_by(8, i => Phone { ..ready, number: u64(i), model: u16(i) })
-  reports = List.filled_by(each(0..=8), i => Report { ..failing[0], model: u16(7 - i) })
-  fleet = Fleet(phones)
-  expect decide(fleet, night_plan, reports).phones_with(:model_paused)
+  fleet = Fleet(List.filled_by(8, i => ready(u64(i), model: u16(i))))
+  reports = List.filled_by(each(0..=8), i => report(u16(7 - i), 0, 10))
+  expect decide(fleet, with_share(10_000), reports).phones_with(:model_paused)
     == fleet.numbers.last_items(reports.size)
 }
 
 test "failures that add up to the ceiling pause a model, whatever its successes" {
-  fleet = Fleet([entry(1001)])
+  fleet = Fleet([ready(1001)])
   below = report(1, 100_000, 199)
   expect decide(fleet, with_ceiling(200), [below]).outcomes == [:update]
 
@@ -139,13 +117,13 @@ test "failures that add up to the ceiling pause a model, whatever its successes"
 }
 
 test "below the ceiling, or with none, the rate decides" {
-  expect outcome(entry(1001), with_ceiling(200), [report(1, 80, 20)]) == :model_paused
-  expect outcome(entry(1001), example_plan, [report(1, 100_000, 5263)]) == :update
-  expect outcome(entry(1001), example_plan, [report(1, 100_000, 5264)]) == :model_paused
+  expect outcomes([ready(1001)], with_ceiling(200), [report(1, 80, 20)]) == [:model_paused]
+  expect outcomes([ready(1001)], example_plan, [report(1, 100_000, 5263)]) == [:update]
+  expect outcomes([ready(1001)], example_plan, [report(1, 100_000, 5264)]) == [:model_paused]
 }
 
 test "the ceiling is for each model, and overrides the minimum and the rate" {
-  fleet = Fleet([entry(1001)])
+  fleet = Fleet([ready(1001)])
   plan = with_ceiling(3, max_rate: 10_000)
   expect decide(fleet, plan, [report(1, 50, 3)]).outcomes == [:model_paused]
 
@@ -155,7 +133,7 @@ test "the ceiling is for each model, and overrides the minimum and the rate" {
 }
 
 test "a ceiling of 0 acts as 1" {
-  fleet = Fleet([entry(1001)])
+  fleet = Fleet([ready(1001)])
   unfailing = decide(fleet, with_ceiling(0), List.filled(each(0, 1), report(1, 50, 0)))
   expect unfailing.outcomes == [:update]
   expect unfailing.pauses == []
@@ -163,7 +141,7 @@ test "a ceiling of 0 acts as 1" {
 }
 
 test "a pause that's carried over lasts until the model is released" {
-  fleet = Fleet([entry(1003, model: 2)])
+  fleet = Fleet([ready(1003, model: 2)])
   first = decide(fleet, example_plan, [report(2, 80, 20)])
   expect first.pauses == [Pause { model: 2, successes: 80, failures: 20, is_called_for: true }]
 
@@ -179,10 +157,10 @@ test "a pause that's carried over lasts until the model is released" {
 
 test "each held model is paused once, even with no reports or no phones" {
   fleet = Fleet([
-    entry(1001),
-    entry(1002, model: 3),
-    entry(1003, model: 2),
-    Phone { ..entry(1004, model: 3), version: 42 },
+    ready(1001),
+    ready(1002, model: 3),
+    ready(1003, model: 2),
+    Phone { ..ready(1004, model: 3), version: 42 },
   ])
   reports = [report(2, 80, 20)]
   called_for = Pause { model: 2, successes: 80, failures: 20, is_called_for: true }
@@ -202,14 +180,14 @@ test "each held model is paused once, even with no reports or no phones" {
 
 test "a conflict holds back only its own phone" {
   phones: List<Phone> = [
-    Phone { ..entry(1004), battery: 80 },
-    entry(1001),
-    entry(1002),
-    entry(1003),
-    entry(1003),
-    entry(1002, model: 2),
-    Phone { ..entry(1004), battery: 79 },
-    Phone { ..entry(1004), battery: 80 },
+    Phone { ..ready(1004), battery: 80 },
+    ready(1001),
+    ready(1002),
+    ready(1003),
+    ready(1003),
+    ready(1002, model: 2),
+    Phone { ..ready(1004), battery: 79 },
+    Phone { ..ready(1004), battery: 80 },
   ]
   expect Fleet(phones.reversed()) == Fleet(phones)
 
@@ -224,12 +202,12 @@ test "a conflict holds back only its own phone" {
 
 test "a conflict comes first, even if each entry alone would get the same outcome" {
   fleet = Fleet([
-    Phone { ..entry(1001), version: 42 },
-    Phone { ..entry(1001), version: 43 },
-    entry(1003, model: 2),
-    Phone { ..entry(1003, model: 2), free_mb: 7999 },
-    entry(1005),
-    Phone { ..entry(1005), local_hour: 0 },
+    Phone { ..ready(1001), version: 42 },
+    Phone { ..ready(1001), version: 43 },
+    ready(1003, model: 2),
+    Phone { ..ready(1003, model: 2), free_mb: 7999 },
+    ready(1005),
+    Phone { ..ready(1005), local_hour: 0 },
   ])
   decided = decide(fleet, example_plan, [report(2, 80, 20)])
   expect decided.phones_with(:conflicting_entries) == [1001, 1003, 1005]
@@ -241,28 +219,29 @@ test "a conflict comes first, even if each entry alone would get the same outcom
 
 test "a conflict isn't confused with a phone whose readings really are all 0" {
   zeros = Phone { number: 1001, model: 0, version: 0, battery: 0, free_mb: 0, local_hour: 0 }
-  fleet = Fleet([zeros, entry(1002), entry(1002, model: 2)])
+  fleet = Fleet([zeros, ready(1002), ready(1002, model: 2)])
   lenient = Plan { ..example_plan, min_battery: 0, min_free_mb: 0 }
   expect decide(fleet, lenient, []).outcomes == [:update, :conflicting_entries]
 }
 
 test "the first reason that applies is given" {
-  unfit = Phone { ..ready, battery: 0, free_mb: 0, local_hour: 12 }
-  nobody = Plan { ..night_plan, share: 0 }
-  expect outcome(Phone { ..unfit, version: 12 }, nobody, failing) == :up_to_date
-  expect outcome(unfit, nobody, failing) == :model_paused
-  expect outcome(unfit, nobody) == :not_included
-  expect outcome(unfit) == :low_battery
-  expect outcome(Phone { ..unfit, battery: 100 }) == :low_storage
+  unfit = Phone { ..ready(1001), battery: 0, free_mb: 0, local_hour: 12 }
+  nobody = with_share(0)
+  failing = [report(1, 0, 10)]
+  expect outcomes([Phone { ..unfit, version: 42 }], nobody, failing) == [:up_to_date]
+  expect outcomes([unfit], nobody, failing) == [:model_paused]
+  expect outcomes([unfit], nobody) == [:not_included]
+  expect outcomes([unfit]) == [:low_battery]
+  expect outcomes([Phone { ..unfit, battery: 100 }]) == [:low_storage]
 }
 
 test "a phone that's installing or has installed isn't told again" {
   fleet = Fleet([
-    entry(1001),
-    entry(1002),
-    entry(1003),
-    Phone { ..entry(1004), version: 42 },
-    entry(1006),
+    ready(1001),
+    ready(1002),
+    ready(1003),
+    Phone { ..ready(1004), version: 42 },
+    ready(1006),
   ])
   entries = [
     logged(1001, 881, :started),
@@ -283,42 +262,42 @@ test "a phone that's installing or has installed isn't told again" {
 }
 
 test "a phone waits twice as long after each failure, until it reaches the limit" {
-  phones = [entry(1001)]
+  phones = [ready(1001)]
   var entries: List<LogEntry> = [logged(1001, 100, :failed)]
-  expect outcomes_under(log_at(159, entries), phones) == [:waiting_to_retry]
-  expect outcomes_under(log_at(160, entries), phones) == [:update]
-  expect outcomes_under(log_at(160, entries, limit: 0), phones) == [:gave_up]
+  expect outcomes(phones, log: log_at(159, entries)) == [:waiting_to_retry]
+  expect outcomes(phones, log: log_at(160, entries)) == [:update]
+  expect outcomes(phones, log: log_at(160, entries, limit: 0)) == [:gave_up]
 
   entries.push(logged(1001, 160, :failed))
-  expect outcomes_under(log_at(279, entries), phones) == [:waiting_to_retry]
-  expect outcomes_under(log_at(280, entries), phones) == [:update]
+  expect outcomes(phones, log: log_at(279, entries)) == [:waiting_to_retry]
+  expect outcomes(phones, log: log_at(280, entries)) == [:update]
 
   entries.push(logged(1001, 280, :started))
-  expect outcomes_under(log_at(399, entries), phones) == [:installing]
-  expect outcomes_under(log_at(400, entries), phones) == [:gave_up]
+  expect outcomes(phones, log: log_at(399, entries)) == [:installing]
+  expect outcomes(phones, log: log_at(400, entries)) == [:gave_up]
 }
 
 test "with a wait of 0, a phone waits a minute after each failure, until it reaches the limit" {
   (state, timeout) = each((AttemptState.failed, u32(120)), (AttemptState.started, u32(0)))
-  phones = [entry(1001)]
+  phones = [ready(1001)]
   entries = [logged(1001, 1000, state), logged(1001, 1001, state), logged(1001, 1002, state)]
   log = AttemptLog { entries, now: 1002, timeout, wait: 0, limit: 3 }
   for at, latest in entries[..2] {
     so_far = AttemptLog { ..log, entries: entries[..at + 1], now: latest.start }
-    expect outcomes_under(so_far, phones) == [:waiting_to_retry]
-    expect outcomes_under(AttemptLog { ..so_far, now: latest.start + 1 }, phones) == [:update]
+    expect outcomes(phones, log: so_far) == [:waiting_to_retry]
+    expect outcomes(phones, log: AttemptLog { ..so_far, now: latest.start + 1 }) == [:update]
   }
 
-  expect outcomes_under(log, phones) == [:gave_up]
+  expect outcomes(phones, log: log) == [:gave_up]
 }
 
 test "the log's outcomes take their places among the others" {
   phones = [
-    Phone { ..entry(1001), battery: 12 },
-    Phone { ..entry(1002), battery: 80 },
-    Phone { ..entry(1002), battery: 79 },
-    entry(1005),
-    entry(1009),
+    Phone { ..ready(1001), battery: 12 },
+    Phone { ..ready(1002), battery: 80 },
+    Phone { ..ready(1002), battery: 79 },
+    ready(1005),
+    ready(1009),
   ]
   entries = [
     logged(1001, 990, :failed),
@@ -326,42 +305,42 @@ test "the log's outcomes take their places among the others" {
     logged(1005, 990, :failed),
     logged(1009, 990, :started),
   ]
-  expect outcomes_under(log_at(1000, entries), phones)
+  expect outcomes(phones, log: log_at(1000, entries))
     == [:waiting_to_retry, :conflicting_entries, :not_included, :installing]
-  expect outcomes_under(log_at(1050, entries), phones)
+  expect outcomes(phones, log: log_at(1050, entries))
     == [:low_battery, :conflicting_entries, :not_included, :installing]
 }
 
 test "no timeout or delay wraps round at the end of the clock" {
-  phones = [entry(1001), entry(1002)]
+  phones = [ready(1001), ready(1002)]
   entries = List.filled_by(70, start => logged(1001, u32(start), :failed))
     + [logged(1002, 4_294_967_290, :started)]
-  expect outcomes_under(log_at(4_294_967_295, entries, limit: 100), phones)
+  expect outcomes(phones, log: log_at(4_294_967_295, entries, limit: 100))
     == [:waiting_to_retry, :installing]
-  expect outcomes_under(log_at(4_294_967_295, entries, wait: 0, limit: 100), phones)
+  expect outcomes(phones, log: log_at(4_294_967_295, entries, wait: 0, limit: 100))
     == [:update, :installing]
 }
 
 test "the shortest wait outlasts the clock at the 33rd failure, and the longest never overflows" {
   most = u32.max_value()
-  phones = [entry(1001)]
+  phones = [ready(1001)]
   early = List.filled_by(33, i => logged(1001, u32(i), :failed))
-  expect outcomes_under(log_at(most, early[..32], wait: 1, limit: most), phones) == [:update]
-  expect outcomes_under(log_at(most, early, wait: 1, limit: most), phones) == [:waiting_to_retry]
+  expect outcomes(phones, log: log_at(most, early[..32], wait: 1, limit: most)) == [:update]
+  expect outcomes(phones, log: log_at(most, early, wait: 1, limit: most)) == [:waiting_to_retry]
 
   late = List.filled_by(each(1, 33, 34, 65, 129), i => logged(1001, most - u32(i), :failed))
-  expect outcomes_under(log_at(most, late, wait: most, limit: most), phones) == [:waiting_to_retry]
+  expect outcomes(phones, log: log_at(most, late, wait: most, limit: most)) == [:waiting_to_retry]
 }
 
 test "a failure whose start is later than now holds its phone back, even with a wait of 0" {
   entries = [logged(1001, 5000, :failed)]
-  expect outcomes_under(log_at(4999, entries, wait: 0), [entry(1001)]) == [:waiting_to_retry]
-  expect outcomes_under(log_at(5000, entries, wait: 0), [entry(1001)]) == [:waiting_to_retry]
-  expect outcomes_under(log_at(5001, entries, wait: 0), [entry(1001)]) == [:update]
+  expect outcomes([ready(1001)], log: log_at(4999, entries, wait: 0)) == [:waiting_to_retry]
+  expect outcomes([ready(1001)], log: log_at(5000, entries, wait: 0)) == [:waiting_to_retry]
+  expect outcomes([ready(1001)], log: log_at(5001, entries, wait: 0)) == [:update]
 }
 
 test "a phone counts once, however often it has failed" {
-  fleet = Fleet([entry(1001), entry(1002)])
+  fleet = Fleet([ready(1001), ready(1002)])
   reports = [report(1, 50, 0)]
   var entries = List.filled_by(12, start => logged(1001, u32(start), :failed))
     + List.filled(3, logged(1002, 0, :failed))
@@ -378,7 +357,7 @@ test "a phone counts once, however often it has failed" {
 }
 
 test "unlisted phones that go silent pause their model, and a late success can lift that" {
-  fleet = Fleet([entry(1003, model: 2)])
+  fleet = Fleet([ready(1003, model: 2)])
   reports = [report(2, 80, 1)]
   var entries = List.filled_by(9, i => logged(u64(2001 + i), 0, :started, model: 2))
   expect decide(fleet, example_plan, reports, [], log_at(119, entries)).outcomes == [:update]
@@ -396,7 +375,7 @@ test "unlisted phones that go silent pause their model, and a late success can l
 }
 
 test "a phone that has ever failed counts as a failure, even if it then succeeds" {
-  fleet = Fleet([entry(1001), entry(1002)])
+  fleet = Fleet([ready(1001), ready(1002)])
   entries = [
     logged(1001, 100, :failed),
     logged(1001, 100, :succeeded),
@@ -413,7 +392,7 @@ test "a phone that has ever failed counts as a failure, even if it then succeeds
 }
 
 test "a phone that falls back counts as a success until its attempt is logged as failed" {
-  fleet = Fleet([entry(1001), entry(1002), entry(1003)])
+  fleet = Fleet([ready(1001), ready(1002), ready(1003)])
   var entries: List<LogEntry> = [logged(1002, 0, :succeeded), logged(1003, 0, :succeeded)]
   expect decide(fleet, with_ceiling(2), [], [], log_at(each(u32(1000), 50_000), entries)).outcomes
     == [:update, :reported_installed, :reported_installed]
@@ -429,7 +408,7 @@ test "a phone that falls back counts as a success until its attempt is logged as
 }
 
 test "a phone counts for each model that its entries name, whatever the list says" {
-  fleet = Fleet([Phone { ..entry(1001), version: 42 }])
+  fleet = Fleet([Phone { ..ready(1001), version: 42 }])
   entries = [logged(1001, 0, :failed, model: 2), logged(1001, 100, :succeeded, model: 3)]
   decided = decide(fleet, with_ceiling(1), [], [], log_at(1000, entries))
   expect decided.outcomes == [:up_to_date]
@@ -440,8 +419,8 @@ test "a phone counts for each model that its entries name, whatever the list say
 }
 
 test "a bad fix is paused at ten failures, despite 100,000 successes before it" {
-  updated = List.filled_by(100_000, i => Phone { ..entry(u64(100_001 + i)), version: 42 })
-  fleet = Fleet(updated + [entry(1001), entry(1002), entry(1003)])
+  updated = List.filled_by(100_000, i => Phone { ..ready(u64(100_001 + i)), version: 42 })
+  fleet = Fleet(updated + [ready(1001), ready(1002), ready(1003)])
   old_entries = updated.map(phone => logged(phone.number, 0, :succeeded))
     + [logged(1001, 0, :failed), logged(1002, 0, :succeeded), logged(1003, 990, :started)]
   old_log = log_at(1000, old_entries)
@@ -458,7 +437,7 @@ test "a bad fix is paused at ten failures, despite 100,000 successes before it" 
 
 test "a resumed model starts its totals afresh, and no phone is told twice" (seed: u32, size: u8) {
   var rng = random.new(seed)
-  phones = List.filled_by(20, i => Phone { ..entry(u64(i)), version: u32(41 + rng.below(2)) })
+  phones = List.filled_by(20, i => Phone { ..ready(u64(i)), version: u32(41 + rng.below(2)) })
   fleet = Fleet(phones)
   old_entries = samples.log_entries(edit rng, phones, size / 4)
   old_log = samples.log(edit rng, old_entries)
@@ -485,13 +464,13 @@ test "a resumed model starts its totals afresh, and no phone is told twice" (see
 }
 
 test "an update that fails on every phone of its first stage goes no further" {
-  fleet = Fleet(List.filled_by(200_000, i => entry(u64(i + 1), model: u16((i + 1) % 400))))
-  first_stage = decide(fleet, Plan { ..example_plan, share: 100 }, []).to_update()
+  fleet = Fleet(List.filled_by(200_000, i => ready(u64(i + 1), model: u16((i + 1) % 400))))
+  first_stage = decide(fleet, with_share(100), []).to_update()
   expect first_stage.size == 1990
   entries = first_stage.map(number => logged(number, 0, :failed, model: u16(number % 400)))
   log = log_at(1000, entries)
 
-  unlimited = decide(fleet, Plan { ..example_plan, share: 10_000 }, [], [], log)
+  unlimited = decide(fleet, with_share(10_000), [], [], log)
   expect unlimited.pauses.size == 11
   expect unlimited.phones_with(:model_paused).size == 5500
   expect unlimited.to_update().size == 194_500
@@ -504,11 +483,11 @@ test "an update that fails on every phone of its first stage goes no further" {
 
 test "the fleet's limit judges every model's totals, even a held or unlisted one's" {
   fleet = Fleet([
-    entry(1001),
-    Phone { ..entry(1002), version: 42 },
-    entry(1003, model: 2),
-    entry(1004),
-    entry(1005),
+    ready(1001),
+    Phone { ..ready(1002), version: 42 },
+    ready(1003, model: 2),
+    ready(1004),
+    ready(1005),
   ])
   entries = [logged(1004, 990, :started), logged(2001, 0, :failed, model: 4)]
   log = log_at(1000, entries)
@@ -536,7 +515,7 @@ test "the fleet's limit judges every model's totals, even a held or unlisted one
 }
 
 test "a cap of 0 keeps a rollout stopped after late successes lift its pause" {
-  fleet = Fleet([entry(1001)])
+  fleet = Fleet([ready(1001)])
   plan = Plan { ..with_fleet_limit(), cap: 0 }
   reports = [report(2, 0, 5), report(3, 0, 5), report(4, 190, 0)]
   expect decide(fleet, plan, reports[..2]).outcomes == [:rollout_paused]
@@ -544,7 +523,7 @@ test "a cap of 0 keeps a rollout stopped after late successes lift its pause" {
 }
 
 test "a phone that's logged under two models counts twice for the fleet" {
-  fleet = Fleet([entry(1001)])
+  fleet = Fleet([ready(1001)])
   entries = [logged(2001, 0, :failed, model: 0), logged(2001, 0, :failed, model: 65_535)]
   plan = with_fleet_limit(ceiling: 2)
   expect decide(fleet, plan, [], [], log_at(1000, entries[..1])).outcomes == [:update]
@@ -552,23 +531,23 @@ test "a phone that's logged under two models counts twice for the fleet" {
 }
 
 test "the ready phones that don't fit under the cap are queued" {
-  phones = [entry(1001), entry(1002), entry(1003)]
-  expect capped_outcomes(none, phones) == [:update, :update, :update]
-  expect capped_outcomes(each(u32(3), 4_294_967_295), phones) == [:update, :update, :update]
-  expect capped_outcomes(2, phones) == [:update, :update, :queued]
-  expect capped_outcomes(0, phones) == [:queued, :queued, :queued]
+  phones = [ready(1001), ready(1002), ready(1003)]
+  expect outcomes(phones, with_cap(none)) == [:update, :update, :update]
+  expect outcomes(phones, with_cap(each(u32(3), 4_294_967_295))) == [:update, :update, :update]
+  expect outcomes(phones, with_cap(2)) == [:update, :update, :queued]
+  expect outcomes(phones, with_cap(0)) == [:queued, :queued, :queued]
 }
 
 test "a phone that isn't ready takes no room, and keeps its outcome" {
   phones = [
-    Phone { ..entry(1001), battery: 12 },
-    Phone { ..entry(1002), version: 42 },
-    entry(1003),
-    Phone { ..entry(1004), local_hour: 12 },
-    entry(1005),
-    Phone { ..entry(1006), free_mb: 1999 },
-    Phone { ..entry(1007), battery: 80 },
-    Phone { ..entry(1007), battery: 79 },
+    Phone { ..ready(1001), battery: 12 },
+    Phone { ..ready(1002), version: 42 },
+    ready(1003),
+    Phone { ..ready(1004), local_hour: 12 },
+    ready(1005),
+    Phone { ..ready(1006), free_mb: 1999 },
+    Phone { ..ready(1007), battery: 80 },
+    Phone { ..ready(1007), battery: 79 },
   ]
   var expected: List<Outcome> = [
     :low_battery,
@@ -579,65 +558,68 @@ test "a phone that isn't ready takes no room, and keeps its outcome" {
     :low_storage,
     :conflicting_entries,
   ]
-  expect capped_outcomes(1, phones) == expected
+  expect outcomes(phones, with_cap(1)) == expected
 
   expected[2] = :queued
-  expect capped_outcomes(0, phones) == expected
+  expect outcomes(phones, with_cap(0)) == expected
 }
 
 test "each installing phone takes room once, even if it isn't included" {
-  phones = [entry(1001), entry(1002), entry(1003), entry(1005)]
+  phones = [ready(1001), ready(1002), ready(1003), ready(1005)]
   entries = [logged(1001, 900, :started), logged(1001, 910, :started), logged(1005, 950, :started)]
   log = log_at(1000, entries)
-  expect capped_outcomes(each(u32(1), 2), phones, log)
+  expect outcomes(phones, with_cap(each(u32(1), 2)), log: log)
     == [:installing, :queued, :queued, :installing]
-  expect capped_outcomes(3, phones, log) == [:installing, :update, :queued, :installing]
-  expect capped_outcomes(4, phones, log) == [:installing, :update, :update, :installing]
+  expect outcomes(phones, with_cap(3), log: log) == [:installing, :update, :queued, :installing]
+  expect outcomes(phones, with_cap(4), log: log) == [:installing, :update, :update, :installing]
 }
 
 test "an attempt gives its room back when it times out or succeeds" {
-  phones = [entry(1001), entry(1002)]
+  phones = [ready(1001), ready(1002)]
   var entries: List<LogEntry> = [logged(1001, 0, :started)]
-  expect capped_outcomes(1, phones, log_at(119, entries, limit: 1)) == [:installing, :queued]
-  expect capped_outcomes(1, phones, log_at(120, entries, limit: 1)) == [:gave_up, :update]
+  expect outcomes(phones, with_cap(1), log: log_at(119, entries, limit: 1))
+    == [:installing, :queued]
+  expect outcomes(phones, with_cap(1), log: log_at(120, entries, limit: 1)) == [:gave_up, :update]
 
   entries.push(logged(1001, 0, :succeeded))
-  expect capped_outcomes(1, phones, log_at(119, entries, limit: 1))
+  expect outcomes(phones, with_cap(1), log: log_at(119, entries, limit: 1))
     == [:reported_installed, :update]
 }
 
 test "an open attempt takes no room if its phone is up to date, but does if it isn't listed" {
-  phones = [entry(1001), Phone { ..entry(1002), version: 42 }]
+  phones = [ready(1001), Phone { ..ready(1002), version: 42 }]
   entries = [logged(1002, 990, :started), logged(2001, 990, :started)]
-  expect capped_outcomes(1, phones, log_at(1000, entries)) == [:queued, :up_to_date]
-  expect capped_outcomes(2, phones, log_at(1000, entries)) == [:update, :up_to_date]
+  expect outcomes(phones, with_cap(1), log: log_at(1000, entries)) == [:queued, :up_to_date]
+  expect outcomes(phones, with_cap(2), log: log_at(1000, entries)) == [:update, :up_to_date]
 }
 
 test "a conflict's open attempt takes room, even if each of its entries is up to date" {
-  phones = [entry(1001), Phone { ..entry(1002), version: 42 }, Phone { ..entry(1002), version: 43 }]
+  phones = [ready(1001), Phone { ..ready(1002), version: 42 }, Phone { ..ready(1002), version: 43 }]
   entries = [logged(1002, 990, :started)]
-  expect capped_outcomes(1, phones, log_at(1000, entries)) == [:queued, :conflicting_entries]
+  expect outcomes(phones, with_cap(1), log: log_at(1000, entries))
+    == [:queued, :conflicting_entries]
 }
 
 test "a start that's far in the future holds room until its attempt ends" {
   var entries: List<LogEntry> = [logged(2001, 60_000, :started)]
-  expect capped_outcomes(1, [entry(1001)], log_at(each(u32(0), 60_119), entries)) == [:queued]
-  expect capped_outcomes(1, [entry(1001)], log_at(60_120, entries)) == [:update]
+  expect outcomes([ready(1001)], with_cap(1), log: log_at(each(u32(0), 60_119), entries))
+    == [:queued]
+  expect outcomes([ready(1001)], with_cap(1), log: log_at(60_120, entries)) == [:update]
 
   entries.push(logged(2001, 60_000, each(AttemptState.failed, :succeeded)))
-  expect capped_outcomes(1, [entry(1001)], log_at(1000, entries)) == [:update]
+  expect outcomes([ready(1001)], with_cap(1), log: log_at(1000, entries)) == [:update]
 }
 
 test "an open attempt takes room once, even if its phone is unlisted or in conflict" {
-  conflict = [entry(1001), Phone { ..entry(1001), battery: 89 }]
-  fleet = Fleet(conflict[..each(0, 2)] + [entry(1002)])
+  conflict = [ready(1001), Phone { ..ready(1001), battery: 89 }]
+  fleet = Fleet(conflict[..each(0, 2)] + [ready(1002)])
   var entries: List<LogEntry> = [logged(1001, 980, :started), logged(1001, 990, :started)]
   expect decide(fleet, with_cap(1), [], [], log_at(1000, entries)).outcome_of(1002) == :queued
   expect decide(fleet, with_cap(2), [], [], log_at(1000, entries)).to_update() == [1002]
   expect decide(fleet, with_cap(1), [], [], log_at(1110, entries)).to_update() == [1002]
 
-  updated = [Phone { ..entry(1001), version: 42 }, entry(1002)]
-  expect capped_outcomes(1, updated, log_at(1000, entries)) == [:up_to_date, :update]
+  updated = [Phone { ..ready(1001), version: 42 }, ready(1002)]
+  expect outcomes(updated, with_cap(1), log: log_at(1000, entries)) == [:up_to_date, :update]
 
   entries.push(logged(1001, 990, :succeeded))
   expect decide(fleet, with_cap(1), [], [], log_at(1000, entries)).to_update() == [1002]
@@ -645,7 +627,7 @@ test "an open attempt takes room once, even if its phone is unlisted or in confl
 
 test "rounds that each list one model share the cap" {
   plan = Plan { ..with_cap(5000), share: 10_000 }
-  phones = List.filled_by(200_000, i => entry(u64(i + 1), model: u16((i + 1) % 40)))
+  phones = List.filled_by(200_000, i => ready(u64(i + 1), model: u16((i + 1) % 40)))
   by_model = phones.group_by(phone => phone.model)
   var entries = List<LogEntry>()
   for model in u16(0)..40 {
@@ -658,7 +640,7 @@ test "rounds that each list one model share the cap" {
 }
 
 test "a paused model's phone takes room only while it's installing" {
-  fleet = Fleet([entry(1001), entry(1002), entry(1006, model: 2), entry(1007, model: 2)])
+  fleet = Fleet([ready(1001), ready(1002), ready(1006, model: 2), ready(1007, model: 2)])
   idle = decide(fleet, with_cap(2), [], [2])
   expect idle.outcomes == [:update, :update, :model_paused, :model_paused]
   expect idle.pauses == [Pause { model: 2, successes: 0, failures: 0, is_called_for: false }]
@@ -670,7 +652,7 @@ test "a paused model's phone takes room only while it's installing" {
 }
 
 test "a cap of 5,000 updates the first 5,000 in line of 200,000 phones" {
-  fleet = Fleet(List.filled_by(200_000, i => entry(u64(i + 1))))
+  fleet = Fleet(List.filled_by(200_000, i => ready(u64(i + 1))))
   decided = decide(fleet, Plan { ..with_cap(5000), share: 10_000 }, [])
   var in_line = copy fleet.numbers
   in_line.sort_by_int(number => place_in_line(number, example_plan.seed))
@@ -685,7 +667,7 @@ test "a cap can split any place, and its lowest numbers go first" {
     .filter(number => place_in_line(number, example_plan.seed) == place)
   expect tied.size >= 3
 
-  fleet = Fleet(tied.reversed().map(number => entry(number)))
+  fleet = Fleet(tied.reversed().map(number => ready(number)))
   for cap in 0..=tied.size {
     decided = decide(fleet, Plan { ..with_cap(u32(cap)), share: 10_000 }, [])
     expect decided.to_update() == tied[..cap]
@@ -693,28 +675,28 @@ test "a cap can split any place, and its lowest numbers go first" {
 }
 
 test "a phone's conflict gives its turn to the next in line" {
-  phones: List<Phone> = [entry(1001), entry(1002), entry(1003)]
-  expect capped_outcomes(1, phones) == [:queued, :update, :queued]
-  expect capped_outcomes(1, phones + [entry(1002, model: 2)])
+  phones: List<Phone> = [ready(1001), ready(1002), ready(1003)]
+  expect outcomes(phones, with_cap(1)) == [:queued, :update, :queued]
+  expect outcomes(phones + [ready(1002, model: 2)], with_cap(1))
     == [:update, :conflicting_entries, :queued]
 }
 
 test "a capped rollout reaches every phone, though some always fail or go silent" (seed: u32) {
-  var rng = random.new(seed), entries = List<LogEntry>(), outcomes = List<Outcome>()
+  var rng = random.new(seed), entries = List<LogEntry>(), latest = List<Outcome>()
   cap = u32(2 + rng.below(4))
   plan = Plan { ..with_cap(cap), seed, share: 10_000 }
-  fleet = Fleet(List.filled_by(12, i => entry(u64(i))))
+  fleet = Fleet(List.filled_by(12, i => ready(u64(i))))
   endings = List.filled_by(12, _ => AttemptState.all[rng.below(3)])
   for hour in 0..48 {
     now = u32(60 * hour)
     decided = decide(fleet, plan, [report(1, 1000, 0)], [], log_at(now, entries))
     expect decided.to_update().size + decided.phones_with(:installing).size <= cap
     for number in decided.to_update() { entries.push(logged(number, now, endings[Int(number)])) }
-    outcomes = decided.outcomes
+    latest = decided.outcomes
   }
 
   for row, ending in endings {
-    expect outcomes[row] == if ending == :succeeded { :reported_installed } else { :gave_up }
+    expect latest[row] == if ending == :succeeded { :reported_installed } else { :gave_up }
   }
 }
 
@@ -726,7 +708,7 @@ test "random caps match the plain version, and widening takes nobody's turn" (
 ) {
   var rng = random.new(seed)
   phones = samples.phones(edit rng, size)
-    .map(phone => if rng.chance(0.7) { entry(phone.number) } else { phone })
+    .map(phone => if rng.chance(0.7) { ready(phone.number) } else { phone })
   entries = samples.log_entries(edit rng, phones, size / 16)
   log = samples.log(edit rng, entries)
   listed = samples.with_conflicts(edit rng, phones, rng.below(1 + size / 4))
@@ -766,11 +748,11 @@ test "random logs match the plain version, in any order and with repeats" (seed:
 }
 
 test "every window of hours matches the plain version" {
-  phones = List.filled_by(24, hour => Phone { ..ready, number: u64(hour), local_hour: u8(hour) })
+  phones = List.filled_by(24, hour => Phone { ..ready(u64(hour)), local_hour: u8(hour) })
   fleet = Fleet(phones)
   for first in 0..24 {
     for last in 0..24 {
-      plan = Plan { ..night_plan, hours: Hours { first: u8(first), last: u8(last) } }
+      plan = Plan { ..with_share(10_000), hours: Hours { first: u8(first), last: u8(last) } }
       expect decide(fleet, plan, []).outcomes == plain.outcomes(plain.rows(phones), plan, [])
     }
   }
@@ -847,14 +829,14 @@ test "each phone is in the list for its own outcome, and no other" (seed: u32, s
 
 test "every ready phone is listed, at the edges of a block" {
   size = each(0, 1, 63, 64, 65, 128, 129, 255, 256, 257)
-  fleet = Fleet(List.filled_by(size, i => Phone { ..ready, number: u64(i) }))
-  expect decide(fleet, night_plan, []).to_update() == fleet.numbers
-  expect decide(fleet, night_plan, failing).to_update() == []
+  fleet = Fleet(List.filled_by(size, i => ready(u64(i))))
+  expect decide(fleet, with_share(10_000), []).to_update() == fleet.numbers
+  expect decide(fleet, with_share(10_000), [report(1, 0, 10)]).to_update() == []
 }
 
 test "a phone that isn't in the fleet has no outcome" {
-  fleet = Fleet([Phone { ..ready, number: 10 }, Phone { ..ready, number: 20 }])
-  expect decide(fleet, night_plan, []).outcome_of(each(u64(0), 15, 21)) is none
+  fleet = Fleet([ready(10), ready(20)])
+  expect decide(fleet, with_share(10_000), []).outcome_of(each(u64(0), 15, 21)) is none
 }
 
 // The claims take these ranges as given, and would still hold if a range grew.
