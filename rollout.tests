@@ -1,7 +1,12 @@
+// Tests of a plain round, through the public calls. Pauses, the log and the cap have their own, in
+// test/pauses.tests, test/log.tests and test/cap.tests.
+
 import random
-import ./test/fixtures { example_plan, log_at, logged, outcomes, ready, report, with_share }
+import ./test/fixtures { example_plan, outcomes, ready, report, with_share }
 import ./test/plain
 import ./test/samples
+
+// A phone's conditions
 
 test "each condition holds a phone back at its edge" {
   barely = Phone { ..ready(1001), battery: 30, free_mb: 2000, local_hour: 22 }
@@ -18,6 +23,56 @@ test "each condition holds a phone back at its edge" {
   expect outcomes([at_place_8620], with_share(8620)) == [:not_included]
   expect outcomes([at_place_8620], with_share(8621)) == [:update]
 }
+
+test "the first reason that applies is given" {
+  unfit = Phone { ..ready(1001), battery: 0, free_mb: 0, local_hour: 12 }
+  nobody = with_share(0)
+  failing = [report(1, 0, 10)]
+  expect outcomes([Phone { ..unfit, version: 42 }], nobody, failing) == [:up_to_date]
+  expect outcomes([unfit], nobody, failing) == [:model_paused]
+  expect outcomes([unfit], nobody) == [:not_included]
+  expect outcomes([unfit]) == [:low_battery]
+  expect outcomes([Phone { ..unfit, battery: 100 }]) == [:low_storage]
+}
+
+test "every window of hours matches the plain version" {
+  phones = List.filled_by(24, hour => Phone { ..ready(u64(hour)), local_hour: u8(hour) })
+  fleet = Fleet(phones)
+  for first in 0..24 {
+    for last in 0..24 {
+      plan = Plan { ..with_share(10_000), hours: Hours { first: u8(first), last: u8(last) } }
+      expect decide(fleet, plan, []).outcomes == plain.outcomes(plain.rows(phones), plan, [])
+    }
+  }
+}
+
+test "random fleets match the plain version" (seed: u32, size: u8) {
+  var rng = random.new(seed)
+  phones = samples.phones(edit rng, size)
+  plan = samples.plan(edit rng)
+  reports = samples.reports(edit rng)
+  held = samples.held(edit rng)
+
+  listed = samples.with_conflicts(edit rng, phones, rng.below(1 + size / 8))
+  fleet = Fleet(listed)
+  decided = decide(fleet, plan, reports, held)
+  expect decided.numbers == phones.map(phone => phone.number)
+  expect decided.outcomes == plain.outcomes(plain.rows(listed), plan, reports, held)
+  expect decided.pauses.map(pause => pause.model)
+    == plain.paused_models(plan, reports, held).keys().sorted()
+  expect decided.pauses.filter(pause => pause.is_called_for).map(pause => pause.model)
+    == plain.paused_models(plan, reports).keys().sorted()
+}
+
+// The claims take these ranges as given, and would still hold if a range grew.
+test "a number from outside is accepted only if it's in range" {
+  n = each(Int.min_value(), -1, 0, 23, 24, 100, 101, 255, 256, 10_000, 10_001, Int.max_value())
+  expect (Hour.of(n) is not none) == (0 <= n <= 23)
+  expect (Percent.of(n) is not none) == (0 <= n <= 100)
+  expect (BasisPoints.of(n) is not none) == (0 <= n <= 10_000)
+}
+
+// Conflicts
 
 test "a conflict holds back only its own phone" {
   phones: List<Phone> = [
@@ -65,171 +120,7 @@ test "a conflict isn't confused with a phone whose readings really are all 0" {
   expect decide(fleet, lenient, []).outcomes == [:update, :conflicting_entries]
 }
 
-test "the first reason that applies is given" {
-  unfit = Phone { ..ready(1001), battery: 0, free_mb: 0, local_hour: 12 }
-  nobody = with_share(0)
-  failing = [report(1, 0, 10)]
-  expect outcomes([Phone { ..unfit, version: 42 }], nobody, failing) == [:up_to_date]
-  expect outcomes([unfit], nobody, failing) == [:model_paused]
-  expect outcomes([unfit], nobody) == [:not_included]
-  expect outcomes([unfit]) == [:low_battery]
-  expect outcomes([Phone { ..unfit, battery: 100 }]) == [:low_storage]
-}
-
-test "a phone that's installing or has installed isn't told again" {
-  fleet = Fleet([
-    ready(1001),
-    ready(1002),
-    ready(1003),
-    Phone { ..ready(1004), version: 42 },
-    ready(1006),
-  ])
-  entries = [
-    logged(1001, 881, :started),
-    logged(1002, 880, :started),
-    logged(1003, 800, :succeeded),
-    logged(1003, 800, :started),
-    logged(1004, 990, :started),
-    logged(1006, 5000, :started),
-  ]
-  log = log_at(1000, entries)
-  expect decide(fleet, example_plan, [], [], log).outcomes
-    == [:installing, :update, :reported_installed, :up_to_date, :installing]
-
-  holding = decide(fleet, example_plan, [], [1], log)
-  expect holding.outcomes
-    == [:installing, :model_paused, :reported_installed, :up_to_date, :installing]
-  expect holding.pauses == [Pause { model: 1, successes: 1, failures: 1, is_called_for: false }]
-}
-
-test "a phone waits twice as long after each failure, until it reaches the limit" {
-  phones = [ready(1001)]
-  var entries: List<LogEntry> = [logged(1001, 100, :failed)]
-  expect outcomes(phones, log: log_at(159, entries)) == [:waiting_to_retry]
-  expect outcomes(phones, log: log_at(160, entries)) == [:update]
-  expect outcomes(phones, log: log_at(160, entries, limit: 0)) == [:gave_up]
-
-  entries.push(logged(1001, 160, :failed))
-  expect outcomes(phones, log: log_at(279, entries)) == [:waiting_to_retry]
-  expect outcomes(phones, log: log_at(280, entries)) == [:update]
-
-  entries.push(logged(1001, 280, :started))
-  expect outcomes(phones, log: log_at(399, entries)) == [:installing]
-  expect outcomes(phones, log: log_at(400, entries)) == [:gave_up]
-}
-
-test "with a wait of 0, a phone waits a minute after each failure, until it reaches the limit" {
-  (state, timeout) = each((AttemptState.failed, u32(120)), (AttemptState.started, u32(0)))
-  phones = [ready(1001)]
-  entries = [logged(1001, 1000, state), logged(1001, 1001, state), logged(1001, 1002, state)]
-  log = AttemptLog { entries, now: 1002, timeout, wait: 0, limit: 3 }
-  for at, latest in entries[..2] {
-    so_far = AttemptLog { ..log, entries: entries[..at + 1], now: latest.start }
-    expect outcomes(phones, log: so_far) == [:waiting_to_retry]
-    expect outcomes(phones, log: AttemptLog { ..so_far, now: latest.start + 1 }) == [:update]
-  }
-
-  expect outcomes(phones, log: log) == [:gave_up]
-}
-
-test "the log's outcomes take their places among the others" {
-  phones = [
-    Phone { ..ready(1001), battery: 12 },
-    Phone { ..ready(1002), battery: 80 },
-    Phone { ..ready(1002), battery: 79 },
-    ready(1005),
-    ready(1009),
-  ]
-  entries = [
-    logged(1001, 990, :failed),
-    logged(1002, 990, :started),
-    logged(1005, 990, :failed),
-    logged(1009, 990, :started),
-  ]
-  expect outcomes(phones, log: log_at(1000, entries))
-    == [:waiting_to_retry, :conflicting_entries, :not_included, :installing]
-  expect outcomes(phones, log: log_at(1050, entries))
-    == [:low_battery, :conflicting_entries, :not_included, :installing]
-}
-
-test "no timeout or delay wraps round at the end of the clock" {
-  phones = [ready(1001), ready(1002)]
-  entries = List.filled_by(70, start => logged(1001, u32(start), :failed))
-    + [logged(1002, 4_294_967_290, :started)]
-  expect outcomes(phones, log: log_at(4_294_967_295, entries, limit: 100))
-    == [:waiting_to_retry, :installing]
-  expect outcomes(phones, log: log_at(4_294_967_295, entries, wait: 0, limit: 100))
-    == [:update, :installing]
-}
-
-test "the shortest wait outlasts the clock at the 33rd failure, and the longest never overflows" {
-  most = u32.max_value()
-  phones = [ready(1001)]
-  early = List.filled_by(33, i => logged(1001, u32(i), :failed))
-  expect outcomes(phones, log: log_at(most, early[..32], wait: 1, limit: most)) == [:update]
-  expect outcomes(phones, log: log_at(most, early, wait: 1, limit: most)) == [:waiting_to_retry]
-
-  late = List.filled_by(each(1, 33, 34, 65, 129), i => logged(1001, most - u32(i), :failed))
-  expect outcomes(phones, log: log_at(most, late, wait: most, limit: most)) == [:waiting_to_retry]
-}
-
-test "a failure whose start is later than now holds its phone back, even with a wait of 0" {
-  entries = [logged(1001, 5000, :failed)]
-  expect outcomes([ready(1001)], log: log_at(4999, entries, wait: 0)) == [:waiting_to_retry]
-  expect outcomes([ready(1001)], log: log_at(5000, entries, wait: 0)) == [:waiting_to_retry]
-  expect outcomes([ready(1001)], log: log_at(5001, entries, wait: 0)) == [:update]
-}
-
-test "random logs match the plain version, in any order and with repeats" (seed: u32, size: u8) {
-  var rng = random.new(seed)
-  phones = samples.phones(edit rng, 20)
-  plan = samples.plan(edit rng)
-  reports = samples.reports(edit rng)
-  held = samples.held(edit rng)
-  entries = samples.log_entries(edit rng, phones, size / 2)
-  log = samples.log(edit rng, entries)
-
-  listed = samples.with_conflicts(edit rng, phones, 1)
-  fleet = Fleet(listed)
-  decided = decide(fleet, plan, reports, held, log)
-  expect decided.outcomes == plain.outcomes(plain.rows(listed), plan, reports, held, log)
-  expect decided.pauses == plain.pauses(plan, reports, held, log)
-
-  var relogged = entries + rng.sample(entries, entries.size / 2)
-  rng.shuffle(edit relogged)
-  again = decide(fleet, plan, reports, held, AttemptLog { ..log, entries: relogged })
-  expect again.outcomes == decided.outcomes
-  expect again.pauses == decided.pauses
-}
-
-test "every window of hours matches the plain version" {
-  phones = List.filled_by(24, hour => Phone { ..ready(u64(hour)), local_hour: u8(hour) })
-  fleet = Fleet(phones)
-  for first in 0..24 {
-    for last in 0..24 {
-      plan = Plan { ..with_share(10_000), hours: Hours { first: u8(first), last: u8(last) } }
-      expect decide(fleet, plan, []).outcomes == plain.outcomes(plain.rows(phones), plan, [])
-    }
-  }
-}
-
-test "random fleets match the plain version" (seed: u32, size: u8) {
-  var rng = random.new(seed)
-  phones = samples.phones(edit rng, size)
-  plan = samples.plan(edit rng)
-  reports = samples.reports(edit rng)
-  held = samples.held(edit rng)
-
-  listed = samples.with_conflicts(edit rng, phones, rng.below(1 + size / 8))
-  fleet = Fleet(listed)
-  decided = decide(fleet, plan, reports, held)
-  expect decided.numbers == phones.map(phone => phone.number)
-  expect decided.outcomes == plain.outcomes(plain.rows(listed), plan, reports, held)
-  expect decided.pauses.map(pause => pause.model)
-    == plain.paused_models(plan, reports, held).keys().sorted()
-  expect decided.pauses.filter(pause => pause.is_called_for).map(pause => pause.model)
-    == plain.paused_models(plan, reports).keys().sorted()
-}
+// Order and widening
 
 test "the order of the lists makes no difference" (seed: u32, size: u8) {
   var rng = random.new(seed)
@@ -270,6 +161,8 @@ test "widening a rollout only changes phones that weren't included" (
   }
 }
 
+// Reading a decision
+
 test "each phone is in the list for its own outcome, and no other" (seed: u32, size: u8) {
   var rng = random.new(seed)
   fleet = Fleet(samples.phones(edit rng, size))
@@ -292,12 +185,4 @@ test "every ready phone is listed, at the edges of a block" {
 test "a phone that isn't in the fleet has no outcome" {
   fleet = Fleet([ready(10), ready(20)])
   expect decide(fleet, with_share(10_000), []).outcome_of(each(u64(0), 15, 21)) is none
-}
-
-// The claims take these ranges as given, and would still hold if a range grew.
-test "a number from outside is accepted only if it's in range" {
-  n = each(Int.min_value(), -1, 0, 23, 24, 100, 101, 255, 256, 10_000, 10_001, Int.max_value())
-  expect (Hour.of(n) is not none) == (0 <= n <= 23)
-  expect (Percent.of(n) is not none) == (0 <= n <= 100)
-  expect (BasisPoints.of(n) is not none) == (0 <= n <= 10_000)
 }
