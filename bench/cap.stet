@@ -1,7 +1,7 @@
 // Times a whole round for 200,000 unsorted phones and no log, with and without a cap.
 
 import random
-import rollout { FailureLimit, Fleet, Hours, Outcome, Phone, Plan, decide }
+import rollout { FailureLimit, Hours, Plan }
 import extra/timing
 import /test/samples
 import ./round

@@ -1,7 +1,7 @@
 // Times a whole round for 200,000 phones, with no log and with unsorted logs of 400,000 entries.
 
 import random { Rng }
-import rollout { AttemptLog, FailureLimit, Fleet, Hours, LogEntry, Outcome, Phone, Plan, decide }
+import rollout { AttemptLog, FailureLimit, Hours, LogEntry, Phone, Plan }
 import extra/timing
 import /test/samples
 import ./round

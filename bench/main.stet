@@ -1,7 +1,7 @@
 // Times each stage on 200,000 phones, beside the plain version, and then some unusual lists.
 
 import random
-import rollout { FailureLimit, Fleet, Hours, Outcome, Phone, Plan, Report, decide }
+import rollout { FailureLimit, Fleet, Hours, Phone, Plan, decide }
 import extra/timing
 import /test/plain
 import /test/samples { Numbering }
