@@ -48,6 +48,14 @@ test "a phone's conflict gives its turn to the next in line" {
     == [:update, :conflicting_entries, :queued]
 }
 
+test "a phone that's due a retry goes by its place in line" {
+  phones = [ready(1001), ready(1002), ready(1003)]
+  entries = [logged(1002, 950, :failed), logged(1003, 0, :failed)]
+  expect outcomes(phones, with_cap(1), log: log_at(1009, entries))
+    == [:update, :waiting_to_retry, :queued]
+  expect outcomes(phones, with_cap(1), log: log_at(1010, entries)) == [:queued, :update, :queued]
+}
+
 // What takes room
 
 test "a phone that isn't ready takes no room, and keeps its outcome" {
@@ -135,6 +143,24 @@ test "an open attempt takes room once, even if its phone is unlisted or in confl
 
   entries.push(logged(1001, 990, :succeeded))
   expect decide(fleet, with_cap(1), [], [], log_at(1000, entries)).to_update() == [1002]
+}
+
+test "an open attempt takes room after a failure, but not after a success or once up to date" {
+  fleet = Fleet([
+    ready(1001),
+    Phone { ..ready(1002), version: 42 },
+    Phone { ..ready(1003), version: 42 },
+    ready(1004),
+  ])
+  entries = [u64(1002), 1003, 2001, 2002].map(number => logged(number, 990, :started))
+    + [logged(1003, 0, :succeeded), logged(2001, 0, :failed), logged(2002, 0, :succeeded)]
+  log = log_at(1000, entries)
+  expect decide(fleet, with_cap(1), [], [], log).outcomes
+    == [:queued, :up_to_date, :up_to_date, :queued]
+  expect decide(fleet, with_cap(2), [], [], log).outcomes
+    == [:update, :up_to_date, :up_to_date, :queued]
+  expect decide(fleet, with_cap(3), [], [], log).outcomes
+    == [:update, :up_to_date, :up_to_date, :update]
 }
 
 test "rounds that each list one model share the cap" {

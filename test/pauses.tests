@@ -2,7 +2,8 @@
 
 import random
 import rollout {
-  AttemptLog, AttemptState, Decision, Fleet, LogEntry, Model, Pause, Phone, Plan, Report, decide,
+  AttemptLog, AttemptState, Decision, FailureLimit, Fleet, LogEntry, Model, Pause, Phone, Plan,
+  Report, decide,
 }
 import ./fixtures {
   example_plan, log_at, logged, outcomes, ready, report, with_ceiling, with_fleet_limit, with_share,
@@ -57,6 +58,21 @@ test "a ceiling of 0 acts as 1" {
   expect unfailing.outcomes == [:update]
   expect unfailing.pauses == []
   expect decide(fleet, with_ceiling(0), [report(1, 50, 1)]).outcomes == [:model_paused]
+}
+
+test "a ceiling doesn't limit how many phones are told before the pause" {
+  fleet = Fleet(List.filled_by(1000, i => ready(u64(i + 1))))
+  plan = Plan { ..with_ceiling(2), share: 10_000 }
+  expect decide(fleet, plan, [], [], log_at(1000, [])).to_update() == fleet.numbers
+
+  entries = fleet.numbers.map(number => logged(number, 1000, :started))
+  open = decide(fleet, plan, [], [], log_at(1119, entries))
+  expect open.phones_with(:installing) == fleet.numbers
+  expect open.pauses == []
+
+  timed_out = decide(fleet, plan, [], [], log_at(1120, entries))
+  expect timed_out.phones_with(:model_paused) == fleet.numbers
+  expect timed_out.pauses == [Pause { model: 1, successes: 0, failures: 1000, is_called_for: true }]
 }
 
 // Held models
@@ -180,6 +196,25 @@ test "a phone counts for each model that its entries name, whatever the list say
   ]
 }
 
+test "giving one phone a fresh start can lift its model's pause, unless the model is held" {
+  fleet = Fleet([ready(1001), ready(1002)])
+  numbers = [u64(1002)] + List.filled_by(9, i => u64(2001 + i))
+  var entries =
+    numbers.flat_map(number => [u32(0), 100, 300].map(start => logged(number, start, :failed)))
+  paused = decide(fleet, example_plan, [], [], log_at(1000, entries))
+  expect paused.outcomes == [:model_paused, :gave_up]
+  expect paused.pauses == [Pause { model: 1, successes: 0, failures: 10, is_called_for: true }]
+
+  entries.retain(entry => entry.number != 1002)
+  lifted = decide(fleet, example_plan, [], [], log_at(1000, entries))
+  expect lifted.outcomes == [:update, :update]
+  expect lifted.pauses == []
+
+  holding = decide(fleet, example_plan, [], [1], log_at(1000, entries))
+  expect holding.outcomes == [:model_paused, :model_paused]
+  expect holding.pauses == [Pause { model: 1, successes: 0, failures: 9, is_called_for: false }]
+}
+
 // The fleet's limit
 
 test "an update that fails on every phone of its first stage goes no further" {
@@ -249,6 +284,42 @@ test "a phone that's logged under two models counts twice for the fleet" {
   expect decide(fleet, plan, [], [], log_at(1000, entries)).outcomes == [:rollout_paused]
 }
 
+test "the fleet's pause takes its place among the other outcomes" {
+  fleet = Fleet([
+    ready(1001),
+    Phone { ..ready(1001), battery: 89 },
+    ready(1002),
+    ready(1003),
+    ready(1004),
+    Phone { ..ready(1006), battery: 12 },
+  ])
+  entries = [logged(1002, 0, :succeeded), logged(1004, 990, :failed)]
+    + [u32(0), 100, 300].map(start => logged(1003, start, :failed))
+  var plan = Plan { ..example_plan, fleet_limit: FailureLimit { min_failures: 2, max_rate: 500 } }
+  paused = decide(fleet, plan, [], [], log_at(1000, entries))
+  expect paused.is_rollout_paused
+  expect paused.outcomes
+    == [:conflicting_entries, :reported_installed, :gave_up, :rollout_paused, :rollout_paused]
+  expect paused.pauses == []
+
+  plan.fleet_limit = FailureLimit { min_failures: 3, max_rate: 500 }
+  running = decide(fleet, plan, [], [], log_at(1000, entries))
+  expect not running.is_rollout_paused
+  expect running.outcomes
+    == [:conflicting_entries, :reported_installed, :gave_up, :waiting_to_retry, :low_battery]
+  expect running.pauses == []
+}
+
+test "one timeout reaches the fleet's ceiling of 0, until a late success takes it back" {
+  plan = with_fleet_limit(ceiling: 0)
+  var entries: List<LogEntry> = [logged(2001, 900, :started, model: 2)]
+  expect outcomes([ready(1001)], plan, log: log_at(1019, entries)) == [:update]
+  expect outcomes([ready(1001)], plan, log: log_at(1020, entries)) == [:rollout_paused]
+
+  entries.push(logged(2001, 900, :succeeded, model: 2))
+  expect outcomes([ready(1001)], plan, log: log_at(1020, entries)) == [:update]
+}
+
 // Resuming a model
 
 // The entries that README.md's steps for resuming a model keep. Change the two together.
@@ -315,4 +386,14 @@ test "a resumed model starts its totals afresh, and no phone is told twice" (see
   expect decide(fleet, example_plan, [], [1], ended).pauses.any(
     pause => pause.model == 1 and pause.failures == installing.count(number => named.has(number))
   )
+}
+
+test "resuming a model can bring on the fleet's pause" {
+  fleet = Fleet([ready(1001), ready(1003, model: 2)])
+  reports = [report(1, 1000, 20), report(2, 0, 5), report(3, 0, 5)]
+  expect decide(fleet, with_fleet_limit(), reports, held: [1]).outcomes == [:model_paused, :update]
+
+  resumed = decide(fleet, with_fleet_limit(), reports[1..])
+  expect resumed.outcomes == [:rollout_paused, :rollout_paused]
+  expect resumed.pauses == []
 }
