@@ -13,7 +13,7 @@ import ./src/plan
 
 // The phones
 pub type Phone = fleet.Phone
-pub type Model = pauses.Model
+pub type Model = fleet.Model
 pub type Percent = fleet.Percent
 pub type Hour = fleet.Hour
 pub type Fleet = fleet.Fleet

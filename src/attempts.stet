@@ -2,7 +2,7 @@
 
 part proofs/attempts
 
-import ./pauses { Model }
+import ./fleet { Model }
 
 // Among one attempt's entries, a later case beats an earlier one.
 pub type AttemptState = started | succeeded | failed

@@ -4,8 +4,10 @@ part gather, proofs/fleet
 
 import parallel
 import ./listing { Listing, Run, Sorted, are_runs_before, keys_in }
-import ./pauses { Model }
 import ./sort_keys
+
+// The caller's own id for a model of phone.
+pub type Model = u16
 
 pub type Percent = u8 where it <= 100
 pub type Hour = u8 where it < 24

@@ -6,10 +6,8 @@ part proofs/pauses
 import ./attempts {
   AttemptLog, History, are_same_log, distinct_keys_give_size, same_log_counts_alike,
 }
+import ./fleet { Model }
 import ./line { BasisPoints }
-
-// The caller's own id for a model of phone.
-pub type Model = u16
 
 // How some of a model's installs of this update have ended. Reports are added up, so count each
 // install in just one of them.

@@ -3,9 +3,9 @@
 import cpu/simd
 import cpu/simd512
 import ./attempts { no_log }
-import ./fleet { Fleet }
+import ./fleet { Fleet, Model }
 import ./line
-import ./pauses { Model, Pause }
+import ./pauses { Pause }
 import ./plan { Outcome, Plan, outcome_for }
 
 // A bit for each model. Its words are 32 bits because that's what a gather instruction reads.
