@@ -13,12 +13,13 @@ import ./line { BasisPoints }
 // install in just one of them.
 pub data Report { model: Model, successes: u32, failures: u32 }
 
-// A model is paused once it has at least `min_failures`, and they're more than `max_rate` of its
-// installs. The minimum keeps one unlucky install from pausing a model that has hardly started.
+// How many failures are too many, for one model or for the whole fleet. They call for a pause once
+// there are at least `min_failures`, and they're more than `max_rate` of the installs. The minimum
+// keeps one unlucky install from pausing a rollout that has hardly started.
 pub data FailureLimit {
   min_failures: u32,
   max_rate: BasisPoints,
-  ceiling: u32? = none,  // This many failures pause a model, whatever else is true. 0 acts as 1.
+  ceiling: u32? = none,  // This many failures call for a pause, whatever else is true. 0 acts as 1.
 }
 
 // A paused model, with the totals of its reports and its logged phones.
@@ -31,14 +32,16 @@ pub data Pause {
 
 pub data Pauses { of_models: List<Pause>, is_rollout_paused: Bool }
 
-// This is wide enough for the sum of any list of reports and any log.
+// A model's successes or its failures. It's wide enough for any list of reports and any log.
 pub type Total = i128 where 0 <= it <= 1 << 88
 
-// This is wide enough for the sum of a Total for each model.
-type FleetTotal = i128 where 0 <= it <= 1 << 104
+type ModelTotals { successes: Total = 0, failures: Total = 0 }
 
-type Totals { successes: Total = 0, failures: Total = 0 }
-type Tally { successes: u64 = 0, failures: u64 = 0 }
+// Any number of installs that a limit may judge, up to the sum of a Total for each model.
+type InstallCount = i128 where 0 <= it <= 1 << 104
+
+// One model's row in `add_up_in_table`. It's narrower than its totals, so it's quicker to add to.
+type TableRow { successes: u64 = 0, failures: u64 = 0 }
 
 pub spec fn successes_of(model: Model, reports: [Report]) -> Int {
   reports.sum(report => if report.model == model { Int(report.successes) } else { 0 })
@@ -138,7 +141,7 @@ pub fn find_pauses(
 
   by_model = add_up_with_log(reports, log, histories)
   var models = by_model.keys()
-    .filter(model => limit.is_passed_by(by_model[model].successes, by_model[model].failures))
+    .filter(model => limit.is_breached_by(by_model[model].successes, by_model[model].failures))
   prove every model: Model {
     models.has(model) == fails_too_often(model, reports, log, limit)
   }
@@ -155,12 +158,12 @@ pub fn find_pauses(
   }
 
   of_models = models.map(model => {
-    totals = by_model.get(model) else Totals {}
+    totals = by_model.get(model) else ModelTotals {}
     Pause {
       model,
       successes: totals.successes,
       failures: totals.failures,
-      is_called_for: limit.is_passed_by(totals.successes, totals.failures),
+      is_called_for: limit.is_breached_by(totals.successes, totals.failures),
     }
   })
 
@@ -174,21 +177,21 @@ pub fn find_pauses(
     totals => totals.failures,
     model => total_failures(model, reports, log),
   )
-  is_rollout_paused = fleet_limit is some(given) and given.is_passed_by_sum(by_model.values())
+  is_rollout_paused = fleet_limit is some(given) and given.is_breached_by_sum(by_model.values())
   Pauses { of_models, is_rollout_paused }
 }
 
-fn FailureLimit.is_passed_by(self, successes: FleetTotal, failures: FleetTotal) -> Bool {
+fn FailureLimit.is_breached_by(self, successes: InstallCount, failures: InstallCount) -> Bool {
   if @ceiling is some(ceiling) and failures >= max(ceiling, 1) { return true }
 
   installs = successes + failures
   failures >= @min_failures and failures * 10_000 > installs * @max_rate
 }
 
-fn FailureLimit.is_passed_by_sum(self, all_totals: [Totals]) -> Bool {
+fn FailureLimit.is_breached_by_sum(self, all_totals: [ModelTotals]) -> Bool {
   proved require all_totals.size <= 65_536
 
-  var successes: FleetTotal = 0, failures: FleetTotal = 0
+  var successes: InstallCount = 0, failures: InstallCount = 0
   for at, totals in all_totals {
     invariant max(successes, failures) <= at * (1 << 88)
     invariant successes == all_totals[..at].sum(each => each.successes)
@@ -198,7 +201,7 @@ fn FailureLimit.is_passed_by_sum(self, all_totals: [Totals]) -> Bool {
     failures += totals.failures
   }
 
-  @is_passed_by(successes, failures)
+  @is_breached_by(successes, failures)
 }
 
 // Each logged number counts once for each model that its entries name.
@@ -206,15 +209,15 @@ fn add_up_with_log(
   reports: [Report],
   log: AttemptLog,
   histories: Map<u64, History>,
-) -> Map<Model, Totals> {
+) -> Map<Model, ModelTotals> {
   proved require log.has_histories(histories)
   claim every model: Model {
-    totals = result.get(model) else Totals {}
+    totals = result.get(model) else ModelTotals {}
     totals.successes == total_successes(model, reports, log)
       and totals.failures == total_failures(model, reports, log)
   }
 
-  var by_model = add_up(reports)
+  var by_model = add_up_reports(reports)
   proof reports_leave_room(by_model, reports)
   named = Set.of(log.entries.map(entry => (entry.number, entry.model))).into_list()
   for at, (number, model) in named {
@@ -224,7 +227,7 @@ fn add_up_with_log(
     }
 
     history = histories[number]
-    edit totals = by_model.get_or_insert(model, Totals {})
+    edit totals = by_model.get_or_insert(model, ModelTotals {})
     if history.failures > 0 {
       totals.failures += 1
     } else if history.has_succeeded {
@@ -243,8 +246,8 @@ fn add_up_with_log(
   by_model
 }
 
-fn add_up(reports: [Report]) -> Map<Model, Totals> {
-  claim holds_totals(result, reports)
+fn add_up_reports(reports: [Report]) -> Map<Model, ModelTotals> {
+  claim holds_reports(result, reports)
 
   if suits_table(reports.size) { add_up_in_table(reports) } else { add_up_in_map(reports) }
 }
@@ -253,50 +256,50 @@ fn add_up(reports: [Report]) -> Map<Model, Totals> {
 fn suits_table(count: Size) -> Bool { 4096 <= count < 1 << 30 }
 
 // A table with a row for each model id needs no hashing, which is most of what a Map costs.
-fn add_up_in_table(reports: [Report]) -> Map<Model, Totals> {
+fn add_up_in_table(reports: [Report]) -> Map<Model, ModelTotals> {
   require reports.size < 1 << 30
-  claim holds_totals(result, reports)
+  claim holds_reports(result, reports)
 
-  var tallies = List<Tally>()
+  var rows = List<TableRow>()
   for at, report in reports {
-    invariant holds_tallies(tallies, reports[..at])
+    invariant rows_hold_reports(rows, reports[..at])
 
-    // This is why no tally can overflow.
-    invariant every tally in tallies { max(tally.successes, tally.failures) <= at * (1 << 32) }
+    // This is why no row can overflow.
+    invariant every row in rows { max(row.successes, row.failures) <= at * (1 << 32) }
 
-    if report.model >= tallies.size { tallies.grow_to(Int(report.model) + 1, Tally {}) }
-    edit tally = tallies[report.model]
-    tally.successes += report.successes
-    tally.failures += report.failures
+    if report.model >= rows.size { rows.grow_to(Int(report.model) + 1, TableRow {}) }
+    edit row = rows[report.model]
+    row.successes += report.successes
+    row.failures += report.failures
   }
 
-  var by_model = Map<Model, Totals>()
-  for model, tally in tallies {
+  var by_model = Map<Model, ModelTotals>()
+  for model, row in rows {
     invariant every each: Model {
-      totals = by_model.get(each) else Totals {}
-      copied = if each < model { tallies[each] } else { Tally {} }
+      totals = by_model.get(each) else ModelTotals {}
+      copied = if each < model { rows[each] } else { TableRow {} }
       totals.successes == copied.successes and totals.failures == copied.failures
     }
 
-    if tally != Tally {} {
-      by_model[u16(model)] = Totals { successes: tally.successes, failures: tally.failures }
+    if row != TableRow {} {
+      by_model[u16(model)] = ModelTotals { successes: row.successes, failures: row.failures }
     }
   }
 
   by_model
 }
 
-fn add_up_in_map(reports: [Report]) -> Map<Model, Totals> {
-  claim holds_totals(result, reports)
+fn add_up_in_map(reports: [Report]) -> Map<Model, ModelTotals> {
+  claim holds_reports(result, reports)
 
-  var by_model = Map<Model, Totals>()
+  var by_model = Map<Model, ModelTotals>()
   for at, report in reports {
-    invariant holds_totals(by_model, reports[..at])
+    invariant holds_reports(by_model, reports[..at])
     invariant every _, totals in by_model {
       max(totals.successes, totals.failures) <= at * (1 << 32)
     }
 
-    edit totals = by_model.get_or_insert(report.model, Totals {})
+    edit totals = by_model.get_or_insert(report.model, ModelTotals {})
     totals.successes += report.successes
     totals.failures += report.failures
   }
@@ -304,18 +307,17 @@ fn add_up_in_map(reports: [Report]) -> Map<Model, Totals> {
   by_model
 }
 
-spec fn holds_totals(by_model: Map<Model, Totals>, reports: [Report]) -> Bool {
+spec fn holds_reports(by_model: Map<Model, ModelTotals>, reports: [Report]) -> Bool {
   every model: Model {
-    totals = by_model.get(model) else Totals {}
+    totals = by_model.get(model) else ModelTotals {}
     totals.successes == successes_of(model, reports)
       and totals.failures == failures_of(model, reports)
   }
 }
 
-spec fn holds_tallies(tallies: [Tally], reports: [Report]) -> Bool {
+spec fn rows_hold_reports(rows: [TableRow], reports: [Report]) -> Bool {
   every model: Model {
-    tally = tallies.get(model) else Tally {}
-    tally.successes == successes_of(model, reports)
-      and tally.failures == failures_of(model, reports)
+    row = rows.get(model) else TableRow {}
+    row.successes == successes_of(model, reports) and row.failures == failures_of(model, reports)
   }
 }

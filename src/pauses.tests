@@ -71,6 +71,6 @@ test "the fleet's totals are judged exactly, with the largest reports for every 
 test "the table adds up to the same totals as the Map" (reports: List<Report>) {
   twice = reports + reports
   var expected = add_up_in_map(twice)
-  expected.retain((_, totals) => totals != Totals {})
+  expected.retain((_, totals) => totals != ModelTotals {})
   expect add_up_in_table(twice) == expected
 }

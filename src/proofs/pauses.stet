@@ -9,13 +9,13 @@ spec fn count_in(numbers: SpecSet<u64>, model: Model, pairs: [(u64, Model)]) -> 
 }
 
 spec fn holds_counts(
-  by_model: Map<Model, Totals>,
+  by_model: Map<Model, ModelTotals>,
   reports: [Report],
   log: AttemptLog,
   pairs: [(u64, Model)],
 ) -> Bool {
   every model: Model {
-    totals = by_model.get(model) else Totals {}
+    totals = by_model.get(model) else ModelTotals {}
     succeeded = count_in(log.succeeded_numbers(model), model, pairs)
     failed = count_in(log.failed_numbers(model), model, pairs)
     totals.successes == successes_of(model, reports) + succeeded
@@ -36,16 +36,16 @@ proof fn pairs_count_each_once(numbers: SpecSet<u64>, model: Model, pairs: [(u64
 }
 
 // So a Total has room for one more for each entry of the longest log.
-proof fn reports_leave_room(by_model: Map<Model, Totals>, reports: [Report]) {
-  require holds_totals(by_model, reports)
+proof fn reports_leave_room(by_model: Map<Model, ModelTotals>, reports: [Report]) {
+  require holds_reports(by_model, reports)
   claim every _, totals in by_model {
     max(totals.successes, totals.failures) <= reports.size * 0xffff_ffff
   }
 }
 
 proof fn values_sum_all_models(
-  by_model: Map<Model, Totals>,
-  field: fn(Totals) -> Int,
+  by_model: Map<Model, ModelTotals>,
+  field: fn(ModelTotals) -> Int,
   total: fn(Model) -> Int,
 ) {
   require every model: Model {
@@ -61,8 +61,8 @@ proof fn values_sum_all_models(
 
 proof fn listed_models_give_sum(
   models: [Model],
-  values: [Totals],
-  field: fn(Totals) -> Int,
+  values: [ModelTotals],
+  field: fn(ModelTotals) -> Int,
   total: fn(Model) -> Int,
 ) {
   require models.all_distinct(model => model), values.size == models.size
