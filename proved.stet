@@ -10,14 +10,14 @@ import ./src/attempts {
 }
 import ./src/fleet { entries_disagree, have_same_phones, same_phones_give_same_fleet }
 import ./src/pauses {
-  any_order_judges_fleet_alike, fails_too_often, failures_of, fleet_fails_too_often, should_pause,
-  successes_of, total_failures, total_successes,
+  any_order_judges_fleet_alike, fails_too_often, fleet_fails_too_often, should_pause,
 }
 import ./src/plan { is_within, outcome_for }
 import ./src/queue {
   is_up_to_date, later_places_make_no_difference, numbers_taking_room,
   ready_phones_are_updated_or_queued, room_for, same_log_leaves_same_room, without_cap,
 }
+import ./src/totals { failures_of, successes_of, total_failures, total_successes }
 
 pub proof fn widening_drops_nobody(
   fleet: Fleet,

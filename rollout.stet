@@ -10,6 +10,7 @@ import ./src/fleet
 import ./src/line
 import ./src/pauses
 import ./src/plan
+import ./src/totals
 
 // The phones
 pub type Phone = fleet.Phone
@@ -23,7 +24,7 @@ pub type Plan = plan.Plan
 pub type BasisPoints = line.BasisPoints
 pub type Hours = plan.Hours
 pub type FailureLimit = pauses.FailureLimit
-pub type Report = pauses.Report
+pub type Report = totals.Report
 
 // The attempts to install
 pub type AttemptLog = attempts.AttemptLog
@@ -34,7 +35,7 @@ pub type AttemptState = attempts.AttemptState
 pub type Decision = decision.Decision
 pub type Outcome = plan.Outcome
 pub type Pause = pauses.Pause
-pub type Total = pauses.Total
+pub type Total = totals.Total
 pub type Place = line.Place
 
 // Gives each phone one outcome. `reports` and `log` are for this plan's version, and should cover

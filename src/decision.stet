@@ -5,12 +5,11 @@ part proofs/decision
 
 import ./attempts { AttemptLog, History, distinct_keys_give_size, no_log }
 import ./fleet { Fleet, Model, Phone }
-import ./pauses {
-  Pause, Pauses, Report, fails_too_often, find_pauses, fleet_fails_too_often, should_pause,
-}
+import ./pauses { Pause, Pauses, fails_too_often, find_pauses, fleet_fails_too_often, should_pause }
 import ./plan { Outcome, Plan, outcome_for }
 import ./queue { apply_cap, follows_cap, is_up_to_date, numbers_taking_room, room_for, without_cap }
 import ./selection
+import ./totals { Report }
 import ./vectors
 
 // The phone `numbers[i]` has the outcome `outcomes[i]`. The numbers are borrowed from the fleet.

@@ -3,15 +3,13 @@
 
 part proofs/pauses
 
-import ./attempts {
-  AttemptLog, History, are_same_log, distinct_keys_give_size, same_log_counts_alike,
-}
+import ./attempts { AttemptLog, History, are_same_log, same_log_counts_alike }
 import ./fleet { Model }
 import ./line { BasisPoints }
-
-// How some of a model's installs of this update have ended. Reports are added up, so count each
-// install in just one of them.
-pub data Report { model: Model, successes: u32, failures: u32 }
+import ./totals {
+  InstallCount, ModelTotals, Report, Total, all_models, sum_of_models, total_failures,
+  total_successes, totals_by_model, values_sum_all_models,
+}
 
 // How many failures are too many, for one model or for the whole fleet. They call for a pause once
 // there are at least `min_failures`, and they're more than `max_rate` of the installs. The minimum
@@ -31,33 +29,6 @@ pub data Pause {
 }
 
 pub data Pauses { of_models: List<Pause>, is_rollout_paused: Bool }
-
-// A model's successes or its failures. It's wide enough for any list of reports and any log.
-pub type Total = i128 where 0 <= it <= 1 << 88
-
-type ModelTotals { successes: Total = 0, failures: Total = 0 }
-
-// Any number of installs that a limit may judge, up to the sum of a Total for each model.
-type InstallCount = i128 where 0 <= it <= 1 << 104
-
-// One model's row in `add_up_in_table`. It's narrower than its totals, so it's quicker to add to.
-type TableRow { successes: u64 = 0, failures: u64 = 0 }
-
-pub spec fn successes_of(model: Model, reports: [Report]) -> Int {
-  reports.sum(report => if report.model == model { Int(report.successes) } else { 0 })
-}
-
-pub spec fn failures_of(model: Model, reports: [Report]) -> Int {
-  reports.sum(report => if report.model == model { Int(report.failures) } else { 0 })
-}
-
-pub spec fn total_successes(model: Model, reports: [Report], log: AttemptLog) -> Int {
-  successes_of(model, reports) + log.succeeded_numbers(model).size()
-}
-
-pub spec fn total_failures(model: Model, reports: [Report], log: AttemptLog) -> Int {
-  failures_of(model, reports) + log.failed_numbers(model).size()
-}
 
 pub spec fn Pause.has_totals_of(self, reports: [Report], log: AttemptLog) -> Bool {
   @successes == total_successes(@model, reports, log)
@@ -81,16 +52,6 @@ pub spec fn fleet_fails_too_often(
   successes = all_models().sum(model => total_successes(model, reports, log))
   failures = all_models().sum(model => total_failures(model, reports, log))
   limit is some(given) and calls_for_pause(successes, failures, given)
-}
-
-// Every possible id, once.
-pub spec fn all_models() -> [Model] {
-  opaque
-
-  claim result.size == 65_536
-  claim every model: Model { result[model] == model }
-
-  range_list(0, 65_536).map(id => u16.wrap(id))
 }
 
 spec fn calls_for_pause(successes: Int, failures: Int, limit: FailureLimit) -> Bool {
@@ -139,7 +100,7 @@ pub fn find_pauses(
 
   claim result.is_rollout_paused == fleet_fails_too_often(reports, log, fleet_limit)
 
-  by_model = add_up_with_log(reports, log, histories)
+  by_model = totals_by_model(reports, log, histories)
   var models = by_model.keys()
     .filter(model => limit.is_breached_by(by_model[model].successes, by_model[model].failures))
   prove every model: Model {
@@ -177,8 +138,9 @@ pub fn find_pauses(
     totals => totals.failures,
     model => total_failures(model, reports, log),
   )
-  is_rollout_paused = fleet_limit is some(given) and given.is_breached_by_sum(by_model.values())
-  Pauses { of_models, is_rollout_paused }
+  given = fleet_limit else return Pauses { of_models, is_rollout_paused: false }
+  (successes, failures) = sum_of_models(by_model.values())
+  Pauses { of_models, is_rollout_paused: given.is_breached_by(successes, failures) }
 }
 
 fn FailureLimit.is_breached_by(self, successes: InstallCount, failures: InstallCount) -> Bool {
@@ -186,138 +148,4 @@ fn FailureLimit.is_breached_by(self, successes: InstallCount, failures: InstallC
 
   installs = successes + failures
   failures >= @min_failures and failures * 10_000 > installs * @max_rate
-}
-
-fn FailureLimit.is_breached_by_sum(self, all_totals: [ModelTotals]) -> Bool {
-  proved require all_totals.size <= 65_536
-
-  var successes: InstallCount = 0, failures: InstallCount = 0
-  for at, totals in all_totals {
-    invariant max(successes, failures) <= at * (1 << 88)
-    invariant successes == all_totals[..at].sum(each => each.successes)
-    invariant failures == all_totals[..at].sum(each => each.failures)
-
-    successes += totals.successes
-    failures += totals.failures
-  }
-
-  @is_breached_by(successes, failures)
-}
-
-// Each logged number counts once for each model that its entries name.
-fn add_up_with_log(
-  reports: [Report],
-  log: AttemptLog,
-  histories: Map<u64, History>,
-) -> Map<Model, ModelTotals> {
-  proved require log.has_histories(histories)
-  claim every model: Model {
-    totals = result.get(model) else ModelTotals {}
-    totals.successes == total_successes(model, reports, log)
-      and totals.failures == total_failures(model, reports, log)
-  }
-
-  var by_model = add_up_reports(reports)
-  proof reports_leave_room(by_model, reports)
-  named = Set.of(log.entries.map(entry => (entry.number, entry.model))).into_list()
-  for at, (number, model) in named {
-    invariant holds_counts(by_model, reports, log, named[..at])
-    invariant every _, so_far in by_model {
-      max(so_far.successes, so_far.failures) <= reports.size * 0xffff_ffff + at
-    }
-
-    history = histories[number]
-    edit totals = by_model.get_or_insert(model, ModelTotals {})
-    if history.failures > 0 {
-      totals.failures += 1
-    } else if history.has_succeeded {
-      totals.successes += 1
-    }
-  }
-
-  prove every model: Model {
-    count_in(log.succeeded_numbers(model), model, named) == log.succeeded_numbers(model).size()
-      and count_in(log.failed_numbers(model), model, named) == log.failed_numbers(model).size()
-  } by {
-    pairs_count_each_once(log.succeeded_numbers(model), model, named)
-    pairs_count_each_once(log.failed_numbers(model), model, named)
-  }
-
-  by_model
-}
-
-fn add_up_reports(reports: [Report]) -> Map<Model, ModelTotals> {
-  claim holds_reports(result, reports)
-
-  if suits_table(reports.size) { add_up_in_table(reports) } else { add_up_in_map(reports) }
-}
-
-// Fewer reports might not repay clearing the table, and more could overflow it.
-fn suits_table(count: Size) -> Bool { 4096 <= count < 1 << 30 }
-
-// A table with a row for each model id needs no hashing, which is most of what a Map costs.
-fn add_up_in_table(reports: [Report]) -> Map<Model, ModelTotals> {
-  require reports.size < 1 << 30
-  claim holds_reports(result, reports)
-
-  var rows = List<TableRow>()
-  for at, report in reports {
-    invariant rows_hold_reports(rows, reports[..at])
-
-    // This is why no row can overflow.
-    invariant every row in rows { max(row.successes, row.failures) <= at * (1 << 32) }
-
-    if report.model >= rows.size { rows.grow_to(Int(report.model) + 1, TableRow {}) }
-    edit row = rows[report.model]
-    row.successes += report.successes
-    row.failures += report.failures
-  }
-
-  var by_model = Map<Model, ModelTotals>()
-  for model, row in rows {
-    invariant every each: Model {
-      totals = by_model.get(each) else ModelTotals {}
-      copied = if each < model { rows[each] } else { TableRow {} }
-      totals.successes == copied.successes and totals.failures == copied.failures
-    }
-
-    if row != TableRow {} {
-      by_model[u16(model)] = ModelTotals { successes: row.successes, failures: row.failures }
-    }
-  }
-
-  by_model
-}
-
-fn add_up_in_map(reports: [Report]) -> Map<Model, ModelTotals> {
-  claim holds_reports(result, reports)
-
-  var by_model = Map<Model, ModelTotals>()
-  for at, report in reports {
-    invariant holds_reports(by_model, reports[..at])
-    invariant every _, totals in by_model {
-      max(totals.successes, totals.failures) <= at * (1 << 32)
-    }
-
-    edit totals = by_model.get_or_insert(report.model, ModelTotals {})
-    totals.successes += report.successes
-    totals.failures += report.failures
-  }
-
-  by_model
-}
-
-spec fn holds_reports(by_model: Map<Model, ModelTotals>, reports: [Report]) -> Bool {
-  every model: Model {
-    totals = by_model.get(model) else ModelTotals {}
-    totals.successes == successes_of(model, reports)
-      and totals.failures == failures_of(model, reports)
-  }
-}
-
-spec fn rows_hold_reports(rows: [TableRow], reports: [Report]) -> Bool {
-  every model: Model {
-    row = rows.get(model) else TableRow {}
-    row.successes == successes_of(model, reports) and row.failures == failures_of(model, reports)
-  }
 }

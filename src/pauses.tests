@@ -67,10 +67,3 @@ test "the fleet's totals are judged exactly, with the largest reports for every 
   found = find_pauses(reports, no_log, no_log.histories(), lenient, limit, held: [])
   expect found.is_rollout_paused == (limit.max_rate == 4999)
 }
-
-test "the table adds up to the same totals as the Map" (reports: List<Report>) {
-  twice = reports + reports
-  var expected = add_up_in_map(twice)
-  expected.retain((_, totals) => totals != ModelTotals {})
-  expect add_up_in_table(twice) == expected
-}
