@@ -9,7 +9,7 @@ import ./src/attempts {
   are_same_log, fewer_keys_give_smaller_size, same_log_counts_alike, same_log_tries_alike,
 }
 import ./src/fleet { entries_disagree, have_same_phones, same_phones_give_same_fleet }
-import ./src/pauses {
+import ./src/pause_rules {
   any_order_judges_fleet_alike, fails_too_often, fleet_fails_too_often, should_pause,
 }
 import ./src/plan { is_within, outcome_for }

@@ -8,7 +8,7 @@ import ./src/attempts
 import ./src/decision
 import ./src/fleet
 import ./src/line
-import ./src/pauses
+import ./src/pause_rules
 import ./src/plan
 import ./src/totals
 
@@ -23,7 +23,7 @@ pub type Fleet = fleet.Fleet
 pub type Plan = plan.Plan
 pub type BasisPoints = line.BasisPoints
 pub type Hours = plan.Hours
-pub type FailureLimit = pauses.FailureLimit
+pub type FailureLimit = pause_rules.FailureLimit
 pub type Report = totals.Report
 
 // The attempts to install
@@ -34,7 +34,7 @@ pub type AttemptState = attempts.AttemptState
 // The answer
 pub type Decision = decision.Decision
 pub type Outcome = plan.Outcome
-pub type Pause = pauses.Pause
+pub type Pause = pause_rules.Pause
 pub type Total = totals.Total
 pub type Place = line.Place
 

@@ -5,7 +5,8 @@ part proofs/decision
 
 import ./attempts { AttemptLog, History, distinct_keys_give_size, no_log }
 import ./fleet { Fleet, Model, Phone }
-import ./pauses { Pause, Pauses, fails_too_often, find_pauses, fleet_fails_too_often, should_pause }
+import ./pause_rules { Pause, are_pauses_for, fleet_fails_too_often, should_pause }
+import ./pauses { Pauses, find_pauses }
 import ./plan { Outcome, Plan, outcome_for }
 import ./queue { apply_cap, follows_cap, is_up_to_date, numbers_taking_room, room_for, without_cap }
 import ./selection
@@ -46,18 +47,7 @@ pub fn decide(
   }
 
   claim follows_cap(result.outcomes, fleet.numbers, plan.seed, room_for(fleet, plan, log))
-
-  claim every model: Model {
-    result.pauses.any(pause => pause.model == model)
-      == should_pause(model, reports, log, plan.failure_limit, held)
-  }
-
-  claim every pause in result.pauses {
-    pause.has_totals_of(reports, log)
-      and pause.is_called_for == fails_too_often(pause.model, reports, log, plan.failure_limit)
-  }
-
-  claim result.pauses.strictly_sorted((a, b) => a.model < b.model)
+  claim are_pauses_for(result.pauses, reports, log, plan.failure_limit, held)
   claim result.is_rollout_paused == fleet_fails_too_often(reports, log, plan.fleet_limit)
 
   histories = log.histories()

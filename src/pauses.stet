@@ -1,76 +1,16 @@
 // Decides which models get no more updates: those that fail too often, and those that are held.
 // The whole rollout is paused if the models fail too often between them.
 
-part proofs/pauses
-
-import ./attempts { AttemptLog, History, are_same_log, same_log_counts_alike }
+import ./attempts { AttemptLog, History }
 import ./fleet { Model }
-import ./line { BasisPoints }
+import ./pause_rules { FailureLimit, Pause, are_pauses_for, calls_for_pause, fleet_fails_too_often }
 import ./totals {
-  InstallCount, ModelTotals, Report, Total, all_models, sum_of_models, total_failures,
-  total_successes, totals_by_model, values_sum_all_models,
-}
-
-// How many failures are too many, for one model or for the whole fleet. They call for a pause once
-// there are at least `min_failures`, and they're more than `max_rate` of the installs. The minimum
-// keeps one unlucky install from pausing a rollout that has hardly started.
-pub data FailureLimit {
-  min_failures: u32,
-  max_rate: BasisPoints,
-  ceiling: u32? = none,  // This many failures call for a pause, whatever else is true. 0 acts as 1.
-}
-
-// A paused model, with the totals of its reports and its logged phones.
-pub data Pause {
-  model: Model,
-  successes: Total,
-  failures: Total,
-  is_called_for: Bool,  // By these totals. If not, the model would restart if it were released.
+  InstallCount, ModelTotals, Report, models_add_up_to_fleet, sum_of_models, total_failures,
+  totals_by_model,
 }
 
 pub data Pauses { of_models: List<Pause>, is_rollout_paused: Bool }
 
-pub spec fn Pause.has_totals_of(self, reports: [Report], log: AttemptLog) -> Bool {
-  @successes == total_successes(@model, reports, log)
-    and @failures == total_failures(@model, reports, log)
-}
-
-pub spec fn fails_too_often(
-  model: Model,
-  reports: [Report],
-  log: AttemptLog,
-  limit: FailureLimit,
-) -> Bool {
-  calls_for_pause(total_successes(model, reports, log), total_failures(model, reports, log), limit)
-}
-
-pub spec fn fleet_fails_too_often(
-  reports: [Report],
-  log: AttemptLog,
-  limit: FailureLimit?,
-) -> Bool {
-  successes = all_models().sum(model => total_successes(model, reports, log))
-  failures = all_models().sum(model => total_failures(model, reports, log))
-  limit is some(given) and calls_for_pause(successes, failures, given)
-}
-
-spec fn calls_for_pause(successes: Int, failures: Int, limit: FailureLimit) -> Bool {
-  installs = successes + failures
-  if limit.ceiling is some(ceiling) and failures >= ceiling and failures > 0 { return true }
-  failures >= limit.min_failures and failures * 10_000 > installs * limit.max_rate
-}
-
-pub spec fn should_pause(
-  model: Model,
-  reports: [Report],
-  log: AttemptLog,
-  limit: FailureLimit,
-  held: [Model],
-) -> Bool {
-  held.has(model) or fails_too_often(model, reports, log, limit)
-}
-
-// Adds up each model's reports and logged phones, and returns the pauses in order of model.
 pub fn find_pauses(
   reports: [Report],
   log: AttemptLog,
@@ -80,72 +20,84 @@ pub fn find_pauses(
   held: [Model],
 ) -> Pauses {
   proved require log.has_histories(histories)
-
-  claim every model: Model {
-    result.of_models.any(pause => pause.model == model)
-      == should_pause(model, reports, log, limit, held)
-  }
-
-  claim every pause in result.of_models {
-    pause.has_totals_of(reports, log)
-      and pause.is_called_for == fails_too_often(pause.model, reports, log, limit)
-  }
-
-  claim result.of_models.strictly_sorted((a, b) => a.model < b.model)
+  claim are_pauses_for(result.of_models, reports, log, limit, held)
+  claim result.is_rollout_paused == fleet_fails_too_often(reports, log, fleet_limit)
 
   // Whatever the limit is, only a hold can pause a model that has never failed.
   claim every pause in result.of_models {
     held.has(pause.model) or total_failures(pause.model, reports, log) > 0
   }
 
-  claim result.is_rollout_paused == fleet_fails_too_often(reports, log, fleet_limit)
-
   by_model = totals_by_model(reports, log, histories)
-  var models = by_model.keys()
-    .filter(model => limit.is_breached_by(by_model[model].successes, by_model[model].failures))
-  prove every model: Model {
-    models.has(model) == fails_too_often(model, reports, log, limit)
+  proof models_add_up_to_fleet(by_model, reports, log)
+  Pauses {
+    of_models: model_pauses(by_model, limit, held),
+    is_rollout_paused: fleet_limit is some(given) and is_fleet_failing(by_model, given),
+  }
+}
+
+fn model_pauses(
+  by_model: Map<Model, ModelTotals>,
+  limit: FailureLimit,
+  held: [Model],
+) -> List<Pause> {
+  claim result.strictly_sorted((a, b) => a.model < b.model)
+  claim every model: Model {
+    result.any(pause => pause.model == model)
+      == (held.has(model) or is_failing(model, by_model, limit))
   }
 
+  claim every pause in result {
+    totals = by_model.get(pause.model) else ModelTotals {}
+    pause.successes == totals.successes
+      and pause.failures == totals.failures
+      and pause.is_called_for == is_failing(pause.model, by_model, limit)
+  }
+
+  var models = by_model.keys().filter(
+    model => has_too_many_failures(by_model[model].successes, by_model[model].failures, limit)
+  )
+  prove every model: Model { models.has(model) == is_failing(model, by_model, limit) }
   models.extend(held)
   prove every model: Model {
-    models.has(model) == should_pause(model, reports, log, limit, held)
+    models.has(model) == (held.has(model) or is_failing(model, by_model, limit))
   }
 
   models.sort()
   models.dedup()
   prove every model: Model {
-    models.has(model) == should_pause(model, reports, log, limit, held)
+    models.has(model) == (held.has(model) or is_failing(model, by_model, limit))
   }
 
-  of_models = models.map(model => {
+  models.map(model => {
     totals = by_model.get(model) else ModelTotals {}
     Pause {
       model,
       successes: totals.successes,
       failures: totals.failures,
-      is_called_for: limit.is_breached_by(totals.successes, totals.failures),
+      is_called_for: has_too_many_failures(totals.successes, totals.failures, limit),
     }
   })
-
-  proof values_sum_all_models(
-    by_model,
-    totals => totals.successes,
-    model => total_successes(model, reports, log),
-  )
-  proof values_sum_all_models(
-    by_model,
-    totals => totals.failures,
-    model => total_failures(model, reports, log),
-  )
-  given = fleet_limit else return Pauses { of_models, is_rollout_paused: false }
-  (successes, failures) = sum_of_models(by_model.values())
-  Pauses { of_models, is_rollout_paused: given.is_breached_by(successes, failures) }
 }
 
-fn FailureLimit.is_breached_by(self, successes: InstallCount, failures: InstallCount) -> Bool {
-  if @ceiling is some(ceiling) and failures >= max(ceiling, 1) { return true }
+spec fn is_failing(model: Model, by_model: Map<Model, ModelTotals>, limit: FailureLimit) -> Bool {
+  by_model.get(model) is some(totals) and calls_for_pause(totals.successes, totals.failures, limit)
+}
+
+fn is_fleet_failing(by_model: Map<Model, ModelTotals>, limit: FailureLimit) -> Bool {
+  proved require by_model.size <= 65_536
+
+  (successes, failures) = sum_of_models(by_model.values())
+  has_too_many_failures(successes, failures, limit)
+}
+
+fn has_too_many_failures(
+  successes: InstallCount,
+  failures: InstallCount,
+  limit: FailureLimit,
+) -> Bool {
+  if limit.ceiling is some(ceiling) and failures >= max(ceiling, 1) { return true }
 
   installs = successes + failures
-  failures >= @min_failures and failures * 10_000 > installs * @max_rate
+  failures >= limit.min_failures and failures * 10_000 > installs * limit.max_rate
 }

@@ -3,7 +3,7 @@
 import ./attempts { AttemptLog }
 import ./fleet { Hour, Percent, Phone }
 import ./line { BasisPoints, place_in_line }
-import ./pauses { FailureLimit }
+import ./pause_rules { FailureLimit }
 
 pub data Plan {
   version: u32,

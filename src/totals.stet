@@ -33,6 +33,18 @@ pub spec fn total_failures(model: Model, reports: [Report], log: AttemptLog) -> 
   failures_of(model, reports) + log.failed_numbers(model).size()
 }
 
+pub spec fn holds_totals(
+  by_model: Map<Model, ModelTotals>,
+  reports: [Report],
+  log: AttemptLog,
+) -> Bool {
+  every model: Model {
+    totals = by_model.get(model) else ModelTotals {}
+    totals.successes == total_successes(model, reports, log)
+      and totals.failures == total_failures(model, reports, log)
+  }
+}
+
 // Every possible id, once.
 pub spec fn all_models() -> [Model] {
   opaque
@@ -50,11 +62,7 @@ pub fn totals_by_model(
   histories: Map<u64, History>,
 ) -> Map<Model, ModelTotals> {
   proved require log.has_histories(histories)
-  claim every model: Model {
-    totals = result.get(model) else ModelTotals {}
-    totals.successes == total_successes(model, reports, log)
-      and totals.failures == total_failures(model, reports, log)
-  }
+  claim holds_totals(result, reports, log)
 
   var by_model = add_up_reports(reports)
   proof reports_leave_room(by_model, reports)

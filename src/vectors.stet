@@ -5,7 +5,7 @@ import cpu/simd512
 import ./attempts { no_log }
 import ./fleet { Fleet, Model }
 import ./line
-import ./pauses { Pause }
+import ./pause_rules { Pause }
 import ./plan { Outcome, Plan, outcome_for }
 
 // A bit for each model. Its words are 32 bits because that's what a gather instruction reads.

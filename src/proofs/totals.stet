@@ -43,7 +43,31 @@ proof fn reports_leave_room(by_model: Map<Model, ModelTotals>, reports: [Report]
   }
 }
 
-pub proof fn values_sum_all_models(
+pub proof fn models_add_up_to_fleet(
+  by_model: Map<Model, ModelTotals>,
+  reports: [Report],
+  log: AttemptLog,
+) {
+  require holds_totals(by_model, reports, log)
+  claim by_model.size <= 65_536
+  claim by_model.values().sum(totals => totals.successes)
+    == all_models().sum(model => total_successes(model, reports, log))
+  claim by_model.values().sum(totals => totals.failures)
+    == all_models().sum(model => total_failures(model, reports, log))
+
+  values_sum_all_models(
+    by_model,
+    totals => totals.successes,
+    model => total_successes(model, reports, log),
+  )
+  values_sum_all_models(
+    by_model,
+    totals => totals.failures,
+    model => total_failures(model, reports, log),
+  )
+}
+
+proof fn values_sum_all_models(
   by_model: Map<Model, ModelTotals>,
   field: fn(ModelTotals) -> Int,
   total: fn(Model) -> Int,

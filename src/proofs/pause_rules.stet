@@ -1,6 +1,6 @@
 // Why the order of the reports and the log makes no difference to the fleet's pause.
 
-part of pauses
+part of pause_rules
 
 pub proof fn any_order_judges_fleet_alike(
   reports: [Report],
