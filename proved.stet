@@ -5,14 +5,13 @@ import ./rollout {
   AttemptLog, BasisPoints, Fleet, LogEntry, Model, Outcome, Phone, Plan, Report, decide,
   place_in_line,
 }
-import ./src/attempts {
-  are_same_log, fewer_keys_give_smaller_size, same_log_counts_alike, same_log_tries_alike,
-}
+import ./src/attempts { are_same_log, same_log_counts_alike, same_log_tries_alike }
 import ./src/fleet { entries_disagree, have_same_phones, same_phones_give_same_fleet }
 import ./src/pause_rules {
   any_order_judges_fleet_alike, fails_too_often, fleet_fails_too_often, should_pause,
 }
 import ./src/plan { is_within, outcome_for }
+import ./src/proofs/sets { fewer_keys_give_smaller_size, same_keys_give_same_size }
 import ./src/queue {
   is_up_to_date, later_places_make_no_difference, numbers_taking_room,
   ready_phones_are_updated_or_queued, room_for, same_log_leaves_same_room, without_cap,
@@ -519,8 +518,7 @@ pub proof fn a_round_fills_its_room_and_no_more(
   }
 
   spec counted = numbers_taking_room(Fleet(phones), plan.version, log)
-  fewer_keys_give_smaller_size(taking_room, counted)
-  fewer_keys_give_smaller_size(counted, taking_room)
+  same_keys_give_same_size(taking_room, counted)
 }
 
 proof fn the_fleet_says_who_is_up_to_date(

@@ -3,6 +3,7 @@
 part proofs/attempts
 
 import ./fleet { Model }
+import ./proofs/sets { distinct_keys_give_size, same_keys_give_same_size }
 
 // Among one attempt's entries, a later case beats an earlier one.
 pub type AttemptState = started | succeeded | failed

@@ -3,11 +3,12 @@
 
 part proofs/decision
 
-import ./attempts { AttemptLog, History, distinct_keys_give_size, no_log }
+import ./attempts { AttemptLog, History, no_log }
 import ./fleet { Fleet, Model, Phone }
 import ./pause_rules { Pause, are_pauses_for, fleet_fails_too_often, should_pause }
 import ./pauses { Pauses, find_pauses }
 import ./plan { Outcome, Plan, outcome_for }
+import ./proofs/sets { distinct_keys_give_size }
 import ./queue { apply_cap, follows_cap, is_up_to_date, numbers_taking_room, room_for, without_cap }
 import ./selection
 import ./totals { Report }

@@ -6,10 +6,11 @@
 part proofs/queue
 
 import cpu/simd512
-import ./attempts { AttemptLog, are_same_log, fewer_keys_give_smaller_size, same_log_tries_alike }
+import ./attempts { AttemptLog, are_same_log, same_log_tries_alike }
 import ./fleet { Fleet }
 import ./line { Place, place_in_line, places }
 import ./plan { Outcome, Plan }
+import ./proofs/sets { same_keys_give_same_size }
 
 // A ready phone's place in line, or else `not_ready`, which is behind every place.
 type Standing = u16 where it <= not_ready

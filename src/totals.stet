@@ -2,8 +2,9 @@
 
 part report_sums, proofs/totals
 
-import ./attempts { AttemptLog, History, distinct_keys_give_size }
+import ./attempts { AttemptLog, History }
 import ./fleet { Model }
+import ./proofs/sets { distinct_keys_give_size }
 
 // How some of a model's installs of this update have ended. Reports are added up, so count each
 // install in just one of them.

@@ -2,31 +2,6 @@
 
 part of attempts
 
-// A list with no repeated key has as many items as the set of its keys.
-pub proof fn distinct_keys_give_size<T: Exact, K: Key>(
-  items: [T],
-  key: fn(T) -> K,
-  keys: SpecSet<K>,
-) {
-  require items.all_distinct(key), every item in items { keys.has(key(item)) }
-  require every each in keys.keys() {
-    any item in items { key(item) == each }
-  }
-
-  claim keys.size() == items.size
-
-  pigeonhole(items, key, keys.keys())
-  pigeonhole(keys.keys(), each => each, items.map(key))
-}
-
-pub proof fn fewer_keys_give_smaller_size<K: Key>(fewer: SpecSet<K>, more: SpecSet<K>) {
-  require every key: K {
-    if fewer.has(key) { more.has(key) }
-  }
-
-  claim fewer.size() <= more.size()
-}
-
 // `attempts` has each logged attempt once, as it stands now.
 spec fn AttemptLog.has_attempts(self, attempts: [Attempt]) -> Bool {
   attempts.all_distinct(attempt => (attempt.number, attempt.start))
@@ -111,8 +86,7 @@ pub proof fn same_log_tries_alike(log: AttemptLog, other: AttemptLog) {
   prove every number: u64 {
     log.failed_starts(number).size() == other.failed_starts(number).size()
   } by {
-    fewer_keys_give_smaller_size(log.failed_starts(number), other.failed_starts(number))
-    fewer_keys_give_smaller_size(other.failed_starts(number), log.failed_starts(number))
+    same_keys_give_same_size(log.failed_starts(number), other.failed_starts(number))
   }
 }
 
@@ -123,9 +97,7 @@ pub proof fn same_log_counts_alike(log: AttemptLog, other: AttemptLog) {
       and log.failed_numbers(model).size() == other.failed_numbers(model).size()
   } by {
     same_log_tries_alike(log, other)
-    fewer_keys_give_smaller_size(log.succeeded_numbers(model), other.succeeded_numbers(model))
-    fewer_keys_give_smaller_size(other.succeeded_numbers(model), log.succeeded_numbers(model))
-    fewer_keys_give_smaller_size(log.failed_numbers(model), other.failed_numbers(model))
-    fewer_keys_give_smaller_size(other.failed_numbers(model), log.failed_numbers(model))
+    same_keys_give_same_size(log.succeeded_numbers(model), other.succeeded_numbers(model))
+    same_keys_give_same_size(log.failed_numbers(model), other.failed_numbers(model))
   }
 }

@@ -103,6 +103,5 @@ pub proof fn same_log_leaves_same_room(
   same_log_tries_alike(log, other)
   spec by_log = numbers_taking_room(fleet, plan.version, log)
   spec by_other = numbers_taking_room(fleet, plan.version, other)
-  fewer_keys_give_smaller_size(by_log, by_other)
-  fewer_keys_give_smaller_size(by_other, by_log)
+  same_keys_give_same_size(by_log, by_other)
 }
