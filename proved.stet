@@ -13,9 +13,9 @@ import ./src/pause_rules {
 import ./src/plan { is_within, outcome_for }
 import ./src/proofs/sets { fewer_keys_give_smaller_size, same_keys_give_same_size }
 import ./src/queue {
-  is_up_to_date, later_places_make_no_difference, numbers_taking_room,
-  ready_phones_are_updated_or_queued, room_for, same_log_leaves_same_room, without_cap,
+  later_places_make_no_difference, ready_phones_are_updated_or_queued, without_cap,
 }
+import ./src/room { is_up_to_date, numbers_taking_room, room_for, same_log_leaves_same_room }
 import ./src/totals { failures_of, successes_of, total_failures, total_successes }
 
 pub proof fn widening_drops_nobody(

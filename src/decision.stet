@@ -3,13 +3,14 @@
 
 part proofs/decision
 
-import ./attempts { AttemptLog, History, no_log }
+import ./attempts { AttemptLog, no_log }
 import ./fleet { Fleet, Model, Phone }
+import ./logged_rows { LoggedRow, find_logged_rows, logged_outcome }
 import ./pause_rules { Pause, are_pauses_for, fleet_fails_too_often, should_pause }
 import ./pauses { Pauses, find_pauses }
 import ./plan { Outcome, Plan, outcome_for }
-import ./proofs/sets { distinct_keys_give_size }
-import ./queue { apply_cap, follows_cap, is_up_to_date, numbers_taking_room, room_for, without_cap }
+import ./queue { apply_cap, follows_cap, without_cap }
+import ./room { find_room, room_for }
 import ./selection
 import ./totals { Report }
 import ./vectors
@@ -55,8 +56,8 @@ pub fn decide(
   Pauses { of_models, is_rollout_paused } =
     find_pauses(reports, log, histories, plan.failure_limit, plan.fleet_limit, held)
   var outcomes = outcomes_before_log(fleet, plan, of_models, is_rollout_paused)
-  proof counts_give_room_taken(fleet, plan.version, log, outcomes)
-  room_taken = apply_histories(edit outcomes, fleet.numbers, log, histories)
+  logged_rows = find_logged_rows(fleet.numbers, log, histories)
+  apply_log(edit outcomes, logged_rows)
   prove every row, outcome in outcomes {
     is_paused = should_pause(fleet.models[row], reports, log, plan.failure_limit, held)
     outcome == outcome_for(
@@ -78,8 +79,8 @@ pub fn decide(
     )
   }
 
-  if plan.cap is some(cap) {
-    apply_cap(edit outcomes, fleet.numbers, plan.seed, max(cap - room_taken, 0))
+  if find_room(fleet, plan, log, histories, logged_rows, outcomes) is some(room) {
+    apply_cap(edit outcomes, fleet.numbers, plan.seed, room)
   }
 
   Decision { numbers: fleet.numbers, outcomes, pauses: of_models, is_rollout_paused }
@@ -114,44 +115,28 @@ fn pause_rollout(edit outcomes: [Outcome]) {
 }
 
 // Gives each phone the outcome that its attempts call for, if that comes before the one it has.
-// Returns how many numbers take room under a cap, which would otherwise need each looked up again.
-fn apply_histories(
-  edit outcomes: [Outcome],
-  numbers: [u64],
-  log: AttemptLog,
-  histories: Map<u64, History>,
-) -> Int {
-  require outcomes.size == numbers.size
-  proved require log.has_histories(histories)
-  claim every row, number in numbers {
-    outcomes[row] == first_of((old outcomes)[row], logged_outcome(number, log))
+fn apply_log(edit outcomes: [Outcome], logged_rows: [LoggedRow]) {
+  proved require logged_rows.strictly_sorted((a, b) => a.row < b.row)
+  proved require every each in logged_rows { each.row < outcomes.size }
+  claim every each in logged_rows {
+    outcomes[each.row] == first_of((old outcomes)[each.row], each.outcome)
   }
 
-  claim result
-    == log.installing_numbers().size() - finished_before(numbers.size, numbers, old outcomes, log)
-
-  proof histories_give_installing(log, histories)
-  if histories.is_empty() { return 0 }
-
-  var finished: Size = 0
-  for row, number in numbers {
-    invariant finished == finished_before(row, numbers, old outcomes, log)
-
-    logged = outcome_after(histories.get(number) else History {}, log)
-    if logged == :installing and outcomes[row] == :up_to_date { finished += 1 }
-    outcomes[row] = first_of(outcomes[row], logged)
+  claim every row, outcome in outcomes {
+    outcome == (old outcomes)[row] or logged_rows.any(each => each.row == row)
   }
 
-  histories.count((_, history) => history.is_installing and not history.has_succeeded) - finished
-}
+  for at, logged in logged_rows {
+    invariant every each in logged_rows[..at] {
+      outcomes[each.row] == first_of((old outcomes)[each.row], each.outcome)
+    }
 
-// The outcome of a phone that nothing but its attempts could hold back.
-fn outcome_after(history: History, log: AttemptLog) -> Outcome {
-  if history.has_succeeded { return :reported_installed }
-  if history.is_installing { return :installing }
-  if history.failures >= max(log.limit, 1) { return :gave_up }
-  if history.is_waiting(log.now, log.wait) { return :waiting_to_retry }
-  :update
+    invariant every row, outcome in outcomes {
+      outcome == (old outcomes)[row] or logged_rows[..at].any(each => each.row == row)
+    }
+
+    outcomes[logged.row] = first_of(outcomes[logged.row], logged.outcome)
+  }
 }
 
 fn first_of(a: Outcome, b: Outcome) -> Outcome {

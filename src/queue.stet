@@ -6,11 +6,8 @@
 part proofs/queue
 
 import cpu/simd512
-import ./attempts { AttemptLog, are_same_log, same_log_tries_alike }
-import ./fleet { Fleet }
 import ./line { Place, place_in_line, places }
-import ./plan { Outcome, Plan }
-import ./proofs/sets { same_keys_give_same_size }
+import ./plan { Outcome }
 
 // A ready phone's place in line, or else `not_ready`, which is behind every place.
 type Standing = u16 where it <= not_ready
@@ -22,29 +19,6 @@ pub spec fn without_cap(outcome: Outcome) -> Outcome {
 
 spec fn tally(wanted: Outcome, outcomes: [Outcome]) -> Int {
   outcomes.count(each => each == wanted)
-}
-
-// How many phones a round may tell to update. It's none if there's no cap.
-pub spec fn room_for(fleet: Fleet, plan: Plan, log: AttemptLog) -> Int? {
-  cap = plan.cap else return none
-  max(cap - numbers_taking_room(fleet, plan.version, log).size(), 0)
-}
-
-pub spec fn numbers_taking_room(fleet: Fleet, version: u32, log: AttemptLog) -> SpecSet<u64> {
-  opaque
-
-  claim every number: u64 {
-    result.has(number)
-      == (log.installing_numbers().has(number) and not is_up_to_date(number, fleet, version))
-  }
-
-  log.installing_numbers().filter(number => not is_up_to_date(number, fleet, version))
-}
-
-pub spec fn is_up_to_date(number: u64, fleet: Fleet, version: u32) -> Bool {
-  any row, each in fleet.numbers {
-    each == number and not fleet.conflicting_rows.has(row) and fleet.versions[row] >= version
-  }
 }
 
 // The rule for which of the ready phones are queued.

@@ -90,18 +90,3 @@ proof fn keeps_its_turn(
   // Otherwise `b` would fill the room with phones that are ahead of it, which `a` updates too.
   if a[row] == :update and b[row] == :queued { more_rows_give_greater_tally(:update, b, a) }
 }
-
-pub proof fn same_log_leaves_same_room(
-  fleet: Fleet,
-  plan: Plan,
-  log: AttemptLog,
-  other: AttemptLog,
-) {
-  require are_same_log(log, other)
-  claim room_for(fleet, plan, log) == room_for(fleet, plan, other)
-
-  same_log_tries_alike(log, other)
-  spec by_log = numbers_taking_room(fleet, plan.version, log)
-  spec by_other = numbers_taking_room(fleet, plan.version, other)
-  same_keys_give_same_size(by_log, by_other)
-}
