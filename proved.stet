@@ -5,10 +5,11 @@ import ./rollout {
   AttemptLog, BasisPoints, Fleet, LogEntry, Model, Outcome, Phone, Plan, Report, decide,
   place_in_line,
 }
-import ./src/attempts { are_same_log, same_log_counts_alike, same_log_tries_alike }
+import ./src/attempts { are_same_log, same_log_tries_alike }
 import ./src/fleet { entries_disagree, have_same_phones, same_phones_give_same_fleet }
 import ./src/pause_rules {
-  any_order_judges_fleet_alike, fails_too_often, fleet_fails_too_often, should_pause,
+  any_order_gives_same_pauses, any_order_judges_fleet_alike, fails_too_often, fleet_fails_too_often,
+  have_same_models, should_pause,
 }
 import ./src/plan { is_within, outcome_for }
 import ./src/proofs/sets { fewer_keys_give_smaller_size, same_keys_give_same_size }
@@ -157,7 +158,17 @@ pub proof fn order_makes_no_difference(
   claim differ_only_by_cap(outcome, other, plan)
 
   same_log_tries_alike(log, relogged)
-  same_log_counts_alike(log, relogged)
+  any_order_gives_same_pauses(
+    decide(fleet, plan, reports, held, log).pauses,
+    reports,
+    held,
+    log,
+    decide(other_fleet, plan, reordered, held_again, relogged).pauses,
+    reordered,
+    held_again,
+    relogged,
+    plan.failure_limit,
+  )
   any_order_judges_fleet_alike(reports, log, reordered, relogged, plan.fleet_limit)
 }
 
@@ -348,12 +359,12 @@ pub proof fn each_listed_phone_has_one_outcome(
 
   spec fleet = Fleet(phones)
   spec decision = decide(fleet, plan, reports, held, log)
-  spec is_paused = should_pause(phone.model, reports, log, plan.failure_limit, held)
+  spec is_model_paused = should_pause(phone.model, reports, log, plan.failure_limit, held)
   spec is_rollout_paused = fleet_fails_too_often(reports, log, plan.fleet_limit)
   spec uncapped = outcome_for(
     phone,
     plan,
-    is_paused,
+    is_model_paused,
     is_rollout_paused,
     entries_disagree(phone.number, phones),
     log,
@@ -624,13 +635,11 @@ pub proof fn any_order_is_decided_alike(
   any_order_gives_the_same_fleet(phones, relisted)
   same_log_leaves_same_room(Fleet(phones), plan, log, relogged)
   same_log_tries_alike(log, relogged)
-  same_log_counts_alike(log, relogged)
+  any_order_gives_same_pauses(
+    decision.pauses, reports, held, log, other.pauses, reordered, held_again, relogged,
+    plan.failure_limit,
+  )
   any_order_judges_fleet_alike(reports, log, reordered, relogged, plan.fleet_limit)
-  prove every model: Model {
-    successes_of(model, reports) == successes_of(model, reordered)
-      and failures_of(model, reports) == failures_of(model, reordered)
-  }
-
   later_places_make_no_difference(
     10_000,
     decision.outcomes,
@@ -640,13 +649,6 @@ pub proof fn any_order_is_decided_alike(
     room_for(Fleet(phones), plan, log),
   )
   prove other.numbers == decision.numbers and other.outcomes == decision.outcomes
-  prove every pause in decision.pauses { other.pauses.has(pause) }
-  prove every pause in other.pauses { decision.pauses.has(pause) }
-  same_members_sorted(decision.pauses, other.pauses, (a, b) => a.model < b.model)
-}
-
-spec fn have_same_models(some_models: [Model], others: [Model]) -> Bool {
-  every model: Model { some_models.has(model) == others.has(model) }
 }
 
 // The scramble as it was first released. Don't edit this to match src/line.stet: if they differ,

@@ -4,9 +4,9 @@
 part proofs/decision
 
 import ./attempts { AttemptLog, no_log }
-import ./fleet { Fleet, Model, Phone }
+import ./fleet { Fleet, Model }
 import ./logged_rows { LoggedRow, find_logged_rows, logged_outcome }
-import ./pause_rules { Pause, are_pauses_for, fleet_fails_too_often, should_pause }
+import ./pause_rules { Pause, are_pauses_for, fleet_fails_too_often }
 import ./pauses { Pauses, find_pauses }
 import ./plan { Outcome, Plan, outcome_for }
 import ./queue { apply_cap, follows_cap, without_cap }
@@ -26,6 +26,22 @@ pub type Decision {
     every earlier in 0..later { @numbers[earlier] < @numbers[later] }
   }
 
+// The rule for one phone, applied to a row of the fleet.
+spec fn uncapped_outcome(
+  row: Int,
+  fleet: Fleet,
+  plan: Plan,
+  pauses: [Pause],
+  is_rollout_paused: Bool,
+  log: AttemptLog,
+) -> Outcome {
+  require 0 <= row < fleet.numbers.size
+
+  is_model_paused = pauses.any(pause => pause.model == fleet.models[row])
+  has_conflict = fleet.conflicting_rows.has(row)
+  outcome_for(fleet.phone(row), plan, is_model_paused, is_rollout_paused, has_conflict, log)
+}
+
 pub fn decide(
   fleet: Fleet,
   plan: Plan,
@@ -36,49 +52,22 @@ pub fn decide(
   from fleet
 
   claim result.numbers == fleet.numbers
-  claim every row, outcome in result.outcomes {
-    is_paused = should_pause(fleet.models[row], reports, log, plan.failure_limit, held)
-    without_cap(outcome) == outcome_for(
-      fleet.phone(row),
-      plan,
-      is_paused,
-      result.is_rollout_paused,
-      fleet.conflicting_rows.has(row),
-      log,
-    )
-  }
-
-  claim follows_cap(result.outcomes, fleet.numbers, plan.seed, room_for(fleet, plan, log))
   claim are_pauses_for(result.pauses, reports, log, plan.failure_limit, held)
   claim result.is_rollout_paused == fleet_fails_too_often(reports, log, plan.fleet_limit)
-
-  histories = log.histories()
-  Pauses { of_models, is_rollout_paused } =
-    find_pauses(reports, log, histories, plan.failure_limit, plan.fleet_limit, held)
-  var outcomes = outcomes_before_log(fleet, plan, of_models, is_rollout_paused)
-  logged_rows = find_logged_rows(fleet.numbers, log, histories)
-  apply_log(edit outcomes, logged_rows)
-  prove every row, outcome in outcomes {
-    is_paused = should_pause(fleet.models[row], reports, log, plan.failure_limit, held)
-    outcome == outcome_for(
-      fleet.phone(row),
-      plan,
-      is_paused,
-      is_rollout_paused,
-      fleet.conflicting_rows.has(row),
-      log,
-    )
-  } by {
-    log_can_be_applied_last(
-      fleet.phone(row),
-      plan,
-      should_pause(fleet.models[row], reports, log, plan.failure_limit, held),
-      is_rollout_paused,
-      fleet.conflicting_rows.has(row),
-      log,
-    )
+  claim follows_cap(result.outcomes, fleet.numbers, plan.seed, room_for(fleet, plan, log))
+  claim every row, outcome in result.outcomes {
+    without_cap(outcome)
+      == uncapped_outcome(row, fleet, plan, result.pauses, result.is_rollout_paused, log)
   }
 
+  histories = log.histories()
+  logged_rows = find_logged_rows(fleet.numbers, log, histories)
+  Pauses { of_models, is_rollout_paused } =
+    find_pauses(reports, log, histories, plan.failure_limit, plan.fleet_limit, held)
+
+  var outcomes = outcomes_before_log(fleet, plan, of_models, is_rollout_paused)
+  proof log_can_be_applied_last(fleet, plan, of_models, is_rollout_paused, log)
+  apply_log(edit outcomes, logged_rows)
   if find_room(fleet, plan, log, histories, logged_rows, outcomes) is some(room) {
     apply_cap(edit outcomes, fleet.numbers, plan.seed, room)
   }
@@ -95,10 +84,7 @@ fn outcomes_before_log(
 ) -> List<Outcome> {
   claim result.size == fleet.size()
   claim every row, outcome in result {
-    is_paused = pauses.any(pause => pause.model == fleet.models[row])
-    has_conflict = fleet.conflicting_rows.has(row)
-    outcome
-      == outcome_for(fleet.phone(row), plan, is_paused, is_rollout_paused, has_conflict, no_log)
+    outcome == uncapped_outcome(row, fleet, plan, pauses, is_rollout_paused, no_log)
   }
 
   var outcomes = vectors.outcomes(fleet, plan, pauses)
@@ -139,6 +125,7 @@ fn apply_log(edit outcomes: [Outcome], logged_rows: [LoggedRow]) {
   }
 }
 
+// This relies on Outcome's cases being declared in the order in which they apply.
 fn first_of(a: Outcome, b: Outcome) -> Outcome {
   if Int(a) <= Int(b) { a } else { b }
 }

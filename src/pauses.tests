@@ -6,26 +6,26 @@ fn pauses_for(reports: [Report], limit: FailureLimit) -> List<Pause> {
   find_pauses(reports, no_log, no_log.histories(), limit, fleet_limit: none, held: []).of_models
 }
 
-fn is_paused(successes: u32, failures: u32, limit: FailureLimit = five_percent) -> Bool {
+fn is_model_paused(successes: u32, failures: u32, limit: FailureLimit = five_percent) -> Bool {
   not pauses_for([Report { model: 1, successes, failures }], limit).is_empty()
 }
 
 test "a rate that's exactly at the limit is allowed" {
-  expect not is_paused(95, 5)
-  expect is_paused(94, 5)
+  expect not is_model_paused(95, 5)
+  expect is_model_paused(94, 5)
 }
 
 test "a few early failures don't pause a model" {
-  expect not is_paused(0, 2)
-  expect is_paused(0, 3)
+  expect not is_model_paused(0, 2)
+  expect is_model_paused(0, 3)
 }
 
 test "the strictest limit pauses at the first failure, and not before" {
   strictest = FailureLimit { min_failures: 0, max_rate: 0 }
   expect pauses_for([], strictest).is_empty()
-  expect not is_paused(0, 0, strictest)
-  expect not is_paused(100, 0, strictest)
-  expect is_paused(u32.max_value(), 1, strictest)
+  expect not is_model_paused(0, 0, strictest)
+  expect not is_model_paused(100, 0, strictest)
+  expect is_model_paused(u32.max_value(), 1, strictest)
 }
 
 test "a model's reports are added up before they're judged" {

@@ -41,7 +41,7 @@ pub type Outcome =
 pub spec fn outcome_for(
   phone: Phone,
   plan: Plan,
-  is_paused: Bool,
+  is_model_paused: Bool,
   is_rollout_paused: Bool,
   has_conflict: Bool,
   log: AttemptLog,
@@ -51,7 +51,7 @@ pub spec fn outcome_for(
   if log.has_attempt(phone.number, :succeeded) { return :reported_installed }
   if log.has_attempt(phone.number, :started) { return :installing }
   if log.has_reached_limit(phone.number) { return :gave_up }
-  if is_paused { return :model_paused }
+  if is_model_paused { return :model_paused }
   if is_rollout_paused { return :rollout_paused }
   if place_in_line(phone.number, plan.seed) >= plan.share { return :not_included }
   if log.is_within_delay(phone.number) { return :waiting_to_retry }

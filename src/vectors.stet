@@ -38,11 +38,11 @@ inline fn ModelSet.has(self, model: Model) -> Bool {
 pub simd fn outcomes(fleet: Fleet, plan: Plan, pauses: [Pause]) -> List<Outcome> {
   claim result.size == fleet.size()
   claim every row, outcome in result {
-    is_paused = pauses.any(pause => pause.model == fleet.models[row])
+    is_model_paused = pauses.any(pause => pause.model == fleet.models[row])
     outcome == outcome_for(
       fleet.phone(row),
       plan,
-      is_paused,
+      is_model_paused,
       is_rollout_paused: false,
       has_conflict: false,
       log: no_log,
@@ -69,7 +69,7 @@ pub simd fn outcomes(fleet: Fleet, plan: Plan, pauses: [Pause]) -> List<Outcome>
 inline fn outcomes_by(
   fleet: Fleet,
   plan: Plan,
-  is_paused: pure fn(Model) -> Bool,
+  is_model_paused: pure fn(Model) -> Bool,
 ) -> List<Outcome> {
   cutoff = line.cutoff(plan.share)
 
@@ -85,7 +85,7 @@ inline fn outcomes_by(
     code = if fleet.free_mbs[row] < plan.min_free_mb { 10 } else { code }
     code = if fleet.batteries[row] < plan.min_battery { 9 } else { code }
     code = if line.ticket(fleet.numbers[row], plan.seed) >= cutoff { 7 } else { code }
-    code = if is_paused(fleet.models[row]) { 5 } else { code }
+    code = if is_model_paused(fleet.models[row]) { 5 } else { code }
     code = if fleet.versions[row] >= plan.version { 1 } else { code }
     found[row] = to_outcome(code)
   }

@@ -3,15 +3,15 @@
 part of decision
 
 proof fn log_can_be_applied_last(
-  phone: Phone,
+  fleet: Fleet,
   plan: Plan,
-  is_paused: Bool,
+  pauses: [Pause],
   is_rollout_paused: Bool,
-  has_conflict: Bool,
   log: AttemptLog,
 ) {
-  claim outcome_for(phone, plan, is_paused, is_rollout_paused, has_conflict, log) == first_of(
-    outcome_for(phone, plan, is_paused, is_rollout_paused, has_conflict, no_log),
-    logged_outcome(phone.number, log),
-  )
+  claim every row, number in fleet.numbers {
+    untried = uncapped_outcome(row, fleet, plan, pauses, is_rollout_paused, no_log)
+    uncapped_outcome(row, fleet, plan, pauses, is_rollout_paused, log)
+      == first_of(untried, logged_outcome(number, log))
+  }
 }

@@ -1,6 +1,38 @@
-// Why the order of the reports and the log makes no difference to the fleet's pause.
+// Why the order of the reports, the held models and the log makes no difference to any pause.
 
 part of pause_rules
+
+pub spec fn have_same_models(some_models: [Model], others: [Model]) -> Bool {
+  every model: Model { some_models.has(model) == others.has(model) }
+}
+
+pub proof fn any_order_gives_same_pauses(
+  pauses: [Pause],
+  reports: [Report],
+  held: [Model],
+  log: AttemptLog,
+  other_pauses: [Pause],
+  reordered: [Report],
+  held_again: [Model],
+  relogged: AttemptLog,
+  limit: FailureLimit,
+) {
+  require are_pauses_for(pauses, reports, log, limit, held)
+  require are_pauses_for(other_pauses, reordered, relogged, limit, held_again)
+  require is_permutation(reports, reordered), have_same_models(held, held_again)
+  require are_same_log(log, relogged)
+  claim pauses == other_pauses
+
+  same_log_counts_alike(log, relogged)
+  prove every model: Model {
+    total_successes(model, reports, log) == total_successes(model, reordered, relogged)
+      and total_failures(model, reports, log) == total_failures(model, reordered, relogged)
+  }
+
+  prove every pause in pauses { other_pauses.has(pause) }
+  prove every pause in other_pauses { pauses.has(pause) }
+  same_members_sorted(pauses, other_pauses, (a, b) => a.model < b.model)
+}
 
 pub proof fn any_order_judges_fleet_alike(
   reports: [Report],
