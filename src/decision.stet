@@ -94,6 +94,7 @@ fn outcomes_before_log(
   outcomes
 }
 
+// This is a pass of its own because it would slow the vector loop down (see `vectors.outcomes_by`).
 fn pause_rollout(edit outcomes: [Outcome]) {
   claim every row, outcome in outcomes { outcome == first_of((old outcomes)[row], :rollout_paused) }
 

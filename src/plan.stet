@@ -21,6 +21,10 @@ pub data Plan {
 pub data Hours { first: Hour, last: Hour }
 
 // A phone gets the first of these that applies to it.
+//
+// To add one, put it in the same place here, in `outcome_for`, in test/plain.stet and in
+// README.md's table. Give it to phones in a pass after the vector loop, as `pause_rollout` in
+// decision.stet does.
 pub type Outcome =
   | conflicting_entries
   | up_to_date

@@ -54,7 +54,8 @@ pub simd fn outcomes(fleet: Fleet, plan: Plan, pauses: [Pause]) -> List<Outcome>
 
   if pauses.is_empty() { return outcomes_by(fleet, plan, _ => false) }
 
-  // A few comparisons cost less than looking each model up. Spare ones repeat the last pause.
+  // A few comparisons cost less than looking each model up. Spare ones repeat the last pause,
+  // and `|` joins them without a branch.
   if pauses.size <= 4 {
     last = pauses.size - 1
     (a, b) = (pauses[0].model, pauses[min(1, last)].model)
@@ -66,6 +67,10 @@ pub simd fn outcomes(fleet: Fleet, plan: Plan, pauses: [Pause]) -> List<Outcome>
   outcomes_by(fleet, plan, model => paused.has(model))
 }
 
+// Don't add a test to this loop without timing it. One more, for the fleet's pause, kept it from
+// being vectorized and made deciding six times as slow, so that pause is applied afterward. No test
+// notices that. `stet build bench/hourly.stet -v` says "not vectorized", and the benchmark shows
+// it.
 inline fn outcomes_by(
   fleet: Fleet,
   plan: Plan,
@@ -78,30 +83,37 @@ inline fn outcomes_by(
 
   var found = List.filled(fleet.numbers.size, Outcome.update)
   for row in 0..fleet.numbers.size {
-    // Every test runs, and later ones override earlier ones. This is a byte because the compiler
-    // doesn't vectorize the same steps on an Outcome.
-    var code = u8(13)
-    code = if u8(fleet.local_hours[row]) -% plan.hours.first > hours_span { 11 } else { code }
-    code = if fleet.free_mbs[row] < plan.min_free_mb { 10 } else { code }
-    code = if fleet.batteries[row] < plan.min_battery { 9 } else { code }
-    code = if line.ticket(fleet.numbers[row], plan.seed) >= cutoff { 7 } else { code }
-    code = if is_model_paused(fleet.models[row]) { 5 } else { code }
-    code = if fleet.versions[row] >= plan.version { 1 } else { code }
+    is_outside_hours = u8(fleet.local_hours[row]) -% plan.hours.first > hours_span
+    is_left_out = line.ticket(fleet.numbers[row], plan.seed) >= cutoff
+
+    // Every test runs, and later ones override earlier ones, so they're in Outcome's order
+    // reversed.
+    var code = to_code(:update)
+    code = if is_outside_hours { to_code(:outside_hours) } else { code }
+    code = if fleet.free_mbs[row] < plan.min_free_mb { to_code(:low_storage) } else { code }
+    code = if fleet.batteries[row] < plan.min_battery { to_code(:low_battery) } else { code }
+    code = if is_left_out { to_code(:not_included) } else { code }
+    code = if is_model_paused(fleet.models[row]) { to_code(:model_paused) } else { code }
+    code = if fleet.versions[row] >= plan.version { to_code(:up_to_date) } else { code }
     found[row] = to_outcome(code)
   }
 
   found
 }
 
+// The loop chooses among bytes, because the compiler doesn't vectorize the same steps on an
+// Outcome. Codes only have to differ from each other. An outcome's position is just a handy one, so
+// nothing here needs renumbering when an outcome is added.
+inline fn to_code(outcome: Outcome) -> u8 { u8(Int(outcome)) }
+
+// Each outcome that the loop gives needs a line here, or the claim on `outcomes` isn't proved.
 // Indexing `Outcome.all` instead would keep the loop from being vectorized.
 inline fn to_outcome(code: u8) -> Outcome {
-  match code {
-    1 => :up_to_date
-    5 => :model_paused
-    7 => :not_included
-    9 => :low_battery
-    10 => :low_storage
-    11 => :outside_hours
-    else => :update
-  }
+  if code == to_code(:up_to_date) { return :up_to_date }
+  if code == to_code(:model_paused) { return :model_paused }
+  if code == to_code(:not_included) { return :not_included }
+  if code == to_code(:low_battery) { return :low_battery }
+  if code == to_code(:low_storage) { return :low_storage }
+  if code == to_code(:outside_hours) { return :outside_hours }
+  :update
 }
