@@ -1,5 +1,8 @@
 // The rules that users rely on, stated about the package's public calls. This file is only here for
 // its proofs, and can't be imported.
+//
+// The laws have the same headings and order as "What's proved" in README.md. Their lemmas are in
+// src/proofs/.
 
 import ./rollout {
   AttemptLog, BasisPoints, Fleet, LogEntry, Model, Outcome, Phone, Plan, Report, decide,
@@ -18,6 +21,171 @@ import ./src/queue {
 }
 import ./src/room { is_up_to_date, numbers_taking_room, room_for, same_log_leaves_same_room }
 import ./src/totals { failures_of, successes_of, total_failures, total_successes }
+
+// Phones and outcomes
+
+pub proof fn each_listed_phone_has_one_outcome(
+  phones: [Phone],
+  plan: Plan,
+  reports: [Report],
+  held: [Model],
+  log: AttemptLog,
+  phone: Phone,
+  outcome: Outcome,
+) {
+  require phones.has(phone)
+
+  spec fleet = Fleet(phones)
+  spec decision = decide(fleet, plan, reports, held, log)
+  spec is_model_paused = should_pause(phone.model, reports, log, plan.failure_limit, held)
+  spec is_rollout_paused = fleet_fails_too_often(reports, log, plan.fleet_limit)
+  spec uncapped = outcome_for(
+    phone,
+    plan,
+    is_model_paused,
+    is_rollout_paused,
+    entries_disagree(phone.number, phones),
+    log,
+  )
+  spec own = decision.outcome_of(phone.number)
+  claim differ_only_by_cap(own, uncapped, plan)
+  claim decision.phones_with(outcome).has(phone.number) == (own == outcome)
+  claim decision.to_update().has(phone.number) == (own == :update)
+}
+
+pub proof fn no_other_phone_has_an_outcome(
+  phones: [Phone],
+  plan: Plan,
+  reports: [Report],
+  held: [Model],
+  log: AttemptLog,
+  number: u64,
+  outcome: Outcome,
+) {
+  require phones.all(phone => phone.number != number)
+
+  spec decision = decide(Fleet(phones), plan, reports, held, log)
+  claim decision.outcome_of(number) is none
+  claim not decision.phones_with(outcome).has(number)
+  claim not decision.to_update().has(number)
+}
+
+pub proof fn just_the_conflicts_are_named(
+  phones: [Phone],
+  plan: Plan,
+  reports: [Report],
+  held: [Model],
+  log: AttemptLog,
+  number: u64,
+) {
+  spec decision = decide(Fleet(phones), plan, reports, held, log)
+  spec disagree =
+    phones.any(a => phones.any(b => a.number == number and b.number == number and a != b))
+  claim (decision.outcome_of(number) == :conflicting_entries) == disagree
+  claim decision.phones_with(:conflicting_entries).has(number) == disagree
+  claim if disagree { not decision.to_update().has(number) }
+}
+
+pub proof fn no_unfit_phone_is_updated(
+  fleet: Fleet,
+  plan: Plan,
+  reports: [Report],
+  held: [Model],
+  log: AttemptLog,
+  row: Size,
+) {
+  require row < fleet.size()
+
+  spec phone = fleet.phone(row)
+  spec decision = decide(fleet, plan, reports, held, log)
+  claim if decision.outcomes[row] == :update {
+    decision.pauses.all(pause => pause.model != phone.model)
+      and phone.version < plan.version
+      and phone.battery >= plan.min_battery
+      and phone.free_mb >= plan.min_free_mb
+      and is_within(phone.local_hour, plan.hours)
+  }
+}
+
+// This covers each entry, so listing a phone again with better readings can't get it updated.
+pub proof fn no_unfit_or_paused_entry_is_updated(
+  phones: [Phone],
+  plan: Plan,
+  reports: [Report],
+  held: [Model],
+  log: AttemptLog,
+  phone: Phone,
+) {
+  require phones.has(phone)
+
+  spec decision = decide(Fleet(phones), plan, reports, held, log)
+  claim if decision.to_update().has(phone.number) {
+    decision.pauses.all(pause => pause.model != phone.model)
+      and phone.version < plan.version
+      and phone.battery >= plan.min_battery
+      and phone.free_mb >= plan.min_free_mb
+      and is_within(phone.local_hour, plan.hours)
+  }
+}
+
+// This covers each entry, so a phone is only told again once every one of its attempts has failed.
+pub proof fn no_phone_is_told_again_too_soon(
+  phones: [Phone],
+  plan: Plan,
+  reports: [Report],
+  held: [Model],
+  log: AttemptLog,
+  entry: LogEntry,
+) {
+  require log.entries.has(entry)
+
+  spec is_told = decide(Fleet(phones), plan, reports, held, log).to_update().has(entry.number)
+  spec failures = log.failed_starts(entry.number).size()
+  spec is_logged_as_failed = log.entries.any(
+    other => other.number == entry.number and other.start == entry.start and other.state == :failed
+  )
+  claim if is_told {
+    is_logged_as_failed or has_timed_out(entry.number, entry.start, log)
+  }
+
+  claim if is_told { 1 <= failures < log.limit }
+  claim if is_told {
+    log.now >= entry.start + Int(log.wait) * Int(2).power(failures - 1)
+  }
+
+  // A retry that shared a start with an earlier attempt would be lost in the log.
+  claim if is_told { log.now > entry.start }
+
+  prove if is_told {
+    not log.has_attempt(entry.number, :succeeded)
+      and not log.has_attempt(entry.number, :started)
+      and not log.has_reached_limit(entry.number)
+      and not log.is_within_delay(entry.number)
+  }
+
+  prove if is_told { log.failed_starts(entry.number).has(entry.start) }
+}
+
+// Widening
+
+pub proof fn shares_run_from_nobody_to_everybody(
+  fleet: Fleet,
+  plan: Plan,
+  reports: [Report],
+  held: [Model],
+  log: AttemptLog,
+  row: Size,
+) {
+  require row < fleet.size()
+
+  claim if plan.share == 0 {
+    decide(fleet, plan, reports, held, log).outcomes[row] != :update
+  }
+
+  claim if plan.share == 10_000 {
+    decide(fleet, plan, reports, held, log).outcomes[row] != :not_included
+  }
+}
 
 pub proof fn widening_drops_nobody(
   fleet: Fleet,
@@ -42,6 +210,28 @@ pub proof fn widening_drops_nobody(
     plan.seed,
     room_for(fleet, plan, log),
   )
+}
+
+pub proof fn widening_keeps_every_update(
+  phones: [Phone],
+  plan: Plan,
+  wider: BasisPoints,
+  reports: [Report],
+  held: [Model],
+  log: AttemptLog,
+) {
+  require wider >= plan.share
+
+  spec fleet = Fleet(phones)
+  spec after = decide(fleet, Plan { ..plan, share: wider }, reports, held, log).to_update()
+  claim every number in decide(fleet, plan, reports, held, log).to_update() { after.has(number) }
+
+  prove every row, outcome in decide(fleet, plan, reports, held, log).outcomes {
+    outcome != :update
+      or decide(fleet, Plan { ..plan, share: wider }, reports, held, log).outcomes[row] == :update
+  } by {
+    widening_drops_nobody(fleet, plan, wider, reports, held, log, row)
+  }
 }
 
 // Between two stages, phones join and leave, readings change and reports come in.
@@ -91,412 +281,21 @@ pub proof fn place_in_line_says_who_is_included(
   }
 }
 
-pub proof fn no_unfit_phone_is_updated(
-  fleet: Fleet,
-  plan: Plan,
-  reports: [Report],
-  held: [Model],
-  log: AttemptLog,
-  row: Size,
-) {
-  require row < fleet.size()
-
-  spec phone = fleet.phone(row)
-  spec decision = decide(fleet, plan, reports, held, log)
-  claim if decision.outcomes[row] == :update {
-    decision.pauses.all(pause => pause.model != phone.model)
-      and phone.version < plan.version
-      and phone.battery >= plan.min_battery
-      and phone.free_mb >= plan.min_free_mb
-      and is_within(phone.local_hour, plan.hours)
-  }
+// The scramble as it was first released. Don't edit this to match src/line.stet: if they differ,
+// every rollout that's under way would be reshuffled.
+pub proof fn places_never_change(number: u64, seed: u32) {
+  spec key = murmur(seed +% 0x9e37_79b9)
+  spec scrambled = murmur(murmur(u32.wrap(number) ^ key) ^ u32.wrap(number >> 32))
+  claim place_in_line(number, seed) == Int(scrambled >> 1) * 10_000 / (1 << 31)
 }
 
-pub proof fn shares_run_from_nobody_to_everybody(
-  fleet: Fleet,
-  plan: Plan,
-  reports: [Report],
-  held: [Model],
-  log: AttemptLog,
-  row: Size,
-) {
-  require row < fleet.size()
-
-  claim if plan.share == 0 {
-    decide(fleet, plan, reports, held, log).outcomes[row] != :update
-  }
-
-  claim if plan.share == 10_000 {
-    decide(fleet, plan, reports, held, log).outcomes[row] != :not_included
-  }
+spec fn murmur(word: u32) -> u32 {
+  first = (word ^ (word >> 16)) *% 0x85eb_ca6b
+  second = (first ^ (first >> 13)) *% 0xc2b2_ae35
+  second ^ (second >> 16)
 }
 
-// A phone's outcome doesn't depend on where it's listed, on the other phones, or on the order of
-// the reports, the held models or the log. Under a cap, the other phones do decide whether a ready
-// one is queued.
-pub proof fn order_makes_no_difference(
-  fleet: Fleet,
-  other_fleet: Fleet,
-  plan: Plan,
-  reports: [Report],
-  held: [Model],
-  log: AttemptLog,
-  reordered: [Report],
-  held_again: [Model],
-  relogged: AttemptLog,
-  row: Size,
-  other_row: Size,
-) {
-  require row < fleet.size(), other_row < other_fleet.size()
-  require fleet.phone(row) == other_fleet.phone(other_row)
-  require fleet.conflicting_rows.has(row) == other_fleet.conflicting_rows.has(other_row)
-  require is_permutation(reports, reordered), have_same_models(held, held_again)
-  require are_same_log(log, relogged)
-
-  spec outcome = decide(fleet, plan, reports, held, log).outcomes[row]
-  spec other = decide(other_fleet, plan, reordered, held_again, relogged).outcomes[other_row]
-  claim differ_only_by_cap(outcome, other, plan)
-
-  same_log_tries_alike(log, relogged)
-  any_order_gives_same_pauses(
-    decide(fleet, plan, reports, held, log).pauses,
-    reports,
-    held,
-    log,
-    decide(other_fleet, plan, reordered, held_again, relogged).pauses,
-    reordered,
-    held_again,
-    relogged,
-    plan.failure_limit,
-  )
-  any_order_judges_fleet_alike(reports, log, reordered, relogged, plan.fleet_limit)
-}
-
-spec fn differ_only_by_cap(a: Outcome?, b: Outcome?, plan: Plan) -> Bool {
-  a == b or (plan.cap is not none and a is some(:queued | :update) and b is some(:queued | :update))
-}
-
-// This holds for a model that has no phones in the fleet, too.
-pub proof fn pauses_follow_the_reports_and_holds(
-  fleet: Fleet,
-  plan: Plan,
-  reports: [Report],
-  held: [Model],
-  log: AttemptLog,
-  model: Model,
-) {
-  spec pauses = decide(fleet, plan, reports, held, log).pauses
-  claim pauses.any(pause => pause.model == model)
-    == (held.has(model) or fails_too_often(model, reports, log, plan.failure_limit))
-  claim every pause in pauses {
-    pause.has_totals_of(reports, log)
-      and pause.is_called_for == fails_too_often(pause.model, reports, log, plan.failure_limit)
-  }
-
-  claim every pause in pauses {
-    if pause.is_called_for { pause.failures > 0 } else { held.has(pause.model) }
-  }
-
-  claim pauses.strictly_sorted((a, b) => a.model < b.model)
-}
-
-// More failures, another model's successes or a wider share can't restart a model's updates.
-pub proof fn only_its_own_successes_lift_a_pause(
-  fleet: Fleet,
-  plan: Plan,
-  reports: [Report],
-  held: [Model],
-  log: AttemptLog,
-  model: Model,
-  later_fleet: Fleet,
-  later_plan: Plan,
-  later_reports: [Report],
-  later_held: [Model],
-  later_log: AttemptLog,
-) {
-  require later_plan.failure_limit == plan.failure_limit
-  require later_held.has(model) or not held.has(model)
-  require total_successes(model, later_reports, later_log) <= total_successes(model, reports, log)
-  require total_failures(model, later_reports, later_log) >= total_failures(model, reports, log)
-
-  claim if decide(fleet, plan, reports, held, log).pauses.any(pause => pause.model == model) {
-    decide(later_fleet, later_plan, later_reports, later_held, later_log).pauses
-      .any(pause => pause.model == model)
-  }
-}
-
-// No later report, later log or looser plan can restart a model whose pause is carried over, as
-// README.md shows.
-pub proof fn a_carried_pause_lasts(
-  fleet: Fleet,
-  plan: Plan,
-  reports: [Report],
-  held: [Model],
-  log: AttemptLog,
-  model: Model,
-  later_fleet: Fleet,
-  later_plan: Plan,
-  later_reports: [Report],
-  later_log: AttemptLog,
-) {
-  spec pauses = decide(fleet, plan, reports, held, log).pauses
-  spec later =
-    decide(later_fleet, later_plan, later_reports, pauses.map(pause => pause.model), later_log)
-  claim if pauses.any(pause => pause.model == model) {
-    later.pauses.any(pause => pause.model == model)
-  }
-}
-
-// `later_reports` has all of `reports`, and any others, in any order.
-pub proof fn adding_reports_lifts_no_hold_or_ceiling(
-  fleet: Fleet,
-  plan: Plan,
-  reports: [Report],
-  held: [Model],
-  log: AttemptLog,
-  model: Model,
-  added: [Report],
-  later_reports: [Report],
-) {
-  require is_permutation(later_reports, reports + added)
-  require held.has(model)
-    or (plan.failure_limit.ceiling is some(ceiling)
-      and total_failures(model, reports, log) >= max(ceiling, 1))
-
-  spec later = decide(fleet, plan, later_reports, held, log)
-  claim later.pauses.any(pause => pause.model == model)
-  claim every row, outcome in later.outcomes { outcome != :update or fleet.models[row] != model }
-}
-
-// `numbers` has each number that's logged under the model, however many entries it has.
-pub proof fn a_phone_counts_at_most_once(
-  fleet: Fleet,
-  plan: Plan,
-  reports: [Report],
-  held: [Model],
-  log: AttemptLog,
-  model: Model,
-  numbers: [u64],
-) {
-  require every entry in log.entries { entry.model != model or numbers.has(entry.number) }
-
-  spec reported = successes_of(model, reports) + failures_of(model, reports)
-  claim every pause in decide(fleet, plan, reports, held, log).pauses {
-    pause.model != model or pause.successes + pause.failures <= reported + numbers.size
-  }
-
-  spec counted = log.succeeded_numbers(model).keys() + log.failed_numbers(model).keys()
-  pigeonhole(counted, number => number, numbers)
-}
-
-// Time passes, and any entries are added but a `succeeded` for an attempt that had timed out.
-pub proof fn only_a_late_success_takes_a_failure_back(
-  fleet: Fleet,
-  plan: Plan,
-  reports: [Report],
-  held: [Model],
-  log: AttemptLog,
-  model: Model,
-  later_log: AttemptLog,
-) {
-  require later_log.now >= log.now, later_log.timeout == log.timeout
-  require every entry in log.entries { later_log.entries.has(entry) }
-  require every entry in later_log.entries {
-    entry.state != :succeeded or not has_timed_out(entry.number, entry.start, log)
-  }
-
-  spec failures = total_failures(model, reports, log)
-  claim total_failures(model, reports, later_log) >= failures
-  claim if plan.failure_limit.ceiling is some(ceiling) and failures >= max(ceiling, 1) {
-    decide(fleet, plan, reports, held, later_log).pauses.any(pause => pause.model == model)
-  }
-
-  prove every entry in log.entries {
-    log.state_of(entry.number, entry.start) != :failed
-      or later_log.state_of(entry.number, entry.start) == :failed
-  }
-
-  fewer_keys_give_smaller_size(log.failed_numbers(model), later_log.failed_numbers(model))
-}
-
-spec fn has_timed_out(number: u64, start: u32, log: AttemptLog) -> Bool {
-  own = log.entries.filter(entry => entry.number == number and entry.start == start)
-  own.size > 0 and own.all(entry => entry.state == :started) and log.now >= Int(start) + log.timeout
-}
-
-pub proof fn an_empty_log_changes_nothing(
-  fleet: Fleet,
-  plan: Plan,
-  reports: [Report],
-  held: [Model],
-  log: AttemptLog,
-) {
-  require log.entries.is_empty()
-
-  spec decision = decide(fleet, plan, reports, held, log)
-  claim every outcome in decision.outcomes {
-    outcome is not (:reported_installed | :installing | :gave_up | :waiting_to_retry)
-  }
-
-  claim every pause in decision.pauses {
-    pause.successes == successes_of(pause.model, reports)
-      and pause.failures == failures_of(pause.model, reports)
-  }
-}
-
-// The rest start from the caller's list of phones, and end at the lists that the caller acts on.
-
-pub proof fn each_listed_phone_has_one_outcome(
-  phones: [Phone],
-  plan: Plan,
-  reports: [Report],
-  held: [Model],
-  log: AttemptLog,
-  phone: Phone,
-  outcome: Outcome,
-) {
-  require phones.has(phone)
-
-  spec fleet = Fleet(phones)
-  spec decision = decide(fleet, plan, reports, held, log)
-  spec is_model_paused = should_pause(phone.model, reports, log, plan.failure_limit, held)
-  spec is_rollout_paused = fleet_fails_too_often(reports, log, plan.fleet_limit)
-  spec uncapped = outcome_for(
-    phone,
-    plan,
-    is_model_paused,
-    is_rollout_paused,
-    entries_disagree(phone.number, phones),
-    log,
-  )
-  spec own = decision.outcome_of(phone.number)
-  claim differ_only_by_cap(own, uncapped, plan)
-  claim decision.phones_with(outcome).has(phone.number) == (own == outcome)
-  claim decision.to_update().has(phone.number) == (own == :update)
-}
-
-pub proof fn just_the_conflicts_are_named(
-  phones: [Phone],
-  plan: Plan,
-  reports: [Report],
-  held: [Model],
-  log: AttemptLog,
-  number: u64,
-) {
-  spec decision = decide(Fleet(phones), plan, reports, held, log)
-  spec disagree =
-    phones.any(a => phones.any(b => a.number == number and b.number == number and a != b))
-  claim (decision.outcome_of(number) == :conflicting_entries) == disagree
-  claim decision.phones_with(:conflicting_entries).has(number) == disagree
-  claim if disagree { not decision.to_update().has(number) }
-}
-
-// The two lists have the same entries for this number, and any at all for the other numbers.
-pub proof fn other_numbers_make_no_difference(
-  phones: [Phone],
-  others: [Phone],
-  plan: Plan,
-  reports: [Report],
-  held: [Model],
-  log: AttemptLog,
-  number: u64,
-) {
-  require every phone in phones { phone.number != number or others.has(phone) }
-  require every phone in others { phone.number != number or phones.has(phone) }
-
-  spec outcome = decide(Fleet(phones), plan, reports, held, log).outcome_of(number)
-  spec other = decide(Fleet(others), plan, reports, held, log).outcome_of(number)
-  claim differ_only_by_cap(outcome, other, plan)
-}
-
-pub proof fn no_other_phone_has_an_outcome(
-  phones: [Phone],
-  plan: Plan,
-  reports: [Report],
-  held: [Model],
-  log: AttemptLog,
-  number: u64,
-  outcome: Outcome,
-) {
-  require phones.all(phone => phone.number != number)
-
-  spec decision = decide(Fleet(phones), plan, reports, held, log)
-  claim decision.outcome_of(number) is none
-  claim not decision.phones_with(outcome).has(number)
-  claim not decision.to_update().has(number)
-}
-
-// This covers each entry, so listing a phone again with better readings can't get it updated.
-pub proof fn no_unfit_or_paused_entry_is_updated(
-  phones: [Phone],
-  plan: Plan,
-  reports: [Report],
-  held: [Model],
-  log: AttemptLog,
-  phone: Phone,
-) {
-  require phones.has(phone)
-
-  spec decision = decide(Fleet(phones), plan, reports, held, log)
-  claim if decision.to_update().has(phone.number) {
-    decision.pauses.all(pause => pause.model != phone.model)
-      and phone.version < plan.version
-      and phone.battery >= plan.min_battery
-      and phone.free_mb >= plan.min_free_mb
-      and is_within(phone.local_hour, plan.hours)
-  }
-}
-
-// It doesn't matter how the failures are spread among the models, or which phones are listed.
-pub proof fn a_failing_fleet_gets_no_updates(
-  phones: [Phone],
-  plan: Plan,
-  reports: [Report],
-  held: [Model],
-  log: AttemptLog,
-) {
-  spec decision = decide(Fleet(phones), plan, reports, held, log)
-  claim decision.is_rollout_paused == fleet_fails_too_often(reports, log, plan.fleet_limit)
-  claim if decision.is_rollout_paused { decision.to_update().is_empty() }
-}
-
-// This covers each entry, so a phone is only told again once every one of its attempts has failed.
-pub proof fn no_phone_is_told_again_too_soon(
-  phones: [Phone],
-  plan: Plan,
-  reports: [Report],
-  held: [Model],
-  log: AttemptLog,
-  entry: LogEntry,
-) {
-  require log.entries.has(entry)
-
-  spec is_told = decide(Fleet(phones), plan, reports, held, log).to_update().has(entry.number)
-  spec failures = log.failed_starts(entry.number).size()
-  spec is_logged_as_failed = log.entries.any(
-    other => other.number == entry.number and other.start == entry.start and other.state == :failed
-  )
-  claim if is_told {
-    is_logged_as_failed or has_timed_out(entry.number, entry.start, log)
-  }
-
-  claim if is_told { 1 <= failures < log.limit }
-  claim if is_told {
-    log.now >= entry.start + Int(log.wait) * Int(2).power(failures - 1)
-  }
-
-  // A retry that shared a start with an earlier attempt would be lost in the log.
-  claim if is_told { log.now > entry.start }
-
-  prove if is_told {
-    not log.has_attempt(entry.number, :succeeded)
-      and not log.has_attempt(entry.number, :started)
-      and not log.has_reached_limit(entry.number)
-      and not log.is_within_delay(entry.number)
-  }
-
-  prove if is_told { log.failed_starts(entry.number).has(entry.start) }
-}
+// The cap
 
 // The log says who takes room. All that the list can do is show that a phone is up to date.
 pub proof fn a_round_fills_its_room_and_no_more(
@@ -578,27 +377,185 @@ pub proof fn nobody_jumps_the_queue(
   }
 }
 
-pub proof fn widening_keeps_every_update(
+// Pauses
+
+// This holds for a model that has no phones in the fleet, too.
+pub proof fn pauses_follow_the_reports_and_holds(
+  fleet: Fleet,
+  plan: Plan,
+  reports: [Report],
+  held: [Model],
+  log: AttemptLog,
+  model: Model,
+) {
+  spec pauses = decide(fleet, plan, reports, held, log).pauses
+  claim pauses.any(pause => pause.model == model)
+    == (held.has(model) or fails_too_often(model, reports, log, plan.failure_limit))
+  claim every pause in pauses {
+    pause.has_totals_of(reports, log)
+      and pause.is_called_for == fails_too_often(pause.model, reports, log, plan.failure_limit)
+  }
+
+  claim every pause in pauses {
+    if pause.is_called_for { pause.failures > 0 } else { held.has(pause.model) }
+  }
+
+  claim pauses.strictly_sorted((a, b) => a.model < b.model)
+}
+
+// It doesn't matter how the failures are spread among the models, or which phones are listed.
+pub proof fn a_failing_fleet_gets_no_updates(
   phones: [Phone],
   plan: Plan,
-  wider: BasisPoints,
   reports: [Report],
   held: [Model],
   log: AttemptLog,
 ) {
-  require wider >= plan.share
+  spec decision = decide(Fleet(phones), plan, reports, held, log)
+  claim decision.is_rollout_paused == fleet_fails_too_often(reports, log, plan.fleet_limit)
+  claim if decision.is_rollout_paused { decision.to_update().is_empty() }
+}
 
-  spec fleet = Fleet(phones)
-  spec after = decide(fleet, Plan { ..plan, share: wider }, reports, held, log).to_update()
-  claim every number in decide(fleet, plan, reports, held, log).to_update() { after.has(number) }
-
-  prove every row, outcome in decide(fleet, plan, reports, held, log).outcomes {
-    outcome != :update
-      or decide(fleet, Plan { ..plan, share: wider }, reports, held, log).outcomes[row] == :update
-  } by {
-    widening_drops_nobody(fleet, plan, wider, reports, held, log, row)
+// No later report, later log or looser plan can restart a model whose pause is carried over, as
+// README.md shows.
+pub proof fn a_carried_pause_lasts(
+  fleet: Fleet,
+  plan: Plan,
+  reports: [Report],
+  held: [Model],
+  log: AttemptLog,
+  model: Model,
+  later_fleet: Fleet,
+  later_plan: Plan,
+  later_reports: [Report],
+  later_log: AttemptLog,
+) {
+  spec pauses = decide(fleet, plan, reports, held, log).pauses
+  spec later =
+    decide(later_fleet, later_plan, later_reports, pauses.map(pause => pause.model), later_log)
+  claim if pauses.any(pause => pause.model == model) {
+    later.pauses.any(pause => pause.model == model)
   }
 }
+
+// More failures, another model's successes or a wider share can't restart a model's updates.
+pub proof fn only_its_own_successes_lift_a_pause(
+  fleet: Fleet,
+  plan: Plan,
+  reports: [Report],
+  held: [Model],
+  log: AttemptLog,
+  model: Model,
+  later_fleet: Fleet,
+  later_plan: Plan,
+  later_reports: [Report],
+  later_held: [Model],
+  later_log: AttemptLog,
+) {
+  require later_plan.failure_limit == plan.failure_limit
+  require later_held.has(model) or not held.has(model)
+  require total_successes(model, later_reports, later_log) <= total_successes(model, reports, log)
+  require total_failures(model, later_reports, later_log) >= total_failures(model, reports, log)
+
+  claim if decide(fleet, plan, reports, held, log).pauses.any(pause => pause.model == model) {
+    decide(later_fleet, later_plan, later_reports, later_held, later_log).pauses
+      .any(pause => pause.model == model)
+  }
+}
+
+// `later_reports` has all of `reports`, and any others, in any order.
+pub proof fn adding_reports_lifts_no_hold_or_ceiling(
+  fleet: Fleet,
+  plan: Plan,
+  reports: [Report],
+  held: [Model],
+  log: AttemptLog,
+  model: Model,
+  added: [Report],
+  later_reports: [Report],
+) {
+  require is_permutation(later_reports, reports + added)
+  require held.has(model)
+    or (plan.failure_limit.ceiling is some(ceiling)
+      and total_failures(model, reports, log) >= max(ceiling, 1))
+
+  spec later = decide(fleet, plan, later_reports, held, log)
+  claim later.pauses.any(pause => pause.model == model)
+  claim every row, outcome in later.outcomes { outcome != :update or fleet.models[row] != model }
+}
+
+// Time passes, and any entries are added but a `succeeded` for an attempt that had timed out.
+pub proof fn only_a_late_success_takes_a_failure_back(
+  fleet: Fleet,
+  plan: Plan,
+  reports: [Report],
+  held: [Model],
+  log: AttemptLog,
+  model: Model,
+  later_log: AttemptLog,
+) {
+  require later_log.now >= log.now, later_log.timeout == log.timeout
+  require every entry in log.entries { later_log.entries.has(entry) }
+  require every entry in later_log.entries {
+    entry.state != :succeeded or not has_timed_out(entry.number, entry.start, log)
+  }
+
+  spec failures = total_failures(model, reports, log)
+  claim total_failures(model, reports, later_log) >= failures
+  claim if plan.failure_limit.ceiling is some(ceiling) and failures >= max(ceiling, 1) {
+    decide(fleet, plan, reports, held, later_log).pauses.any(pause => pause.model == model)
+  }
+
+  prove every entry in log.entries {
+    log.state_of(entry.number, entry.start) != :failed
+      or later_log.state_of(entry.number, entry.start) == :failed
+  }
+
+  fewer_keys_give_smaller_size(log.failed_numbers(model), later_log.failed_numbers(model))
+}
+
+// `numbers` has each number that's logged under the model, however many entries it has.
+pub proof fn a_phone_counts_at_most_once(
+  fleet: Fleet,
+  plan: Plan,
+  reports: [Report],
+  held: [Model],
+  log: AttemptLog,
+  model: Model,
+  numbers: [u64],
+) {
+  require every entry in log.entries { entry.model != model or numbers.has(entry.number) }
+
+  spec reported = successes_of(model, reports) + failures_of(model, reports)
+  claim every pause in decide(fleet, plan, reports, held, log).pauses {
+    pause.model != model or pause.successes + pause.failures <= reported + numbers.size
+  }
+
+  spec counted = log.succeeded_numbers(model).keys() + log.failed_numbers(model).keys()
+  pigeonhole(counted, number => number, numbers)
+}
+
+pub proof fn an_empty_log_changes_nothing(
+  fleet: Fleet,
+  plan: Plan,
+  reports: [Report],
+  held: [Model],
+  log: AttemptLog,
+) {
+  require log.entries.is_empty()
+
+  spec decision = decide(fleet, plan, reports, held, log)
+  claim every outcome in decision.outcomes {
+    outcome is not (:reported_installed | :installing | :gave_up | :waiting_to_retry)
+  }
+
+  claim every pause in decision.pauses {
+    pause.successes == successes_of(pause.model, reports)
+      and pause.failures == failures_of(pause.model, reports)
+  }
+}
+
+// Order
 
 // `relisted` has the same entries in any order, and may repeat any of them.
 pub proof fn any_order_gives_the_same_fleet(phones: [Phone], relisted: [Phone]) {
@@ -651,16 +608,72 @@ pub proof fn any_order_is_decided_alike(
   prove other.numbers == decision.numbers and other.outcomes == decision.outcomes
 }
 
-// The scramble as it was first released. Don't edit this to match src/line.stet: if they differ,
-// every rollout that's under way would be reshuffled.
-pub proof fn places_never_change(number: u64, seed: u32) {
-  spec key = murmur(seed +% 0x9e37_79b9)
-  spec scrambled = murmur(murmur(u32.wrap(number) ^ key) ^ u32.wrap(number >> 32))
-  claim place_in_line(number, seed) == Int(scrambled >> 1) * 10_000 / (1 << 31)
+// The two lists have the same entries for this number, and any at all for the other numbers.
+pub proof fn other_numbers_make_no_difference(
+  phones: [Phone],
+  others: [Phone],
+  plan: Plan,
+  reports: [Report],
+  held: [Model],
+  log: AttemptLog,
+  number: u64,
+) {
+  require every phone in phones { phone.number != number or others.has(phone) }
+  require every phone in others { phone.number != number or phones.has(phone) }
+
+  spec outcome = decide(Fleet(phones), plan, reports, held, log).outcome_of(number)
+  spec other = decide(Fleet(others), plan, reports, held, log).outcome_of(number)
+  claim differ_only_by_cap(outcome, other, plan)
 }
 
-spec fn murmur(word: u32) -> u32 {
-  first = (word ^ (word >> 16)) *% 0x85eb_ca6b
-  second = (first ^ (first >> 13)) *% 0xc2b2_ae35
-  second ^ (second >> 16)
+// A phone's outcome doesn't depend on where it's listed, on the other phones, or on the order of
+// the reports, the held models or the log. Under a cap, the other phones do decide whether a ready
+// one is queued.
+pub proof fn order_makes_no_difference(
+  fleet: Fleet,
+  other_fleet: Fleet,
+  plan: Plan,
+  reports: [Report],
+  held: [Model],
+  log: AttemptLog,
+  reordered: [Report],
+  held_again: [Model],
+  relogged: AttemptLog,
+  row: Size,
+  other_row: Size,
+) {
+  require row < fleet.size(), other_row < other_fleet.size()
+  require fleet.phone(row) == other_fleet.phone(other_row)
+  require fleet.conflicting_rows.has(row) == other_fleet.conflicting_rows.has(other_row)
+  require is_permutation(reports, reordered), have_same_models(held, held_again)
+  require are_same_log(log, relogged)
+
+  spec outcome = decide(fleet, plan, reports, held, log).outcomes[row]
+  spec other = decide(other_fleet, plan, reordered, held_again, relogged).outcomes[other_row]
+  claim differ_only_by_cap(outcome, other, plan)
+
+  same_log_tries_alike(log, relogged)
+  any_order_gives_same_pauses(
+    decide(fleet, plan, reports, held, log).pauses,
+    reports,
+    held,
+    log,
+    decide(other_fleet, plan, reordered, held_again, relogged).pauses,
+    reordered,
+    held_again,
+    relogged,
+    plan.failure_limit,
+  )
+  any_order_judges_fleet_alike(reports, log, reordered, relogged, plan.fleet_limit)
+}
+
+// Terms that several laws use
+
+spec fn differ_only_by_cap(a: Outcome?, b: Outcome?, plan: Plan) -> Bool {
+  a == b or (plan.cap is not none and a is some(:queued | :update) and b is some(:queued | :update))
+}
+
+spec fn has_timed_out(number: u64, start: u32, log: AttemptLog) -> Bool {
+  own = log.entries.filter(entry => entry.number == number and entry.start == start)
+  own.size > 0 and own.all(entry => entry.state == :started) and log.now >= Int(start) + log.timeout
 }
