@@ -5,21 +5,22 @@
 // src/proofs/.
 
 import ./rollout {
-  AttemptLog, BasisPoints, Fleet, LogEntry, Model, Outcome, Phone, Plan, Report, decide,
+  AttemptLog, BasisPoints, Fleet, LogEntry, Model, Outcome, Pause, Phone, Plan, Report, decide,
   place_in_line,
 }
 import ./src/attempts { are_same_log, same_log_tries_alike }
+import ./src/decision { up_to_date_list_gives_room_taken }
 import ./src/fleet { entries_disagree, have_same_phones, same_phones_give_same_fleet }
 import ./src/pause_rules {
   any_order_gives_same_pauses, any_order_judges_fleet_alike, fails_too_often, fleet_fails_too_often,
   have_same_models, should_pause,
 }
 import ./src/plan { is_within, outcome_for }
-import ./src/proofs/sets { fewer_keys_give_smaller_size, same_keys_give_same_size }
+import ./src/proofs/sets { fewer_keys_give_smaller_size }
 import ./src/queue {
   later_places_make_no_difference, ready_phones_are_updated_or_queued, without_cap,
 }
-import ./src/room { is_up_to_date, numbers_taking_room, room_for, same_log_leaves_same_room }
+import ./src/room { room_for, same_log_leaves_same_room }
 import ./src/totals { failures_of, successes_of, total_failures, total_successes }
 
 // Phones and outcomes
@@ -86,46 +87,33 @@ pub proof fn just_the_conflicts_are_named(
   claim if disagree { not decision.to_update().has(number) }
 }
 
-pub proof fn no_unfit_phone_is_updated(
+pub proof fn no_unfit_or_paused_entry_is_updated(
+  phones: [Phone],
   fleet: Fleet,
   plan: Plan,
   reports: [Report],
   held: [Model],
   log: AttemptLog,
-  row: Size,
 ) {
-  require row < fleet.size()
+  // This covers each entry, so listing a phone again with better readings can't get it updated.
+  spec of_list = decide(Fleet(phones), plan, reports, held, log)
+  claim every phone in phones {
+    if of_list.to_update().has(phone.number) { is_fit_and_unpaused(phone, plan, of_list.pauses) }
+  }
 
-  spec phone = fleet.phone(row)
-  spec decision = decide(fleet, plan, reports, held, log)
-  claim if decision.outcomes[row] == :update {
-    decision.pauses.all(pause => pause.model != phone.model)
-      and phone.version < plan.version
-      and phone.battery >= plan.min_battery
-      and phone.free_mb >= plan.min_free_mb
-      and is_within(phone.local_hour, plan.hours)
+  // The same holds for a caller who reads a fleet's rows.
+  spec of_fleet = decide(fleet, plan, reports, held, log)
+  claim every row, outcome in of_fleet.outcomes {
+    if outcome == :update { is_fit_and_unpaused(fleet.phone(row), plan, of_fleet.pauses) }
   }
 }
 
-// This covers each entry, so listing a phone again with better readings can't get it updated.
-pub proof fn no_unfit_or_paused_entry_is_updated(
-  phones: [Phone],
-  plan: Plan,
-  reports: [Report],
-  held: [Model],
-  log: AttemptLog,
-  phone: Phone,
-) {
-  require phones.has(phone)
-
-  spec decision = decide(Fleet(phones), plan, reports, held, log)
-  claim if decision.to_update().has(phone.number) {
-    decision.pauses.all(pause => pause.model != phone.model)
-      and phone.version < plan.version
-      and phone.battery >= plan.min_battery
-      and phone.free_mb >= plan.min_free_mb
-      and is_within(phone.local_hour, plan.hours)
-  }
+spec fn is_fit_and_unpaused(phone: Phone, plan: Plan, pauses: [Pause]) -> Bool {
+  pauses.all(pause => pause.model != phone.model)
+    and phone.version < plan.version
+    and phone.battery >= plan.min_battery
+    and phone.free_mb >= plan.min_free_mb
+    and is_within(phone.local_hour, plan.hours)
 }
 
 // This covers each entry, so a phone is only told again once every one of its attempts has failed.
@@ -312,35 +300,15 @@ pub proof fn a_round_fills_its_room_and_no_more(
   spec uncapped = decide(Fleet(phones), Plan { ..plan, cap: none }, reports, held, log)
   spec told = decision.to_update().size
   spec up_to_date = SpecSet.of(decision.phones_with(:up_to_date))
-  spec taking_room = log.installing_numbers().difference(up_to_date)
-  spec installing = taking_room.size()
-  claim told == min(uncapped.to_update().size, max(cap - installing, 0))
+  spec room_taken = log.installing_numbers().difference(up_to_date).size()
+  claim told == min(uncapped.to_update().size, max(cap - room_taken, 0))
 
   // No round adds to a network that's full, or keeps a phone waiting for one that isn't.
-  claim if told > 0 { installing + told <= cap }
-  claim if decision.phones_with(:queued).size > 0 { installing + told >= cap }
+  claim if told > 0 { room_taken + told <= cap }
+  claim if decision.phones_with(:queued).size > 0 { room_taken + told >= cap }
 
   ready_phones_are_updated_or_queued(decision.outcomes, uncapped.outcomes)
-  prove every number: u64 {
-    up_to_date.has(number) == is_up_to_date(number, Fleet(phones), plan.version)
-  } by {
-    the_fleet_says_who_is_up_to_date(Fleet(phones), plan, reports, held, log, number)
-  }
-
-  spec counted = numbers_taking_room(Fleet(phones), plan.version, log)
-  same_keys_give_same_size(taking_room, counted)
-}
-
-proof fn the_fleet_says_who_is_up_to_date(
-  fleet: Fleet,
-  plan: Plan,
-  reports: [Report],
-  held: [Model],
-  log: AttemptLog,
-  number: u64,
-) {
-  claim decide(fleet, plan, reports, held, log).phones_with(:up_to_date).has(number)
-    == is_up_to_date(number, fleet, plan.version)
+  up_to_date_list_gives_room_taken(Fleet(phones), plan, reports, held, log)
 }
 
 pub proof fn a_cap_only_queues_ready_phones(
@@ -626,10 +594,9 @@ pub proof fn other_numbers_make_no_difference(
   claim differ_only_by_cap(outcome, other, plan)
 }
 
-// A phone's outcome doesn't depend on where it's listed, on the other phones, or on the order of
-// the reports, the held models or the log. Under a cap, the other phones do decide whether a ready
-// one is queued.
-pub proof fn order_makes_no_difference(
+// The same row gets the same outcome in any fleet, even if the other lists are reordered too,
+// except that under a cap, the other rows decide whether it's queued.
+pub proof fn other_rows_matter_only_under_a_cap(
   fleet: Fleet,
   other_fleet: Fleet,
   plan: Plan,

@@ -9,8 +9,9 @@ import ./logged_rows { LoggedRow, find_logged_rows, logged_outcome }
 import ./pause_rules { Pause, are_pauses_for, fleet_fails_too_often }
 import ./pauses { Pauses, find_pauses }
 import ./plan { Outcome, Plan, outcome_for }
+import ./proofs/sets { same_keys_give_same_size }
 import ./queue { apply_cap, follows_cap, without_cap }
-import ./room { find_room, room_for }
+import ./room { find_room, is_up_to_date, numbers_taking_room, room_for, show_who_is_up_to_date }
 import ./selection
 import ./totals { Report }
 import ./vectors

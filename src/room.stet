@@ -31,6 +31,13 @@ pub spec fn is_up_to_date(number: u64, fleet: Fleet, version: u32) -> Bool {
   }
 }
 
+pub spec fn show_who_is_up_to_date(outcomes: [Outcome], fleet: Fleet, version: u32) -> Bool {
+  outcomes.size == fleet.numbers.size and every row, outcome in outcomes {
+    (outcome == :up_to_date)
+      == (not fleet.conflicting_rows.has(row) and fleet.versions[row] >= version)
+  }
+}
+
 // `outcomes` are the fleet's, and are only read to find the phones that are up to date.
 pub fn find_room(
   fleet: Fleet,

@@ -2,13 +2,6 @@
 
 part of room
 
-spec fn show_who_is_up_to_date(outcomes: [Outcome], fleet: Fleet, version: u32) -> Bool {
-  outcomes.size == fleet.numbers.size and every row, outcome in outcomes {
-    (outcome == :up_to_date)
-      == (not fleet.conflicting_rows.has(row) and fleet.versions[row] >= version)
-  }
-}
-
 proof fn histories_give_installing(log: AttemptLog, histories: Map<u64, History>) {
   require log.has_histories(histories)
   claim log.installing_numbers().size()
