@@ -326,7 +326,6 @@ pub proof fn a_cap_only_queues_ready_phones(
     or (decision.outcome_of(number) == :queued and uncapped.outcome_of(number) == :update)
   claim decision.pauses == uncapped.pauses, decision.is_rollout_paused == uncapped.is_rollout_paused
 
-  prove every pause in decision.pauses { uncapped.pauses.has(pause) }
   same_members_sorted(decision.pauses, uncapped.pauses, (a, b) => a.model < b.model)
 }
 
@@ -573,7 +572,6 @@ pub proof fn any_order_is_decided_alike(
     plan.seed,
     room_for(Fleet(phones), plan, log),
   )
-  prove other.numbers == decision.numbers and other.outcomes == decision.outcomes
 }
 
 // The two lists have the same entries for this number, and any at all for the other numbers.

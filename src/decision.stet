@@ -114,15 +114,7 @@ fn apply_log(edit outcomes: [Outcome], logged_rows: [LoggedRow]) {
     outcome == (old outcomes)[row] or logged_rows.any(each => each.row == row)
   }
 
-  for at, logged in logged_rows {
-    invariant every each in logged_rows[..at] {
-      outcomes[each.row] == first_of((old outcomes)[each.row], each.outcome)
-    }
-
-    invariant every row, outcome in outcomes {
-      outcome == (old outcomes)[row] or logged_rows[..at].any(each => each.row == row)
-    }
-
+  for logged in logged_rows {
     outcomes[logged.row] = first_of(outcomes[logged.row], logged.outcome)
   }
 }

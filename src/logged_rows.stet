@@ -39,8 +39,6 @@ pub fn find_logged_rows(
   var found = List<LoggedRow>()
   found.reserve_exact(min(histories.size, numbers.size))
   for row, number in numbers {
-    invariant are_logged_rows(found, numbers[..row], log)
-
     if histories.get(number) is some(history) {
       found.push(LoggedRow { row, outcome: outcome_after(history, log) })
     }

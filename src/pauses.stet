@@ -58,11 +58,8 @@ fn model_pauses(
     model => has_too_many_failures(by_model[model].successes, by_model[model].failures, limit)
   )
   prove every model: Model { models.has(model) == is_failing(model, by_model, limit) }
-  models.extend(held)
-  prove every model: Model {
-    models.has(model) == (held.has(model) or is_failing(model, by_model, limit))
-  }
 
+  models.extend(held)
   models.sort()
   models.dedup()
   prove every model: Model {

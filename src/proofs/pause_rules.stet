@@ -24,14 +24,9 @@ pub proof fn any_order_gives_same_pauses(
   claim pauses == other_pauses
 
   same_log_counts_alike(log, relogged)
-  prove every model: Model {
-    total_successes(model, reports, log) == total_successes(model, reordered, relogged)
-      and total_failures(model, reports, log) == total_failures(model, reordered, relogged)
-  }
 
   prove every pause in pauses { other_pauses.has(pause) }
   prove every pause in other_pauses { pauses.has(pause) }
-  same_members_sorted(pauses, other_pauses, (a, b) => a.model < b.model)
 }
 
 pub proof fn any_order_judges_fleet_alike(

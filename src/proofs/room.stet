@@ -28,7 +28,6 @@ proof fn counts_give_room_taken(
     == log.installing_numbers().size() - installing_but_up_to_date.size
 
   spec taking_none = installing_but_up_to_date.map(each => fleet.numbers[each.row])
-  prove taking_none.all_distinct(number => number)
   prove every number in taking_none {
     log.installing_numbers().has(number) and is_up_to_date(number, fleet, version)
   }

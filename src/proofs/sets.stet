@@ -28,7 +28,4 @@ pub proof fn fewer_keys_give_smaller_size<K: Key>(fewer: SpecSet<K>, more: SpecS
 pub proof fn same_keys_give_same_size<K: Key>(one: SpecSet<K>, other: SpecSet<K>) {
   require every key: K { one.has(key) == other.has(key) }
   claim one.size() == other.size()
-
-  fewer_keys_give_smaller_size(one, other)
-  fewer_keys_give_smaller_size(other, one)
 }
