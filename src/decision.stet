@@ -62,9 +62,11 @@ pub fn decide(
   }
 
   histories = log.histories()
-  logged_rows = find_logged_rows(fleet.numbers, log, histories)
   Pauses { of_models, is_rollout_paused } =
     find_pauses(reports, log, histories, plan.failure_limit, plan.fleet_limit, held)
+
+  // This comes after the pauses, so that it can reuse the memory that they were counted in.
+  logged_rows = find_logged_rows(fleet.numbers, log, histories)
 
   var outcomes = outcomes_before_log(fleet, plan, of_models, is_rollout_paused)
   proof log_can_be_applied_last(fleet, plan, of_models, is_rollout_paused, log)
