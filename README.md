@@ -1,7 +1,10 @@
 # rollout
-A Stet package that decides which company phones should get an update now. Each phone's number is scrambled into a stable place in line, and a plan includes the front of that line. Vector code then tests each phone's version, model, battery, free space and local hour, and a log of attempts keeps a phone from being tried too soon or too often. A cap can limit how many install at once. You get the phones to update, a reason for each of the rest, and a pause for any model that fails too often, or for the whole rollout.
+This Stet package decides which company phones should get an update now. Updating 200,000 phones at once would be reckless, so you start with a small share of them, and widen it as the update proves itself.
 
-Add it to a project with `stet add PATH/TO/THIS/FOLDER acme/rollout`.
+You give the package a list of phones, a plan and a record of the installs so far. It returns the phones to update, a reason for each of the rest, and a pause for any model that fails too often. It can also limit how many phones install at once, and pause the whole rollout. Each such decision is called a *round*. The package doesn't contact any phone, and remembers nothing between rounds.
+
+## An example
+Add the package to your project with `stet add PATH/TO/THIS/FOLDER acme/rollout`. This program runs three rounds for four phones, and prints the lines below it.
 
 ```stet
 import acme/rollout {
@@ -69,7 +72,28 @@ minute 120: update [1004]
   1003: model_paused
 ```
 
-A phone gets the first of these outcomes that applies.
+For a larger example, demo/main.stet widens a rollout to 200,000 phones in five stages, under a cap of 5,000. Build it with `stet build demo/main.stet -o tmp/demo`, and run `tmp/demo`.
+
+## What your program has to do
+### In each round
+1. **Check the readings.** `Percent.of(n)`, `Hour.of(n)` and, for a share or a rate, `BasisPoints.of(n)` return none for a number that's out of range. Putting such a number straight into a `Phone` or a `Plan` panics. No outcome fits a phone whose reading is out of range or unknown, so you have to leave it out or choose a reading for it.
+2. **Build the fleet** with `Fleet(phones)`. The list can be in any order, and is never refused.
+3. **Log the answers that have come in,** as `succeeded` or `failed`, under the time when each attempt *started*. An install that isn't in the log can go in a `Report`. Never put it in both, or in two reports, or it counts twice. So if your reports are running totals, pass only the latest for each model.
+4. **Call `decide(fleet, plan, reports, held, log)`** with the whole rollout's reports and log. You may leave out `held` and `log`, but then pauses don't last and retries aren't limited.
+5. **Keep the models of `decision.pauses` as the next round's `held`.** Otherwise late successes can lift a pause, and nobody is asked.
+6. **If `decision.is_rollout_paused`, set the plan's `cap` to 0** to keep the rollout stopped. That pause is judged afresh each round, and `held` doesn't carry it over, so late successes can lift it too.
+7. **Log `started` for each phone in `decision.to_update()`, and then tell it to update.** That way the attempt counts even if the phone dies. Log all of one round's starts before you decide the next.
+
+### Between runs
+Save these four things, and pass them to the next round.
+
+- **Save the plan,** including a `cap` that you've set to 0. Raise its `share` to widen the rollout. Keep its `seed` for the whole rollout, since another seed puts other phones first.
+- **Save the log's entries.** They're for one version, so start a new log for the next.
+- **Save the reports,** which are also for one version.
+- **Save the held models.**
+
+## Outcomes
+Each phone's number is scrambled with the plan's seed into a stable place in line, and the plan's share includes the front of that line. A phone gets the first of these outcomes that applies.
 
 | Outcome | When |
 |-|-|
@@ -88,23 +112,20 @@ A phone gets the first of these outcomes that applies.
 | `queued` | It's ready, but the plan's `cap` leaves no room for it in this round. |
 | `update` | Nothing holds it back. |
 
-`decision.phones_with(outcome)` lists the phones with one outcome, and `decision.outcome_of(number)` looks up one phone. Phones always come back in order of number. `Fleet(phones)` counts identical entries once, and never refuses a list. A number whose entries disagree is also there once, and holds back no other phone, so `decision.phones_with(:conflicting_entries)` names every conflict. If you read the fleet itself, such a number's row is in `fleet.conflicting_rows`, and its readings are all 0.
+`decision.phones_with(outcome)` lists the phones with one outcome, and `decision.outcome_of(number)` looks up one phone. Phones always come back in order of number.
 
-Check numbers from outside with `Percent.of(n)`, `Hour.of(n)` and, for a share or a rate, `BasisPoints.of(n)`. These return none for a number that's out of range, whereas putting it straight into a `Phone` or a `Plan` panics.
-
-demo/main.stet widens a rollout to 200,000 phones in five stages, under a cap of 5,000, and logs each attempt. Build it with `stet build demo/main.stet -o tmp/demo`, and run `tmp/demo`.
+A fleet counts identical entries once. A number whose entries disagree is also there once, and holds back no other phone, so `decision.phones_with(:conflicting_entries)` names every conflict. If you read the fleet itself, such a number's row is in `fleet.conflicting_rows`, and its readings are all 0.
 
 ## The log
-`held` and `log` may both be left out of `decide`. A log has this version's attempts so far, in any order, and none is refused. Its times are `u32` minutes on your own clock, and a start may be later than `now`. No sum or doubling wraps round or is cut short.
+The log keeps a phone from being tried too soon or too often. Its entries can be in any order, and no log is refused. Its times are `u32` minutes on your own clock, and a start may be later than `now`. No sum or doubling wraps round or is cut short.
 
-Entries with the same number and start are one attempt, so **log how an attempt ended under the time when it started.** Among them `failed` beats `succeeded`, which beats `started`. An attempt that has only started is open while `now` is before its start plus `timeout`, and has failed from then on.
+Entries with the same number and start are one attempt. Among them `failed` beats `succeeded`, which beats `started`. An attempt that has only started is open while `now` is before its start plus `timeout`, and has failed from then on.
 
 The log counts phones. A logged number adds one failure to its model's totals if any of its attempts has failed, even if another succeeded. Otherwise it adds one success if any succeeded. It counts alike for each model that its entries name, whatever the list of phones says, and even if it isn't listed.
 
-- **Put an install in the log or in a report, never both,** or it counts twice.
 - **A lost `succeeded` counts as a failure until it's logged,** from the timeout on, even if the list shows the phone as up to date. Logging it late takes back that timeout, so it can lift a pause that isn't held, even at the ceiling. No other added entry takes a failure back.
 - **A phone that reports success and then falls back to the old version still counts as a success,** and is never retried, because the package can't tell that from a stale list. To find such phones, look for those that stay in `decision.phones_with(:reported_installed)`, and get a new reading of each. Once a reading from after the success shows the old version, log `failed` under the successful attempt's start. That attempt then counts like any other that failed, toward a retry, the `limit` and a pause.
-- **Leaving out a phone's entries gives it a fresh start.** That's how to retry one that `gave_up`. It also takes the phone out of its model's totals.
+- **Leaving out a phone's entries gives it a fresh start.** That's how to retry one that `gave_up`. It also takes the phone out of its model's totals, so it can lift the model's pause, unless the model is held.
 
 ## The cap
 To keep downloads from swamping your network, give the plan a cap, as in `Plan { ..plan, cap: 5000 }`. It's any `u32`, and there's none unless you give one.
@@ -118,15 +139,21 @@ A phone is ready if it would get `update` with no cap. A number takes room, once
 - **A start that's wrongly far in the future holds room** until its attempt ends or you leave it out, as when seconds are logged for minutes. As many of those as the cap stop the whole rollout.
 
 ## Pauses
-A model's totals are its reports' plus the log's. They call for a pause when it has at least `min_failures` failures, and they're more than `max_rate` of its installs.
+A model's totals are its reports' plus the log's. They call for a pause when it has at least `min_failures` failures, and they're more than `max_rate` of its installs. You can also give a ceiling, as in `FailureLimit { min_failures: 10, max_rate: 500, ceiling: 200 }`. That many failures or more call for a pause, whatever the model's successes, `min_failures` and `max_rate`. A ceiling of 0 acts as 1.
 
-A rate is slow to show a fault that starts late: at 5%, a model with 100,000 successes is still updated after 5,263 failures in a row. To stop sooner, give a ceiling, as in `FailureLimit { min_failures: 10, max_rate: 500, ceiling: 200 }`. That many failures or more also call for a pause, whatever the model's successes, `min_failures` and `max_rate`. A ceiling of 0 acts as 1.
+To stop a model by hand, add it to `held`, whose order and repeats don't matter. A held model is always among the pauses, even if it has no reports or no phones. Each pause has the model's total `successes` and `failures`, and `is_called_for` says whether those call for it now. If they don't, the model would restart if it were released.
 
-A model's reports are added up, so count each install in just one of them. If you keep running totals, pass only the latest for each model. Reports name no phone, so a phone whose failure is only in a report is told to update again, and each of its failures counts. Use the log instead, or one phone that keeps failing can pause its whole model.
+- **A rate is slow to show a fault that starts late.** At 5%, a model with 100,000 successes is still updated after 5,263 failures in a row. A ceiling stops it sooner.
+- **A ceiling doesn't limit how many phones are told before the pause.** Only the share and the cap do.
+- **Reports name no phone,** so a phone whose failure is only in a report is told to update again, and each of its failures counts. Use the log instead, or one phone that keeps failing can pause its whole model.
 
-**To make a pause last,** pass the models of one round's pauses as the next round's `held`, as the example does, and save that list between runs. Otherwise late successes can lift a pause, and nobody is asked. To stop a model by hand, add it to the list, whose order and repeats don't matter. A held model is always among the pauses, even if it has no reports or no phones. Each pause has the model's total `successes` and `failures`, and `is_called_for` says whether those call for it now. If they don't, the model would restart if it were released.
+### The whole fleet
+Each model has to reach its limit alone, so with many models, an update that fails on every phone of a small stage may pause few of them. To stop them all, give the plan a limit for the whole fleet, as in `Plan { ..plan, fleet_limit: FailureLimit { min_failures: 10, max_rate: 500 } }`. There's none unless you give one.
 
-**To resume a model after a fix,** start its totals afresh, so that the fix is judged by its own installs. Old failures would keep it paused, and old successes would hide a bad fix.
+It has the same rules as a model's, and may have a ceiling. It judges the sum of every model's totals, including models that are paused, held or not listed. While that sum calls for a pause, `decision.is_rollout_paused` is true, and every phone gets `rollout_paused` unless an earlier outcome applies. The models' own pauses don't change.
+
+### Resuming a model after a fix
+Start the model's totals afresh, so that the fix is judged by its own installs. Old failures would keep it paused, and old successes would hide a bad fix.
 
 1. Decide a round while the model is still held. Use a fresh list that has all of its phones, with no conflicts, since step 3 goes by their outcomes.
 2. From then on, leave out the model's reports from before the fix.
@@ -135,29 +162,20 @@ A model's reports are added up, so count each install in just one of them. If yo
 
 The attempts that you keep count toward the fix's totals. What you leave out also leaves the whole fleet's totals, which can lift the fleet's pause or bring one on.
 
-### The whole fleet
-Each model has to reach its limit alone, so with many models, an update that fails on every phone of a small stage may pause few of them. To stop them all, give the plan a limit for the whole fleet, as in `Plan { ..plan, fleet_limit: FailureLimit { min_failures: 10, max_rate: 500 } }`. There's none unless you give one.
+## Speed and memory
+These are the times for a whole round of 200,000 unsorted phones, from building the fleet to listing every outcome. They were measured together on one four-core Xeon with AVX-512. Each is the median of five runs, which strayed from it by up to about a third.
 
-It has the same rules as a model's, and may have a ceiling. It judges the sum of every model's totals, including models that are paused, held or not listed. While that sum calls for a pause, `decision.is_rollout_paused` is true, and every phone gets `rollout_paused` unless an earlier outcome applies. The models' own pauses don't change.
-
-**The fleet's pause is judged afresh each round,** and `held` doesn't carry it over, so late successes can lift it with nobody asked. To keep the rollout stopped, set the plan's `cap` to 0 when `is_rollout_paused` is true, and save that between runs.
-
-## Speed
-bench/hourly.stet decides a rollout afresh every hour, from a new unsorted list of 200,000 IMEIs and up to 167,000 reports. These are its times for one round with no log, on an EPYC with AVX-512.
-
-| Step | Four cores | One core |
+| The round | Time | Benchmark |
 |-|-|-|
-| `Fleet(phones)` | 1.1 ms | 1.8 ms |
-| `decide` | 0.2 ms | 0.2 ms |
-| `phones_with`, for every outcome | 0.3 ms | 0.3 ms |
+| Up to 167,000 reports, and no log | 3.6 ms | bench/hourly.stet |
+| The same, on one core | 4.5 ms | bench/hourly.stet |
+| The same, on four cores with only AVX2 | 5.1 ms | bench/hourly.stet |
+| A cap, and no reports or log | 2.7 to 5.3 ms | bench/cap.stet |
+| A log of 400,000 entries | 52 ms | bench/log.stet |
 
-With only AVX2, a round takes about 2.4 ms on four cores, or 4.3 ms on one. bench/main.stet times the plain version, which takes about 4 ms just to decide, and some tiny and unusual lists. A round with 500 conflicts takes about as long as one with 500 identical repeats.
+With no log, building the fleet takes most of the time, so reuse it when only the plan or the reports have changed. An unsorted list of 32,768 or more is sorted on up to eight cores, which `STET_CORES` can limit. The log is read on one core.
 
-bench/cap.stet times whole rounds with a cap. **With a cap, a round for 200,000 unsorted phones and no log takes 2.3 to 3.7 ms,** on a noisy Xeon where one with no cap takes about 2 ms. A cap that has room for every ready phone adds next to nothing. Otherwise the round needs two more bytes a phone while it's decided.
-
-bench/log.stet times whole rounds with a log. **With 400,000 unsorted entries for 200,000 phones, a round takes 45 to 95 ms,** on a noisy Xeon where one with no log takes about 3 ms. If every entry is for one number, it takes 5 to 45 ms. The log is read on one core.
-
-With no log, building the fleet costs more than deciding, so reuse it when only the plan or the reports have changed. It takes 0.4 ms if the phones are already in order of number. An unsorted list of 32,768 or more is sorted on up to eight cores, which `STET_CORES` can limit. A fleet takes 20 bytes a phone, or up to 40 if the list had repeats, and 8 more for each conflict. It's sorted in that same memory, apart from lists of the entries whose numbers are equal or very close. A decision takes one more byte a phone.
+A fleet takes 20 bytes a phone, or up to 40 if the list had repeats, and 8 more for each conflict. It's sorted in that same memory, apart from lists of the entries whose numbers are equal or very close. A decision takes one more byte a phone, and a cap that queues any phone needs another two while the round is decided.
 
 ## What's proved
 These hold from the list of phones that you pass in to the lists that you get back, through the fast sort and the vector code.
@@ -198,7 +216,7 @@ These hold from the list of phones that you pass in to the lists that you get ba
 - Building a fleet, deciding, and listing or looking up the outcomes always come to an end.
 - No call panics, unless memory runs out, or you give it a value that's out of range: a battery, hour, share or rate, or a row that `fleet.phone(row)` doesn't have.
 
-The laws are in proved.stet. The other claims are beside the code, with their lemmas in src/proofs/. None of this package's code checks its answer at run time.
+The laws are in proved.stet, under the same headings. The other claims are beside the code, with their lemmas in src/proofs/. None of this package's code checks its answer at run time.
 
 ### Where the proofs stop
 - **They don't say that real downloads stay within the cap.** A phone that's still downloading takes no room if it has timed out or isn't in this call's log. So log one round's starts before you decide the next.
@@ -208,10 +226,12 @@ The laws are in proved.stet. The other claims are beside the code, with their le
 - They assume the claims of Stet's own libraries, including that its vector sort sorts, and that parallel work gives the result that it would on one core. That sort checks its order as it runs, and can fall back on a plain one.
 
 ## What's only tested
-- That the scramble is a good one: numbers in a run are spread evenly, and another seed puts other phones first. Six places are also compared with a separate program's.
-- That the compiled AVX2 and AVX-512 code matches a separately written plain version (test/plain.stet), on fleets of up to 200,019 phones, with and without logs of twice as many entries, and with and without a cap. It hasn't been run on ARM.
-- That a capped rollout with a log gets through its whole line, round after round, even if some phones always fail or never answer. That's tried on 12 phones.
-- That the steps for resuming a model judge the fix by its own installs and the attempts that are kept, and that a phone that's `installing` or `reported_installed` stays so. The tests follow a copy of those steps.
-- That real threads lose no conflict when several of them find some at once, and that the sort splits its work about evenly.
-- That `Percent.of`, `Hour.of` and `BasisPoints.of` accept just their ranges.
-- That the example above prints what's shown, and can be released from another project under `must not panic`. That project proves the sort and the log's totals again, which can take a minute the first time.
+Tests check each of these, and no proof does.
+
+- The scramble is a good one: numbers in a run are spread evenly, and another seed puts other phones first. Six places are also compared with a separate program's.
+- The compiled AVX2 and AVX-512 code matches a separately written plain version (test/plain.stet), on fleets of up to 200,019 phones, with and without logs of twice as many entries, and with and without a cap. It hasn't been run on ARM.
+- A capped rollout with a log gets through its whole line, round after round, even if some phones always fail or never answer. That's tried on 12 phones.
+- The steps for resuming a model judge the fix by its own installs and the attempts that are kept, and a phone that's `installing` or `reported_installed` stays so. The tests follow a copy of those steps.
+- Real threads lose no conflict when several of them find some at once, and the sort splits its work about evenly.
+- `Percent.of`, `Hour.of` and `BasisPoints.of` accept just their ranges.
+- The example above prints what's shown, and can be released from another project under `must not panic`. That project proves the sort and the log's totals again, which can take a minute the first time.
