@@ -55,8 +55,8 @@ pub fn find_room(
   proof histories_give_installing(log, histories)
   proof counts_give_room_taken(fleet, plan.version, log, logged_rows, outcomes)
 
-  // These needn't be listed. If one is, the list can show that it has installed before the log
-  // does.
+  // Start from the whole log, since a phone takes room even if it isn't listed. Then take off those
+  // that the list shows to have installed, though the log hasn't heard yet.
   logged_as_installing =
     histories.count((_, history) => history.is_installing and not history.has_succeeded)
   installing_but_up_to_date =
